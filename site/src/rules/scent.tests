@@ -1,0 +1,20 @@
+const poppy = Scent.pure(:poppy)
+const daisy = Scent.pure(:daisy)
+
+test "mixing replaces the given part of a scent" {
+  blend = poppy.mix(daisy, 30 * percent).mix(Scent.pure(:honey), 50 * percent)
+  expect Note.all.map(note => blend.share(note) / percent) == [35, 0, 0, 15, 0, 50]
+}
+
+test "strangeness is the part that two scents don't share" {
+  blend = poppy.mix(daisy, 30 * percent)
+  expect strangeness(blend, poppy) == 30 * percent
+  expect strangeness(daisy, blend) == 70 * percent
+  expect strangeness(blend, Scent.pure(:lavender)) == whole
+}
+
+test "any blend adds up to the whole" (dabs: List<(Note, Share)>) {
+  var blend = poppy
+  for (note, amount) in dabs { blend = blend.mix(Scent.pure(note), amount) }
+  expect Note.all.sum(note => Int(blend.share(note))) == whole
+}
