@@ -1,6 +1,109 @@
-// Honey is counted in whole drops.
+// Where every drop of honey is. Other modules can only move honey by these methods, so the rules
+// here hold whatever the bees and the viewer do.
 
+pub const hive_count = 5
+pub const bees_per_hive = 100
+pub const bee_count = hive_count * bees_per_hive
+pub const combs_per_hive = 4
+pub const puddle_count = 6
 pub const max_load = 10
+
+pub type HiveId = Int where 0 <= it < hive_count
+pub type BeeId = Int where 0 <= it < bee_count
+pub type PuddleId = Int where 0 <= it < puddle_count
 
 // What one bee can carry.
 pub type Load = Int where 0 <= it <= max_load
+
+// `supplied` counts all that has come into the world: the first stores, the flowers' nectar and
+// what the viewer has spilled.
+pub type Ledger {
+  pub readonly stores: List<Size>,
+  pub readonly loads: List<Load>,
+  pub readonly puddles: List<Size>,
+  pub readonly supplied: Size,
+  pub readonly eaten: Size = 0,
+} where stores.size == hive_count and loads.size == bee_count and puddles.size == puddle_count
+  // Every drop is in a hive, on a bee or on the ground, or else it has been eaten.
+  claim @stores.sum() + @loads.sum() + @puddles.sum() + @eaten == @supplied
+
+pub fn Ledger.new(first_store: Size) -> Ledger {
+  Ledger {
+    stores: List.filled(hive_count, first_store),
+    loads: List.filled(bee_count, 0),
+    puddles: List.filled(puddle_count, 0),
+    supplied: first_store * hive_count,
+  }
+}
+
+fn Ledger.room(self, bee: BeeId) -> Load { max_load - @loads[bee] }
+
+// A robber takes all that she can carry, or all that's left. Returns the number of drops.
+pub fn Ledger.steal(edit self, robber: BeeId, victim: HiveId) -> Load {
+  claim result == min(max_load - old @loads[robber], old @stores[victim])
+  claim every hive: HiveId {
+    @stores[hive] == (old @stores)[hive] - (if hive == victim { result } else { 0 })
+  }
+
+  claim every bee: BeeId {
+    @loads[bee] == (old @loads)[bee] + (if bee == robber { result } else { 0 })
+  }
+
+  claim identical(self, Ledger { ..old self, stores: @stores, loads: @loads })
+
+  drops = min(@room(robber), @stores[victim])
+  @stores[victim] -= drops
+  @loads[robber] += drops
+  drops
+}
+
+// A bee takes as much of the nectar that's `offered` as she has room for.
+pub fn Ledger.gather(edit self, bee: BeeId, offered: Size) -> Load {
+  claim result <= offered and @loads[bee] == old @loads[bee] + result
+  claim @supplied == old @supplied + result
+
+  drops = min(@room(bee), offered)
+  @loads[bee] += drops
+  @supplied += drops
+  drops
+}
+
+pub fn Ledger.unload(edit self, bee: BeeId, hive: HiveId) -> Load {
+  claim result == old @loads[bee] and @loads[bee] == 0
+  claim @stores[hive] == old @stores[hive] + result
+
+  drops = @loads[bee]
+  @loads[bee] = 0
+  @stores[hive] += drops
+  drops
+}
+
+pub fn Ledger.eat(edit self, hive: HiveId, appetite: Size) {
+  drops = min(appetite, @stores[hive])
+  @stores[hive] -= drops
+  @eaten += drops
+}
+
+pub fn Ledger.spill(edit self, puddle: PuddleId, drops: Size) {
+  @puddles[puddle] += drops
+  @supplied += drops
+}
+
+pub fn Ledger.lap_up(edit self, bee: BeeId, puddle: PuddleId) -> Load {
+  claim @loads[bee] == old @loads[bee] + result
+  claim @puddles[puddle] == old @puddles[puddle] - result
+
+  drops = min(@room(bee), @puddles[puddle])
+  @puddles[puddle] -= drops
+  @loads[bee] += drops
+  drops
+}
+
+// A hive's honey is spread evenly over its combs, so a comb takes its part along with it.
+pub fn Ledger.trade_combs(edit self, a: HiveId, b: HiveId) {
+  claim @stores.sum() == old @stores.sum()
+
+  difference = @stores[b] / combs_per_hive - @stores[a] / combs_per_hive
+  @stores[a] += difference
+  @stores[b] -= difference
+}
