@@ -1,0 +1,39 @@
+// Where things stand. The world is measured in units of about a pixel, with y running down.
+import shading { Vec2, vec2 }
+import ../rules/honey { HiveId, combs_per_hive, hive_count }
+
+pub const world_size = vec2(1700, 980)
+
+// Flowers grow, and honey can be spilled, anywhere below this line.
+pub const meadow_top: F32 = 530
+
+pub const comb_size = vec2(46, 100)
+
+// A hive is measured from the middle of its doorsill.
+pub fn door(hive: HiveId) -> Vec2 { vec2(210 + 320 * F32(hive), 405) }
+
+pub fn comb_center(hive: HiveId, comb: Int) -> Vec2 {
+  door(hive) + vec2((F32(comb) - 1.5) * (comb_size.x + 3), -126)
+}
+
+// The column of combs that's nearest to a place.
+pub fn nearest_comb(hive: HiveId, at: Vec2) -> Int {
+  ((at.x - door(hive).x) / (comb_size.x + 3) + 2).floor().to_int_clamped(0, combs_per_hive - 1)
+}
+
+pub fn nearest_hive(at: Vec2) -> HiveId {
+  ((at.x - door(0).x) / (door(1).x - door(0).x)).round().to_int_clamped(0, hive_count - 1)
+}
+
+// The hive whose box or roof covers a place.
+pub fn hive_at(at: Vec2) -> HiveId? {
+  hive = nearest_hive(at)
+  offset = at - door(hive)
+  if offset.x.abs() < 120 and -255 < offset.y < 0 { hive } else { none }
+}
+
+// Spreads points evenly over a disk, as the seeds in a sunflower are. The first `n` of them fill a
+// radius of the square root of `n`.
+pub fn spiral(index: Int) -> Vec2 {
+  shading.direction(F32(index) * 2.39996) * (F32(index) + 0.5).sqrt()
+}

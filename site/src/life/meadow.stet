@@ -1,0 +1,123 @@
+// The patches of flowers that the hives share.
+import shading { Vec2, saturate, vec2 }
+import ../rules/honey { hive_count }
+import ../rules/scent { Note }
+import ./dice { Dice }
+import ./layout
+
+pub const flowers_per_patch = 17
+pub const patch_radius: F32 = 85
+pub const most_patches = 22
+
+const wild_patches = 10
+const drops_a_second: F32 = 22
+const most_nectar: F32 = 90
+const watered_seconds: F32 = 70
+
+// `growth` and `bloom` run from 0 to 1. `water` is how many more seconds a patch that the viewer
+// planted will last in a drought.
+pub data Patch {
+  at: Vec2,
+  note: Note,
+  growth: F32 = 0,
+  bloom: F32 = 1,
+  nectar: F32 = 0,
+  water: F32 = 0,
+  is_dying: Bool = false,
+}
+
+// Where one flower's head is. The meadow is seen at a slant, so a patch is wider than it's tall.
+pub fn Patch.flower(self, index: Int) -> Vec2 {
+  turned = layout.spiral(index).rotate(shading.direction(@at.x + @at.y))
+  @at + turned * vec2(20, 13)
+}
+
+fn Patch.step(edit self, seconds: F32, lushness: F32) {
+  @growth = saturate(@growth + (if @is_dying { -2 * seconds } else { seconds / 2.5 }))
+  @water = max(@water - seconds, 0)
+  @bloom = max(lushness, saturate(@water / 10))
+  flow = if @water > 0 { 3 * drops_a_second } else { drops_a_second }
+  @nectar = min(@nectar + flow * @bloom * seconds, most_nectar * @bloom * @growth)
+}
+
+// The patches are in order of age, with the oldest first.
+pub type Meadow { pub readonly patches: List<Patch> }
+
+// Each hive begins with its own flower nearby, and a second patch of it farther off.
+pub fn Meadow.new(edit dice: Dice) -> Meadow {
+  var patches = List<Patch>()
+  for hive in 0..hive_count {
+    near = layout.door(hive) + vec2(0, 235) + dice.within(30)
+    far = layout.door(hive) + vec2(if hive < 2 { 170 } else { -150 }, 400) + dice.within(20)
+    for at in [if hive == 2 { far + vec2(150, 25) } else { far }, near] {
+      patches.push(Patch { at, note: scent.flowers[hive], growth: 1, nectar: most_nectar })
+    }
+  }
+
+  dice.shuffle(edit patches)
+  Meadow { patches }
+}
+
+pub fn Meadow.step(edit self, seconds: F32, lushness: F32) {
+  for edit patch in @patches { patch.step(seconds, lushness) }
+  @patches.retain(patch => not patch.is_dying or patch.growth > 0)
+}
+
+fn Meadow.living(self) -> Int { @patches.count(patch => not patch.is_dying) }
+
+fn Meadow.retire_oldest(edit self) {
+  if @patches.find_where(patch => not patch.is_dying) is some(oldest) {
+    @patches[oldest].is_dying = true
+  }
+}
+
+// The viewer's flowers are watered, so for a while they outdo the wild ones in any weather.
+pub fn Meadow.plant(edit self, at: Vec2, note: Note) {
+  if @living() >= most_patches { @retire_oldest() }
+  @patches.push(Patch { at, note, water: watered_seconds })
+}
+
+pub fn Meadow.mow(edit self, at: Vec2) {
+  for edit patch in @patches {
+    if (patch.at - at).length() < patch_radius { patch.is_dying = true }
+  }
+}
+
+// After a drought, the two oldest patches die, and the scarcest flowers seed themselves in the
+// gaps.
+pub fn Meadow.reseed(edit self, edit dice: Dice) {
+  for _ in 0..2 { @retire_oldest() }
+  while @living() < wild_patches {
+    note = scent.flowers.min_by(flower => @patches.count(p => p.note == flower and not p.is_dying))
+    @patches.push(Patch { at: @find_gap(edit dice), note: note else panic("there are flowers") })
+  }
+}
+
+fn Meadow.find_gap(self, edit dice: Dice) -> Vec2 {
+  var best = Vec2.zero(), best_room: F32 = -1
+  for _ in 0..24 {
+    at = vec2(dice.between(130, layout.world_size.x - 130), dice.between(620, 830))
+    room = @patches.map(patch => (patch.at - at).length()).min() else 0
+    if room > best_room { (best, best_room) = (at, room) }
+  }
+
+  best
+}
+
+// The position of the nearest patch that covers a place.
+pub fn Meadow.patch_at(self, at: Vec2) -> Int? {
+  var found: Int? = none, nearest = patch_radius + 5
+  for index, patch in @patches {
+    distance = (patch.at - at).length()
+    if distance < nearest { (found, nearest) = (index, distance) }
+  }
+
+  found
+}
+
+// Takes up to `most` whole drops from a patch.
+pub fn Meadow.sip(edit self, index: Int, most: Size) -> Size {
+  drops = @patches[index].nectar.floor().to_int_clamped(0, most)
+  @patches[index].nectar -= F32(drops)
+  drops
+}
