@@ -1,0 +1,69 @@
+// The line at one hive's door. Bees are called in the order that they landed, whoever they are.
+import shading { Vec2, direction, fract, mix, vec2 }
+import ../rules/guard { Alertness, full_alert }
+import ../rules/honey { BeeId }
+
+pub const guard_count = 4
+
+// `side` runs from -1 to 1, and says which part of the crowd a bee stands in.
+data Ticket { bee: BeeId, side: F32 }
+
+pub data Inspection { bee: BeeId, seconds_left: F32 }
+
+pub type Door {
+  line: List<Ticket> = [],
+  pub readonly posts: [Inspection?; guard_count] = [none; guard_count],
+  last_side: F32 = 0,
+}
+
+pub fn Door.new() -> Door { Door {} }
+
+pub fn Door.waiting(self) -> Size { @line.size }
+
+pub fn Door.join(edit self, bee: BeeId) {
+  // Stepping by the golden ratio fills the crowd evenly.
+  @last_side = fract(@last_side + 0.618034)
+  @line.push(Ticket { bee, side: @last_side * 2 - 1 })
+}
+
+// Returns the bees whose inspection has just ended. Alert guards take longer over each one, which
+// is why a crowd builds up at a hive that has been robbed.
+pub fn Door.step(edit self, seconds: F32, alertness: Alertness) -> List<BeeId> {
+  var inspected = List<BeeId>()
+  for edit post in @posts {
+    if edit post is some(inspection) {
+      inspection.seconds_left -= seconds
+      if inspection.seconds_left > 0 { continue }
+      inspected.push(inspection.bee)
+      post = none
+    }
+
+    if not @line.is_empty() {
+      seconds_left = mix(0.6, 1.05, F32(alertness) / F32(full_alert))
+      post = Inspection { bee: @line.remove(0).bee, seconds_left }
+    }
+  }
+
+  inspected
+}
+
+// Where a guard stands, measured from the doorsill.
+pub fn guard_spot(post: Int) -> Vec2 { vec2((F32(post) - 1.5) * 33, 13) }
+
+// Where each bee at the door should stand, measured from the doorsill.
+pub fn Door.spots(self) -> List<(BeeId, Vec2)> {
+  var spots = List<(BeeId, Vec2)>()
+  for index, post in @posts {
+    if post is some(inspection) {
+      spots.push((inspection.bee, guard_spot(index) + vec2(0, 28)))
+    }
+  }
+
+  for place, ticket in @line {
+    reach = (F32(place) + 3).sqrt() * 13
+    around = direction(ticket.side * 1.4)
+    spots.push((ticket.bee, vec2(around.y * (reach + 30), 48 + around.x * reach * 0.85)))
+  }
+
+  spots
+}

@@ -1,0 +1,81 @@
+// One colony: the smell of its combs, the mood of its guards and the news on its dance floor.
+import shading { Vec2 }
+import ../rules/guard { Alertness, Arrival }
+import ../rules/honey { HiveId, Load, combs_per_hive, hive_count }
+import ../rules/scent { Scent, percent, whole }
+import ./dice { Dice }
+
+pub const names: [Str; hive_count] = ["Alder", "Birch", "Cedar", "Damson", "Elder"]
+
+pub type CombId = Int where 0 <= it < combs_per_hive
+
+// Somewhere that a bee has found food, and may tell her sisters of.
+pub type Lead = ground(Vec2) | hive(HiveId)
+
+data Dance { lead: Lead, seconds_left: Int = 8 }
+
+const dance_floor_size = 14
+const calming_a_second = 14
+
+// `family` is the smell that the guards remember, which trails behind that of the combs.
+// `least_alertness` is set by the viewer.
+pub type Hive {
+  queen: Scent,
+  pub readonly combs: [Scent; combs_per_hive],
+  pub readonly family: Scent,
+  pub readonly alertness: Alertness = 0,
+  pub readonly least_alertness: Alertness = 0,
+  dances: List<Dance> = [],
+}
+
+// Each queen smells mostly of one flower, so the families start out distinct.
+pub fn Hive.new(id: HiveId) -> Hive {
+  queen = Scent.pure(scent.flowers[id])
+    .mix(Scent.pure(scent.flowers[(id + 2) % hive_count]), 30 * percent)
+    .mix(Scent.pure(:honey), 18 * percent)
+  Hive { queen, combs: [queen; combs_per_hive], family: queen }
+}
+
+// The average of the combs, which is what a bee picks up indoors.
+pub fn Hive.smell(self) -> Scent {
+  var blend = @combs[0]
+  for comb in 1..combs_per_hive { blend = blend.mix(@combs[comb], whole / (comb + 1)) }
+  blend
+}
+
+pub fn Hive.admits(self, arrival: Arrival) -> Bool { guard.admits(arrival, @family, @alertness) }
+
+pub fn Hive.notice_theft(edit self) {
+  claim @alertness > old @alertness or @alertness == guard.full_alert
+
+  @alertness = guard.after_theft(@alertness)
+}
+
+pub fn Hive.keep_alert(edit self, least: Alertness) {
+  @least_alertness = least
+  @alertness = max(@alertness, least)
+}
+
+// Wax takes on the smell of whatever is stored in it, whether that was gathered or stolen.
+pub fn Hive.soak(edit self, comb: CombId, cargo: Scent, drops: Load) {
+  @combs[comb] = @combs[comb].mix(cargo, drops * percent / 5)
+}
+
+pub fn Hive.replace_comb(edit self, comb: CombId, wax: Scent) { @combs[comb] = wax }
+
+pub fn Hive.pass_second(edit self) {
+  for edit comb in @combs { comb = comb.mix(@queen, percent * 3 / 4) }
+  @family = @family.mix(@smell(), 10 * percent)
+  @alertness = max(@alertness - calming_a_second, @least_alertness)
+
+  for edit dance in @dances { dance.seconds_left -= 1 }
+  @dances.retain(dance => dance.seconds_left > 0)
+}
+
+pub fn Hive.dance(edit self, lead: Lead) {
+  if @dances.size == dance_floor_size { _ = @dances.remove(0) }
+  @dances.push(Dance { lead })
+}
+
+// Only success is danced. So when the flowers fail, the robbers have the floor to themselves.
+pub fn Hive.watch_dances(self, edit dice: Dice) -> Lead? { dice.choice(@dances)?.lead }
