@@ -1,0 +1,114 @@
+// What happens to a bee at a hive: the line, the guard's decision, and what follows from it.
+import shading { direction, vec2 }
+import ../rules/guard { Arrival }
+import ../rules/honey { BeeId, HiveId, Load, combs_per_hive }
+import ../rules/scent { Scent, percent, strangeness }
+import ./bee { Bee, Role }
+import ./foraging
+import ./hive { Hive }
+import ./layout
+import ./records { Caller, Check }
+import ./world { World, tick_seconds }
+
+pub fn join_line(edit world: World, id: BeeId, hive: HiveId) {
+  world.doors[hive].join(id)
+  world.bees[id].begin(:queuing(hive))
+}
+
+pub fn work_door(edit world: World, hive: HiveId) {
+  for id in world.doors[hive].step(tick_seconds, world.hives[hive].alertness) {
+    inspect(edit world, id, hive)
+  }
+
+  for (id, spot) in world.doors[hive].spots() { world.bees[id].goal = layout.door(hive) + spot }
+}
+
+fn lets_in(hive: Hive, bee: Bee, cargo: Load) -> Bool {
+  hive.admits(Arrival { scent: bee.scent, cargo })
+}
+
+// Two bees who smell the same and carry the same get the same answer, wherever each was born and
+// whatever she has come for.
+pub proof fn birth_makes_no_difference(hive: Hive, one: Bee, another: Bee, cargo: Load) {
+  claim if one.scent == another.scent { lets_in(hive, one, cargo) == lets_in(hive, another, cargo) }
+}
+
+fn inspect(edit world: World, id: BeeId, hive: HiveId) {
+  is_admitted = lets_in(world.hives[hive], world.bees[id], world.ledger.loads[id])
+  record(edit world, id, hive, is_admitted)
+  if is_admitted {
+    world.bees[id].goal =
+      layout.door(hive) + vec2((world.bees[id].at.x - layout.door(hive).x) * 0.5, -16)
+    world.bees[id].begin(:walking_in(hive))
+  } else {
+    throw_out(edit world, id, hive)
+  }
+}
+
+fn record(edit world: World, id: BeeId, hive: HiveId, is_admitted: Bool) {
+  bee = world.bees[id]
+  check = Check {
+    hive,
+    caller: caller(bee.home == hive, bee.role),
+    strangeness: strangeness(bee.scent, world.hives[hive].family),
+    cargo: world.ledger.loads[id],
+    is_admitted,
+    at: bee.at,
+    tick: world.tick,
+  }
+
+  world.tallies[hive].count(check)
+  world.checks.push(check)
+}
+
+table caller(is_home: Bool, role: Role) -> Caller {
+  true  | _       => :sister
+  false | :robber => :robber
+  false | _       => :neighbor
+}
+
+// The scuffle rubs a little of the guards' smell on her, so it pays anyone to try again.
+fn throw_out(edit world: World, id: BeeId, hive: HiveId) {
+  slant = world.dice.between(0.1, 0.8)
+  edit bee = world.bees[id]
+  bee.scent = bee.scent.mix(world.hives[hive].family, 12 * percent)
+  bee.velocity =
+    direction(slant) * vec2(if bee.at.x < layout.door(hive).x { -290 } else { 290 }, 290)
+  bee.setbacks += 1
+  bee.begin(:thrown_out(hive), 1.1)
+}
+
+// A lost bee sees her mistake at once. A sister keeps trying, and may end up begging next door.
+pub fn try_again(edit world: World, id: BeeId, refused_at: HiveId) {
+  home = world.bees[id].home
+  if refused_at == home and world.bees[id].setbacks % 3 == 0 {
+    world.bees[id].role = :lost
+    foraging.fly_to(edit world, id, foraging.next_door(edit world, home))
+  } else {
+    world.bees[id].role = :forager
+    foraging.fly_to(edit world, id, home)
+  }
+}
+
+pub fn go_in(edit world: World, id: BeeId, hive: HiveId) {
+  drops = world.ledger.unload(id, hive)
+  world.hives[hive].soak(world.dice.below(combs_per_hive), world.bees[id].cargo_scent, drops)
+  if world.bees[id].home == hive and world.bees[id].lead is some(lead) {
+    world.hives[hive].dance(lead)
+  }
+
+  world.bees[id].begin(:indoors(hive), world.dice.between(2, 7))
+}
+
+// She has picked up the smell of the combs, whoever they belong to.
+pub fn come_out(edit world: World, id: BeeId, hive: HiveId) {
+  side: F32 = if world.dice.chance(0.5) { -1 } else { 1 }
+  edit bee = world.bees[id]
+  bee.scent = bee.scent
+    .mix(world.hives[hive].smell(), if bee.home == hive { 75 * percent } else { 35 * percent })
+    .mix(Scent.pure(bee.quirk), bee.quirk_amount)
+  bee.at = layout.door(hive) + vec2(side * 70, -4)
+  bee.velocity = vec2(side * 170, 40)
+  (bee.setbacks, bee.role) = (0, :forager)
+  foraging.set_out(edit world, id)
+}

@@ -1,0 +1,112 @@
+// What a bee does between leaving one door and reaching the next.
+import shading { Vec2, vec2 }
+import ../rules/honey { BeeId, HiveId, hive_count, max_load }
+import ../rules/scent { Scent, percent, whole }
+import ./layout
+import ./meadow { Patch, flowers_per_patch }
+import ./world { World }
+
+const worthwhile_load = 7
+const chance_of_getting_lost: F32 = 0.07
+
+// She goes back to what fed her last time, or follows a dance, or scouts for herself.
+pub fn set_out(edit world: World, id: BeeId) {
+  var lead = if world.dice.chance(0.6) { world.bees[id].lead } else { none }
+  if lead is none and world.dice.chance(0.55) {
+    lead = world.hives[world.bees[id].home].watch_dances(edit world.dice)
+  }
+
+  world.bees[id].lead = none
+  match lead {
+    some(:ground(at)) => fly_out(edit world, id, at)
+    else => scout(edit world, id)
+  }
+}
+
+fn scout(edit world: World, id: BeeId) {
+  (from, smell) = (world.bees[id].at, world.bees[id].scent)
+  appeals = world.meadow.patches.map(patch => appeal(patch, from, smell))
+  at = match world.dice.weighted(appeals) {
+    some(index) => world.meadow.patches[index].at
+    none => vec2(from.x, 720) + world.dice.within(170)
+  }
+
+  fly_out(edit world, id, at)
+}
+
+// A bee likes flowers that are near, that smell like her, and that have been watered.
+fn appeal(patch: Patch, from: Vec2, smell: Scent) -> F32 {
+  nearness = 1 / (1 + ((patch.at - from).length() / 420).powi(2))
+  liking = 0.06 + F32(smell.share(patch.note)) / F32(whole)
+  if patch.water > 0 { (liking + 1) * nearness.sqrt() * 2 } else { liking * nearness }
+}
+
+fn fly_out(edit world: World, id: BeeId, at: Vec2) {
+  world.bees[id].goal = match world.meadow.patch_at(at) {
+    some(index) => world.meadow.patches[index].flower(world.dice.below(flowers_per_patch))
+    none => at
+  }
+
+  world.bees[id].begin(:flying_out)
+}
+
+pub fn land(edit world: World, id: BeeId) {
+  world.bees[id].begin(:feeding, world.dice.between(0.6, 1.5))
+}
+
+pub fn finish_feeding(edit world: World, id: BeeId) {
+  at = world.bees[id].goal
+  if not sip_nectar(edit world, id, at) {
+    give_up_on_spot(edit world, id)
+  } else if world.ledger.loads[id] < worthwhile_load {
+    fly_out(edit world, id, at)
+  } else {
+    head_home(edit world, id)
+  }
+}
+
+// Returns whether there was any. A flower leaves its perfume on the bees that it feeds.
+fn sip_nectar(edit world: World, id: BeeId, at: Vec2) -> Bool {
+  index = world.meadow.patch_at(at) else return false
+  flowerful = 2 + world.dice.below(4)
+  nectar = world.meadow.sip(index, min(flowerful, max_load - world.ledger.loads[id]))
+  if world.ledger.gather(id, nectar) == 0 { return false }
+
+  perfume = Scent.pure(world.meadow.patches[index].note)
+  edit bee = world.bees[id]
+  bee.scent = bee.scent.mix(perfume, 8 * percent)
+  (bee.cargo_scent, bee.lead) = (perfume, :ground(world.meadow.patches[index].at))
+  true
+}
+
+fn give_up_on_spot(edit world: World, id: BeeId) {
+  world.bees[id].setbacks += 1
+  world.bees[id].lead = none
+  if world.ledger.loads[id] == 0 and world.bees[id].setbacks < 2 {
+    scout(edit world, id)
+  } else {
+    head_home(edit world, id)
+  }
+}
+
+// The hives look alike, so now and then she makes for the one next door.
+pub fn head_home(edit world: World, id: BeeId) {
+  home = world.bees[id].home
+  world.bees[id].setbacks = 0
+  if world.bees[id].role == :forager and world.dice.chance(chance_of_getting_lost) {
+    world.bees[id].role = :lost
+    fly_to(edit world, id, next_door(edit world, home))
+  } else {
+    fly_to(edit world, id, home)
+  }
+}
+
+pub fn next_door(edit world: World, hive: HiveId) -> HiveId {
+  goes_left = hive == hive_count - 1 or (hive > 0 and world.dice.chance(0.5))
+  if goes_left { hive - 1 } else { hive + 1 }
+}
+
+pub fn fly_to(edit world: World, id: BeeId, hive: HiveId) {
+  world.bees[id].goal = layout.door(hive) + vec2(0, 105) + world.dice.within(50) * vec2(1, 0.3)
+  world.bees[id].begin(:flying_to(hive))
+}

@@ -1,0 +1,92 @@
+// The whole apiary, and the clock that moves it. foraging.stet has what a bee does in the meadow,
+// and customs.stet what happens to her at a hive.
+import ../rules/honey { BeeId, Ledger, bee_count, bees_per_hive, hive_count }
+import ./bee { Bee }
+import ./customs
+import ./dice { Dice }
+import ./door { Door }
+import ./foraging
+import ./hive { Hive }
+import ./meadow { Meadow }
+import ./records { Check, Tally }
+import ./weather { Weather }
+
+pub const ticks_a_second = 60
+pub const tick_seconds: F32 = 1.0 / 60.0
+pub const first_store = 1500
+
+const seconds_of_checks = 20
+
+// `checks` has the guards' latest decisions, with the oldest first.
+pub data World {
+  dice: Dice,
+  tick: Int = 0,
+  weather: Weather,
+  meadow: Meadow,
+  ledger: Ledger,
+  hives: List<Hive>,
+  doors: List<Door>,
+  bees: List<Bee>,
+  checks: List<Check> = [],
+  tallies: List<Tally>,
+}
+
+pub fn World.new(seed: Int) -> World {
+  var dice = Dice(seed), bees = List<Bee>()
+  hives = List.filled_by(hive_count, id => Hive(id))
+  for id in 0..bee_count {
+    home = id / bees_per_hive
+    bees.push(Bee(home, hives[home].smell(), edit dice))
+  }
+
+  meadow = Meadow(edit dice)
+  World {
+    dice,
+    weather: Weather(),
+    meadow,
+    ledger: Ledger(first_store),
+    hives,
+    doors: List.filled(hive_count, Door()),
+    bees,
+    tallies: List.filled(hive_count, Tally {}),
+  }
+}
+
+pub fn World.run(edit self, seconds: Int) {
+  for _ in 0..seconds * ticks_a_second { @step() }
+}
+
+pub fn World.step(edit self) {
+  @tick += 1
+  if @weather.step(tick_seconds) == :rain { @meadow.reseed(edit @dice) }
+  @meadow.step(tick_seconds, @weather.lushness)
+  for id in 0..hive_count { customs.work_door(edit self, id) }
+  for id in 0..bee_count { @step_bee(id) }
+  if @tick % ticks_a_second == 0 { @pass_second() }
+}
+
+fn World.step_bee(edit self, id: BeeId) {
+  @bees[id].move(tick_seconds)
+  (is_due, has_arrived) = (@bees[id].timer <= 0, @bees[id].has_arrived())
+  match @bees[id].activity {
+    :indoors(hive) if is_due => customs.come_out(edit self, id, hive)
+    :flying_out if has_arrived => foraging.land(edit self, id)
+    :feeding if is_due => foraging.finish_feeding(edit self, id)
+    :flying_to(hive) if has_arrived => customs.join_line(edit self, id, hive)
+    :walking_in(hive) if has_arrived => customs.go_in(edit self, id, hive)
+    :thrown_out(hive) if is_due => customs.try_again(edit self, id, hive)
+    else => {}
+  }
+}
+
+fn World.pass_second(edit self) {
+  for id in 0..hive_count {
+    @hives[id].pass_second()
+
+    // A colony with plenty raises more brood, and so eats more.
+    @ledger.eat(id, 7 + @ledger.stores[id] / 110)
+  }
+
+  oldest = @tick - seconds_of_checks * ticks_a_second
+  @checks.retain(check => check.tick > oldest)
+}
