@@ -47,7 +47,7 @@ pub fn Bee.new(home: HiveId, smell: Scent, edit dice: Dice) -> Bee {
   Bee {
     home,
     quirk: Note.all[dice.below(scent.note_count)],
-    quirk_amount: dice.below(14 * percent),
+    quirk_amount: dice.below(24 * percent),
     boldness: dice.between(0, 1),
     scent: smell,
     cargo_scent: smell,

@@ -8,9 +8,17 @@ import ./foraging
 import ./hive { Hive }
 import ./layout
 import ./records { Caller, Check }
+import ./robbing
 import ./world { World, tick_seconds }
 
+const hopeless_crowd = 42
+
+// Only a sister will wait behind any number of others.
 pub fn join_line(edit world: World, id: BeeId, hive: HiveId) {
+  if world.bees[id].home != hive and world.doors[hive].waiting() >= hopeless_crowd {
+    return turn_for_home(edit world, id)
+  }
+
   world.doors[hive].join(id)
   world.bees[id].begin(:queuing(hive))
 }
@@ -21,6 +29,17 @@ pub fn work_door(edit world: World, hive: HiveId) {
   }
 
   for (id, spot) in world.doors[hive].spots() { world.bees[id].goal = layout.door(hive) + spot }
+}
+
+// Bees who stand in line rub off on each other. So the longer the wait, the more a robber smells
+// like a sister, and the more a sister smells like a robber.
+pub fn jostle(edit world: World, hive: HiveId) {
+  line = world.doors[hive].line()
+  for place in 1..line.size {
+    (ahead, behind) = (world.bees[line[place - 1]].scent, world.bees[line[place]].scent)
+    world.bees[line[place - 1]].scent = ahead.mix(behind, 7 * percent)
+    world.bees[line[place]].scent = behind.mix(ahead, 7 * percent)
+  }
 }
 
 fn lets_in(hive: Hive, bee: Bee, cargo: Load) -> Bool {
@@ -71,7 +90,7 @@ table caller(is_home: Bool, role: Role) -> Caller {
 fn throw_out(edit world: World, id: BeeId, hive: HiveId) {
   slant = world.dice.between(0.1, 0.8)
   edit bee = world.bees[id]
-  bee.scent = bee.scent.mix(world.hives[hive].family, 12 * percent)
+  bee.scent = bee.scent.mix(world.hives[hive].family, 15 * percent)
   bee.velocity =
     direction(slant) * vec2(if bee.at.x < layout.door(hive).x { -290 } else { 290 }, 290)
   bee.setbacks += 1
@@ -81,13 +100,19 @@ fn throw_out(edit world: World, id: BeeId, hive: HiveId) {
 // A lost bee sees her mistake at once. A sister keeps trying, and may end up begging next door.
 pub fn try_again(edit world: World, id: BeeId, refused_at: HiveId) {
   home = world.bees[id].home
-  if refused_at == home and world.bees[id].setbacks % 3 == 0 {
+  if refused_at != home and world.bees[id].role == :robber and robbing.persists(world, id) {
+    foraging.fly_to(edit world, id, refused_at)
+  } else if refused_at == home and world.bees[id].setbacks % 3 == 0 {
     world.bees[id].role = :lost
     foraging.fly_to(edit world, id, foraging.next_door(edit world, home))
   } else {
-    world.bees[id].role = :forager
-    foraging.fly_to(edit world, id, home)
+    turn_for_home(edit world, id)
   }
+}
+
+fn turn_for_home(edit world: World, id: BeeId) {
+  world.bees[id].role = :forager
+  foraging.fly_to(edit world, id, world.bees[id].home)
 }
 
 pub fn go_in(edit world: World, id: BeeId, hive: HiveId) {
@@ -97,7 +122,9 @@ pub fn go_in(edit world: World, id: BeeId, hive: HiveId) {
     world.hives[hive].dance(lead)
   }
 
-  world.bees[id].begin(:indoors(hive), world.dice.between(2, 7))
+  // A robber is in a hurry, and a forager who found nothing is in none.
+  rest: F32 = if world.bees[id].role == :robber { 2.5 } else if drops == 0 { 11 } else { 6 }
+  world.bees[id].begin(:indoors(hive), rest * world.dice.between(0.5, 1.5))
 }
 
 // She has picked up the smell of the combs, whoever they belong to.
@@ -109,6 +136,12 @@ pub fn come_out(edit world: World, id: BeeId, hive: HiveId) {
     .mix(Scent.pure(bee.quirk), bee.quirk_amount)
   bee.at = layout.door(hive) + vec2(side * 70, -4)
   bee.velocity = vec2(side * 170, 40)
-  (bee.setbacks, bee.role) = (0, :forager)
-  foraging.set_out(edit world, id)
+  bee.setbacks = 0
+  if bee.role == :robber and bee.home != hive {
+    robbing.plunder(edit world, id, hive)
+    foraging.head_home(edit world, id)
+  } else {
+    bee.role = :forager
+    foraging.set_out(edit world, id)
+  }
 }

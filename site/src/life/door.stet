@@ -11,19 +11,21 @@ data Ticket { bee: BeeId, side: F32 }
 pub data Inspection { bee: BeeId, seconds_left: F32 }
 
 pub type Door {
-  line: List<Ticket> = [],
+  tickets: List<Ticket> = [],
   pub readonly posts: [Inspection?; guard_count] = [none; guard_count],
   last_side: F32 = 0,
 }
 
 pub fn Door.new() -> Door { Door {} }
 
-pub fn Door.waiting(self) -> Size { @line.size }
+pub fn Door.waiting(self) -> Size { @tickets.size }
+
+pub fn Door.line(self) -> List<BeeId> { @tickets.map(ticket => ticket.bee) }
 
 pub fn Door.join(edit self, bee: BeeId) {
   // Stepping by the golden ratio fills the crowd evenly.
   @last_side = fract(@last_side + 0.618034)
-  @line.push(Ticket { bee, side: @last_side * 2 - 1 })
+  @tickets.push(Ticket { bee, side: @last_side * 2 - 1 })
 }
 
 // Returns the bees whose inspection has just ended. Alert guards take longer over each one, which
@@ -38,9 +40,9 @@ pub fn Door.step(edit self, seconds: F32, alertness: Alertness) -> List<BeeId> {
       post = none
     }
 
-    if not @line.is_empty() {
-      seconds_left = mix(0.6, 1.05, F32(alertness) / F32(full_alert))
-      post = Inspection { bee: @line.remove(0).bee, seconds_left }
+    if not @tickets.is_empty() {
+      seconds_left = mix(0.52, 0.85, F32(alertness) / F32(full_alert))
+      post = Inspection { bee: @tickets.remove(0).bee, seconds_left }
     }
   }
 
@@ -59,7 +61,7 @@ pub fn Door.spots(self) -> List<(BeeId, Vec2)> {
     }
   }
 
-  for place, ticket in @line {
+  for place, ticket in @tickets {
     reach = (F32(place) + 3).sqrt() * 13
     around = direction(ticket.side * 1.4)
     spots.push((ticket.bee, vec2(around.y * (reach + 30), 48 + around.x * reach * 0.85)))

@@ -1,8 +1,8 @@
-// Lines up twenty bees, and returns those that have been inspected after three and a half seconds.
+// Lines up twenty bees, and returns those that have been inspected after three seconds.
 fn inspected_at(alertness: Alertness) -> List<BeeId> {
   var door = Door(), inspected = List<BeeId>()
   for bee in reverse 0..20 { door.join(bee) }
-  for _ in 0..210 { inspected += door.step(1.0 / 60.0, alertness) }
+  for _ in 0..180 { inspected += door.step(1.0 / 60.0, alertness) }
   inspected
 }
 

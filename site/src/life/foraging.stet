@@ -2,25 +2,34 @@
 import shading { Vec2, vec2 }
 import ../rules/honey { BeeId, HiveId, hive_count, max_load }
 import ../rules/scent { Scent, percent, whole }
+import ./hive { Lead }
 import ./layout
 import ./meadow { Patch, flowers_per_patch }
+import ./robbing
 import ./world { World }
 
 const worthwhile_load = 7
 const chance_of_getting_lost: F32 = 0.07
 
-// She goes back to what fed her last time, or follows a dance, or scouts for herself.
 pub fn set_out(edit world: World, id: BeeId) {
-  var lead = if world.dice.chance(0.6) { world.bees[id].lead } else { none }
-  if lead is none and world.dice.chance(0.55) {
-    lead = world.hives[world.bees[id].home].watch_dances(edit world.dice)
-  }
-
+  lead = choose_lead(edit world, id)
   world.bees[id].lead = none
   match lead {
     some(:ground(at)) => fly_out(edit world, id, at)
+    some(:hive(victim)) if robbing.is_worth_it(edit world) => robbing.raid(edit world, id, victim)
     else => scout(edit world, id)
   }
+}
+
+// She goes back to what fed her last time, or follows a dance, or has no lead and has to scout. A
+// robber's dance only draws those who have nothing better.
+fn choose_lead(edit world: World, id: BeeId) -> Lead? {
+  own = world.bees[id].lead
+  if own is not none and world.dice.chance(0.6) { return own }
+  if world.dice.chance(0.4) { return none }
+
+  danced = world.hives[world.bees[id].home].watch_dances(edit world.dice)
+  if danced is some(:hive(_)) and own is some(:ground(_)) { own } else { danced }
 }
 
 fn scout(edit world: World, id: BeeId) {
@@ -82,8 +91,12 @@ fn sip_nectar(edit world: World, id: BeeId, at: Vec2) -> Bool {
 fn give_up_on_spot(edit world: World, id: BeeId) {
   world.bees[id].setbacks += 1
   world.bees[id].lead = none
-  if world.ledger.loads[id] == 0 and world.bees[id].setbacks < 2 {
+  is_empty = world.ledger.loads[id] == 0
+  if is_empty and world.bees[id].setbacks < 2 {
     scout(edit world, id)
+  } else if is_empty and robbing.is_tempted(edit world, id) {
+    world.bees[id].setbacks = 0
+    robbing.try_nearest_hive(edit world, id)
   } else {
     head_home(edit world, id)
   }

@@ -2,7 +2,7 @@
 import shading { Vec2 }
 import ../rules/guard { Alertness, Arrival }
 import ../rules/honey { HiveId, Load, combs_per_hive, hive_count }
-import ../rules/scent { Scent, percent, whole }
+import ../rules/scent { Note, Scent, percent }
 import ./dice { Dice }
 
 pub const names: [Str; hive_count] = ["Alder", "Birch", "Cedar", "Damson", "Elder"]
@@ -15,7 +15,7 @@ pub type Lead = ground(Vec2) | hive(HiveId)
 data Dance { lead: Lead, seconds_left: Int = 8 }
 
 const dance_floor_size = 14
-const calming_a_second = 14
+const calming_a_second = 12
 
 // `family` is the smell that the guards remember, which trails behind that of the combs.
 // `least_alertness` is set by the viewer.
@@ -28,20 +28,16 @@ pub type Hive {
   dances: List<Dance> = [],
 }
 
-// Each queen smells mostly of one flower, so the families start out distinct.
+// Each queen smells a little of everything and strongly of one flower, so the families start out
+// distinct.
 pub fn Hive.new(id: HiveId) -> Hive {
-  queen = Scent.pure(scent.flowers[id])
-    .mix(Scent.pure(scent.flowers[(id + 2) % hive_count]), 30 * percent)
-    .mix(Scent.pure(:honey), 18 * percent)
+  everything = scent.average(Note.all.map(note => Scent.pure(note)))
+  queen = everything.mix(Scent.pure(scent.flowers[id]), 46 * percent)
   Hive { queen, combs: [queen; combs_per_hive], family: queen }
 }
 
 // The average of the combs, which is what a bee picks up indoors.
-pub fn Hive.smell(self) -> Scent {
-  var blend = @combs[0]
-  for comb in 1..combs_per_hive { blend = blend.mix(@combs[comb], whole / (comb + 1)) }
-  blend
-}
+pub fn Hive.smell(self) -> Scent { scent.average(@combs) }
 
 pub fn Hive.admits(self, arrival: Arrival) -> Bool { guard.admits(arrival, @family, @alertness) }
 
@@ -58,13 +54,13 @@ pub fn Hive.keep_alert(edit self, least: Alertness) {
 
 // Wax takes on the smell of whatever is stored in it, whether that was gathered or stolen.
 pub fn Hive.soak(edit self, comb: CombId, cargo: Scent, drops: Load) {
-  @combs[comb] = @combs[comb].mix(cargo, drops * percent / 5)
+  @combs[comb] = @combs[comb].mix(cargo, drops * percent / 8)
 }
 
 pub fn Hive.replace_comb(edit self, comb: CombId, wax: Scent) { @combs[comb] = wax }
 
 pub fn Hive.pass_second(edit self) {
-  for edit comb in @combs { comb = comb.mix(@queen, percent * 3 / 4) }
+  for edit comb in @combs { comb = comb.mix(@queen, percent) }
   @family = @family.mix(@smell(), 10 * percent)
   @alertness = max(@alertness - calming_a_second, @least_alertness)
 

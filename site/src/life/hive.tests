@@ -16,11 +16,11 @@ test "at first, a calm hive admits its own smell and no neighbor's" {
 test "a strange comb is a quarter of the smell, which the guards learn and the queen undoes" {
   var hive = Hive(0)
   hive.replace_comb(2, Scent.pure(:lavender))
-  expect (hive.smell().share(:lavender) - 25 * percent).abs() < 10
-  expect hive.family.share(:lavender) == 0
+  expect hive.smell().share(:lavender) / percent == 31  // A quarter, and 9% of the rest.
+  expect hive.family == hive.queen
 
   pass(edit hive, 20)
-  expect hive.family.share(:lavender) > 18 * percent
+  expect hive.family.share(:lavender) > 24 * percent
   pass(edit hive, 600)
   expect strangeness(hive.family, hive.queen) < percent
 }
@@ -29,7 +29,7 @@ test "guards calm down after a theft, but no further than the viewer allows" {
   var hive = Hive(0)
   hive.notice_theft()
   pass(edit hive, 1)
-  expect hive.alertness == 70
+  expect hive.alertness == 72
 
   hive.keep_alert(30)
   pass(edit hive, 60)

@@ -82,6 +82,7 @@ fn World.step_bee(edit self, id: BeeId) {
 fn World.pass_second(edit self) {
   for id in 0..hive_count {
     @hives[id].pass_second()
+    customs.jostle(edit self, id)
 
     // A colony with plenty raises more brood, and so eats more.
     @ledger.eat(id, 7 + @ledger.stores[id] / 110)

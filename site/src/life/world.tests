@@ -1,3 +1,4 @@
+import ../rules/guard
 import ./records { Caller }
 
 fn count_checks(world: World, caller: Caller, is_admitted: Bool) -> Int {
@@ -26,4 +27,81 @@ test "no bee gets stuck: each one is indoors again within 80 seconds" {
   }
 
   expect has_come_back.size == bee_count
+}
+
+fn robbers(world: World) -> Int { world.bees.count(bee => bee.role == :robber) }
+
+fn refused_sisters(world: World) -> Int { world.tallies.sum(tally => tally.sisters_refused) }
+
+test "a drought brings a wave of robbing, which costs sisters too, and the flowers end it" {
+  var world = World(each(1, 2, 3))
+  world.run(80)
+  expect robbers(world) < 5 and refused_sisters(world) < 15
+  expect world.doors.all(door => door.waiting() < 15)
+
+  world.run(60)
+  expect robbers(world) > 80 and world.tallies.sum(tally => tally.drops_lost) > 400
+  expect world.doors.any(door => door.waiting() > 30)
+  expect world.hives.any(hive => hive.alertness > 400)
+
+  world.run(105)
+  expect robbers(world) < 15 and refused_sisters(world) > 150
+}
+
+fn world_in_a_wave() -> World {
+  var world = World(4)
+  world.weather.begin(:drought)
+  world.run(50)
+  world
+}
+
+// This watches from outside, and doesn't rely on what the world says was stolen.
+test "with all the bees at work, each drop that leaves a hive is eaten or is in a robber's load" {
+  var world = world_in_a_wave(), stolen = 0
+  lost_before = world.tallies.sum(tally => tally.drops_lost)
+  for _ in 0..20 * ticks_a_second {
+    before = copy world
+    world.step()
+    var expected = copy before.ledger.stores.map(store => Int(store))
+    for id, bee in world.bees {
+      gained = world.ledger.loads[id] - before.ledger.loads[id]
+      if before.bees[id].activity is :walking_in(hive) { expected[hive] -= gained }
+      if before.bees[id].activity is :indoors(hive) and gained != 0 {
+        expect gained > 0 and bee.role == :robber and bee.home != hive
+        expect world.hives[hive].alertness > before.hives[hive].alertness
+        expected[hive] -= gained
+        stolen += gained
+      }
+    }
+
+    missing = List.filled_by(hive_count, hive => expected[hive] - world.ledger.stores[hive])
+    expect missing.all(drops => drops >= 0)
+    expect missing.sum() == world.ledger.eaten - before.ledger.eaten
+  }
+
+  expect stolen > 200
+  expect world.tallies.sum(tally => tally.drops_lost) == lost_before + stolen
+  expect world.tallies.sum(tally => tally.drops_looted) == lost_before + stolen
+}
+
+test "the only way into a hive is past a guard, who keeps to the rule" {
+  var world = world_in_a_wave(), decisions = 0
+  for _ in 0..20 * ticks_a_second {
+    before = copy world
+    world.step()
+    for id, bee in before.bees {
+      now = world.bees[id].activity
+      if now == bee.activity { continue }
+      if now is :indoors(hive) { expect bee.activity == :walking_in(hive) }
+      if now is :walking_in(hive) | :thrown_out(hive) {
+        expect bee.activity == :queuing(hive)
+        arrival = guard.Arrival { scent: bee.scent, cargo: before.ledger.loads[id] }
+        is_welcome = guard.admits(arrival, before.hives[hive].family, before.hives[hive].alertness)
+        expect is_welcome == (now is :walking_in(_))
+        decisions += 1
+      }
+    }
+  }
+
+  expect decisions > 400
 }

@@ -53,6 +53,14 @@ fn between(from: Share, to: Share, amount: Share) -> Share {
   (from * (whole - amount) + to * amount) / whole
 }
 
+pub fn average(scents: [Scent]) -> Scent {
+  require not scents.is_empty()
+
+  var blend = scents[0]
+  for index in 1..scents.size { blend = blend.mix(scents[index], whole / (index + 1)) }
+  blend
+}
+
 // How much of one scent would have to be replaced to turn it into the other.
 pub fn strangeness(a: Scent, b: Scent) -> Share {
   claim (result == 0) == (a == b)

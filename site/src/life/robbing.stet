@@ -1,0 +1,47 @@
+// How an honest forager turns robber, and what she does with her chance.
+import shading { saturate }
+import ../rules/honey { BeeId, HiveId }
+import ./foraging
+import ./layout
+import ./world { World, first_store }
+
+// A bee who has found nothing may try a neighbor's door instead. That's likelier if she's bold, and
+// if her own hive is running short.
+pub fn is_tempted(edit world: World, id: BeeId) -> Bool {
+  store = world.ledger.stores[world.bees[id].home]
+  hunger = saturate(1.2 - F32(store) / F32(first_store))
+  world.dice.chance(world.bees[id].boldness.powi(2) * (0.5 + hunger * 0.3))
+}
+
+// Flowers are safer than guards, so the more that are out, the fewer bees follow a robber's lead.
+pub fn is_worth_it(edit world: World) -> Bool {
+  world.dice.chance(1 - world.weather.lushness * 0.75)
+}
+
+pub fn try_nearest_hive(edit world: World, id: BeeId) {
+  home = world.bees[id].home
+  nearest = layout.nearest_hive(world.bees[id].at + world.dice.within(200))
+  raid(edit world, id, if nearest == home { foraging.next_door(edit world, home) } else { nearest })
+}
+
+pub fn raid(edit world: World, id: BeeId, victim: HiveId) {
+  world.bees[id].role = :robber
+  foraging.fly_to(edit world, id, victim)
+}
+
+// She takes the wax's smell home with its honey, and there it helps her sisters to pass as well.
+pub fn plunder(edit world: World, id: BeeId, victim: HiveId) {
+  drops = world.ledger.steal(id, victim)
+  if drops == 0 { return }
+
+  world.hives[victim].notice_theft()
+  world.tallies[victim].drops_lost += drops
+  world.tallies[world.bees[id].home].drops_looted += drops
+  world.bees[id].cargo_scent = world.hives[victim].smell()
+  world.bees[id].lead = :hive(victim)
+}
+
+// A bold robber tries the same door several times before she goes home with nothing.
+pub fn persists(world: World, id: BeeId) -> Bool {
+  F32(world.bees[id].setbacks) < 1 + world.bees[id].boldness * 3.5
+}
