@@ -1,6 +1,5 @@
 // The patches of flowers that the hives share.
 import shading { Vec2, saturate, vec2 }
-import ../rules/honey { hive_count }
 import ../rules/scent { Note }
 import ./dice { Dice }
 import ./layout
@@ -43,17 +42,23 @@ fn Patch.step(edit self, seconds: F32, lushness: F32) {
 // The patches are in order of age, with the oldest first.
 pub type Meadow { pub readonly patches: List<Patch> }
 
-// Each hive begins with its own flower nearby, and a second patch of it farther off.
-pub fn Meadow.new(edit dice: Dice) -> Meadow {
-  var patches = List<Patch>()
-  for hive in 0..hive_count {
-    near = layout.door(hive) + vec2(0, 235) + dice.within(30)
-    far = layout.door(hive) + vec2(if hive < 2 { 170 } else { -150 }, 400) + dice.within(20)
-    for at in [if hive == 2 { far + vec2(150, 25) } else { far }, near] {
-      patches.push(Patch { at, note: scent.flowers[hive], growth: 1, nectar: most_nectar })
-    }
-  }
+// Each hive begins with its own flower at its feet, and more of it in front of a neighbor.
+const first_patches: [(Note, Vec2); wild_patches] = [
+  (:poppy, vec2(170, 660)),
+  (:poppy, vec2(640, 815)),
+  (:sunflower, vec2(500, 645)),
+  (:sunflower, vec2(320, 805)),
+  (:cornflower, vec2(830, 660)),
+  (:cornflower, vec2(1150, 830)),
+  (:daisy, vec2(1190, 650)),
+  (:daisy, vec2(895, 820)),
+  (:lavender, vec2(1530, 665)),
+  (:lavender, vec2(1385, 795)),
+]
 
+pub fn Meadow.new(edit dice: Dice) -> Meadow {
+  var patches =
+    first_patches.map(((note, at)) => Patch { at, note, growth: 1, nectar: most_nectar })
   dice.shuffle(edit patches)
   Meadow { patches }
 }

@@ -52,6 +52,13 @@ pub fn World.new(seed: Int) -> World {
   }
 }
 
+// The world as a visitor finds it, with the bees already at work and the drought not far off.
+pub fn World.under_way() -> World {
+  var world = World(1)
+  world.run(45)
+  world
+}
+
 pub fn World.run(edit self, seconds: Int) {
   for _ in 0..seconds * ticks_a_second { @step() }
 }

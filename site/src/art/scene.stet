@@ -1,0 +1,27 @@
+// Draws a frame, from far to near.
+import browser
+import graphics { Frame }
+import shading { Camera2d, black }
+import ../life/world { World, tick_seconds, ticks_a_second }
+import ./backdrop
+import ./flowers
+import ./paint { Light }
+
+// The shaders' clock starts over each hour, before an F32 gets too coarse for a wingbeat.
+const ticks_on_the_clock = 3600 * ticks_a_second
+
+pub fn draw(canvas: HTMLCanvasElement, world: World, view: Camera2d) {
+  frame = Frame.new(canvas)
+  light = Light {
+    time: F32(world.tick % ticks_on_the_clock) * tick_seconds,
+    lushness: world.weather.lushness,
+    rainfall: world.weather.rainfall,
+    pixel: view.size.y / F32(frame.height),
+  }
+
+  frame.render_to_screen(black, (edit pass) => {
+    pass.camera = view
+    pass.fill(pixel => backdrop.color_at(pixel.position_2d(), light))
+    flowers.draw(edit pass, world.meadow, light)
+  })
+}

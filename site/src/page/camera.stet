@@ -1,0 +1,55 @@
+// The part of the world that the window shows.
+import shading { Camera2d, Vec2, vec2 }
+import ../life/layout { world_size }
+
+const most_scale: F32 = 5
+
+// `window` is in CSS pixels, and `zoom` is 1 when the whole world just fits in it.
+pub type Camera {
+  pub readonly window: Vec2 = world_size,
+  center: Vec2 = world_size / 2,
+  pub readonly zoom: F32 = 1,
+}
+
+pub fn Camera.new() -> Camera { Camera {} }
+
+fn Camera.fitting_scale(self) -> F32 { min(@window.x / world_size.x, @window.y / world_size.y) }
+
+// The number of CSS pixels for each of the world's units.
+pub fn Camera.scale(self) -> F32 { @fitting_scale() * @zoom }
+
+pub fn Camera.view(self) -> Camera2d {
+  size = @window / @scale()
+  Camera2d { top_left: @center - size / 2, size }
+}
+
+pub fn Camera.to_world(self, pixel: Vec2) -> Vec2 { @view().top_left + pixel / @scale() }
+
+pub fn Camera.to_window(self, at: Vec2) -> Vec2 { (at - @view().top_left) * @scale() }
+
+// A tall window would make specks of the bees, so it begins zoomed in on the middle hives.
+pub fn Camera.resize(edit self, window: Vec2) {
+  was_tall = @window.y > @window.x
+  @window = window.max(vec2(1, 1))
+  if was_tall != (@window.y > @window.x) {
+    @zoom = if was_tall { 1 } else { @window.y / (world_size.y * 1.25) / @fitting_scale() }
+  }
+
+  @keep_in_bounds()
+}
+
+// Drags the world by `shift` pixels, and zooms so that what's under `pixel` stays there.
+pub fn Camera.move(edit self, pixel: Vec2, shift: Vec2, zoom_by: F32) {
+  held = @to_world(pixel - shift)
+  @zoom *= zoom_by
+  @keep_in_bounds()
+  @center += held - @to_world(pixel)
+  @keep_in_bounds()
+}
+
+fn Camera.keep_in_bounds(edit self) {
+  @zoom = max(min(@zoom, most_scale / @fitting_scale()), 1)
+  middle = world_size / 2
+  slack = (middle - @view().size / 2).max(Vec2.zero())
+  @center = @center.max(middle - slack).min(middle + slack)
+}

@@ -1,0 +1,27 @@
+fn camera_in(width: F32, height: F32) -> Camera {
+  var camera = Camera()
+  camera.resize(vec2(width, height))
+  camera
+}
+
+test "a wide window shows the whole world, in its middle" {
+  camera = camera_in(1000, 490)
+  expect camera.to_window(Vec2.zero()) == vec2(75, 0)
+  expect camera.to_world(vec2(925, 490)) == world_size
+}
+
+test "a phone begins close enough to see the bees" { expect camera_in(390, 800).scale() > 0.6 }
+
+test "zooming keeps what's under the pointer there" {
+  var camera = camera_in(850, 490)
+  camera.move(vec2(200, 100), Vec2.zero(), 2)
+  expect camera.scale() == 1 and camera.to_world(vec2(200, 100)) == vec2(400, 200)
+}
+
+test "the world can't be dragged or zoomed out of sight" {
+  var camera = camera_in(850, 490)
+  camera.move(vec2(0, 0), vec2(9000, 9000), 1000)
+  expect camera.scale() == most_scale and camera.view().top_left == Vec2.zero()
+  camera.move(vec2(0, 0), Vec2.zero(), 0.001)
+  expect camera.view().size == world_size
+}
