@@ -2,7 +2,7 @@
 import shading { Rgb, Vec2, fract, mix, noise, saturate, sin, smoothstep, srgb, vec2 }
 import ./paint { Brush, Light, cell_random, disk }
 
-const hedge_foot: F32 = 318
+const hedge_foot: F32 = 271
 
 const high_sky = srgb(0x6db4e3)
 const low_sky = srgb(0xdff0e6)
@@ -31,7 +31,7 @@ pub fn color_at(at: Vec2, light: Light) -> Rgb {
 
 fn paint_sky(edit brush: Brush, at: Vec2, light: Light) {
   horizon = hot_sky.mix(low_sky, light.lushness)
-  brush.wash(high_sky.mix(horizon, smoothstep(-200 - (1 - light.lushness) * 200, 190, at.y)), 1)
+  brush.wash(high_sky.mix(horizon, smoothstep(-120 - (1 - light.lushness) * 300, 170, at.y)), 1)
 
   drifted = vec2(at.x * 0.0035 - light.time * 0.012, at.y * 0.016)
   puffs = noise(drifted) * 0.62 + noise(drifted * 2.7) * 0.26 + noise(drifted * 7) * 0.12
@@ -41,9 +41,9 @@ fn paint_sky(edit brush: Brush, at: Vec2, light: Light) {
 }
 
 fn paint_hills(edit brush: Brush, at: Vec2, light: Light) {
-  far = 150 + sin(at.x * 0.004 + 1) * 26 + sin(at.x * 0.011) * 9
+  far = 112 + sin(at.x * 0.004 + 1) * 26 + sin(at.x * 0.011) * 9
   brush.fill(far - at.y, hot_sky.mix(far_hill, 0.55 + light.lushness * 0.45))
-  near = 196 + sin(at.x * 0.0052 + 4) * 24
+  near = 154 + sin(at.x * 0.0052 + 4) * 24
   field = straw.mix(lush_grass, light.lushness).mix(low_sky, 0.16)
   brush.fill(near - at.y, field * (1 + sin(at.x * 0.05 + (at.y - near) * 0.2) * 0.05))
 }
@@ -57,7 +57,7 @@ fn paint_bushes(edit brush: Brush, at: Vec2, row: F32, light: Light) {
     column = (at.x / spacing - 0.5).floor() + F32(side)
     chance = cell_random(vec2(column, row))
     radius = spacing * (0.56 + chance.x * 0.3)
-    from_center = at - vec2((column + 0.5) * spacing, 292 + row * 18 + chance.y * 22)
+    from_center = at - vec2((column + 0.5) * spacing, hedge_foot - 26 + row * 18 + chance.y * 22)
     sunlit = saturate(0.2 - (from_center.y + from_center.x * 0.4) / radius + (rustle - 0.5) * 0.6)
     brush.fill(
       disk(from_center, radius) + rustle * 8,

@@ -4,7 +4,9 @@ import graphics { Frame }
 import shading { Camera2d, black }
 import ../life/world { World, tick_seconds, ticks_a_second }
 import ./backdrop
+import ./combs
 import ./flowers
+import ./hives
 import ./paint { Light }
 
 // The shaders' clock starts over each hour, before an F32 gets too coarse for a wingbeat.
@@ -22,6 +24,8 @@ pub fn draw(canvas: HTMLCanvasElement, world: World, view: Camera2d) {
   frame.render_to_screen(black, (edit pass) => {
     pass.camera = view
     pass.fill(pixel => backdrop.color_at(pixel.position_2d(), light))
+    hives.draw(edit pass, world, light)
+    combs.draw(edit pass, world, light)
     flowers.draw(edit pass, world.meadow, light)
   })
 }

@@ -5,12 +5,12 @@ import ../rules/honey { HiveId, combs_per_hive, hive_count }
 pub const world_size = vec2(1700, 980)
 
 // Flowers grow, and honey can be spilled, anywhere below this line.
-pub const meadow_top: F32 = 530
+pub const meadow_top: F32 = 500
 
 pub const comb_size = vec2(46, 100)
 
 // A hive is measured from the middle of its doorsill.
-pub fn door(hive: HiveId) -> Vec2 { vec2(210 + 320 * F32(hive), 405) }
+pub fn door(hive: HiveId) -> Vec2 { vec2(210 + 320 * F32(hive), 358) }
 
 pub fn comb_center(hive: HiveId, comb: Int) -> Vec2 {
   door(hive) + vec2((F32(comb) - 1.5) * (comb_size.x + 3), -126)
