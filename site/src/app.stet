@@ -9,6 +9,11 @@ view Page() {
       aria-label="Five beehives in a row, with a meadow in front of them."
       on.mount={stage.show_on(element)}
     ></canvas>
+    <div class="toolbar">
+      <button on.click={stage.toggle_pause()}>
+        if stage.is_paused { "Play" } else { "Pause" }
+      </button>
+    </div>
     if stage.has_gpu == false {
       <p class="alert no-gpu">"This page needs WebGPU to draw the bees."</p>
     }

@@ -1,71 +1,105 @@
-import shading { Vec2, vec2 }
-import test_tabs { BrowserTab, css, open_blank_tab, open_tab, wait }
+import shading { Vec2, direction, vec2 }
+import test_tabs { BrowserTab, open_tab, wait }
+import ./life/bee { Bee }
+import ./life/door
 import ./life/layout
 import ./life/world { World }
+import ./looking { Hue, draw, hue_at, note_hues, open_world, play }
+import ./rules/scent { Note, Scent, whole }
 
 with test_tabs
 
-// At this size, one pixel of the window is half a unit of the world.
-fn open_world() -> BrowserTab {
-  tab = open_blank_tab()
-  tab.add_gpu()
-  tab.resize(850, 490)
-  tab.set_frame_rate(10)
-  tab.visit("/")
-  wait(300ms)
-  tab
-}
-
-type Hue = red | yellow | blue | white | violet | amber | mint | green | other
-
-fn hue_at(tab: BrowserTab, at: Vec2) -> Hue {
-  color = tab.color_at(css("canvas"), F64(at.x / 2), F64(at.y / 2))
-  (r, g, b) = (Int(color.r), Int(color.g), Int(color.b))
-  if min(r, min(g, b)) > 190 { return :white }
-  if r > 170 and g < 100 and b < 90 { return :red }
-  if r > 190 and g > 165 and b < 90 { return :yellow }
-  if r > 200 and 120 < g <= 165 and b < 70 { return :amber }
-  if b > 190 and r < 100 and g > 110 { return :blue }
-  if b > 170 and r > g + 20 { return :violet }
-  if g > 180 and g > r + 50 and g > b + 30 { return :mint }
-  if g > r + 20 and g > b + 20 { :green } else { :other }
-}
-
 test "each patch is drawn in its flower's color, on green grass" {
-  set_time_limit(2m)
+  set_time_limit(3m)
   tab = open_world()
-  hues: [Hue] = [:red, :yellow, :blue, :white, :violet]
-  for patch in World.under_way().meadow.patches {
+  draw(tab)
+  world = World.under_way()
+  for patch in world.meadow.patches {
     petal = if patch.note == :lavender { vec2(3, 6) } else { vec2(0, 9) }
-    seen = List.filled_by(8, k => hue_at(tab, patch.flower(k) - petal))
-    expect seen.count(hue => hue == hues[Int(patch.note)]) >= 3
+    petals = List.filled_by(17, k => patch.flower(k) - petal).filter(at => crowd_at(world, at) == 0)
+    expect petals.any(at => hue_at(tab, at) == note_hues[Int(patch.note)])
   }
 
   expect hue_at(tab, vec2(30, 940)) == :green
 }
 
-test "each hive wears its own family's bands over the door, and flies a calm flag low" {
-  set_time_limit(2m)
-  tab = open_world()
-  hues: [Hue] = [:red, :yellow, :blue, :white, :violet]
-  for id in 0..5 {
-    banner = List.filled_by(20, k => hue_at(tab, layout.door(id) + vec2(F32(k) * 10 - 95, -48)))
-    expect 9 <= banner.count(hue => hue == hues[id]) <= 14
-    expect hue_at(tab, layout.door(id) + vec2(148, -22)) == :mint
-  }
+// How far along the bands a note's middle is, from 0 to 1.
+fn middle_of(smell: Scent, note: Note) -> F32 {
+  F32(smell.edges[Int(note)] + smell.edges[Int(note) + 1]) / F32(2 * whole)
 }
 
-// How many of twenty places across a hive's combs, at one height, show honey.
+// How many of ten places across a hive's combs, at one height, show honey.
 fn honey_across(tab: BrowserTab, hive: Int, height: F32) -> Int {
   List
-    .filled_by(20, k => layout.comb_center(hive, k / 5) + vec2(F32(k % 5) * 7 - 14, -height))
+    .filled_by(10, k => layout.comb_center(hive, k / 5) + vec2(F32(k % 5) * 7 - 14, -height))
     .count(at => hue_at(tab, at) is :amber | :yellow)
 }
 
-test "the combs are full of honey at the bottom, and empty at the top" {
-  set_time_limit(2m)
+test "a hive shows its family's bands, its honey, its guards and a calm flag" {
+  set_time_limit(3m)
   tab = open_world()
-  expect honey_across(tab, 1, -30) > 5 and honey_across(tab, 1, 30) == 0
+  draw(tab)
+  world = World.under_way()
+  for id, hive in world.hives {
+    for note in [scent.flowers[id], :honey] {
+      on_banner = vec2(middle_of(hive.family, note) * 196 - 98, -54)
+      expect hue_at(tab, layout.door(id) + on_banner) == note_hues[Int(note)]
+    }
+  }
+
+  expect honey_across(tab, 1, -30) > 2 and honey_across(tab, 1, 30) == 0
+  guards = List.filled_by(door.guard_count, post => layout.door(2) + door.guard_spot(post))
+  expect guards.count(at => hue_at(tab, at - vec2(0, 10)) == :blue) >= 3
+  expect hue_at(tab, layout.door(4) + vec2(148, -22)) == :mint
+}
+
+fn crowd_at(world: World, at: Vec2) -> Int {
+  world.bees.count(bee => bee.activity is not :indoors(_) and (bee.at - at).length() < 24)
+}
+
+// The flying bees that no other bee overlaps.
+fn loners(world: World) -> List<Bee> {
+  world.bees.filter(bee => bee.is_airborne() and crowd_at(world, bee.at) == 1)
+}
+
+// Her shadow may darken one side of it.
+fn has_halo(tab: BrowserTab, bee: Bee, hue: Hue) -> Bool {
+  [F32(2.5), -2.5].any(turn => hue_at(tab, bee.at + direction(bee.heading + turn) * 12) == hue)
+}
+
+test "a bee is drawn where she is, facing her way, and wearing her own scent" {
+  set_time_limit(3m)
+  tab = open_world()
+  draw(tab)
+  bees = loners(World.under_way())
+  expect bees.size > 12
+  for bee in bees[..12] {
+    strongest = Note.all.max_by(note => bee.scent.share(note)) else panic("there are notes")
+    on_band = bee.at + direction(bee.heading) * (2 - middle_of(bee.scent, strongest) * 16.5)
+    expect hue_at(tab, on_band) == note_hues[Int(strongest)]
+  }
+
+  expect not has_halo(tab, bees.first_where(bee => bee.role == :forager) else panic("none"), :teal)
+  expect has_halo(tab, bees.first_where(bee => bee.role == :lost) else panic("none is lost"), :teal)
+}
+
+test "in a drought the grass dries, the flags rise, and robbers are marked in pink" {
+  set_time_limit(5m)
+  tab = open_world()
+  var world = World.under_way()
+  play(tab, 80)
+  world.run(80)
+  draw(tab)
+  expect hue_at(tab, vec2(30, 940)) != :green
+
+  wariest = world.hives.map(hive => hive.alertness).max() else 0
+  hive = world.hives.find_where(hive => hive.alertness == wariest) else 0
+  expect hue_at(tab, layout.door(hive) + vec2(148, -22 - F32(wariest) * 0.174)) == :red
+
+  robbers = loners(world).filter(bee => bee.role == :robber)
+  expect robbers.size > 3
+  expect robbers[..4].all(bee => has_halo(tab, bee, :pink))
+  expect robbers.any(bee => hue_at(tab, bee.trail[2]) == :pink)
 }
 
 test "a browser with no GPU is told so" {

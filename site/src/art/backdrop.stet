@@ -9,8 +9,8 @@ const low_sky = srgb(0xdff0e6)
 const hot_sky = srgb(0xffd9a0)
 const lush_grass = srgb(0x4c8a3c)
 const deep_grass = srgb(0x2a6238)
-const straw = srgb(0xa88b48)
-const dust = srgb(0x7a6136)
+const straw = srgb(0xbd9a4c)
+const dust = srgb(0x86602f)
 const far_hill = srgb(0x8fbfae)
 const leaves = srgb(0x255a3c)
 const dry_leaves = srgb(0x56602e)

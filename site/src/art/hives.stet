@@ -11,7 +11,7 @@ import ./bands { Bands }
 import ./paint { Brush, Light, box, cream, disk, ink, note_colors, stroke }
 
 const whitewash = srgb(0xf0e4c6)
-const timber = srgb(0xc89a62)
+const timber = srgb(0xa88a68)
 const dark_timber = srgb(0x6b4526)
 const calm = srgb(0x6fdc8c)
 const wary = srgb(0xffc53d)

@@ -4,10 +4,12 @@ import graphics { Frame }
 import shading { Camera2d, black }
 import ../life/world { World, tick_seconds, ticks_a_second }
 import ./backdrop
+import ./bees
 import ./combs
 import ./flowers
 import ./hives
 import ./paint { Light }
+import ./trails
 
 // The shaders' clock starts over each hour, before an F32 gets too coarse for a wingbeat.
 const ticks_on_the_clock = 3600 * ticks_a_second
@@ -27,5 +29,8 @@ pub fn draw(canvas: HTMLCanvasElement, world: World, view: Camera2d) {
     hives.draw(edit pass, world, light)
     combs.draw(edit pass, world, light)
     flowers.draw(edit pass, world.meadow, light)
+    trails.draw(edit pass, world)
+    bees.draw_grounded(edit pass, world, light)
+    bees.draw_airborne(edit pass, world, light)
   })
 }

@@ -1,6 +1,6 @@
 // One bee: what she smells of, what she's doing, and how she moves.
 import math { pi, tau }
-import shading { Vec2, direction, modulo, saturate, sin }
+import shading { Vec2, direction, modulo, saturate, sin, vec2 }
 import ../rules/honey { HiveId }
 import ../rules/scent { Note, Scent, Share, percent }
 import ./dice { Dice }
@@ -21,7 +21,8 @@ pub type Activity =
 
 // `home` is where she was born. `quirk` is a note of her own, which is why no two sisters smell
 // quite alike. `timer` counts down the seconds of an activity that takes a set time. `setbacks`
-// counts the empty flowers and the refusals since she last left a hive.
+// counts the empty flowers and the refusals since she last left a hive. `trail` has her latest
+// places, with the newest first.
 pub data Bee {
   home: HiveId,
   quirk: Note,
@@ -39,7 +40,10 @@ pub data Bee {
   velocity: Vec2 = Vec2.zero(),
   heading: F32 = 0,
   wobble: F32,
+  trail: [Vec2; trail_length],
 }
+
+pub const trail_length = 12
 
 const flying_speed: F32 = 135
 
@@ -56,11 +60,21 @@ pub fn Bee.new(home: HiveId, smell: Scent, edit dice: Dice) -> Bee {
     at: layout.door(home),
     goal: layout.door(home),
     wobble: dice.between(0, tau),
+    trail: [layout.door(home); trail_length],
   }
 }
 
 pub fn Bee.begin(edit self, activity: Activity, seconds: F32 = 0) {
   (@activity, @timer) = (activity, seconds)
+}
+
+pub fn Bee.take_off(edit self, from: Vec2, velocity: Vec2) {
+  (@at, @velocity, @heading) = (from, velocity, angle_of(velocity))
+  @trail = [from; trail_length]
+}
+
+pub fn Bee.extend_trail(edit self) {
+  for point in reverse 1..trail_length { @trail[point] = @trail[point - 1] }
 }
 
 pub fn Bee.is_airborne(self) -> Bool { @activity is :flying_out | :flying_to(_) | :thrown_out(_) }
@@ -72,21 +86,27 @@ pub fn Bee.move(edit self, seconds: F32) {
   @timer -= seconds
   match @activity {
     :indoors(_) => return
-    :flying_out | :flying_to(_) => @fly(seconds)
+    :flying_out => @fly(seconds, @goal)
+    :flying_to(_) => @fly(seconds, @approach())
     :feeding => @walk(seconds, @heading + sin(@wobble))
     :queuing(hive) | :walking_in(hive) => @walk(seconds, angle_of(layout.door(hive) - @at))
     :thrown_out(_) => @tumble(seconds)
   }
 
   @at += @velocity * seconds
+  @trail[0] = @at
   @wobble = modulo(@wobble + seconds * (2 + @boldness * 2), tau)
 }
 
+// A door is approached from the front, so a flight from one hive to another swings out over the
+// meadow, where the viewer can see it.
+fn Bee.approach(self) -> Vec2 { @goal + vec2(0, min((@goal.x - @at.x).abs() * 1.1, 330)) }
+
 // Every bee veers the same way, so the traffic out and the traffic home form two separate streams.
-fn Bee.fly(edit self, seconds: F32) {
-  ahead = @goal - @at
-  remoteness = saturate(ahead.length() / 260)
-  veer = direction(remoteness * (0.38 + sin(@wobble) * 0.3))
+fn Bee.fly(edit self, seconds: F32, aim: Vec2) {
+  ahead = aim - @at
+  remoteness = saturate((@goal - @at).length() / 220)
+  veer = direction(remoteness * (0.2 + sin(@wobble) * 0.3))
   speed = flying_speed * (0.5 + remoteness * 0.6 + @boldness * 0.2)
   wanted = ahead.normalize_or_zero().rotate(veer) * speed
   @velocity = @velocity.mix(wanted, seconds * (9 - remoteness * 6))

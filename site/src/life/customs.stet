@@ -88,7 +88,7 @@ table caller(is_home: Bool, role: Role) -> Caller {
 
 // The scuffle rubs a little of the guards' smell on her, so it pays anyone to try again.
 fn throw_out(edit world: World, id: BeeId, hive: HiveId) {
-  slant = world.dice.between(0.1, 0.8)
+  slant = world.dice.between(0.35, 1.1)
   edit bee = world.bees[id]
   bee.scent = bee.scent.mix(world.hives[hive].family, 15 * percent)
   bee.velocity =
@@ -134,8 +134,7 @@ pub fn come_out(edit world: World, id: BeeId, hive: HiveId) {
   bee.scent = bee.scent
     .mix(world.hives[hive].smell(), if bee.home == hive { 75 * percent } else { 35 * percent })
     .mix(Scent.pure(bee.quirk), bee.quirk_amount)
-  bee.at = layout.door(hive) + vec2(side * 70, -4)
-  bee.velocity = vec2(side * 170, 40)
+  bee.take_off(layout.door(hive) + vec2(side * 70, -8), vec2(side * 170, 40))
   bee.setbacks = 0
   if bee.role == :robber and bee.home != hive {
     robbing.plunder(edit world, id, hive)

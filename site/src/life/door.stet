@@ -62,9 +62,9 @@ pub fn Door.spots(self) -> List<(BeeId, Vec2)> {
   }
 
   for place, ticket in @tickets {
-    reach = (F32(place) + 3).sqrt() * 13
+    reach = (F32(place) + 3).sqrt() * 15
     around = direction(ticket.side * 1.4)
-    spots.push((ticket.bee, vec2(around.y * (reach + 30), 48 + around.x * reach * 0.85)))
+    spots.push((ticket.bee, vec2(around.y * (reach + 30), 48 + around.x * reach * 0.9)))
   }
 
   spots

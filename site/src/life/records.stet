@@ -3,10 +3,10 @@ import shading { Vec2 }
 import ../rules/honey { HiveId, Load }
 import ../rules/scent { Share }
 
-pub table Caller | label: Str       | color: Literal {
-  sister         | "Sisters"        | "#ffe9a8"
-  neighbor       | "Lost neighbors" | "#5fe3e0"
-  robber         | "Robbers"        | "#ff5470"
+pub table Caller | label: Str       | hex: u32 | color: Literal {
+  sister         | "Sisters"        | 0xffe9a8 | "#ffe9a8"
+  neighbor       | "Lost neighbors" | 0x3ff0e0 | "#3ff0e0"
+  robber         | "Robbers"        | 0xff2e7e | "#ff2e7e"
 }
 
 // One decision by a guard.

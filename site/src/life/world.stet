@@ -73,6 +73,7 @@ pub fn World.step(edit self) {
 }
 
 fn World.step_bee(edit self, id: BeeId) {
+  if @tick % 8 == 0 { @bees[id].extend_trail() }
   @bees[id].move(tick_seconds)
   (is_due, has_arrived) = (@bees[id].timer <= 0, @bees[id].has_arrived())
   match @bees[id].activity {

@@ -10,9 +10,14 @@ import ./camera { Camera }
 pub var has_gpu: Bool? = none
 pub var camera = Camera()
 
+// Someone who has asked for less motion finds the world standing still.
+pub var is_paused = Window.matches_media("(prefers-reduced-motion: reduce)")
+
 var screen: HTMLCanvasElement? = none
 
 pub fn show_on(canvas: HTMLCanvasElement) { @screen = canvas }
+
+pub fn toggle_pause() { @is_paused = not @is_paused }
 
 // A browser may take its GPU away, as after a long sleep, and then have none for a while.
 task find_gpu {
@@ -37,7 +42,8 @@ task play {
     now = await Window.next_frame()
 
     // A hidden tab gets no frames, so the gap is limited.
-    ticks_due += min(now - last_frame, 100.0) / 1000.0 * F64(ticks_a_second)
+    seconds = if @is_paused { 0.0 } else { min(now - last_frame, 100.0) / 1000.0 }
+    ticks_due += seconds * F64(ticks_a_second)
     last_frame = now
     while ticks_due >= 1.0 {
       world.step()

@@ -1,0 +1,49 @@
+// Helpers for the tests that look at the page. The world is the same on every visit, so a test can
+// run a twin of it to learn where things should be drawn.
+import shading { Vec2 }
+import test_tabs { BrowserTab, css, open_blank_tab, wait }
+
+// The page opens paused, at a size where a pixel of the window is a unit of the world.
+pub fn open_world() -> BrowserTab {
+  tab = open_blank_tab()
+  tab.add_gpu()
+  tab.set_reduced_motion(true)
+  tab.resize(1700, 980)
+  tab.set_frame_rate(10)
+  tab.set_gpu_drawing(false)
+  tab.visit("/")
+  wait(300ms)
+  tab
+}
+
+pub fn play(tab: BrowserTab, seconds: Int) {
+  tab.click("Play")
+  wait(1s * seconds)
+  tab.click("Pause")
+}
+
+// Drawing is slow without a real GPU, so it's only turned on for this.
+pub fn draw(tab: BrowserTab) {
+  tab.set_gpu_drawing(true)
+  wait(100ms)
+}
+
+pub type Hue = red | yellow | blue | white | violet | amber | pink | teal | mint | green | other
+
+// The hue of each note, in the notes' order.
+pub const note_hues: [Hue; 6] = [:red, :yellow, :blue, :white, :violet, :amber]
+
+pub fn hue_at(tab: BrowserTab, at: Vec2) -> Hue {
+  color = tab.color_at(css("canvas"), F64(at.x), F64(at.y))
+  (r, g, b) = (Int(color.r), Int(color.g), Int(color.b))
+  if min(r, min(g, b)) > 190 { return :white }
+  if r > 170 and g < 100 and b < 90 { return :red }
+  if r > 190 and g < 110 and b < 160 { return :pink }
+  if r > 190 and g > 175 and b < 90 { return :yellow }
+  if r > 200 and g > 120 and b < 70 { return :amber }
+  if r < 140 and g > 190 and b > 170 { return :teal }
+  if r < 100 and g > 110 and b > 190 { return :blue }
+  if b > 170 and r > g + 20 { return :violet }
+  if g > 180 and g > r + 50 and g > b + 30 { return :mint }
+  if g > r + 20 and g > b + 20 { :green } else { :other }
+}
