@@ -24,7 +24,7 @@ pub fn draw(edit pass: RenderPass, world: World, light: Light) {
     for comb in 0..combs_per_hive {
       combs.push(Comb {
         center: layout.comb_center(hive, comb),
-        smell: Bands.of(world.hives[hive].combs[comb]),
+        smell: Bands.of(world.hives[hive].combs[comb].smell),
         fullness: F32(world.ledger.stores[hive]) / brimming,
       })
     }

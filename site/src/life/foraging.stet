@@ -1,11 +1,12 @@
 // What a bee does between leaving one door and reaching the next.
 import shading { Vec2, vec2 }
-import ../rules/honey { BeeId, HiveId, hive_count, max_load }
+import ../rules/honey { BeeId, HiveId, PuddleId, bee_count, hive_count, max_load }
 import ../rules/scent { Scent, percent, whole }
 import ./hive { Lead }
 import ./layout
 import ./meadow { Patch, flowers_per_patch }
 import ./robbing
+import ./spills
 import ./world { World }
 
 const worthwhile_load = 7
@@ -25,18 +26,40 @@ pub fn set_out(edit world: World, id: BeeId) {
 // robber's dance only draws those who have nothing better.
 fn choose_lead(edit world: World, id: BeeId) -> Lead? {
   own = world.bees[id].lead
-  if own is not none and world.dice.chance(0.6) { return own }
+  if own is not none and world.dice.chance(loyalty(world, own)) { return own }
   if world.dice.chance(0.4) { return none }
 
   danced = world.hives[world.bees[id].home].watch_dances(edit world.dice)
   if danced is some(:hive(_)) and own is some(:ground(_)) { own } else { danced }
 }
 
+// Few bees give up a patch that has been watered.
+fn loyalty(world: World, lead: Lead?) -> F32 {
+  if lead is some(:ground(at)) and world.meadow.patch_at(at) is some(index) {
+    if world.meadow.patches[index].water > 0 { return 0.93 }
+  }
+
+  0.6
+}
+
+// Something new and sweet turns the heads of some of the bees who are foraging nearby.
+pub fn lure(edit world: World, at: Vec2) {
+  for id in 0..bee_count {
+    is_foraging = world.bees[id].activity is :flying_out | :feeding
+    is_near = (world.bees[id].at - at).length() < 340
+    if is_foraging and is_near and world.dice.chance(0.45) { fly_out(edit world, id, at) }
+  }
+}
+
 fn scout(edit world: World, id: BeeId) {
   (from, smell) = (world.bees[id].at, world.bees[id].scent)
-  appeals = world.meadow.patches.map(patch => appeal(patch, from, smell))
-  at = match world.dice.weighted(appeals) {
-    some(index) => world.meadow.patches[index].at
+  var choices = world.meadow.patches.map(patch => (patch.at, appeal(patch, from, smell)))
+  for puddle in world.puddles {
+    choices.push((puddle.at, puddle.stain / spills.stain_seconds * 2.5))
+  }
+
+  at = match world.dice.weighted(choices.map(choice => choice.1)) {
+    some(index) => choices[index].0
     none => vec2(from.x, 720) + world.dice.within(170)
   }
 
@@ -51,24 +74,39 @@ fn appeal(patch: Patch, from: Vec2, smell: Scent) -> F32 {
 }
 
 fn fly_out(edit world: World, id: BeeId, at: Vec2) {
-  world.bees[id].goal = match world.meadow.patch_at(at) {
-    some(index) => world.meadow.patches[index].flower(world.dice.below(flowers_per_patch))
-    none => at
-  }
-
+  world.bees[id].goal = landing_spot(edit world, at)
   world.bees[id].begin(:flying_out)
 }
 
+fn landing_spot(edit world: World, at: Vec2) -> Vec2 {
+  if spills.puddle_at(world, at) is some(puddle) { return spills.landing_spot(edit world, puddle) }
+  index = world.meadow.patch_at(at) else return at + world.dice.within(40)
+  world.meadow.patches[index].flower(world.dice.below(flowers_per_patch))
+}
+
 pub fn land(edit world: World, id: BeeId) {
-  world.bees[id].begin(:feeding, world.dice.between(0.6, 1.5))
+  is_honey = spills.puddle_at(world, world.bees[id].goal) is not none
+  world.bees[id].begin(:feeding, world.dice.between(0.6, 1.5) * (if is_honey { 3.5 } else { 1 }))
 }
 
 pub fn finish_feeding(edit world: World, id: BeeId) {
   at = world.bees[id].goal
-  if not sip_nectar(edit world, id, at) {
+  if spills.puddle_at(world, at) is some(puddle) {
+    finish_drinking(edit world, id, puddle)
+  } else if not sip_nectar(edit world, id, at) {
     give_up_on_spot(edit world, id)
   } else if world.ledger.loads[id] < worthwhile_load {
     fly_out(edit world, id, at)
+  } else {
+    head_home(edit world, id)
+  }
+}
+
+// A bee who was promised honey and finds only its smell will look for it in the nearest hive.
+fn finish_drinking(edit world: World, id: BeeId, puddle: PuddleId) {
+  spills.drink(edit world, id, puddle)
+  if world.ledger.loads[id] == 0 and world.dice.chance(0.3 + world.bees[id].boldness * 0.6) {
+    robbing.try_nearest_hive(edit world, id)
   } else {
     head_home(edit world, id)
   }
@@ -95,7 +133,6 @@ fn give_up_on_spot(edit world: World, id: BeeId) {
   if is_empty and world.bees[id].setbacks < 2 {
     scout(edit world, id)
   } else if is_empty and robbing.is_tempted(edit world, id) {
-    world.bees[id].setbacks = 0
     robbing.try_nearest_hive(edit world, id)
   } else {
     head_home(edit world, id)

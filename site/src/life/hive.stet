@@ -9,6 +9,10 @@ pub const names: [Str; hive_count] = ["Alder", "Birch", "Cedar", "Damson", "Elde
 
 pub type CombId = Int where 0 <= it < combs_per_hive
 
+// Nectar changes a comb's `smell` within a minute, and that fades as quickly. The `wax` underneath
+// takes ten times as long to change, so a swapped comb stays foreign.
+pub data Comb { wax: Scent, smell: Scent }
+
 // Somewhere that a bee has found food, and may tell her sisters of.
 pub type Lead = ground(Vec2) | hive(HiveId)
 
@@ -21,7 +25,7 @@ const calming_a_second = 12
 // `least_alertness` is set by the viewer.
 pub type Hive {
   queen: Scent,
-  pub readonly combs: [Scent; combs_per_hive],
+  pub readonly combs: [Comb; combs_per_hive],
   pub readonly family: Scent,
   pub readonly alertness: Alertness = 0,
   pub readonly least_alertness: Alertness = 0,
@@ -33,11 +37,11 @@ pub type Hive {
 pub fn Hive.new(id: HiveId) -> Hive {
   everything = scent.average(Note.all.map(note => Scent.pure(note)))
   queen = everything.mix(Scent.pure(scent.flowers[id]), 46 * percent)
-  Hive { queen, combs: [queen; combs_per_hive], family: queen }
+  Hive { queen, combs: [Comb { wax: queen, smell: queen }; combs_per_hive], family: queen }
 }
 
 // The average of the combs, which is what a bee picks up indoors.
-pub fn Hive.smell(self) -> Scent { scent.average(@combs) }
+pub fn Hive.smell(self) -> Scent { scent.average(@combs.map(comb => comb.smell)) }
 
 pub fn Hive.admits(self, arrival: Arrival) -> Bool { guard.admits(arrival, @family, @alertness) }
 
@@ -52,15 +56,19 @@ pub fn Hive.keep_alert(edit self, least: Alertness) {
   @alertness = max(@alertness, least)
 }
 
-// Wax takes on the smell of whatever is stored in it, whether that was gathered or stolen.
+// A comb takes on the smell of whatever is stored in it, whether that was gathered or stolen.
 pub fn Hive.soak(edit self, comb: CombId, cargo: Scent, drops: Load) {
-  @combs[comb] = @combs[comb].mix(cargo, drops * percent / 8)
+  @combs[comb].smell = @combs[comb].smell.mix(cargo, drops * percent / 5)
 }
 
-pub fn Hive.replace_comb(edit self, comb: CombId, wax: Scent) { @combs[comb] = wax }
+pub fn Hive.replace_comb(edit self, place: CombId, comb: Comb) { @combs[place] = comb }
 
 pub fn Hive.pass_second(edit self) {
-  for edit comb in @combs { comb = comb.mix(@queen, percent) }
+  for edit comb in @combs {
+    comb.smell = comb.smell.mix(comb.wax, 3 * percent / 2)
+    comb.wax = comb.wax.mix(@queen, percent / 7)
+  }
+
   @family = @family.mix(@smell(), 10 * percent)
   @alertness = max(@alertness - calming_a_second, @least_alertness)
 

@@ -15,13 +15,13 @@ test "at first, a calm hive admits its own smell and no neighbor's" {
 
 test "a strange comb is a quarter of the smell, which the guards learn and the queen undoes" {
   var hive = Hive(0)
-  hive.replace_comb(2, Scent.pure(:lavender))
+  hive.replace_comb(2, Comb { wax: Scent.pure(:lavender), smell: Scent.pure(:lavender) })
   expect hive.smell().share(:lavender) / percent == 31  // A quarter, and 9% of the rest.
   expect hive.family == hive.queen
 
   pass(edit hive, 20)
   expect hive.family.share(:lavender) > 24 * percent
-  pass(edit hive, 600)
+  pass(edit hive, 3000)
   expect strangeness(hive.family, hive.queen) < percent
 }
 

@@ -36,7 +36,7 @@ fn Patch.step(edit self, seconds: F32, lushness: F32) {
   @water = max(@water - seconds, 0)
   @bloom = max(lushness, saturate(@water / 10))
   flow = if @water > 0 { 3 * drops_a_second } else { drops_a_second }
-  @nectar = min(@nectar + flow * @bloom * seconds, most_nectar * @bloom * @growth)
+  @nectar = min(@nectar + flow * @bloom * seconds, most_nectar * @bloom)
 }
 
 // The patches are in order of age, with the oldest first.

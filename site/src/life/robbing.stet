@@ -25,7 +25,7 @@ pub fn try_nearest_hive(edit world: World, id: BeeId) {
 }
 
 pub fn raid(edit world: World, id: BeeId, victim: HiveId) {
-  world.bees[id].role = :robber
+  (world.bees[id].role, world.bees[id].setbacks) = (:robber, 0)
   foraging.fly_to(edit world, id, victim)
 }
 

@@ -25,13 +25,10 @@ pub fn Weather.new() -> Weather { Weather {} }
 
 pub fn Weather.begin(edit self, season: Season) { (@season, @elapsed) = (season, 0) }
 
-// Returns the season that has just begun, if one has.
+// Returns the next season, if this one has run its course.
 pub fn Weather.step(edit self, seconds: F32) -> Season? {
   @lushness = saturate(@lushness + (if @season == :drought { -seconds } else { seconds }) / 14)
   @rainfall = saturate(@rainfall + (if @season == :rain { seconds } else { -seconds }) / 3)
   @elapsed += seconds
-  if @elapsed < @season.seconds { return none }
-
-  @begin(@season.next())
-  @season
+  if @elapsed < @season.seconds { none } else { @season.next() }
 }

@@ -1,15 +1,17 @@
 // The whole apiary, and the clock that moves it. foraging.stet has what a bee does in the meadow,
 // and customs.stet what happens to her at a hive.
-import ../rules/honey { BeeId, Ledger, bee_count, bees_per_hive, hive_count }
+import ../rules/honey { BeeId, Ledger, bee_count, bees_per_hive, hive_count, puddle_count }
 import ./bee { Bee }
 import ./customs
 import ./dice { Dice }
 import ./door { Door }
 import ./foraging
 import ./hive { Hive }
+import ./keeper { Swap }
 import ./meadow { Meadow }
 import ./records { Check, Tally }
-import ./weather { Weather }
+import ./spills { Puddle }
+import ./weather { Season, Weather }
 
 pub const ticks_a_second = 60
 pub const tick_seconds: F32 = 1.0 / 60.0
@@ -23,12 +25,14 @@ pub data World {
   tick: Int = 0,
   weather: Weather,
   meadow: Meadow,
+  puddles: List<Puddle> = List.filled(puddle_count, Puddle {}),
   ledger: Ledger,
   hives: List<Hive>,
   doors: List<Door>,
   bees: List<Bee>,
   checks: List<Check> = [],
   tallies: List<Tally>,
+  last_swap: Swap? = none,
 }
 
 pub fn World.new(seed: Int) -> World {
@@ -65,11 +69,17 @@ pub fn World.run(edit self, seconds: Int) {
 
 pub fn World.step(edit self) {
   @tick += 1
-  if @weather.step(tick_seconds) == :rain { @meadow.reseed(edit @dice) }
+  if @weather.step(tick_seconds) is some(season) { @begin(season) }
+  spills.fade(edit self, tick_seconds)
   @meadow.step(tick_seconds, @weather.lushness)
   for id in 0..hive_count { customs.work_door(edit self, id) }
   for id in 0..bee_count { @step_bee(id) }
   if @tick % ticks_a_second == 0 { @pass_second() }
+}
+
+pub fn World.begin(edit self, season: Season) {
+  @weather.begin(season)
+  if season == :rain { @meadow.reseed(edit @dice) }
 }
 
 fn World.step_bee(edit self, id: BeeId) {

@@ -11,7 +11,7 @@ pub data Arrival { scent: Scent, cargo: Load }
 
 const calm_tolerance = 38 * percent
 const alert_tolerance = 12 * percent
-const tolerance_for_a_drop = 3 * percent / 2
+const tolerance_for_a_drop = percent
 
 // The strangest smell that gets in. Each drop of cargo buys a little patience.
 pub fn tolerance(cargo: Load, alertness: Alertness) -> Share {
@@ -24,7 +24,7 @@ pub fn admits(arrival: Arrival, family: Scent, alertness: Alertness) -> Bool {
   claim if strangeness(arrival.scent, family) <= 12 * percent { result }
 
   // However calm she is, no cargo gets a bee past her who smells much like someone else.
-  claim if strangeness(arrival.scent, family) > 53 * percent { not result }
+  claim if strangeness(arrival.scent, family) > 48 * percent { not result }
 
   strangeness(arrival.scent, family) <= tolerance(arrival.cargo, alertness)
 }

@@ -11,9 +11,9 @@ test "a calm guard draws the line at 38%, and an alert one at 12%" {
   expect not admits(arrival(13, 0), family, full_alert)
 }
 
-test "a full load is worth 15 points of strangeness" {
-  expect admits(arrival(27, 10), family, full_alert)
-  expect not admits(arrival(28, 10), family, full_alert)
+test "a full load is worth 10 points of strangeness" {
+  expect admits(arrival(22, 10), family, full_alert)
+  expect not admits(arrival(23, 10), family, full_alert)
 }
 
 test "thefts bring the guards all the way to full alert" {

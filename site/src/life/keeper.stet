@@ -1,0 +1,55 @@
+// What the viewer, as beekeeper, can do to the world.
+import shading { Vec2, vec2 }
+import ../rules/guard { Alertness }
+import ../rules/honey { HiveId }
+import ../rules/scent { Note }
+import ./foraging
+import ./hive { CombId }
+import ./layout { meadow_top, world_size }
+import ./spills
+import ./weather { Season }
+import ./world { World }
+
+pub data Slot { hive: HiveId, comb: CombId }
+
+// Two combs that changed places at a given tick.
+pub data Swap { first: Slot, second: Slot, tick: Int }
+
+pub type Order =
+  | plant(at: Vec2, note: Note)
+  | mow(at: Vec2)
+  | spill(at: Vec2)
+  | swap(first: Slot, second: Slot)
+  | keep_alert(hive: HiveId, least: Alertness)
+  | begin(Season)
+
+pub fn obey(edit world: World, order: Order) {
+  match order {
+    :plant(at, note) => plant(edit world, bed_near(at), note)
+    :mow(at) => world.meadow.mow(at)
+    :spill(at) => spills.pour(edit world, ground_near(at))
+    :swap(first, second) => swap_combs(edit world, first, second)
+    :keep_alert(hive, least) => world.hives[hive].keep_alert(least)
+    :begin(season) => world.begin(season)
+  }
+}
+
+// The nearest place in the meadow, since nothing can be put in the sky or on a hive.
+pub fn ground_near(at: Vec2) -> Vec2 { at.max(vec2(40, meadow_top)).min(world_size - 40) }
+
+// The same for a patch of flowers, which needs more room.
+pub fn bed_near(at: Vec2) -> Vec2 { ground_near(at.max(vec2(0, meadow_top + 60))) }
+
+fn plant(edit world: World, at: Vec2, note: Note) {
+  world.meadow.plant(at, note)
+  foraging.lure(edit world, at)
+}
+
+fn swap_combs(edit world: World, first: Slot, second: Slot) {
+  first_comb = world.hives[first.hive].combs[first.comb]
+  second_comb = world.hives[second.hive].combs[second.comb]
+  world.hives[first.hive].replace_comb(first.comb, second_comb)
+  world.hives[second.hive].replace_comb(second.comb, first_comb)
+  world.ledger.trade_combs(first.hive, second.hive)
+  world.last_swap = Swap { first, second, tick: world.tick }
+}

@@ -1,0 +1,106 @@
+import ../rules/honey { hive_count }
+import ../rules/scent { percent, strangeness }
+import ./spills { drops_in_a_spill }
+
+fn world_at_work() -> World {
+  var world = World(1)
+  world.run(15)
+  world
+}
+
+// How different the two hives at the left end smell to their guards, in percent.
+fn gap(world: World) -> Int {
+  strangeness(world.hives[0].family, world.hives[1].family) / percent
+}
+
+fn robbers(world: World) -> Int { world.bees.count(bee => bee.role == :robber) }
+
+test "a flower that's planted for all to share makes neighbors smell more alike" {
+  var planted = world_at_work(), left_alone = world_at_work()
+  for x in [F32(280), 450] { obey(edit planted, :plant(vec2(x, 560), :lavender)) }
+  planted.run(60)
+  left_alone.run(60)
+  expect gap(planted) < gap(left_alone) - 12
+  expect planted.hives[0].family.share(:lavender) > 20 * percent
+}
+
+test "watered flowers hold off the robbing in a drought" {
+  var planted = world_at_work(), left_alone = world_at_work()
+  obey(edit planted, :begin(:drought))
+  obey(edit left_alone, :begin(:drought))
+  for hive in 0..hive_count {
+    obey(edit planted, :plant(layout.door(hive), scent.flowers[hive]))
+  }
+
+  planted.run(50)
+  left_alone.run(50)
+  expect robbers(planted) < 20 and robbers(left_alone) > 80
+}
+
+test "mowing the meadow starts robbing in the best of weather" {
+  var world = world_at_work()
+  for patch in copy world.meadow.patches { obey(edit world, :mow(patch.at)) }
+  world.run(35)
+  expect world.weather.season == :bloom and robbers(world) > 40
+}
+
+test "a spill is lapped up, and the bees who come too late try the hives" {
+  var world = world_at_work(), most_robbers = 0
+  obey(edit world, :spill(vec2(690, 520)))
+  expect world.ledger.puddles.sum() == drops_in_a_spill
+  for _ in 0..45 {
+    world.run(1)
+    most_robbers = max(most_robbers, robbers(world))
+  }
+
+  expect world.ledger.puddles.sum() == 0 and most_robbers > 25
+  expect world.puddles.all(puddle => puddle.stain == 0)
+}
+
+test "honey that's spilled with no puddle to spare joins the nearest" {
+  var world = World(1)
+  for x in [F32(100), 300, 500, 700, 900, 1100, 620, 110] { obey(edit world, :spill(vec2(x, 700))) }
+  expect world.ledger.puddles.map(drops => drops / drops_in_a_spill) == [2, 1, 1, 2, 1, 1]
+}
+
+test "swapped combs take their smell with them, and blur the line between two hives" {
+  var world = world_at_work()
+  before = copy world
+  obey(edit world, :swap(Slot { hive: 0, comb: 1 }, Slot { hive: 1, comb: 3 }))
+  expect world.hives[0].combs[1] == before.hives[1].combs[3]
+  expect world.hives[1].combs[3] == before.hives[0].combs[1]
+  expect world.hives[0].combs[0] == before.hives[0].combs[0]
+
+  world.run(40)
+  expect gap(world) < gap(before) - 10
+}
+
+test "guards who are kept on full alert turn away their own sisters" {
+  var world = world_at_work()
+  obey(edit world, :keep_alert(2, 1000))
+  world.run(40)
+  expect world.tallies[2].sisters_refused > 20 and world.tallies[4].sisters_refused < 5
+}
+
+// An order for any place in or around the world.
+fn order_from(kind: u8, a: u8, b: u8) -> Order {
+  at = vec2(F32(a) * 12 - 700, F32(b) * 8 - 500)
+  match kind % 6 {
+    0 => :plant(at, scent.flowers[a % 5])
+    1 => :mow(at)
+    2 => :spill(at)
+    3 => :swap(Slot { hive: a % 5, comb: a % 4 }, Slot { hive: b % 5, comb: b % 4 })
+    4 => :keep_alert(a % 5, Int(b) * 1000 / 255)
+    else => :begin(Season.all[a % 3])
+  }
+}
+
+test "whatever the viewer does, the bees stay in the world" (orders: [(u8, u8, u8); 12]) {
+  set_time_limit(2m)
+  var world = World(1)
+  for (kind, a, b) in orders {
+    obey(edit world, order_from(kind, a, b))
+    world.run(2)
+    expect world.bees.all(bee => (bee.at - world_size / 2).length() < 1100)
+  }
+}
