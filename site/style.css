@@ -1,8 +1,49 @@
 @import "stet/look";
 
-@palette { color: #f2a51a; gray: warm }
+@palette { color: #b86a00; gray: warm }
+
+:root {
+  --paper: #fff8e6;
+  --ink: #33220f;
+  --radius: 10px;
+  --font-heading: "Iowan Old Style", "Palatino Linotype", Palatino, Georgia, serif;
+}
 
 html, body { margin: 0; height: 100%; overflow: hidden; }
-canvas { position: fixed; inset: 0; width: 100%; height: 100%; touch-action: none; }
-.no-gpu { position: fixed; top: 45%; left: 50%; translate: -50%; }
-.toolbar { position: fixed; bottom: 0.75rem; left: 50%; translate: -50%; }
+canvas { position: fixed; inset: 0; width: 100%; height: 100%; touch-action: none; outline-offset: -3px; }
+
+.panel {
+  color: var(--ink);
+  background: rgb(255 248 230 / 0.93);
+  border-radius: 14px;
+  box-shadow: 0 2px 10px rgb(30 20 0 / 0.3);
+}
+
+.no-gpu { position: fixed; top: 45%; left: 50%; translate: -50%; padding: 1rem; }
+
+/* The controls */
+
+.controls {
+  position: fixed; inset: auto 0.5rem 0.6rem;
+  display: flex; flex-direction: column; align-items: center; gap: 0.35rem;
+  pointer-events: none;
+}
+
+.toolbar { display: flex; flex-wrap: wrap; justify-content: center; gap: 0 1rem; padding: 0.3rem; pointer-events: auto; }
+.group { display: flex; gap: 2px; }
+.toolbar button[aria-pressed="true"] { background: #f7b733; color: var(--ink); }
+
+.hint {
+  display: flex; flex-wrap: wrap; align-items: center; justify-content: center; gap: 0.3rem 0.7rem;
+  padding: 0.2rem 0.8rem; font-size: 0.8rem; text-align: center;
+  color: var(--paper); background: rgb(30 22 8 / 0.7); box-shadow: none;
+}
+
+.hint p { margin: 0; }
+.seeds { display: flex; gap: 0.5rem; padding: 0.2rem 0; pointer-events: auto; }
+.seed { width: 1.5rem; height: 1.5rem; min-height: 0; border-radius: 50%; }
+.seed[aria-pressed="true"] { box-shadow: 0 0 0 2px var(--ink), 0 0 0 4px var(--paper); }
+
+@media (max-width: 480px) {
+  .tool { padding-inline: 0.45rem; gap: 0.2rem; }
+}

@@ -10,7 +10,7 @@ import ./rules/scent { Note, Scent, whole }
 with test_tabs
 
 test "each patch is drawn in its flower's color, on green grass" {
-  set_time_limit(3m)
+  set_time_limit(10m)
   tab = open_world()
   draw(tab)
   world = World.under_way()
@@ -36,7 +36,7 @@ fn honey_across(tab: BrowserTab, hive: Int, height: F32) -> Int {
 }
 
 test "a hive shows its family's bands, its honey, its guards and a calm flag" {
-  set_time_limit(3m)
+  set_time_limit(10m)
   tab = open_world()
   draw(tab)
   world = World.under_way()
@@ -68,7 +68,7 @@ fn has_halo(tab: BrowserTab, bee: Bee, hue: Hue) -> Bool {
 }
 
 test "a bee is drawn where she is, facing her way, and wearing her own scent" {
-  set_time_limit(3m)
+  set_time_limit(10m)
   tab = open_world()
   draw(tab)
   bees = loners(World.under_way())
@@ -84,7 +84,7 @@ test "a bee is drawn where she is, facing her way, and wearing her own scent" {
 }
 
 test "in a drought the grass dries, the flags rise, and robbers are marked in pink" {
-  set_time_limit(5m)
+  set_time_limit(10m)
   tab = open_world()
   var world = World.under_way()
   play(tab, 80)

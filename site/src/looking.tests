@@ -17,9 +17,18 @@ pub fn open_world() -> BrowserTab {
 }
 
 pub fn play(tab: BrowserTab, seconds: Int) {
+  tab.set_gpu_drawing(false)
   tab.click("Play")
   wait(1s * seconds)
   tab.click("Pause")
+}
+
+pub fn tap(tab: BrowserTab, at: Vec2) {
+  tab.set_gpu_drawing(false)
+  tab.point_at(css("canvas"), F64(at.x), F64(at.y))
+  tab.pointer_down()
+  tab.pointer_up()
+  wait(100ms)
 }
 
 // Drawing is slow without a real GPU, so it's only turned on for this.

@@ -2,7 +2,9 @@
 // their wax.
 import gpu
 import graphics { RenderPass }
-import shading { Quad, Rgba, Vec2, fract, srgb, vec2 }
+import math { pi }
+import shading { Quad, Rgba, Vec2, fract, sin, smoothstep, srgb, vec2 }
+import ../life/keeper { Slot }
 import ../life/layout { comb_size }
 import ../life/world { World }
 import ../rules/honey { combs_per_hive, hive_count }
@@ -16,26 +18,46 @@ const cell_width: F32 = 8.4
 // The store at which every cell is full.
 const brimming: F32 = 3200
 
+// Two combs that have changed places, and are shown on their way. `progress` runs from 0 to 1.
+pub data Swap { first: Slot, second: Slot, progress: F32 = 0 }
+
 data Comb { center: Vec2, smell: Bands, fullness: F32 }
 
-pub fn draw(edit pass: RenderPass, world: World, light: Light) {
-  var combs = List<Comb>()
+pub fn draw(edit pass: RenderPass, world: World, swap: Swap?, light: Light) {
+  var combs = List<Comb>(), in_the_air = List<Comb>()
   for hive in 0..hive_count {
-    for comb in 0..combs_per_hive {
-      combs.push(Comb {
-        center: layout.comb_center(hive, comb),
-        smell: Bands.of(world.hives[hive].combs[comb].smell),
+    for place in 0..combs_per_hive {
+      comb = Comb {
+        center: layout.comb_center(hive, place),
+        smell: Bands.of(world.hives[hive].combs[place].smell),
         fullness: F32(world.ledger.stores[hive]) / brimming,
-      })
+      }
+
+      match swap?.carrying(Slot { hive, comb: place }) {
+        some(center) => in_the_air.push(Comb { ..comb, center })
+        none => combs.push(comb)
+      }
     }
   }
 
   pass.draw_quads(
-    gpu.Buffer.of(combs),
+    gpu.Buffer.of(combs + in_the_air),
     :premultiplied,
-    comb => Quad.rectangle(comb.center, comb_size + 24, 0),
+    comb => Quad.rectangle(comb.center, comb_size + 6, 0),
     (pixel, comb) => comb.color_at(pixel.position_2d() - comb.center, light),
   )
+}
+
+// Where a comb has got to, if it's still on its way to this slot. Of two that are swapped, one goes
+// high and the other low.
+fn Swap.carrying(self, to: Slot) -> Vec2? {
+  if to != @first and to != @second { return none }
+
+  (from, lift) = if to == @first { (@second, F32(-130)) } else { (@first, F32(60)) }
+  eased = smoothstep(0, 1, @progress)
+  straight =
+    layout.comb_center(from.hive, from.comb).mix(layout.comb_center(to.hive, to.comb), eased)
+  straight + vec2(0, sin(eased * pi) * lift)
 }
 
 fn Comb.color_at(self, at: Vec2, light: Light) -> Rgba {

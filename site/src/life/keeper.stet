@@ -12,9 +12,6 @@ import ./world { World }
 
 pub data Slot { hive: HiveId, comb: CombId }
 
-// Two combs that changed places at a given tick.
-pub data Swap { first: Slot, second: Slot, tick: Int }
-
 pub type Order =
   | plant(at: Vec2, note: Note)
   | mow(at: Vec2)
@@ -51,5 +48,4 @@ fn swap_combs(edit world: World, first: Slot, second: Slot) {
   world.hives[first.hive].replace_comb(first.comb, second_comb)
   world.hives[second.hive].replace_comb(second.comb, first_comb)
   world.ledger.trade_combs(first.hive, second.hive)
-  world.last_swap = Swap { first, second, tick: world.tick }
 }

@@ -79,7 +79,7 @@ fn Meadow.retire_oldest(edit self) {
 // The viewer's flowers are watered, so for a while they outdo the wild ones in any weather.
 pub fn Meadow.plant(edit self, at: Vec2, note: Note) {
   if @living() >= most_patches { @retire_oldest() }
-  @patches.push(Patch { at, note, water: watered_seconds })
+  @patches.push(Patch { at, note, growth: 0.25, water: watered_seconds })
 }
 
 pub fn Meadow.mow(edit self, at: Vec2) {

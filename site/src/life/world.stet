@@ -7,7 +7,6 @@ import ./dice { Dice }
 import ./door { Door }
 import ./foraging
 import ./hive { Hive }
-import ./keeper { Swap }
 import ./meadow { Meadow }
 import ./records { Check, Tally }
 import ./spills { Puddle }
@@ -32,7 +31,6 @@ pub data World {
   bees: List<Bee>,
   checks: List<Check> = [],
   tallies: List<Tally>,
-  last_swap: Swap? = none,
 }
 
 pub fn World.new(seed: Int) -> World {

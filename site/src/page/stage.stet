@@ -2,22 +2,36 @@
 import browser
 import gpu
 import graphics
-import shading { vec2 }
+import shading { Vec2, vec2 }
+import ../art/combs { Swap }
 import ../art/scene
+import ../life/keeper { Order }
 import ../life/world { World, ticks_a_second }
 import ./camera { Camera }
+import ./canvas
+import ./tools
 
 pub var has_gpu: Bool? = none
 pub var camera = Camera()
 
 // Someone who has asked for less motion finds the world standing still.
 pub var is_paused = Window.matches_media("(prefers-reduced-motion: reduce)")
+pub var is_fast = false
 
 var screen: HTMLCanvasElement? = none
+var orders: List<Order> = []
+var swap: Swap? = none
 
-pub fn show_on(canvas: HTMLCanvasElement) { @screen = canvas }
+pub fn show_on(element: HTMLCanvasElement) { @screen = element }
 
 pub fn toggle_pause() { @is_paused = not @is_paused }
+
+pub fn toggle_speed() { @is_fast = not @is_fast }
+
+pub fn move_camera(pixel: Vec2, shift: Vec2, zoom_by: F32) { @camera.move(pixel, shift, zoom_by) }
+
+// The world belongs to the loop below, which carries out the order at the next frame.
+pub fn order(next: Order) { @orders.push(next) }
 
 // A browser may take its GPU away, as after a long sleep, and then have none for a while.
 task find_gpu {
@@ -34,7 +48,7 @@ task find_gpu {
 
 // The world keeps nothing on the GPU, so it outlasts the loss of one.
 task play {
-  run while @screen is some(canvas)
+  run while @screen is some(screen)
 
   var world = World.under_way()
   var last_frame = await Window.next_frame(), ticks_due = 0.25
@@ -42,23 +56,46 @@ task play {
     now = await Window.next_frame()
 
     // A hidden tab gets no frames, so the gap is limited.
-    seconds = if @is_paused { 0.0 } else { min(now - last_frame, 100.0) / 1000.0 }
-    ticks_due += seconds * F64(ticks_a_second)
+    seconds = min(now - last_frame, 100.0) / 1000.0
     last_frame = now
+    carry_out_orders(edit world, F32(seconds))
+    if not @is_paused {
+      ticks_due += seconds * F64(ticks_a_second * (if @is_fast { 4 } else { 1 }))
+    }
+
     while ticks_due >= 1.0 {
       world.step()
       ticks_due -= 1.0
     }
 
-    fit_camera(canvas)
-    if @has_gpu == true {
-      graphics.resize_to_display(canvas)
-      scene.draw(canvas, world, @camera.view())
-    }
+    fit_camera(screen)
+    if @has_gpu == true { draw(screen, world) }
   }
 }
 
-fn fit_camera(canvas: HTMLCanvasElement) {
-  window = vec2(F32(canvas.client_width), F32(canvas.client_height))
+// A swap is shown by the page's clock, so that it finishes even while the world is paused.
+fn carry_out_orders(edit world: World, seconds: F32) {
+  if @swap is some(shown) {
+    @swap = if shown.progress < 1 {
+      Swap { ..shown, progress: shown.progress + seconds }
+    } else {
+      none
+    }
+  }
+
+  for next in replace(edit @orders, []) {
+    keeper.obey(edit world, next)
+    if next is :swap(first, second) { @swap = Swap { first, second } }
+  }
+}
+
+fn draw(element: HTMLCanvasElement, world: World) {
+  graphics.resize_to_display(element)
+  outlines = tools.outlines(canvas.pointer.map(pixel => @camera.to_world(pixel)))
+  scene.draw(element, world, @camera.view(), @swap, outlines)
+}
+
+fn fit_camera(element: HTMLCanvasElement) {
+  window = vec2(F32(element.client_width), F32(element.client_height))
   if window != @camera.window { @camera.resize(window) }
 }

@@ -1,0 +1,77 @@
+import test_tabs { css, wait }
+import ../life/meadow
+import ../looking { draw, hue_at, open_world, play, tap }
+
+with test_tabs
+
+const bare_grass = vec2(120, 880)
+
+test "a planted flower grows where it's put, and mowing removes it" {
+  set_time_limit(10m)
+  tab = open_world()
+  tab.click("Plant")
+  tab.click("Cornflower")
+  tap(tab, bare_grass)
+  petal = meadow.Patch { at: bare_grass, note: :cornflower }.flower(0) + vec2(0, -5)
+  draw(tab)
+  expect hue_at(tab, petal) == :blue
+
+  tab.click("Mow")
+  tap(tab, bare_grass)
+  play(tab, 1)
+  draw(tab)
+  expect hue_at(tab, petal) == :green
+}
+
+test "spilled honey makes a puddle, and the tool's outline shows where" {
+  set_time_limit(10m)
+  tab = open_world()
+  tab.click("Spill")
+  tap(tab, bare_grass)
+  draw(tab)
+  expect hue_at(tab, bare_grass) == :amber and hue_at(tab, bare_grass + vec2(60, 0)) == :amber
+  expect hue_at(tab, bare_grass + vec2(48, 0)) != :amber
+}
+
+// A place on a comb's top bar that's in the widest band of both Alder and Elder.
+fn on_bar(hive: Int, comb: Int) -> Vec2 { layout.comb_center(hive, comb) + vec2(0, -43) }
+
+test "two combs change places, even while the world is paused" {
+  set_time_limit(10m)
+  tab = open_world()
+  tab.click("Swap")
+  tap(tab, layout.comb_center(0, 1))
+  expect tab.is_visible("Now tap a comb in another hive.")
+  tap(tab, layout.comb_center(4, 3))
+  wait(2s)
+  draw(tab)
+  expect [on_bar(0, 0), on_bar(0, 1), on_bar(4, 2), on_bar(4, 3)].map(at => hue_at(tab, at))
+    == [:red, :violet, :violet, :red]
+}
+
+test "after zooming in, a tap lands on what's under it" {
+  set_time_limit(10m)
+  tab = open_world()
+  tab.focus(css("canvas"))
+  for _ in 0..2 { tab.press("+") }
+  tab.click("Spill")
+  tap(tab, vec2(1150, 860))
+  draw(tab)
+  expect hue_at(tab, vec2(1150, 860)) == :amber
+  tab.focus(css("canvas"))
+  tab.press("0")
+  draw(tab)
+  expect hue_at(tab, vec2(1150, 860)) != :amber
+}
+
+test "the keyboard can aim a tool and use it" {
+  set_time_limit(10m)
+  tab = open_world()
+  tab.click("Spill")
+  tab.focus(css("canvas"))
+  for _ in 0..4 { tab.press("left") }
+  for _ in 0..5 { tab.press("down") }
+  tab.press("enter")
+  draw(tab)
+  expect hue_at(tab, vec2(850 - 160, 490 + 200)) == :amber
+}
