@@ -47,3 +47,41 @@ canvas { position: fixed; inset: 0; width: 100%; height: 100%; touch-action: non
 @media (max-width: 480px) {
   .tool { padding-inline: 0.45rem; gap: 0.2rem; }
 }
+
+/* The title and the chart */
+
+.masthead {
+  position: fixed; inset: 0.6rem 0.6rem auto;
+  display: flex; justify-content: space-between; align-items: start; gap: 0.5rem;
+  pointer-events: none;
+}
+
+.title { padding: 0.4rem 0.9rem 0.5rem; }
+.title h1 { margin: 0; font: 700 1.3rem/1.3 var(--font-heading); }
+.title p { margin: 0; font-size: 0.85rem; }
+.title strong { margin-right: 0.25rem; padding: 0.05rem 0.5rem; border-radius: 1rem; background: #f7b733; white-space: nowrap; }
+
+.timeline { flex: none; display: flex; gap: 0.7rem; margin: 0; padding: 0.45rem 0.7rem; }
+.timeline svg { width: 17rem; height: 3rem; border-radius: 4px; background: rgb(120 80 0 / 0.08); }
+.timeline figcaption { display: grid; width: 7rem; font-size: 0.75rem; line-height: 1rem; }
+.timeline polygon { fill: var(--series); fill-opacity: 0.75; }
+.nectar { --series: #5fae4a; }
+.robbers { --series: #ff2e7e; }
+.refused { --series: #6b4a12; }
+.key::before { content: ""; display: inline-block; width: 0.6em; height: 0.6em; margin-right: 0.4em; border-radius: 50%; background: var(--series); }
+
+.nameplate {
+  position: fixed; translate: -50% -50%;
+  display: grid; justify-items: center; line-height: 1.05; white-space: nowrap; color: var(--ink);
+  pointer-events: none;
+}
+
+.nameplate b { font-family: var(--font-heading); }
+.nameplate span { font-size: 0.82em; font-variant-numeric: tabular-nums; }
+
+@media (max-width: 820px) {
+  .masthead { flex-direction: column; align-items: stretch; gap: 0.3rem; }
+  .title h1 { font-size: 1.05rem; }
+  .title p { min-height: 2lh; font-size: 0.8rem; }
+  .timeline svg { flex: 1; min-width: 0; }
+}

@@ -21,6 +21,7 @@ pub fn play(tab: BrowserTab, seconds: Int) {
   tab.click("Play")
   wait(1s * seconds)
   tab.click("Pause")
+  wait(100ms)
 }
 
 pub fn tap(tab: BrowserTab, at: Vec2) {

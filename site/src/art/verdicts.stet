@@ -25,7 +25,7 @@ pub fn draw(edit pass: RenderPass, world: World, light: Light) {
 }
 
 fn mark_for(check: Check, age: F32) -> Mark {
-  is_mistake = check.caller == (if check.is_admitted { :robber } else { :sister })
+  is_mistake = check.refuses_a_sister() or check.admits_a_robber()
   Mark {
     at: check.at - vec2(0, 14),
     age,

@@ -77,6 +77,7 @@ fn record(edit world: World, id: BeeId, hive: HiveId, is_admitted: Bool) {
   }
 
   world.tallies[hive].count(check)
+  if check.refuses_a_sister() { world.this_second.sisters_refused += 1 }
   world.checks.push(check)
 }
 

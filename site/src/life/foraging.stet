@@ -119,6 +119,7 @@ fn sip_nectar(edit world: World, id: BeeId, at: Vec2) -> Bool {
   nectar = world.meadow.sip(index, min(flowerful, max_load - world.ledger.loads[id]))
   if world.ledger.gather(id, nectar) == 0 { return false }
 
+  world.this_second.nectar += nectar
   perfume = Scent.pure(world.meadow.patches[index].note)
   edit bee = world.bees[id]
   bee.scent = bee.scent.mix(perfume, 8 * percent)

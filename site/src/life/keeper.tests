@@ -13,8 +13,6 @@ fn gap(world: World) -> Int {
   strangeness(world.hives[0].family, world.hives[1].family) / percent
 }
 
-fn robbers(world: World) -> Int { world.bees.count(bee => bee.role == :robber) }
-
 test "a flower that's planted for all to share makes neighbors smell more alike" {
   var planted = world_at_work(), left_alone = world_at_work()
   for x in [F32(280), 450] { obey(edit planted, :plant(vec2(x, 560), :lavender)) }
@@ -34,14 +32,14 @@ test "watered flowers hold off the robbing in a drought" {
 
   planted.run(50)
   left_alone.run(50)
-  expect robbers(planted) < 20 and robbers(left_alone) > 80
+  expect planted.robbers() < 20 and left_alone.robbers() > 80
 }
 
 test "mowing the meadow starts robbing in the best of weather" {
   var world = world_at_work()
   for patch in copy world.meadow.patches { obey(edit world, :mow(patch.at)) }
   world.run(35)
-  expect world.weather.season == :bloom and robbers(world) > 40
+  expect world.weather.season == :bloom and world.robbers() > 40
 }
 
 test "a spill is lapped up, and the bees who come too late try the hives" {
@@ -50,7 +48,7 @@ test "a spill is lapped up, and the bees who come too late try the hives" {
   expect world.ledger.puddles.sum() == drops_in_a_spill
   for _ in 0..45 {
     world.run(1)
-    most_robbers = max(most_robbers, robbers(world))
+    most_robbers = max(most_robbers, world.robbers())
   }
 
   expect world.ledger.puddles.sum() == 0 and most_robbers > 25

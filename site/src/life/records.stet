@@ -20,6 +20,10 @@ pub data Check {
   tick: Int,
 }
 
+// These are the two mistakes that a guard has to balance.
+pub fn Check.refuses_a_sister(self) -> Bool { @caller == :sister and not @is_admitted }
+pub fn Check.admits_a_robber(self) -> Bool { @caller == :robber and @is_admitted }
+
 // One hive's totals since the world began.
 pub data Tally {
   sisters_refused: Int = 0,
@@ -29,6 +33,11 @@ pub data Tally {
 }
 
 pub fn Tally.count(edit self, check: Check) {
-  if check.caller == :sister and not check.is_admitted { @sisters_refused += 1 }
-  if check.caller == :robber and check.is_admitted { @robbers_admitted += 1 }
+  if check.refuses_a_sister() { @sisters_refused += 1 }
+  if check.admits_a_robber() { @robbers_admitted += 1 }
 }
+
+pub const history_seconds = 240
+
+// What happened across the whole apiary in one second.
+pub data Sample { nectar: Int = 0, sisters_refused: Int = 0, robbers: Int = 0 }

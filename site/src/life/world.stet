@@ -8,7 +8,7 @@ import ./door { Door }
 import ./foraging
 import ./hive { Hive }
 import ./meadow { Meadow }
-import ./records { Check, Tally }
+import ./records { Check, Sample, Tally, history_seconds }
 import ./spills { Puddle }
 import ./weather { Season, Weather }
 
@@ -18,7 +18,8 @@ pub const first_store = 1500
 
 const seconds_of_checks = 20
 
-// `checks` has the guards' latest decisions, with the oldest first.
+// `checks` has the guards' latest decisions, and `history` the latest seconds, with the oldest
+// first.
 pub data World {
   dice: Dice,
   tick: Int = 0,
@@ -31,6 +32,8 @@ pub data World {
   bees: List<Bee>,
   checks: List<Check> = [],
   tallies: List<Tally>,
+  history: List<Sample> = [],
+  this_second: Sample = Sample {},
 }
 
 pub fn World.new(seed: Int) -> World {
@@ -60,6 +63,8 @@ pub fn World.under_way() -> World {
   world.run(45)
   world
 }
+
+pub fn World.robbers(self) -> Int { @bees.count(bee => bee.role == :robber) }
 
 pub fn World.run(edit self, seconds: Int) {
   for _ in 0..seconds * ticks_a_second { @step() }
@@ -106,4 +111,7 @@ fn World.pass_second(edit self) {
 
   oldest = @tick - seconds_of_checks * ticks_a_second
   @checks.retain(check => check.tick > oldest)
+  if @history.size == history_seconds { _ = @history.remove(0) }
+  @history.push(Sample { ..@this_second, robbers: @robbers() })
+  @this_second = Sample {}
 }

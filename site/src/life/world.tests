@@ -29,23 +29,21 @@ test "no bee gets stuck: each one is indoors again within 80 seconds" {
   expect has_come_back.size == bee_count
 }
 
-fn robbers(world: World) -> Int { world.bees.count(bee => bee.role == :robber) }
-
 fn refused_sisters(world: World) -> Int { world.tallies.sum(tally => tally.sisters_refused) }
 
 test "a drought brings a wave of robbing, which costs sisters too, and the flowers end it" {
   var world = World(each(1, 2, 3))
   world.run(80)
-  expect robbers(world) < 5 and refused_sisters(world) < 15
+  expect world.robbers() < 5 and refused_sisters(world) < 15
   expect world.doors.all(door => door.waiting() < 15)
 
   world.run(60)
-  expect robbers(world) > 80 and world.tallies.sum(tally => tally.drops_lost) > 400
+  expect world.robbers() > 80 and world.tallies.sum(tally => tally.drops_lost) > 400
   expect world.doors.any(door => door.waiting() > 30)
   expect world.hives.any(hive => hive.alertness > 400)
 
   world.run(105)
-  expect robbers(world) < 15 and refused_sisters(world) > 150
+  expect world.robbers() < 15 and refused_sisters(world) > 150
 }
 
 fn world_in_a_wave() -> World {

@@ -9,10 +9,15 @@ import ../life/keeper { Order }
 import ../life/world { World, ticks_a_second }
 import ./camera { Camera }
 import ./canvas
+import ./report { Report }
 import ./tools
+
+// Figures that changed at every frame couldn't be read.
+const report_gap_ms = 250.0
 
 pub var has_gpu: Bool? = none
 pub var camera = Camera()
+pub var report: Report? = none
 
 // Someone who has asked for less motion finds the world standing still.
 pub var is_paused = Window.matches_media("(prefers-reduced-motion: reduce)")
@@ -51,7 +56,7 @@ task play {
   run while @screen is some(screen)
 
   var world = World.under_way()
-  var last_frame = await Window.next_frame(), ticks_due = 0.25
+  var last_frame = await Window.next_frame(), ticks_due = 0.25, reported_at = -1000.0
   loop {
     now = await Window.next_frame()
 
@@ -67,6 +72,8 @@ task play {
       world.step()
       ticks_due -= 1.0
     }
+
+    if now - reported_at > report_gap_ms or @is_paused { (@report, reported_at) = (Report.of(world), now) }
 
     fit_camera(screen)
     if @has_gpu == true { draw(screen, world) }

@@ -1,0 +1,26 @@
+import test_tabs { css }
+import ../life/keeper
+import ../life/world { World }
+import ../looking { open_world, play }
+
+with test_tabs
+
+test "the page tells of a drought and its robbers, and shows each hive's honey" {
+  set_time_limit(10m)
+  tab = open_world()
+  var world = World.under_way()
+  expect tab.texts(css(".title strong")) == ["In bloom"]
+
+  tab.click("Bring a drought")
+  keeper.obey(edit world, :begin(:drought))
+  tab.click("Fast forward")
+  play(tab, 10)
+  world.run(40)
+  robbers = world.bees.count(bee => bee.role == :robber)
+  expect tab.texts(css(".title strong")) == ["Drought"]
+  expect tab.has_text(css(".headline"), "A wave of robbing: {robbers} bees are raiding")
+  expect tab.texts(css(".key.robbers")) == ["Robbers: {robbers}"]
+  expect tab.texts(css(".nameplate b")) == ["Alder", "Birch", "Cedar", "Damson", "Elder"]
+  expect tab.texts(css(".nameplate span"))
+    == world.ledger.stores.map(n => "{n.with_commas()} drops")
+}

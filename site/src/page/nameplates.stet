@@ -1,0 +1,19 @@
+// Each hive's name and store of honey, which are kept over its gable as the camera moves.
+import shading { vec2 }
+import ../life/layout
+import ./report { HiveReport }
+import ./stage
+
+pub view Nameplate(hive: HiveReport) {
+  live at = stage.camera.to_window(layout.door(hive.id) + vec2(0, -214))
+
+  <div
+    class="nameplate"
+    style.left="{F64(@at.x)}px"
+    style.top="{F64(@at.y)}px"
+    style.font-size="{F64(stage.camera.scale()) * 16.0}px"
+  >
+    <b>{hive.name}</b>
+    <span>"{hive.honey.with_commas()} drops"</span>
+  </div>
+}

@@ -1,0 +1,51 @@
+// The figures and sentences that the page shows, worked out from the world a few times a second.
+import ../life/hive { names }
+import ../life/records { Sample, Tally }
+import ../life/weather { Season }
+import ../life/world { World }
+import ../rules/guard { Alertness }
+import ../rules/honey { HiveId, hive_count }
+
+pub data HiveReport {
+  key id: HiveId,
+  name: Text,
+  honey: Size,
+  alertness: Alertness,
+  least_alertness: Alertness,
+  tally: Tally,
+}
+
+pub data Report { season: Season, headline: Text, hives: List<HiveReport>, history: List<Sample> }
+
+pub fn Report.of(world: World) -> Report {
+  hives = List.filled_by(hive_count, id => HiveReport {
+    id,
+    name: names[id],
+    honey: world.ledger.stores[id],
+    alertness: world.hives[id].alertness,
+    least_alertness: world.hives[id].least_alertness,
+    tally: world.tallies[id],
+  })
+
+  Report { season: world.weather.season, headline: headline(world), hives, history: world.history }
+}
+
+fn headline(world: World) -> Text {
+  robbers = world.robbers()
+  has_flowers = world.meadow.patches.any(patch => patch.bloom > 0.8)
+  if robbers >= 70 {
+    "A wave of robbing: {robbers} bees are raiding, and the guards can't tell who's who."
+  } else if robbers >= 15 and has_flowers {
+    "There are flowers to be had, but {robbers} bees would rather rob."
+  } else if robbers >= 15 {
+    "{robbers} bees have given up on flowers, and are trying the neighbors' doors."
+  } else if world.ledger.puddles.any(drops => drops > 0) {
+    "Every bee at the spill comes away smelling of the same honey."
+  } else if not has_flowers {
+    "The nectar is running out. Foragers will soon be coming home empty."
+  } else if world.hives.any(hive => hive.alertness > 250) {
+    "There's little robbing, but the guards are on edge, and sisters pay for it."
+  } else {
+    "Nectar is plentiful, so the guards let in anyone who smells roughly like family."
+  }
+}
