@@ -73,8 +73,10 @@ canvas { position: fixed; inset: 0; width: 100%; height: 100%; touch-action: non
 .nameplate {
   position: fixed; translate: -50% -50%;
   display: grid; justify-items: center; line-height: 1.05; white-space: nowrap; color: var(--ink);
-  pointer-events: none;
+  width: auto; min-height: 0; padding: 0.05em 0.5em; gap: 0; border-radius: 0.6em;
 }
+
+.nameplate:hover, .nameplate[aria-pressed="true"] { background: #f7b733; }
 
 .nameplate b { font-family: var(--font-heading); }
 .nameplate span { font-size: 0.82em; font-variant-numeric: tabular-nums; }
@@ -85,3 +87,33 @@ canvas { position: fixed; inset: 0; width: 100%; height: 100%; touch-action: non
   .title p { min-height: 2lh; font-size: 0.8rem; }
   .timeline svg { flex: 1; min-width: 0; }
 }
+
+/* A closer look at a hive or a bee */
+
+.closeup {
+  position: fixed; right: 0.6rem; bottom: 0.6rem; box-sizing: border-box; width: 21rem;
+  display: grid; gap: 0.4rem; padding: 0.3rem 0.8rem 0.7rem; font-size: 0.85rem;
+  max-height: calc(100% - 1.2rem); overflow-y: auto;
+}
+
+.closeup header { display: flex; justify-content: space-between; align-items: center; margin-right: -0.5rem; }
+.closeup h2 { margin: 0; font: 700 1.05rem var(--font-heading); }
+.closeup p { margin: 0; }
+.closeup label { gap: 0; font-size: 0.8rem; }
+
+.arrivals { width: 100%; font-size: 9.5px; fill: var(--ink); }
+.arrivals .refusing { fill: #3d2a26; }
+.arrivals .admitting { fill: #2c5a3a; stroke: #9be3a5; stroke-width: 0.8; }
+.arrivals .empty-handed { fill: black; opacity: 0.2; }
+.arrivals .zone { fill: var(--paper); opacity: 0.8; }
+.arrivals .is-refused { fill: none; }
+
+.legend { display: flex; flex-wrap: wrap; gap: 0 0.9rem; font-size: 0.75rem; }
+.legend i { display: inline-block; width: 0.75em; height: 0.75em; margin-right: 0.35em; border-radius: 50%; outline: 1px solid var(--ink); }
+
+.mistakes { display: flex; justify-content: space-between; gap: 0.5rem; margin: 0; }
+.mistakes dt { font-size: 0.75rem; }
+.mistakes dd { margin: 0; font-size: 1.05rem; font-weight: 700; font-variant-numeric: tabular-nums; }
+
+@media (max-width: 1340px) { .closeup { bottom: 5.6rem; max-height: calc(100% - 6.2rem); } }
+@media (max-width: 480px) { .closeup { left: 0.6rem; bottom: 5.8rem; width: auto; } }

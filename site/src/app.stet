@@ -1,6 +1,7 @@
 // The page: a canvas that fills the window, with the beekeeper's controls over it.
 import widgets/tooltips
 import ./page/canvas { Canvas }
+import ./page/hive_card { HiveCard }
 import ./page/masthead { Masthead }
 import ./page/nameplates { Nameplate }
 import ./page/stage
@@ -12,6 +13,7 @@ view Page() {
     if stage.report is some(report) {
       for hive in report.hives { <Nameplate hive={hive}/> }
       <Masthead report={report}/>
+      if stage.focus is some(:hive(id)) { <HiveCard hive={report.hives[id]} key={id}/> }
     }
     <Toolbar/>
     if stage.has_gpu == false {

@@ -7,13 +7,16 @@ import ./stage
 pub view Nameplate(hive: HiveReport) {
   live at = stage.camera.to_window(layout.door(hive.id) + vec2(0, -214))
 
-  <div
-    class="nameplate"
+  <button
+    class="plain nameplate"
+    aria-label="Look at {hive.name}"
+    aria-pressed={stage.focus == stage.Focus.hive(hive.id)}
+    on.click={stage.look_at(:hive(hive.id))}
     style.left="{F64(@at.x)}px"
     style.top="{F64(@at.y)}px"
     style.font-size="{F64(stage.camera.scale()) * 16.0}px"
   >
     <b>{hive.name}</b>
     <span>"{hive.honey.with_commas()} drops"</span>
-  </div>
+  </button>
 }

@@ -1,6 +1,6 @@
 // The figures and sentences that the page shows, worked out from the world a few times a second.
 import ../life/hive { names }
-import ../life/records { Sample, Tally }
+import ../life/records { Check, Sample, Tally }
 import ../life/weather { Season }
 import ../life/world { World }
 import ../rules/guard { Alertness }
@@ -13,6 +13,7 @@ pub data HiveReport {
   alertness: Alertness,
   least_alertness: Alertness,
   tally: Tally,
+  checks: List<Check>,
 }
 
 pub data Report { season: Season, headline: Text, hives: List<HiveReport>, history: List<Sample> }
@@ -25,13 +26,14 @@ pub fn Report.of(world: World) -> Report {
     alertness: world.hives[id].alertness,
     least_alertness: world.hives[id].least_alertness,
     tally: world.tallies[id],
+    checks: world.checks.filter(check => check.hive == id),
   })
 
   Report { season: world.weather.season, headline: headline(world), hives, history: world.history }
 }
 
 fn headline(world: World) -> Text {
-  robbers = world.robbers()
+  robbers = world.history.last()?.robbers else 0
   has_flowers = world.meadow.patches.any(patch => patch.bloom > 0.8)
   if robbers >= 70 {
     "A wave of robbing: {robbers} bees are raiding, and the guards can't tell who's who."

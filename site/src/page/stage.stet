@@ -7,6 +7,7 @@ import ../art/combs { Swap }
 import ../art/scene
 import ../life/keeper { Order }
 import ../life/world { World, ticks_a_second }
+import ../rules/honey { BeeId, HiveId }
 import ./camera { Camera }
 import ./canvas
 import ./report { Report }
@@ -15,6 +16,10 @@ import ./tools
 // Figures that changed at every frame couldn't be read.
 const report_gap_ms = 250.0
 
+// What the viewer is looking at closely.
+pub type Focus = hive(HiveId) | bee(BeeId)
+
+pub var focus: Focus? = none
 pub var has_gpu: Bool? = none
 pub var camera = Camera()
 pub var report: Report? = none
@@ -32,6 +37,8 @@ pub fn show_on(element: HTMLCanvasElement) { @screen = element }
 pub fn toggle_pause() { @is_paused = not @is_paused }
 
 pub fn toggle_speed() { @is_fast = not @is_fast }
+
+pub fn look_at(chosen: Focus?) { @focus = chosen }
 
 pub fn move_camera(pixel: Vec2, shift: Vec2, zoom_by: F32) { @camera.move(pixel, shift, zoom_by) }
 
@@ -63,6 +70,7 @@ task play {
     // A hidden tab gets no frames, so the gap is limited.
     seconds = min(now - last_frame, 100.0) / 1000.0
     last_frame = now
+    is_stale = @is_paused or not @orders.is_empty() or now - reported_at > report_gap_ms
     carry_out_orders(edit world, F32(seconds))
     if not @is_paused {
       ticks_due += seconds * F64(ticks_a_second * (if @is_fast { 4 } else { 1 }))
@@ -73,7 +81,7 @@ task play {
       ticks_due -= 1.0
     }
 
-    if now - reported_at > report_gap_ms or @is_paused { (@report, reported_at) = (Report.of(world), now) }
+    if is_stale { (@report, reported_at) = (Report.of(world), now) }
 
     fit_camera(screen)
     if @has_gpu == true { draw(screen, world) }

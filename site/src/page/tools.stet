@@ -29,7 +29,7 @@ pub fn choose_seed(note: Note) { @seed = note }
 
 pub fn use_at(at: Vec2) {
   match @tool {
-    :look => {}
+    :look => stage.look_at(layout.hive_at(at).map(hive => stage.Focus.hive(hive)))
     :plant => stage.order(:plant(at, @seed))
     :spill => stage.order(:spill(at))
     :swap => pick_comb(slot_at(at))
