@@ -47,6 +47,12 @@ pub fn Camera.move(edit self, pixel: Vec2, shift: Vec2, zoom_by: F32) {
   @keep_in_bounds()
 }
 
+// Moves a part of the way toward having a place in the middle of the window.
+pub fn Camera.drift_toward(edit self, at: Vec2, part: F32) {
+  @center = @center.mix(at, part)
+  @keep_in_bounds()
+}
+
 fn Camera.keep_in_bounds(edit self) {
   @zoom = max(min(@zoom, most_scale / @fitting_scale()), 1)
   middle = world_size / 2

@@ -1,6 +1,7 @@
 // Each hive's name and store of honey, which are kept over its gable as the camera moves.
 import shading { vec2 }
 import ../life/layout
+import ./focus
 import ./report { HiveReport }
 import ./stage
 
@@ -10,8 +11,8 @@ pub view Nameplate(hive: HiveReport) {
   <button
     class="plain nameplate"
     aria-label="Look at {hive.name}"
-    aria-pressed={stage.focus == stage.Focus.hive(hive.id)}
-    on.click={stage.look_at(:hive(hive.id))}
+    aria-pressed={focus.subject == focus.Subject.hive(hive.id)}
+    on.click={focus.look_at(:hive(hive.id))}
     style.left="{F64(@at.x)}px"
     style.top="{F64(@at.y)}px"
     style.font-size="{F64(stage.camera.scale()) * 16.0}px"

@@ -7,19 +7,15 @@ import ../art/combs { Swap }
 import ../art/scene
 import ../life/keeper { Order }
 import ../life/world { World, ticks_a_second }
-import ../rules/honey { BeeId, HiveId }
 import ./camera { Camera }
 import ./canvas
+import ./focus
 import ./report { Report }
 import ./tools
 
 // Figures that changed at every frame couldn't be read.
 const report_gap_ms = 250.0
 
-// What the viewer is looking at closely.
-pub type Focus = hive(HiveId) | bee(BeeId)
-
-pub var focus: Focus? = none
 pub var has_gpu: Bool? = none
 pub var camera = Camera()
 pub var report: Report? = none
@@ -37,8 +33,6 @@ pub fn show_on(element: HTMLCanvasElement) { @screen = element }
 pub fn toggle_pause() { @is_paused = not @is_paused }
 
 pub fn toggle_speed() { @is_fast = not @is_fast }
-
-pub fn look_at(chosen: Focus?) { @focus = chosen }
 
 pub fn move_camera(pixel: Vec2, shift: Vec2, zoom_by: F32) { @camera.move(pixel, shift, zoom_by) }
 
@@ -82,8 +76,8 @@ task play {
     }
 
     if is_stale { (@report, reported_at) = (Report.of(world), now) }
-
-    fit_camera(screen)
+    focus.update(world)
+    aim_camera(screen, world, F32(seconds))
     if @has_gpu == true { draw(screen, world) }
   }
 }
@@ -104,13 +98,17 @@ fn carry_out_orders(edit world: World, seconds: F32) {
   }
 }
 
-fn draw(element: HTMLCanvasElement, world: World) {
-  graphics.resize_to_display(element)
-  outlines = tools.outlines(canvas.pointer.map(pixel => @camera.to_world(pixel)))
-  scene.draw(element, world, @camera.view(), @swap, outlines)
-}
-
-fn fit_camera(element: HTMLCanvasElement) {
+fn aim_camera(element: HTMLCanvasElement, world: World, seconds: F32) {
   window = vec2(F32(element.client_width), F32(element.client_height))
   if window != @camera.window { @camera.resize(window) }
+  if not @is_paused and focus.ring(world) is some(ring) {
+    @camera.drift_toward(ring.center, seconds * 3)
+  }
+}
+
+fn draw(element: HTMLCanvasElement, world: World) {
+  graphics.resize_to_display(element)
+  var outlines = tools.outlines(canvas.pointer.map(pixel => @camera.to_world(pixel)))
+  if focus.ring(world) is some(ring) { outlines.push(ring) }
+  scene.draw(element, world, @camera.view(), @swap, outlines)
 }

@@ -7,6 +7,7 @@ import ../life/layout
 import ../life/meadow { patch_radius }
 import ../life/spills
 import ../rules/scent { Note }
+import ./focus
 import ./stage
 
 pub table Tool | label: Str | keys: Str | hint: Str {
@@ -29,7 +30,7 @@ pub fn choose_seed(note: Note) { @seed = note }
 
 pub fn use_at(at: Vec2) {
   match @tool {
-    :look => stage.look_at(layout.hive_at(at).map(hive => stage.Focus.hive(hive)))
+    :look => focus.look_near(at)
     :plant => stage.order(:plant(at, @seed))
     :spill => stage.order(:spill(at))
     :swap => pick_comb(slot_at(at))

@@ -1,0 +1,36 @@
+// The bee that the viewer is following, and how she measures up at her next door.
+import ../rules/scent { Note, Scent, Share, percent }
+import ./card { Card }
+import ./portrait { Portrait }
+
+pub view BeeCard(bee: Portrait) {
+  <Card title="A bee from {bee.home}">
+    <p class="doing">"{bee.doing}, with {bee.cargo.with_noun("drop", "drops")}."</p>
+    <ScentBar label="Her scent" smell={bee.scent}/>
+    <ScentBar label="{bee.door}'s family smell" smell={bee.family}/>
+    <p class="prospect">
+      "She smells {in_percent(bee.strangeness)}% strange there, and the guards allow "
+      "{in_percent(bee.tolerance)}%. "
+      <strong>
+        if bee.would_pass { "She'd be let in." } else { "She'd be turned away." }
+      </strong>
+    </p>
+  </Card>
+}
+
+fn in_percent(share: Share) -> Text { (F64(share) / F64(percent)).to_fixed(0) }
+
+view ScentBar(label: Str, smell: Scent) {
+  <div>
+    <small>{label}</small>
+    <div class="scent">
+      for note in Note.all {
+        <span
+          data-tip="{note.label}: {in_percent(smell.share(note))}%"
+          style.width="{F64(smell.share(note)) / F64(percent)}%"
+          style.background-color={note.color}
+        ></span>
+      }
+    </div>
+  </div>
+}

@@ -1,0 +1,77 @@
+// What can be said about the one bee that the viewer is following.
+import shading { Vec2 }
+import ../life/bee { Bee }
+import ../life/hive { names }
+import ../life/world { World }
+import ../rules/guard { Arrival, tolerance }
+import ../rules/honey { BeeId, HiveId, Load }
+import ../rules/scent { Scent, Share, strangeness }
+
+// `door` is the hive that she's at or making for, or else her own. The fields after it say how its
+// guards would see her now.
+pub data Portrait {
+  home: Text,
+  doing: Text,
+  cargo: Load,
+  scent: Scent,
+  door: Text,
+  family: Scent,
+  strangeness: Share,
+  tolerance: Share,
+  would_pass: Bool,
+}
+
+pub fn Portrait.of(world: World, id: BeeId) -> Portrait {
+  (bee, cargo) = (world.bees[id], world.ledger.loads[id])
+  door = next_door(bee)
+  hive = world.hives[door]
+  Portrait {
+    home: names[bee.home],
+    doing: doing(bee, door, cargo),
+    cargo,
+    scent: bee.scent,
+    door: names[door],
+    family: hive.family,
+    strangeness: strangeness(bee.scent, hive.family),
+    tolerance: tolerance(cargo, hive.alertness),
+    would_pass: hive.admits(Arrival { scent: bee.scent, cargo }),
+  }
+}
+
+fn next_door(bee: Bee) -> HiveId {
+  match bee.activity {
+    :indoors(hive) | :flying_to(hive) | :queuing(hive) | :walking_in(hive) | :thrown_out(hive) =>
+      hive
+    :flying_out | :feeding => bee.home
+  }
+}
+
+fn doing(bee: Bee, door: HiveId, cargo: Load) -> Text {
+  (name, is_home, is_robber) = (names[door], door == bee.home, bee.role == :robber)
+  match bee.activity {
+    :flying_out => "Out foraging"
+    :feeding => "Feeling for something sweet"
+    :flying_to(_) if is_home and is_robber and cargo > 0 => "Making off with the loot"
+    :flying_to(_) if is_home => "Flying home"
+    :flying_to(_) if is_robber => "On her way to rob {name}"
+    :flying_to(_) => "Lost, and making for {name}"
+    :queuing(_) if is_home => "Waiting at her own door"
+    :queuing(_) => "Waiting at {name}'s door"
+    :thrown_out(_) if is_home => "Turned away by her own sisters"
+    :thrown_out(_) => "Thrown out of {name}"
+    _ if is_home => "Safe at home"
+    _ if is_robber => "Inside {name}, robbing it"
+    else => "Taken in by {name}"
+  }
+}
+
+// The nearest bee that's in sight and within `reach` of a place.
+pub fn bee_near(world: World, at: Vec2, reach: F32) -> BeeId? {
+  var found: BeeId? = none, nearest = reach
+  for id, bee in world.bees {
+    distance = (bee.at - at).length()
+    if distance < nearest and bee.activity is not :indoors(_) { (found, nearest) = (id, distance) }
+  }
+
+  found
+}
