@@ -30,6 +30,7 @@ canvas { position: fixed; inset: 0; width: 100%; height: 100%; touch-action: non
 }
 
 .toolbar { display: flex; flex-wrap: wrap; justify-content: center; gap: 0 1rem; padding: 0.3rem; pointer-events: auto; }
+.toolbar .icon { color: var(--ink); }
 .group { display: flex; gap: 2px; }
 .toolbar button[aria-pressed="true"] { background: #f7b733; color: var(--ink); }
 
@@ -88,12 +89,17 @@ canvas { position: fixed; inset: 0; width: 100%; height: 100%; touch-action: non
   .timeline svg { flex: 1; min-width: 0; }
 }
 
+@media (max-height: 500px) {
+  .timeline, .title h1, .hint p { display: none; }
+  .hint { padding: 0 0.5rem; }
+}
+
 /* A closer look at a hive or a bee */
 
 .closeup {
   position: fixed; right: 0.6rem; bottom: 0.6rem; box-sizing: border-box; width: 21rem;
   display: grid; gap: 0.4rem; padding: 0.3rem 0.8rem 0.7rem; font-size: 0.85rem;
-  max-height: calc(100% - 1.2rem); overflow-y: auto;
+  max-height: calc(100% - 1.2rem); overflow-y: auto; z-index: 1; background: var(--paper);
 }
 
 .closeup header { display: flex; justify-content: space-between; align-items: center; margin-right: -0.5rem; }
@@ -109,7 +115,7 @@ canvas { position: fixed; inset: 0; width: 100%; height: 100%; touch-action: non
 .arrivals .is-refused { fill: none; }
 
 .legend { display: flex; flex-wrap: wrap; gap: 0 0.9rem; font-size: 0.75rem; }
-.legend i { display: inline-block; width: 0.75em; height: 0.75em; margin-right: 0.35em; border-radius: 50%; outline: 1px solid var(--ink); }
+.swatch { display: inline-block; width: 0.75em; height: 0.75em; margin-right: 0.35em; border-radius: 50%; outline: 1px solid var(--ink); }
 
 .mistakes { display: flex; justify-content: space-between; gap: 0.5rem; margin: 0; }
 .mistakes dt { font-size: 0.75rem; }
@@ -121,3 +127,16 @@ canvas { position: fixed; inset: 0; width: 100%; height: 100%; touch-action: non
 .scent { display: flex; height: 1.2rem; overflow: hidden; border: 1.5px solid var(--ink); border-radius: 6px; }
 .scent span { box-shadow: inset -1px 0 var(--ink); }
 .prospect { min-height: 2lh; }
+
+/* The dialogs */
+
+dialog { color: var(--ink); background: var(--paper); }
+dialog h2, dialog h3 { font-family: var(--font-heading); }
+dialog::backdrop { background: rgb(30 20 0 / 0.3); backdrop-filter: none; }
+.books { width: 53rem; }
+.books :is(div, table, thead, tr, th, td) { background: transparent; }
+.guide { width: 38rem; }
+.guide ul { margin: 0; padding-left: 1.1rem; }
+.guide .marks { padding: 0; list-style: none; }
+.guide p { color: inherit; }
+.guide .shortcuts { display: grid; grid-template-columns: repeat(3, 1fr); gap: 0 1.5rem; font-size: 0.8rem; }

@@ -4,6 +4,7 @@ import ../rules/guard { Alertness, full_alert, tolerance }
 import ../rules/honey { Load, max_load }
 import ../rules/scent { percent }
 import ./card { Card }
+import ./guide { Swatch }
 import ./report { HiveReport }
 import ./stage
 
@@ -15,7 +16,7 @@ pub view HiveCard(hive: HiveReport) {
     <Arrivals checks={hive.checks} alertness={hive.alertness}/>
     <p class="legend">
       for caller in Caller.all {
-        <span><i style.background-color={caller.color}></i>{caller.label}</span>
+        <span><Swatch caller={caller}/>{caller.label}</span>
       }
     </p>
     <dl class="mistakes">

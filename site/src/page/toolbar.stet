@@ -1,6 +1,7 @@
 // The controls along the bottom of the window.
 import icons { Icon }
 import ../rules/scent
+import ./commands { Action, run }
 import ./stage
 import ./tools { Tool }
 
@@ -21,43 +22,36 @@ pub view Toolbar() {
       </p>
     </div>
     <div class="toolbar panel">
-      <div class="group" role="group" aria-label="Tools">
-        for tool in Tool.all {
-          <button
-            class="ghost tool"
-            aria-pressed={tools.tool == tool}
-            on.click={tools.choose(tool)}
-          >
-            <Icon name={icon_of(tool)}/>
-            {tool.label}
-          </button>
-        }
-      </div>
-      <div class="group">
-        <IconButton
-          label="Bring a drought"
-          icon={icons.sun}
-          on.press={stage.order(:begin(:drought))}
-        />
-        <IconButton
-          label="Bring rain"
-          icon={icons.cloud_rain}
-          on.press={stage.order(:begin(:rain))}
-        />
-        <IconButton
-          label={if stage.is_paused { "Play" } else { "Pause" }}
-          icon={if stage.is_paused { icons.play } else { icons.pause }}
-          on.press={stage.toggle_pause()}
-        />
-        <IconButton
-          label="Fast forward"
-          icon={icons.fast_forward}
-          is_on={stage.is_fast}
-          on.press={stage.toggle_speed()}
-        />
-      </div>
+      <Tools/>
+      <Switches/>
     </div>
   </footer>
+}
+
+view Tools() {
+  <div class="group" role="group" aria-label="Tools">
+    for tool in Tool.all {
+      <button class="ghost tool" aria-pressed={tools.tool == tool} on.click={run(:choose(tool))}>
+        <Icon name={icon_of(tool)}/>
+        {tool.label}
+      </button>
+    }
+  </div>
+}
+
+view Switches() {
+  <div class="group">
+    <IconButton label="Bring a drought" icon={icons.sun} does={:drought}/>
+    <IconButton label="Bring rain" icon={icons.cloud_rain} does={:rain}/>
+    <IconButton
+      label={if stage.is_paused { "Play" } else { "Pause" }}
+      icon={if stage.is_paused { icons.play } else { icons.pause }}
+      does={:pause}
+    />
+    <IconButton label="Fast forward" icon={icons.fast_forward} does={:hurry} is_on={stage.is_fast}/>
+    <IconButton label="The books" icon={icons.book_open} does={:open(:books)}/>
+    <IconButton label="Field guide" icon={icons.circle_question_mark} does={:open(:guide)}/>
+  </div>
 }
 
 view Seeds() {
@@ -75,13 +69,13 @@ view Seeds() {
   </div>
 }
 
-pub view IconButton(label: Str, icon: icons.Drawing, is_on: Bool? = none, on.press) {
+pub view IconButton(label: Str, icon: icons.Drawing, does: Action, is_on: Bool? = none) {
   <button
     class="ghost icon"
     aria-label={label}
     data-tip={label}
     aria-pressed={is_on}
-    on.click={on.press()}
+    on.click={run(does)}
   >
     <Icon name={icon}/>
   </button>

@@ -11,7 +11,7 @@ import ./focus
 import ./stage
 
 pub table Tool | label: Str | keys: Str | hint: Str {
-  look         | "Look"     | "1"       | "Tap a hive or a bee. Drag to move, and scroll or pinch to zoom."
+  look         | "Look"     | "1"       | "Tap a hive or a bee. Scroll or pinch to zoom, and drag."
   plant        | "Plant"    | "2"       | "Tap the meadow. Hives that share a flower come to smell alike."
   spill        | "Spill"    | "3"       | "Tap the meadow to spill honey, and watch what happens when it runs out."
   swap         | "Swap"     | "4"       | "Tap a comb, and then a comb in another hive."

@@ -1,0 +1,44 @@
+import test_tabs { css, wait }
+import ../life/keeper
+import ../life/world { World }
+import ../looking { open_world }
+
+with test_tabs
+
+test "the keys bring a drought and open the books, which balance" {
+  set_time_limit(10m)
+  tab = open_world()
+  for key in ["d", "f", "p"] { tab.press(key) }
+  wait(12s)
+  tab.press("p")
+  tab.press("b")
+  wait(100ms)
+
+  var world = World.under_way()
+  keeper.obey(edit world, :begin(:drought))
+  world.run(48)
+  birch = world.tallies[1]
+  figures = [
+    Int(world.ledger.stores[1]),
+    birch.drops_lost,
+    birch.drops_looted,
+    birch.robbers_admitted,
+    birch.sisters_refused,
+  ]
+  expect tab.texts(css("tbody tr:nth-of-type(2) .numeric")) == figures.map(figure => "{figure}")
+
+  stolen = world.tallies.sum(tally => tally.drops_lost).with_commas()
+  expect tab.texts(css(".balance"))
+    == ["The hives have lost {stolen} drops to robbers, and stolen {stolen} from each other."]
+  tab.click("Done")
+  expect tab.count(css("dialog")) == 0
+}
+
+test "a number chooses a tool, and the guide lists the keys" {
+  set_time_limit(10m)
+  tab = open_world()
+  tab.press("3")
+  expect tab.texts(css(".tool[aria-pressed=true]")) == ["Spill"]
+  tab.click("Field guide")
+  expect tab.has_text(css("dialog"), "Pause or play")
+}
