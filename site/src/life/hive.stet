@@ -47,11 +47,14 @@ pub fn Hive.admits(self, arrival: Arrival) -> Bool { guard.admits(arrival, @fami
 
 pub fn Hive.notice_theft(edit self) {
   claim @alertness > old @alertness or @alertness == guard.full_alert
+  claim every arrival: Arrival { (old self).admits(arrival) or not @admits(arrival) }
 
   @alertness = guard.after_theft(@alertness)
 }
 
 pub fn Hive.keep_alert(edit self, least: Alertness) {
+  claim every arrival: Arrival { (old self).admits(arrival) or not @admits(arrival) }
+
   @least_alertness = least
   @alertness = max(@alertness, least)
 }

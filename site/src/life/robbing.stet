@@ -1,6 +1,7 @@
 // How an honest forager turns robber, and what she does with her chance.
 import shading { saturate }
-import ../rules/honey { BeeId, HiveId }
+import ../rules/guard { full_alert }
+import ../rules/honey { BeeId, HiveId, max_load }
 import ./foraging
 import ./layout
 import ./world { World, first_store }
@@ -31,6 +32,14 @@ pub fn raid(edit world: World, id: BeeId, victim: HiveId) {
 
 // She takes the wax's smell home with its honey, and there it helps her sisters to pass as well.
 pub fn plunder(edit world: World, id: BeeId, victim: HiveId) {
+  spec haul = min(max_load - (old world).ledger.loads[id], (old world).ledger.stores[victim])
+
+  claim world.ledger.stores[victim] == (old world).ledger.stores[victim] - haul
+  claim world.ledger.loads[id] == (old world).ledger.loads[id] + haul
+  claim if haul > 0 and (old world).hives[victim].alertness < full_alert {
+    world.hives[victim].alertness > (old world).hives[victim].alertness
+  }
+
   drops = world.ledger.steal(id, victim)
   if drops == 0 { return }
 

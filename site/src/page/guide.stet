@@ -13,7 +13,10 @@ pub view Guide(on.close) {
       "so after a theft, when the flag climbs its pole. She can't see what you can:"
     </p>
     <ul class="marks">
-      <li><Swatch caller={:robber}/>"Bees that glow pink are robbers, and a pink ring is one getting in."</li>
+      <li>
+        <Swatch caller={:robber}/>
+        "Bees that glow pink are robbers, and a pink ring is one getting in."
+      </li>
       <li><Swatch caller={:neighbor}/>"Bees that glow teal are lost, and mean no harm."</li>
       <li><Swatch caller={:sister}/>"A large gold cross is a sister refused at her own door."</li>
     </ul>

@@ -63,6 +63,7 @@ pub fn average(scents: [Scent]) -> Scent {
 
 // How much of one scent would have to be replaced to turn it into the other.
 pub fn strangeness(a: Scent, b: Scent) -> Share {
+  claim 2 * result == Note.all.sum(note => (a.share(note) - b.share(note)).abs())
   claim (result == 0) == (a == b)
   claim (result == whole) == every note: Note { a.share(note) == 0 or b.share(note) == 0 }
 
