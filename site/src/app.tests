@@ -1,10 +1,11 @@
 import shading { Vec2, direction, vec2 }
-import test_tabs { BrowserTab, open_tab, wait }
+import test_tabs { BrowserTab, css, open_tab, wait }
 import ./life/bee { Bee }
 import ./life/door
 import ./life/layout
+import ./life/records { Caller, Check }
 import ./life/world { World }
-import ./looking { Hue, draw, hue_at, note_hues, open_world, play }
+import ./looking { Hue, draw, hue_at, note_hues, open_world, play, tap }
 import ./rules/scent { Note, Scent, whole }
 
 with test_tabs
@@ -62,6 +63,12 @@ fn loners(world: World) -> List<Bee> {
   world.bees.filter(bee => bee.is_airborne() and crowd_at(world, bee.at) == 1)
 }
 
+fn wears_her_scent(tab: BrowserTab, bee: Bee) -> Bool {
+  strongest = Note.all.max_by(note => bee.scent.share(note)) else panic("there are notes")
+  on_band = bee.at + direction(bee.heading) * (2 - middle_of(bee.scent, strongest) * 16.5)
+  hue_at(tab, on_band) == note_hues[Int(strongest)]
+}
+
 // Her shadow may darken one side of it.
 fn has_halo(tab: BrowserTab, bee: Bee, hue: Hue) -> Bool {
   [F32(2.5), -2.5].any(turn => hue_at(tab, bee.at + direction(bee.heading + turn) * 12) == hue)
@@ -73,12 +80,7 @@ test "a bee is drawn where she is, facing her way, and wearing her own scent" {
   draw(tab)
   bees = loners(World.under_way())
   expect bees.size > 12
-  for bee in bees[..12] {
-    strongest = Note.all.max_by(note => bee.scent.share(note)) else panic("there are notes")
-    on_band = bee.at + direction(bee.heading) * (2 - middle_of(bee.scent, strongest) * 16.5)
-    expect hue_at(tab, on_band) == note_hues[Int(strongest)]
-  }
-
+  expect bees[..12].all(bee => wears_her_scent(tab, bee))
   expect not has_halo(tab, bees.first_where(bee => bee.role == :forager) else panic("none"), :teal)
   expect has_halo(tab, bees.first_where(bee => bee.role == :lost) else panic("none is lost"), :teal)
 }
@@ -100,6 +102,71 @@ test "in a drought the grass dries, the flags rise, and robbers are marked in pi
   expect robbers.size > 3
   expect robbers[..4].all(bee => has_halo(tab, bee, :pink))
   expect robbers.any(bee => hue_at(tab, bee.trail[2]) == :pink)
+}
+
+test "in a wave of robbing, the crowd is drawn at the door, and the guards' mistakes are marked" {
+  set_time_limit(10m)
+  var world = World.under_way(), seconds = 80
+  world.run(seconds)
+  while fresh_check(world, :sister, false) is none or fresh_check(world, :robber, true) is none {
+    world.run(1)
+    seconds += 1
+  }
+
+  tab = open_world()
+  play(tab, seconds)
+  draw(tab)
+  cross = fresh_check(world, :sister, false) else panic("the loop found one")
+  expect hue_at(tab, cross.at - vec2(0, 14)) == :gold
+  ring = fresh_check(world, :robber, true) else panic("the loop found one")
+  radius = 16 * (0.7 + F32(world.tick - ring.tick) / 48 * 1.1)
+  expect [-radius, radius].all(x => hue_at(tab, ring.at + vec2(x, -14)) == :pink)
+
+  in_line = world.bees.filter(bee => bee.activity is :queuing(_) and crowd_at(world, bee.at) <= 3)
+  expect in_line[..6].count(bee => wears_her_scent(tab, bee)) >= 4
+}
+
+// A decision whose mark hasn't begun to fade.
+fn fresh_check(world: World, caller: Caller, is_admitted: Bool) -> Check? {
+  world.checks.last_where(check => {
+    check.caller == caller and check.is_admitted == is_admitted and 4 < world.tick - check.tick < 20
+  })
+}
+
+test "rain dims the hives" {
+  set_time_limit(10m)
+  tab = open_world()
+  wall = layout.door(0) + vec2(-105, -30)
+  draw(tab)
+  dry = tab.color_at(css("canvas"), F64(wall.x), F64(wall.y))
+  tab.set_gpu_drawing(false)
+  tab.click("Bring rain")
+  play(tab, 4)
+  draw(tab)
+  expect tab.color_at(css("canvas"), F64(wall.x), F64(wall.y)).r < dry.r - 25
+}
+
+test "the world goes on from where it was after the GPU is lost" {
+  set_time_limit(10m)
+  tab = open_world()
+  tab.click("Spill")
+  tap(tab, vec2(120, 880))
+  tab.lose_gpu(missing_for: 1s)
+  wait(5s)
+  draw(tab)
+  expect hue_at(tab, vec2(120, 880)) == :amber
+}
+
+test "on a phone, the controls and a hive's card fit in the window" {
+  set_time_limit(10m)
+  tab = open_world()
+  tab.resize(360, 740)
+  wait(100ms)
+  tab.click("Look at Cedar")
+  for part in [css(".toolbar"), css(".closeup"), css(".masthead")] {
+    box = tab.bounding_box(part)
+    expect box.x >= 0.0 and box.x + box.width <= 360.0 and box.y + box.height <= 740.0
+  }
 }
 
 test "a browser with no GPU is told so" {

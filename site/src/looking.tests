@@ -38,7 +38,19 @@ pub fn draw(tab: BrowserTab) {
   wait(100ms)
 }
 
-pub type Hue = red | yellow | blue | white | violet | amber | pink | teal | mint | green | other
+pub type Hue =
+  | red
+  | yellow
+  | blue
+  | white
+  | violet
+  | amber
+  | gold
+  | pink
+  | teal
+  | mint
+  | green
+  | other
 
 // The hue of each note, in the notes' order.
 pub const note_hues: [Hue; 6] = [:red, :yellow, :blue, :white, :violet, :amber]
@@ -47,6 +59,7 @@ pub fn hue_at(tab: BrowserTab, at: Vec2) -> Hue {
   color = tab.color_at(css("canvas"), F64(at.x), F64(at.y))
   (r, g, b) = (Int(color.r), Int(color.g), Int(color.b))
   if min(r, min(g, b)) > 190 { return :white }
+  if r > 240 and g > 215 and b > 150 { return :gold }
   if r > 170 and g < 100 and b < 90 { return :red }
   if r > 190 and g < 110 and b < 160 { return :pink }
   if r > 190 and g > 175 and b < 90 { return :yellow }

@@ -1,4 +1,5 @@
 import ../rules/guard
+import ../rules/scent
 import ./records { Caller }
 
 fn count_checks(world: World, caller: Caller, is_admitted: Bool) -> Int {
@@ -102,4 +103,19 @@ test "the only way into a hive is past a guard, who keeps to the rule" {
   }
 
   expect decisions > 400
+}
+
+test "left alone for six years, no hive starves, and the families stay distinct" {
+  set_time_limit(5m)
+  var world = World(1)
+  for _ in 0..103 {
+    world.run(10)
+    expect world.ledger.stores.all(store => store > 100)
+    expect world.doors.all(door => door.waiting() < 100)
+  }
+
+  for id in 1..hive_count {
+    expect scent.strangeness(world.hives[id - 1].family, world.hives[id].family)
+      > 20 * scent.percent
+  }
 }

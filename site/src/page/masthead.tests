@@ -20,6 +20,9 @@ test "the page tells of a drought and its robbers, and shows each hive's honey" 
   expect tab.texts(css(".title strong")) == ["Drought"]
   expect tab.has_text(css(".headline"), "A wave of robbing: {robbers} bees are raiding")
   expect tab.texts(css(".key.robbers")) == ["Robbers: {robbers}"]
+  points = tab.attribute(css("polygon.robbers"), "points")
+  expect points == area(world.history.map(sample => sample.robbers), 270)
+  expect world.history[40].nectar > 100 and world.history[84].nectar == 0
   expect tab.texts(css(".nameplate b")) == ["Alder", "Birch", "Cedar", "Damson", "Elder"]
   expect tab.texts(css(".nameplate span"))
     == world.ledger.stores.map(n => "{n.with_commas()} drops")
