@@ -101,7 +101,8 @@ test "in a drought the grass dries, the flags rise, and robbers are marked in pi
   robbers = loners(world).filter(bee => bee.role == :robber)
   expect robbers.size > 3
   expect robbers[..4].all(bee => has_halo(tab, bee, :pink))
-  expect robbers.any(bee => hue_at(tab, bee.trail[2]) == :pink)
+  open_trails = robbers.map(bee => bee.trail[2]).filter(at => crowd_at(world, at) == 0)
+  expect open_trails.any(at => hue_at(tab, at) == :pink)
 }
 
 test "in a wave of robbing, the crowd is drawn at the door, and the guards' mistakes are marked" {

@@ -73,6 +73,13 @@ test "swapped combs take their smell with them, and blur the line between two hi
   expect gap(world) < gap(before) - 10
 }
 
+test "swapping a full comb for an empty one moves honey between the hives" {
+  var world = World(1)
+  world.ledger.eat(3, 1500)
+  obey(edit world, :swap(Slot { hive: 3, comb: 0 }, Slot { hive: 1, comb: 2 }))
+  expect world.ledger.stores == [1500, 1125, 1500, 375, 1500]
+}
+
 test "guards who are kept on full alert turn away their own sisters" {
   var world = world_at_work()
   obey(edit world, :keep_alert(2, 1000))
