@@ -1,19 +1,32 @@
 // The flowers, each of which has the color of the note that it smells of.
 import gpu
 import graphics { RenderPass }
-import shading { Quad, Rgb, Rgba, Vec2, cos, mix, random, saturate, smoothstep, srgb, vec2 }
+import shading { Quad, Rgb, Rgba, Vec2, cos, mix, noise, random, saturate, smoothstep, srgb, vec2 }
 import ../life/meadow { Meadow, flowers_per_patch }
 import ../rules/scent { Note }
 import ./backdrop { wind }
 import ./paint { Brush, Light, disk, ellipse, ink, note_colors }
 
 const stalk = srgb(0x6fb04a)
+const watered_grass = srgb(0x2f7a3a)
 const husk = srgb(0x6b4f2a)
 const seeds = srgb(0x4a2a12)
 
 data Flower { at: Vec2, note: Note, color: Rgb, size: F32, bloom: F32, twist: F32 }
 
 pub fn draw(edit pass: RenderPass, meadow: Meadow, light: Light) {
+  // The grass stays green around a patch for as long as it's watered.
+  pass.draw_quads(
+    gpu.Buffer.of(meadow.patches.filter(patch => patch.water > 0)),
+    :alpha,
+    patch => Quad.rectangle(patch.at + vec2(0, 22), vec2(290, 200), 0),
+    (pixel, patch) => {
+      reach = (pixel.uv - 0.5).length() + noise(pixel.position_2d() * 0.06) * 0.1
+      watered_grass.with_alpha(
+        smoothstep(0.5, 0.3, reach) * saturate(patch.water / 10) * patch.growth * 0.9
+      )
+    },
+  )
   pass.draw_quads(
     gpu.Buffer.of(flowers_in(meadow)),
     :premultiplied,

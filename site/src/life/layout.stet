@@ -25,11 +25,11 @@ pub fn nearest_hive(at: Vec2) -> HiveId {
   ((at.x - door(0).x) / (door(1).x - door(0).x)).round().to_int_clamped(0, hive_count - 1)
 }
 
-// The hive whose box or roof covers a place.
+// The hive whose roof, box or landing board covers a place.
 pub fn hive_at(at: Vec2) -> HiveId? {
   hive = nearest_hive(at)
   offset = at - door(hive)
-  if offset.x.abs() < 120 and -255 < offset.y < 0 { hive } else { none }
+  if offset.x.abs() < 120 and -255 < offset.y < 105 { hive } else { none }
 }
 
 // Spreads points evenly over a disk, as the seeds in a sunflower are. The first `n` of them fill a

@@ -75,3 +75,14 @@ test "the keyboard can aim a tool and use it" {
   draw(tab)
   expect hue_at(tab, vec2(850 - 160, 490 + 200)) == :amber
 }
+
+test "in a drought, the grass stays green around a planted patch" {
+  set_time_limit(10m)
+  tab = open_world()
+  tab.click("Plant")
+  tap(tab, bare_grass)
+  tab.click("Bring a drought")
+  play(tab, 15)
+  draw(tab)
+  expect hue_at(tab, bare_grass + vec2(0, 80)) == :green and hue_at(tab, vec2(450, 960)) != :green
+}
