@@ -27,7 +27,17 @@ pub type Ledger {
   // Every drop is in a hive, on a bee or on the ground, or else it has been eaten.
   claim @stores.sum() + @loads.sum() + @puddles.sum() + @eaten == @supplied
 
+// The amount at one place has changed by `drops`, and every other is as it was.
+pub spec fn changes_only(before: [Int], after: [Int], place: Int, drops: Int) -> Bool {
+  after.size == before.size and every at in 0..before.size {
+    after[at] == before[at] + (if at == place { drops } else { 0 })
+  }
+}
+
 pub fn Ledger.new(first_store: Size) -> Ledger {
+  claim every store in result.stores { store == first_store }
+  claim result.supplied == first_store * hive_count and result.eaten == 0
+
   Ledger {
     stores: List.filled(hive_count, first_store),
     loads: List.filled(bee_count, 0),
@@ -59,8 +69,10 @@ pub fn Ledger.steal(edit self, robber: BeeId, victim: HiveId) -> Load {
 
 // A bee takes as much of the nectar that's `offered` as she has room for.
 pub fn Ledger.gather(edit self, bee: BeeId, offered: Size) -> Load {
-  claim result <= offered and @loads[bee] == old @loads[bee] + result
+  claim result == min(max_load - old @loads[bee], offered)
+  claim changes_only(old @loads, @loads, bee, result)
   claim @supplied == old @supplied + result
+  claim identical(self, Ledger { ..old self, loads: @loads, supplied: @supplied })
 
   drops = min(@room(bee), offered)
   @loads[bee] += drops
@@ -69,8 +81,10 @@ pub fn Ledger.gather(edit self, bee: BeeId, offered: Size) -> Load {
 }
 
 pub fn Ledger.unload(edit self, bee: BeeId, hive: HiveId) -> Load {
-  claim result == old @loads[bee] and @loads[bee] == 0
-  claim @stores[hive] == old @stores[hive] + result
+  claim result == old @loads[bee]
+  claim changes_only(old @loads, @loads, bee, -result)
+  claim changes_only(old @stores, @stores, hive, result)
+  claim identical(self, Ledger { ..old self, stores: @stores, loads: @loads })
 
   drops = @loads[bee]
   @loads[bee] = 0
@@ -79,19 +93,31 @@ pub fn Ledger.unload(edit self, bee: BeeId, hive: HiveId) -> Load {
 }
 
 pub fn Ledger.eat(edit self, hive: HiveId, appetite: Size) {
+  spec meal = min(appetite, old @stores[hive])
+
+  claim changes_only(old @stores, @stores, hive, -meal)
+  claim @eaten == old @eaten + meal
+  claim identical(self, Ledger { ..old self, stores: @stores, eaten: @eaten })
+
   drops = min(appetite, @stores[hive])
   @stores[hive] -= drops
   @eaten += drops
 }
 
 pub fn Ledger.spill(edit self, puddle: PuddleId, drops: Size) {
+  claim changes_only(old @puddles, @puddles, puddle, drops)
+  claim @supplied == old @supplied + drops
+  claim identical(self, Ledger { ..old self, puddles: @puddles, supplied: @supplied })
+
   @puddles[puddle] += drops
   @supplied += drops
 }
 
 pub fn Ledger.lap_up(edit self, bee: BeeId, puddle: PuddleId) -> Load {
-  claim @loads[bee] == old @loads[bee] + result
-  claim @puddles[puddle] == old @puddles[puddle] - result
+  claim result == min(max_load - old @loads[bee], old @puddles[puddle])
+  claim changes_only(old @loads, @loads, bee, result)
+  claim changes_only(old @puddles, @puddles, puddle, -result)
+  claim identical(self, Ledger { ..old self, loads: @loads, puddles: @puddles })
 
   drops = min(@room(bee), @puddles[puddle])
   @puddles[puddle] -= drops
@@ -99,9 +125,25 @@ pub fn Ledger.lap_up(edit self, bee: BeeId, puddle: PuddleId) -> Load {
   drops
 }
 
+// Each of the two hives has given the other a quarter of its honey, rounded down, and the rest have
+// what they had.
+pub spec fn have_traded(before: Ledger, after: Ledger, a: HiveId, b: HiveId) -> Bool {
+  every hive: HiveId {
+    after.stores[hive]
+      == before.stores[hive]
+        + (if hive == a { before.stores[b] / 4 - before.stores[a] / 4 } else { 0 })
+        + (if hive == b { before.stores[a] / 4 - before.stores[b] / 4 } else { 0 })
+  }
+}
+
 // A hive's honey is spread evenly over its combs, so a comb takes its part along with it.
 pub fn Ledger.trade_combs(edit self, a: HiveId, b: HiveId) {
+  claim have_traded(old self, self, a, b)
   claim @stores.sum() == old @stores.sum()
+  claim identical(self, Ledger { ..old self, stores: @stores })
+
+  // A swap never leaves a hive worse off than the poorer of the two was.
+  claim min(@stores[a], @stores[b]) >= min(old @stores[a], old @stores[b])
 
   difference = @stores[b] / combs_per_hive - @stores[a] / combs_per_hive
   @stores[a] += difference
