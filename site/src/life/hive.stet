@@ -31,6 +31,14 @@ pub type Hive {
   pub readonly least_alertness: Alertness = 0,
   dances: List<Dance> = [],
 }
+  claim @alertness >= @least_alertness
+
+  // Only a theft, the viewer's slider or the passing of time changes how the guards judge.
+  claim every method except [notice_theft, keep_alert, pass_second] {
+    @family == old @family
+      and @alertness == old @alertness
+      and @least_alertness == old @least_alertness
+  }
 
 // Each queen smells a little of everything and strongly of one flower, so the families start out
 // distinct.
@@ -45,15 +53,29 @@ pub fn Hive.smell(self) -> Scent { scent.average(@combs.map(comb => comb.smell))
 
 pub fn Hive.admits(self, arrival: Arrival) -> Bool { guard.admits(arrival, @family, @alertness) }
 
+// Of two hives with one family smell, the warier admits nobody that the other refuses, however it
+// came to be so and whatever else is different about it.
+pub proof fn a_warier_hive_admits_nobody_new(calmer: Hive, warier: Hive, arrival: Arrival) {
+  claim if warier.family == calmer.family and warier.alertness >= calmer.alertness {
+    calmer.admits(arrival) or not warier.admits(arrival)
+  }
+}
+
 pub fn Hive.notice_theft(edit self) {
   claim @alertness > old @alertness or @alertness == guard.full_alert
   claim every arrival: Arrival { (old self).admits(arrival) or not @admits(arrival) }
+  claim identical(self, Hive { ..old self, alertness: @alertness })
 
   @alertness = guard.after_theft(@alertness)
 }
 
 pub fn Hive.keep_alert(edit self, least: Alertness) {
   claim every arrival: Arrival { (old self).admits(arrival) or not @admits(arrival) }
+  claim identical(self, Hive {
+    ..old self,
+    least_alertness: least,
+    alertness: max(old @alertness, least),
+  })
 
   @least_alertness = least
   @alertness = max(@alertness, least)
@@ -67,6 +89,10 @@ pub fn Hive.soak(edit self, comb: CombId, cargo: Scent, drops: Load) {
 pub fn Hive.replace_comb(edit self, place: CombId, comb: Comb) { @combs[place] = comb }
 
 pub fn Hive.pass_second(edit self) {
+  // The guards calm down by themselves, as far as the viewer allows.
+  claim @alertness < old @alertness or @alertness == old @alertness == @least_alertness
+  claim @least_alertness == old @least_alertness
+
   for edit comb in @combs {
     comb.smell = comb.smell.mix(comb.wax, 3 * percent / 2)
     comb.wax = comb.wax.mix(@queen, percent / 7)

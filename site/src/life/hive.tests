@@ -36,6 +36,17 @@ test "guards calm down after a theft, but no further than the viewer allows" {
   expect hive.alertness == 30
 }
 
+test "the slider raises the guards at once, and lowering it lets them calm down by themselves" {
+  var hive = Hive(0)
+  hive.keep_alert(600)
+  expect hive.alertness == 600
+
+  hive.keep_alert(100)
+  expect hive.alertness == 600
+  pass(edit hive, 10)
+  expect hive.alertness == 480
+}
+
 test "a dance is forgotten after eight seconds" {
   var hive = Hive(0), dice = Dice(1)
   hive.dance(:hive(3))
