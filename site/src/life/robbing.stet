@@ -1,9 +1,10 @@
 // How an honest forager turns robber, and what she does with her chance.
 import shading { saturate }
 import ../rules/guard { full_alert }
-import ../rules/honey { BeeId, HiveId, max_load }
+import ../rules/honey { BeeId, HiveId, changes_only, max_load }
 import ./foraging
 import ./layout
+import ./records { Tally }
 import ./world { World, first_store }
 
 // A bee who has found nothing may try a neighbor's door instead. That's likelier if she's bold, and
@@ -34,11 +35,28 @@ pub fn raid(edit world: World, id: BeeId, victim: HiveId) {
 pub fn plunder(edit world: World, id: BeeId, victim: HiveId) {
   spec haul = min(max_load - (old world).ledger.loads[id], (old world).ledger.stores[victim])
 
-  claim world.ledger.stores[victim] == (old world).ledger.stores[victim] - haul
-  claim world.ledger.loads[id] == (old world).ledger.loads[id] + haul
+  // The haul goes from that hive to that bee, and no other honey moves.
+  claim changes_only(old world.ledger.stores, world.ledger.stores, victim, -haul)
+  claim changes_only(old world.ledger.loads, world.ledger.loads, id, haul)
+  claim world.ledger.puddles == old world.ledger.puddles
+  claim world.ledger.eaten == old world.ledger.eaten
+
+  // The books charge the loss to the victim, and name the robber's own hive as the thief.
+  claim every hive, was in old world.tallies {
+    world.tallies[hive] == Tally {
+      ..was,
+      drops_lost: was.drops_lost + (if hive == victim { haul } else { 0 }),
+      drops_looted: was.drops_looted + (if hive == old world.bees[id].home { haul } else { 0 }),
+    }
+  }
+
+  // The victim is alarmed, and nobody else. A raid on an empty hive changes nothing at all.
   claim if haul > 0 and (old world).hives[victim].alertness < full_alert {
     world.hives[victim].alertness > (old world).hives[victim].alertness
   }
+
+  claim every hive, was in old world.hives { hive == victim or identical(world.hives[hive], was) }
+  claim if haul == 0 { identical(world, old world) }
 
   drops = world.ledger.steal(id, victim)
   if drops == 0 { return }

@@ -34,7 +34,7 @@ pub data World {
   tallies: List<Tally>,
   history: List<Sample> = [],
   this_second: Sample = Sample {},
-}
+} where hives.size == doors.size == tallies.size == hive_count and bees.size == bee_count
 
 pub fn World.new(seed: Int) -> World {
   var dice = Dice(seed), bees = List<Bee>()
