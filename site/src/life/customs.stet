@@ -7,7 +7,7 @@ import ./bee { Bee, Role }
 import ./foraging
 import ./hive { Hive }
 import ./layout
-import ./records { Caller, Check }
+import ./records { Caller, Check, Tally }
 import ./robbing
 import ./world { World, tick_seconds }
 
@@ -52,7 +52,53 @@ pub proof fn birth_makes_no_difference(hive: Hive, one: Bee, another: Bee, cargo
   claim if one.scent == another.scent { lets_in(hive, one, cargo) == lets_in(hive, another, cargo) }
 }
 
+// What the guard's rule says of a bee at a door. It reads her scent, her cargo, and the hive's
+// family smell and alertness, so a decision that equals this can't depend on anything else.
+pub spec fn is_welcome(world: World, id: BeeId, hive: HiveId) -> Bool {
+  arrival = Arrival { scent: world.bees[id].scent, cargo: world.ledger.loads[id] }
+  guard.admits(arrival, world.hives[hive].family, world.hives[hive].alertness)
+}
+
 fn inspect(edit world: World, id: BeeId, hive: HiveId) {
+  spec she = old world.bees[id]
+  spec passes = is_welcome(old world, id, hive)
+
+  claim world.bees[id].activity == if passes { :walking_in(hive) } else { :thrown_out(hive) }
+  claim every other, was in old world.bees { other == id or identical(world.bees[other], was) }
+
+  // The hive's card and the marks at its door show the decision that was really made.
+  claim identical(
+    world.checks,
+    old world.checks + [
+      Check {
+        hive,
+        caller: if she.home == hive {
+          :sister
+        } else if she.role == :robber {
+          :robber
+        } else {
+          :neighbor
+        },
+        strangeness: strangeness(she.scent, old world.hives[hive].family),
+        cargo: old world.ledger.loads[id],
+        is_admitted: passes,
+        at: she.at,
+        tick: old world.tick,
+      },
+    ],
+  )
+
+  // The books count each mistake once, against the hive whose guard made it.
+  claim every other, was in old world.tallies {
+    refused_a_sister = other == hive and she.home == hive and not passes
+    let_in_a_robber = other == hive and she.home != hive and she.role == :robber and passes
+    world.tallies[other] == Tally {
+      ..was,
+      sisters_refused: was.sisters_refused + (if refused_a_sister { 1 } else { 0 }),
+      robbers_admitted: was.robbers_admitted + (if let_in_a_robber { 1 } else { 0 }),
+    }
+  }
+
   is_admitted = lets_in(world.hives[hive], world.bees[id], world.ledger.loads[id])
   record(edit world, id, hive, is_admitted)
   if is_admitted {

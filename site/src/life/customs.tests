@@ -1,0 +1,44 @@
+import ../rules/guard { full_alert }
+import ../rules/honey { bees_per_hive }
+import ./bee { Activity }
+import ./world { first_store }
+
+const cedar = 2
+
+// Cedar's guards inspect a bee whose scent is their family's with `daisy_percent` of it replaced.
+// The family is 9% daisy already, so she's about nine tenths of that strange.
+fn inspect_caller(edit world: World, home: HiveId, role: Role, daisy_percent: Int) -> Activity {
+  id = home * bees_per_hive
+  world.bees[id].role = role
+  world.bees[id].scent = world.hives[cedar].family.mix(Scent.pure(:daisy), daisy_percent * percent)
+  inspect(edit world, id, cedar)
+  world.bees[id].activity
+}
+
+test "sisters, strays and robbers face the same line, however little honey the hive has" {
+  (home, role, store) = (each(1, cedar), each(Role.all), each(0, 1, first_store))
+  var world = World(1)
+  world.ledger.eat(cedar, first_store - store)
+  expect inspect_caller(edit world, home, role, 41) == :walking_in(cedar)
+  expect inspect_caller(edit world, home, role, 42) == :thrown_out(cedar)
+
+  world.hives[cedar].keep_alert(full_alert)
+  expect inspect_caller(edit world, home, role, 13) == :walking_in(cedar)
+  expect inspect_caller(edit world, home, role, 14) == :thrown_out(cedar)
+
+  _ = world.ledger.gather(home * bees_per_hive, 10)
+  expect inspect_caller(edit world, home, role, 24) == :walking_in(cedar)
+  expect inspect_caller(edit world, home, role, 25) == :thrown_out(cedar)
+}
+
+test "only a refused sister and an admitted robber are mistakes, and they count against the door" {
+  var world = World(1)
+  for (home, role) in [(1, Role.robber), (1, :lost), (cedar, :forager), (cedar, :robber)] {
+    for daisy_percent in [0, 100] { _ = inspect_caller(edit world, home, role, daisy_percent) }
+  }
+
+  expect world.checks.map(check => check.caller)
+    == [:robber, :robber, :neighbor, :neighbor, :sister, :sister, :sister, :sister]
+  expect world.tallies.map(tally => tally.sisters_refused) == [0, 0, 2, 0, 0]
+  expect world.tallies.map(tally => tally.robbers_admitted) == [0, 0, 1, 0, 0]
+}
