@@ -16,13 +16,27 @@ pub type Door {
   last_side: F32 = 0,
 }
 
-pub fn Door.new() -> Door { Door {} }
+// How many places a bee has here, in the line or in front of a guard.
+pub spec fn Door.places_of(self, bee: BeeId) -> Int {
+  @tickets.count(ticket => ticket.bee == bee) + @posts.count(post => post?.bee == bee)
+}
+
+pub fn Door.new() -> Door {
+  claim every bee: BeeId { result.places_of(bee) == 0 }
+
+  Door {}
+}
 
 pub fn Door.waiting(self) -> Size { @tickets.size }
 
 pub fn Door.line(self) -> List<BeeId> { @tickets.map(ticket => ticket.bee) }
 
 pub fn Door.join(edit self, bee: BeeId) {
+  claim @line() == (old self).line() + [bee]
+  claim every other: BeeId {
+    @places_of(other) == (old self).places_of(other) + (if other == bee { 1 } else { 0 })
+  }
+
   // Stepping by the golden ratio fills the crowd evenly.
   @last_side = fract(@last_side + 0.618034)
   @tickets.push(Ticket { bee, side: @last_side * 2 - 1 })
@@ -31,6 +45,13 @@ pub fn Door.join(edit self, bee: BeeId) {
 // Returns the bees whose inspection has just ended. Alert guards take longer over each one, which
 // is why a crowd builds up at a hive that has been robbed.
 pub fn Door.step(edit self, seconds: F32, alertness: Alertness) -> List<BeeId> {
+  // Bees are called from the front of the line, and nobody leaves the door without an inspection.
+  claim @waiting() <= (old self).waiting()
+  claim identical(@tickets[..], (old @tickets)[old @tickets.size - @tickets.size..])
+  claim every bee: BeeId {
+    @places_of(bee) + result.count(done => done == bee) == (old self).places_of(bee)
+  }
+
   var inspected = List<BeeId>()
   for edit post in @posts {
     if edit post is some(inspection) {
