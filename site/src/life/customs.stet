@@ -6,6 +6,7 @@ import ../rules/scent { Scent, percent, strangeness }
 import ./bee { Bee, Role }
 import ./foraging
 import ./hive { Hive }
+import ./laws { is_welcome, lines_are_in_order }
 import ./layout
 import ./records { Caller, Check, Tally }
 import ./robbing
@@ -24,7 +25,27 @@ pub fn join_line(edit world: World, id: BeeId, hive: HiveId) {
 }
 
 pub fn work_door(edit world: World, hive: HiveId) {
-  for id in world.doors[hive].step(tick_seconds, world.hives[hive].alertness) {
+  proved require lines_are_in_order(world)
+  claim lines_are_in_order(world)
+  claim every id: BeeId {
+    laws.is_unjudged(old world, world, id) or laws.is_judged(old world, world, id, hive)
+  }
+
+  claim identical(world.ledger, old world.ledger) and identical(world.hives, old world.hives)
+
+  inspected = world.doors[hive].step(tick_seconds, world.hives[hive].alertness)
+  spec doors = world.doors
+  for done, id in inspected {
+    invariant identical(world.doors, doors)
+    invariant identical(world.ledger, old world.ledger) and identical(world.hives, old world.hives)
+    invariant every bee: BeeId {
+      if inspected[..done].count(b => b == bee) > 0 {
+        laws.is_judged(old world, world, bee, hive)
+      } else {
+        laws.is_unjudged(old world, world, bee)
+      }
+    }
+
     inspect(edit world, id, hive)
   }
 
@@ -34,6 +55,11 @@ pub fn work_door(edit world: World, hive: HiveId) {
 // Bees who stand in line rub off on each other. So the longer the wait, the more a robber smells
 // like a sister, and the more a sister smells like a robber.
 pub fn jostle(edit world: World, hive: HiveId) {
+  claim identical(world, World { ..old world, bees: world.bees })
+  claim every id: BeeId {
+    identical(world.bees[id], Bee { ..old world.bees[id], scent: world.bees[id].scent })
+  }
+
   line = world.doors[hive].line()
   for place in 1..line.size {
     (ahead, behind) = (world.bees[line[place - 1]].scent, world.bees[line[place]].scent)
@@ -50,13 +76,6 @@ fn lets_in(hive: Hive, bee: Bee, cargo: Load) -> Bool {
 // whatever she has come for.
 pub proof fn birth_makes_no_difference(hive: Hive, one: Bee, another: Bee, cargo: Load) {
   claim if one.scent == another.scent { lets_in(hive, one, cargo) == lets_in(hive, another, cargo) }
-}
-
-// What the guard's rule says of a bee at a door. It reads her scent, her cargo, and the hive's
-// family smell and alertness, so a decision that equals this can't depend on anything else.
-pub spec fn is_welcome(world: World, id: BeeId, hive: HiveId) -> Bool {
-  arrival = Arrival { scent: world.bees[id].scent, cargo: world.ledger.loads[id] }
-  guard.admits(arrival, world.hives[hive].family, world.hives[hive].alertness)
 }
 
 fn inspect(edit world: World, id: BeeId, hive: HiveId) {
@@ -146,6 +165,8 @@ fn throw_out(edit world: World, id: BeeId, hive: HiveId) {
 
 // A lost bee sees her mistake at once. A sister keeps trying, and may end up begging next door.
 pub fn try_again(edit world: World, id: BeeId, refused_at: HiveId) {
+  claim laws.is_an_outing(old world, world, id)
+
   home = world.bees[id].home
   if refused_at != home and world.bees[id].role == :robber and robbing.persists(world, id) {
     foraging.fly_to(edit world, id, refused_at)
@@ -163,6 +184,9 @@ fn turn_for_home(edit world: World, id: BeeId) {
 }
 
 pub fn go_in(edit world: World, id: BeeId, hive: HiveId) {
+  claim world.bees[id].activity == :indoors(hive)
+  claim laws.touches_one_bee(old world, world, id) and identical(world.doors, old world.doors)
+
   drops = world.ledger.unload(id, hive)
   world.hives[hive].soak(world.dice.below(combs_per_hive), world.bees[id].cargo_scent, drops)
   if world.bees[id].home == hive and world.bees[id].lead is some(lead) {
@@ -176,6 +200,9 @@ pub fn go_in(edit world: World, id: BeeId, hive: HiveId) {
 
 // She has picked up the smell of the combs, whoever they belong to.
 pub fn come_out(edit world: World, id: BeeId, hive: HiveId) {
+  claim laws.is_in_the_open(world.bees[id])
+  claim laws.touches_one_bee(old world, world, id) and identical(world.doors, old world.doors)
+
   side: F32 = if world.dice.chance(0.5) { -1 } else { 1 }
   edit bee = world.bees[id]
   bee.scent = bee.scent

@@ -3,6 +3,7 @@ import shading { Vec2, vec2 }
 import ../rules/honey { BeeId, HiveId, PuddleId, bee_count, hive_count, max_load }
 import ../rules/scent { Scent, percent, whole }
 import ./hive { Lead }
+import ./laws { is_an_outing, is_in_the_open }
 import ./layout
 import ./meadow { Patch, flowers_per_patch }
 import ./robbing
@@ -13,6 +14,8 @@ const worthwhile_load = 7
 const chance_of_getting_lost: F32 = 0.07
 
 pub fn set_out(edit world: World, id: BeeId) {
+  claim is_an_outing(old world, world, id)
+
   lead = choose_lead(edit world, id)
   world.bees[id].lead = none
   match lead {
@@ -44,6 +47,12 @@ fn loyalty(world: World, lead: Lead?) -> F32 {
 
 // Something new and sweet turns the heads of some of the bees who are foraging nearby.
 pub fn lure(edit world: World, at: Vec2) {
+  claim identical(world, World { ..old world, dice: world.dice, bees: world.bees })
+  claim every id: BeeId {
+    (was, now) = (old world.bees[id], world.bees[id])
+    identical(now, was) or (is_in_the_open(was) and is_in_the_open(now))
+  }
+
   for id in 0..bee_count {
     is_foraging = world.bees[id].activity is :flying_out | :feeding
     is_near = (world.bees[id].at - at).length() < 340
@@ -52,6 +61,8 @@ pub fn lure(edit world: World, at: Vec2) {
 }
 
 fn scout(edit world: World, id: BeeId) {
+  claim is_an_outing(old world, world, id)
+
   (from, smell) = (world.bees[id].at, world.bees[id].scent)
   var choices = world.meadow.patches.map(patch => (patch.at, appeal(patch, from, smell)))
   for puddle in world.puddles {
@@ -74,6 +85,8 @@ fn appeal(patch: Patch, from: Vec2, smell: Scent) -> F32 {
 }
 
 fn fly_out(edit world: World, id: BeeId, at: Vec2) {
+  claim is_an_outing(old world, world, id)
+
   world.bees[id].goal = landing_spot(edit world, at)
   world.bees[id].begin(:flying_out)
 }
@@ -90,6 +103,8 @@ pub fn land(edit world: World, id: BeeId) {
 }
 
 pub fn finish_feeding(edit world: World, id: BeeId) {
+  claim is_an_outing(old world, world, id)
+
   at = world.bees[id].goal
   if spills.puddle_at(world, at) is some(puddle) {
     finish_drinking(edit world, id, puddle)
@@ -142,6 +157,8 @@ fn give_up_on_spot(edit world: World, id: BeeId) {
 
 // The hives look alike, so now and then she makes for the one next door.
 pub fn head_home(edit world: World, id: BeeId) {
+  claim is_an_outing(old world, world, id)
+
   home = world.bees[id].home
   world.bees[id].setbacks = 0
   if world.bees[id].role == :forager and world.dice.chance(chance_of_getting_lost) {

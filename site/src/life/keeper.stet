@@ -1,10 +1,11 @@
 // What the viewer, as beekeeper, can do to the world.
 import shading { Vec2, vec2 }
 import ../rules/guard { Alertness }
-import ../rules/honey { HiveId }
+import ../rules/honey { BeeId, HiveId }
 import ../rules/scent { Note }
 import ./foraging
 import ./hive { CombId }
+import ./laws { lines_are_in_order }
 import ./layout { meadow_top, world_size }
 import ./spills
 import ./weather { Season }
@@ -21,6 +22,9 @@ pub type Order =
   | begin(Season)
 
 pub fn obey(edit world: World, order: Order) {
+  claim if lines_are_in_order(old world) { lines_are_in_order(world) }
+  claim every id: BeeId { laws.passes_no_guard(old world.bees[id], world.bees[id]) }
+
   match order {
     :plant(at, note) => plant(edit world, bed_near(at), note)
     :mow(at) => world.meadow.mow(at)

@@ -7,6 +7,7 @@ import ./dice { Dice }
 import ./door { Door }
 import ./foraging
 import ./hive { Hive }
+import ./laws { lines_are_in_order }
 import ./meadow { Meadow }
 import ./records { Check, Sample, Tally, history_seconds }
 import ./spills { Puddle }
@@ -37,9 +38,13 @@ pub data World {
 } where hives.size == doors.size == tallies.size == hive_count and bees.size == bee_count
 
 pub fn World.new(seed: Int) -> World {
+  claim lines_are_in_order(result)
+
   var dice = Dice(seed), bees = List<Bee>()
   hives = List.filled_by(hive_count, id => Hive(id))
   for id in 0..bee_count {
+    invariant every bee in bees { bee.activity is :indoors(_) }
+
     home = id / bees_per_hive
     bees.push(Bee(home, hives[home].smell(), edit dice))
   }
@@ -59,6 +64,8 @@ pub fn World.new(seed: Int) -> World {
 
 // The world as a visitor finds it, with the bees already at work and the drought not far off.
 pub fn World.under_way() -> World {
+  claim lines_are_in_order(result)
+
   var world = World(1)
   world.run(45)
   world
@@ -67,16 +74,23 @@ pub fn World.under_way() -> World {
 pub fn World.robbers(self) -> Int { @bees.count(bee => bee.role == :robber) }
 
 pub fn World.run(edit self, seconds: Int) {
+  proved require lines_are_in_order(self)
+  claim lines_are_in_order(self)
+
   for _ in 0..seconds * ticks_a_second { @step() }
 }
 
 pub fn World.step(edit self) {
+  proved require lines_are_in_order(self)
+  claim lines_are_in_order(self)
+  claim laws.guards_keep_the_rule(old self, self)
+
   @tick += 1
   if @weather.step(tick_seconds) is some(season) { @begin(season) }
   spills.fade(edit self, tick_seconds)
   @meadow.step(tick_seconds, @weather.lushness)
-  for id in 0..hive_count { customs.work_door(edit self, id) }
-  for id in 0..bee_count { @step_bee(id) }
+  @work_doors()
+  @step_bees()
   if @tick % ticks_a_second == 0 { @pass_second() }
 }
 
@@ -85,7 +99,33 @@ pub fn World.begin(edit self, season: Season) {
   if season == :rain { @meadow.reseed(edit @dice) }
 }
 
+fn World.work_doors(edit self) {
+  proved require lines_are_in_order(self)
+  claim lines_are_in_order(self)
+  claim every id: BeeId {
+    laws.is_unjudged(old self, self, id)
+      or (old @bees[id].activity is :queuing(hive) and laws.is_judged(old self, self, id, hive))
+  }
+
+  claim identical(@ledger, old @ledger) and identical(@hives, old @hives)
+
+  for hive in 0..hive_count { customs.work_door(edit self, hive) }
+}
+
+fn World.step_bees(edit self) {
+  proved require lines_are_in_order(self)
+  claim lines_are_in_order(self)
+  claim every id: BeeId { laws.passes_no_guard(old @bees[id], @bees[id]) }
+
+  for id in 0..bee_count { @step_bee(id) }
+}
+
 fn World.step_bee(edit self, id: BeeId) {
+  proved require lines_are_in_order(self)
+  claim lines_are_in_order(self)
+  claim laws.passes_no_guard(old @bees[id], @bees[id])
+  claim laws.touches_one_bee(old self, self, id)
+
   if @tick % 8 == 0 { @bees[id].extend_trail() }
   @bees[id].move(tick_seconds)
   (is_due, has_arrived) = (@bees[id].timer <= 0, @bees[id].has_arrived())
@@ -101,6 +141,9 @@ fn World.step_bee(edit self, id: BeeId) {
 }
 
 fn World.pass_second(edit self) {
+  claim identical(@doors, old @doors)
+  claim every id: BeeId { @bees[id].activity == old @bees[id].activity }
+
   for id in 0..hive_count {
     @hives[id].pass_second()
     customs.jostle(edit self, id)

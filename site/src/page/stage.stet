@@ -6,6 +6,7 @@ import shading { Vec2, vec2 }
 import ../art/combs { Swap }
 import ../art/scene
 import ../life/keeper { Order }
+import ../life/laws { lines_are_in_order }
 import ../life/world { World, ticks_a_second }
 import ./camera { Camera }
 import ./canvas
@@ -59,6 +60,8 @@ task play {
   var world = World.under_way()
   var last_frame = await Window.next_frame(), ticks_due = 0.25, reported_at = -1000.0
   loop {
+    invariant lines_are_in_order(world)
+
     now = await Window.next_frame()
 
     // A hidden tab gets no frames, so the gap is limited.
@@ -71,6 +74,8 @@ task play {
     }
 
     while ticks_due >= 1.0 {
+      invariant lines_are_in_order(world)
+
       world.step()
       ticks_due -= 1.0
     }
@@ -84,6 +89,9 @@ task play {
 
 // A swap is shown by the page's clock, so that it finishes even while the world is paused.
 fn carry_out_orders(edit world: World, seconds: F32) {
+  proved require lines_are_in_order(world)
+  claim lines_are_in_order(world)
+
   if @swap is some(shown) {
     @swap = if shown.progress < 1 {
       Swap { ..shown, progress: shown.progress + seconds }
