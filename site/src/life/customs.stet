@@ -32,11 +32,13 @@ pub fn work_door(edit world: World, hive: HiveId) {
   }
 
   claim identical(world.ledger, old world.ledger) and identical(world.hives, old world.hives)
+  claim laws.books_no_theft(old world, world)
 
   inspected = world.doors[hive].step(tick_seconds, world.hives[hive].alertness)
   spec doors = world.doors
   for done, id in inspected {
     invariant identical(world.doors, doors)
+    invariant laws.books_no_theft(old world, world)
     invariant identical(world.ledger, old world.ledger) and identical(world.hives, old world.hives)
     invariant every bee: BeeId {
       if inspected[..done].count(b => b == bee) > 0 {
@@ -185,6 +187,10 @@ fn turn_for_home(edit world: World, id: BeeId) {
 
 pub fn go_in(edit world: World, id: BeeId, hive: HiveId) {
   claim world.bees[id].activity == :indoors(hive)
+  claim if old world.bees[id].activity == :walking_in(hive) {
+    laws.is_accounted_for(old world, world, id)
+  }
+
   claim laws.touches_one_bee(old world, world, id) and identical(world.doors, old world.doors)
 
   drops = world.ledger.unload(id, hive)
@@ -201,6 +207,10 @@ pub fn go_in(edit world: World, id: BeeId, hive: HiveId) {
 // She has picked up the smell of the combs, whoever they belong to.
 pub fn come_out(edit world: World, id: BeeId, hive: HiveId) {
   claim laws.is_in_the_open(world.bees[id])
+  claim if old world.bees[id].activity == :indoors(hive) {
+    laws.is_accounted_for(old world, world, id)
+  }
+
   claim laws.touches_one_bee(old world, world, id) and identical(world.doors, old world.doors)
 
   side: F32 = if world.dice.chance(0.5) { -1 } else { 1 }

@@ -103,7 +103,9 @@ pub fn land(edit world: World, id: BeeId) {
 }
 
 pub fn finish_feeding(edit world: World, id: BeeId) {
-  claim is_an_outing(old world, world, id)
+  claim is_in_the_open(world.bees[id]) and laws.touches_one_bee(old world, world, id)
+  claim identical(world.doors, old world.doors) and identical(world.hives, old world.hives)
+  claim if old world.bees[id].activity == :feeding { laws.is_accounted_for(old world, world, id) }
 
   at = world.bees[id].goal
   if spills.puddle_at(world, at) is some(puddle) {

@@ -1,9 +1,9 @@
 // The rules of the running world, as comparisons of it before and after. World.step and the
 // functions under it claim these, and nothing here is ever run.
-import ../rules/guard { Arrival }
-import ../rules/honey { BeeId, HiveId }
+import ../rules/guard { Arrival, full_alert }
+import ../rules/honey { BeeId, HiveId, bee_count, changes_only, max_load }
 import ./bee { Bee }
-import ./world { World }
+import ./world { World, ticks_a_second }
 
 // A bee who's queuing has one place, at that hive's door, and no other bee has any.
 pub spec fn lines_are_in_order(world: World) -> Bool {
@@ -35,6 +35,81 @@ pub spec fn guards_keep_the_rule(before: World, after: World) -> Bool {
       has_left_the_line = was.activity == :queuing(hive) and now.activity != :queuing(hive)
       has_entered == (has_left_the_line and is_welcome(before, id, hive))
     }
+  }
+}
+
+// These watch the bees' loads from outside, and don't rely on what the world says was stolen.
+pub spec fn gain(before: World, after: World, id: BeeId) -> Int {
+  after.ledger.loads[id] - before.ledger.loads[id]
+}
+
+// What a bee has added to her load inside this hive.
+pub spec fn taken(before: World, after: World, id: BeeId, hive: HiveId) -> Int {
+  if before.bees[id].activity == :indoors(hive) { gain(before, after, id) } else { 0 }
+}
+
+// What she has added to it inside any hive, if she was born in this one.
+pub spec fn looted(before: World, after: World, id: BeeId, hive: HiveId) -> Int {
+  was = before.bees[id]
+  if was.home == hive and was.activity is :indoors(_) { gain(before, after, id) } else { 0 }
+}
+
+// What she was carrying, if she has just gone indoors here.
+pub spec fn brought(before: World, after: World, id: BeeId, hive: HiveId) -> Int {
+  has_gone_in =
+    after.bees[id].activity == :indoors(hive) and before.bees[id].activity != :indoors(hive)
+  if has_gone_in { before.ledger.loads[id] } else { 0 }
+}
+
+pub spec fn all_taken(before: World, after: World, hive: HiveId, bees: Int) -> Int {
+  require 0 <= bees <= bee_count
+
+  range_list(0, bees).sum(id => taken(before, after, id, hive))
+}
+
+pub spec fn all_looted(before: World, after: World, hive: HiveId, bees: Int) -> Int {
+  require 0 <= bees <= bee_count
+
+  range_list(0, bees).sum(id => looted(before, after, id, hive))
+}
+
+pub spec fn all_brought(before: World, after: World, hive: HiveId, bees: Int) -> Int {
+  require 0 <= bees <= bee_count
+
+  range_list(0, bees).sum(id => brought(before, after, id, hive))
+}
+
+// A load only grows by feeding, or by robbing a hive that isn't hers, and it's only put down
+// indoors.
+pub spec fn carries_honestly(before: World, after: World, id: BeeId) -> Bool {
+  (was, now, gained) = (before.bees[id], after.bees[id], gain(before, after, id))
+  match was.activity {
+    :feeding => gained >= 0
+    :indoors(hive) => gained == 0 or (gained > 0 and was.role == :robber and was.home != hive)
+    _ if now.activity is :indoors(_) => after.ledger.loads[id] == 0
+    else => gained == 0
+  }
+}
+
+// A hive has what it had, less what bees took from it, plus what bees brought, less its own meal.
+pub spec fn stores_add_up(before: World, after: World) -> Bool {
+  every hive: HiveId {
+    left = before.ledger.stores[hive]
+      - all_taken(before, after, hive, bee_count)
+      + all_brought(before, after, hive, bee_count)
+    meal = if after.tick % ticks_a_second == 0 { min(7 + left / 110, left) } else { 0 }
+    after.ledger.stores[hive] == left - meal
+  }
+}
+
+// The books charge each stolen drop to the hive that it left, and to the thief's own hive.
+pub spec fn books_are_true(before: World, after: World, bees: Int) -> Bool {
+  require 0 <= bees <= bee_count
+
+  every hive: HiveId {
+    (was, now) = (before.tallies[hive], after.tallies[hive])
+    now.drops_lost == was.drops_lost + all_taken(before, after, hive, bees)
+      and now.drops_looted == was.drops_looted + all_looted(before, after, hive, bees)
   }
 }
 
@@ -80,5 +155,28 @@ pub spec fn is_an_outing(before: World, after: World, id: BeeId) -> Bool {
     and is_in_the_open(after.bees[id])
     and identical(after.doors, before.doors)
     and identical(after.hives, before.hives)
+    and identical(after.ledger, before.ledger)
     and after.tallies == before.tallies
+}
+
+pub spec fn books_no_theft(before: World, after: World) -> Bool {
+  every hive: HiveId {
+    (was, now) = (before.tallies[hive], after.tallies[hive])
+    now.drops_lost == was.drops_lost and now.drops_looted == was.drops_looted
+  }
+}
+
+// Only this bee's load has changed, and the stores and the books have followed it exactly.
+pub spec fn is_accounted_for(before: World, after: World, id: BeeId) -> Bool {
+  changes_only(before.ledger.loads, after.ledger.loads, id, gain(before, after, id))
+    and carries_honestly(before, after, id)
+    and every hive: HiveId {
+      (was, now) = (before.tallies[hive], after.tallies[hive])
+      after.ledger.stores[hive]
+          == before.ledger.stores[hive]
+            - taken(before, after, id, hive)
+            + brought(before, after, id, hive)
+        and now.drops_lost == was.drops_lost + taken(before, after, id, hive)
+        and now.drops_looted == was.drops_looted + looted(before, after, id, hive)
+    }
 }

@@ -1,6 +1,6 @@
 // The whole apiary, and the clock that moves it. foraging.stet has what a bee does in the meadow,
 // and customs.stet what happens to her at a hive.
-import ../rules/honey { BeeId, Ledger, bee_count, bees_per_hive, hive_count, puddle_count }
+import ../rules/honey { BeeId, HiveId, Ledger, bee_count, bees_per_hive, hive_count, puddle_count }
 import ./bee { Bee }
 import ./customs
 import ./dice { Dice }
@@ -84,6 +84,9 @@ pub fn World.step(edit self) {
   proved require lines_are_in_order(self)
   claim lines_are_in_order(self)
   claim laws.guards_keep_the_rule(old self, self)
+  claim every id: BeeId { laws.carries_honestly(old self, self, id) }
+  claim laws.stores_add_up(old self, self)
+  claim laws.books_are_true(old self, self, bee_count)
 
   @tick += 1
   if @weather.step(tick_seconds) is some(season) { @begin(season) }
@@ -108,6 +111,7 @@ fn World.work_doors(edit self) {
   }
 
   claim identical(@ledger, old @ledger) and identical(@hives, old @hives)
+  claim laws.books_no_theft(old self, self)
 
   for hive in 0..hive_count { customs.work_door(edit self, hive) }
 }
@@ -116,8 +120,50 @@ fn World.step_bees(edit self) {
   proved require lines_are_in_order(self)
   claim lines_are_in_order(self)
   claim every id: BeeId { laws.passes_no_guard(old @bees[id], @bees[id]) }
+  claim every id: BeeId { laws.carries_honestly(old self, self, id) }
+  claim laws.books_are_true(old self, self, bee_count)
+  claim every hive: HiveId {
+    @ledger.stores[hive]
+      == old @ledger.stores[hive]
+        - laws.all_taken(old self, self, hive, bee_count)
+        + laws.all_brought(old self, self, hive, bee_count)
+  }
 
-  for id in 0..bee_count { @step_bee(id) }
+  for id in 0..bee_count {
+    invariant lines_are_in_order(self)
+    invariant every done in 0..id {
+      laws.passes_no_guard(old @bees[done], @bees[done])
+        and laws.carries_honestly(old self, self, done)
+    }
+
+    invariant every later in id..bee_count {
+      identical(@bees[later], old @bees[later]) and @ledger.loads[later] == old @ledger.loads[later]
+    }
+
+    invariant laws.books_are_true(old self, self, id)
+    invariant every hive: HiveId {
+      @ledger.stores[hive]
+        == old @ledger.stores[hive]
+          - laws.all_taken(old self, self, hive, id)
+          + laws.all_brought(old self, self, hive, id)
+    }
+
+    spec last = self
+    @step_bee(id)
+    prove every hive: HiveId {
+      laws.all_taken(old self, self, hive, id) == laws.all_taken(old self, last, hive, id)
+    }
+
+    prove every hive: HiveId {
+      laws.all_brought(old self, self, hive, id) == laws.all_brought(old self, last, hive, id)
+    } by {
+      sum_same(
+        range_list(0, id),
+        b => laws.brought(old self, self, b, hive),
+        b => laws.brought(old self, last, b, hive),
+      )
+    }
+  }
 }
 
 fn World.step_bee(edit self, id: BeeId) {
@@ -125,6 +171,7 @@ fn World.step_bee(edit self, id: BeeId) {
   claim lines_are_in_order(self)
   claim laws.passes_no_guard(old @bees[id], @bees[id])
   claim laws.touches_one_bee(old self, self, id)
+  claim laws.is_accounted_for(old self, self, id)
 
   if @tick % 8 == 0 { @bees[id].extend_trail() }
   @bees[id].move(tick_seconds)
@@ -143,6 +190,10 @@ fn World.step_bee(edit self, id: BeeId) {
 fn World.pass_second(edit self) {
   claim identical(@doors, old @doors)
   claim every id: BeeId { @bees[id].activity == old @bees[id].activity }
+  claim @ledger.loads == old @ledger.loads and @tallies == old @tallies and @tick == old @tick
+  claim every hive, had in old @ledger.stores {
+    @ledger.stores[hive] == had - min(7 + had / 110, had)
+  }
 
   for id in 0..hive_count {
     @hives[id].pass_second()
