@@ -187,6 +187,7 @@ fn turn_for_home(edit world: World, id: BeeId) {
 
 pub fn go_in(edit world: World, id: BeeId, hive: HiveId) {
   claim world.bees[id].activity == :indoors(hive)
+  claim laws.thefts_raise_the_alarm(old world, world)
   claim if old world.bees[id].activity == :walking_in(hive) {
     laws.is_accounted_for(old world, world, id)
   }
@@ -207,6 +208,8 @@ pub fn go_in(edit world: World, id: BeeId, hive: HiveId) {
 // She has picked up the smell of the combs, whoever they belong to.
 pub fn come_out(edit world: World, id: BeeId, hive: HiveId) {
   claim laws.is_in_the_open(world.bees[id])
+  claim laws.gain(old world, world, id) == laws.haul(old world, id, hive)
+  claim laws.thefts_raise_the_alarm(old world, world)
   claim if old world.bees[id].activity == :indoors(hive) {
     laws.is_accounted_for(old world, world, id)
   }

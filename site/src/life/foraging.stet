@@ -105,6 +105,7 @@ pub fn land(edit world: World, id: BeeId) {
 pub fn finish_feeding(edit world: World, id: BeeId) {
   claim is_in_the_open(world.bees[id]) and laws.touches_one_bee(old world, world, id)
   claim identical(world.doors, old world.doors) and identical(world.hives, old world.hives)
+  claim world.tallies == old world.tallies
   claim if old world.bees[id].activity == :feeding { laws.is_accounted_for(old world, world, id) }
 
   at = world.bees[id].goal

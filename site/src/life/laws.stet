@@ -113,6 +113,15 @@ pub spec fn books_are_true(before: World, after: World, bees: Int) -> Bool {
   }
 }
 
+// A hive that has been robbed is more alert, if it can be, and any other is as alert as it was.
+pub spec fn thefts_raise_the_alarm(before: World, after: World) -> Bool {
+  every hive: HiveId {
+    (was, now) = (before.hives[hive].alertness, after.hives[hive].alertness)
+    lost = after.tallies[hive].drops_lost - before.tallies[hive].drops_lost
+    (lost == 0 and now == was) or (lost > 0 and (now > was or now == full_alert))
+  }
+}
+
 // The rest say what the parts of a tick may do, from which the rules above follow.
 
 // A guard would see her just as before.
@@ -163,6 +172,16 @@ pub spec fn books_no_theft(before: World, after: World) -> Bool {
   every hive: HiveId {
     (was, now) = (before.tallies[hive], after.tallies[hive])
     now.drops_lost == was.drops_lost and now.drops_looted == was.drops_looted
+  }
+}
+
+// A robber in a hive that isn't hers leaves with all that she can carry, or all that's left.
+pub spec fn haul(world: World, id: BeeId, hive: HiveId) -> Int {
+  is_robbing = world.bees[id].role == :robber and world.bees[id].home != hive
+  if is_robbing {
+    min(max_load - world.ledger.loads[id], world.ledger.stores[hive])
+  } else {
+    0
   }
 }
 

@@ -88,6 +88,9 @@ pub fn World.step(edit self) {
   claim laws.stores_add_up(old self, self)
   claim laws.books_are_true(old self, self, bee_count)
 
+  // Once a second the guards also calm down a little, after any thefts.
+  claim if @tick % ticks_a_second != 0 { laws.thefts_raise_the_alarm(old self, self) }
+
   @tick += 1
   if @weather.step(tick_seconds) is some(season) { @begin(season) }
   spills.fade(edit self, tick_seconds)
@@ -120,6 +123,7 @@ fn World.step_bees(edit self) {
   proved require lines_are_in_order(self)
   claim lines_are_in_order(self)
   claim every id: BeeId { laws.passes_no_guard(old @bees[id], @bees[id]) }
+  claim laws.thefts_raise_the_alarm(old self, self)
   claim every id: BeeId { laws.carries_honestly(old self, self, id) }
   claim laws.books_are_true(old self, self, bee_count)
   claim every hive: HiveId {
@@ -131,6 +135,7 @@ fn World.step_bees(edit self) {
 
   for id in 0..bee_count {
     invariant lines_are_in_order(self)
+    invariant laws.thefts_raise_the_alarm(old self, self)
     invariant every done in 0..id {
       laws.passes_no_guard(old @bees[done], @bees[done])
         and laws.carries_honestly(old self, self, done)
@@ -172,6 +177,10 @@ fn World.step_bee(edit self, id: BeeId) {
   claim laws.passes_no_guard(old @bees[id], @bees[id])
   claim laws.touches_one_bee(old self, self, id)
   claim laws.is_accounted_for(old self, self, id)
+  claim laws.thefts_raise_the_alarm(old self, self)
+  claim if old @bees[id].activity is :indoors(hive) and @bees[id].activity != :indoors(hive) {
+    laws.gain(old self, self, id) == laws.haul(old self, id, hive)
+  }
 
   if @tick % 8 == 0 { @bees[id].extend_trail() }
   @bees[id].move(tick_seconds)
