@@ -1,5 +1,8 @@
 // The page: a canvas that fills the window, with the beekeeper's controls over it.
 import widgets/tooltips
+import ./life/hive { Hive }
+import ./life/keeper
+import ./life/world { World }
 import ./page/bee_card { BeeCard }
 import ./page/books { Books }
 import ./page/canvas { Canvas }
@@ -11,6 +14,21 @@ import ./page/masthead { Masthead }
 import ./page/nameplates { Nameplate }
 import ./page/stage
 import ./page/toolbar { Toolbar }
+import ./rules/honey { Ledger }
+
+// Whatever a handler or a task does, honey moves and alertness changes only in a tick or by an
+// order, so the claims of those two cover the whole page.
+claim never uses Ledger.new except [World.new]
+claim never uses Ledger.steal except [World.step]
+claim never uses Ledger.gather except [World.step]
+claim never uses Ledger.lap_up except [World.step]
+claim never uses Ledger.unload except [World.step]
+claim never uses Ledger.eat except [World.step]
+claim never uses Ledger.spill except [keeper.obey]
+claim never uses Ledger.trade_combs except [keeper.obey]
+claim never uses Hive.notice_theft except [World.step]
+claim never uses Hive.pass_second except [World.step]
+claim never uses Hive.keep_alert except [keeper.obey]
 
 view Page() {
   <main class="light" on.keydown={commands.press(event)}>

@@ -1,11 +1,11 @@
 // What the viewer, as beekeeper, can do to the world.
 import shading { Vec2, vec2 }
 import ../rules/guard { Alertness }
-import ../rules/honey { BeeId, HiveId }
+import ../rules/honey { BeeId, HiveId, have_traded }
 import ../rules/scent { Note }
 import ./foraging
 import ./hive { CombId }
-import ./laws { lines_are_in_order }
+import ./laws { is_welcome, lines_are_in_order }
 import ./layout { meadow_top, world_size }
 import ./spills
 import ./weather { Season }
@@ -24,6 +24,36 @@ pub type Order =
 pub fn obey(edit world: World, order: Order) {
   claim if lines_are_in_order(old world) { lines_are_in_order(world) }
   claim every id: BeeId { laws.passes_no_guard(old world.bees[id], world.bees[id]) }
+
+  // Only a swap moves a hive's honey, only a spill adds any, and neither counts as a theft.
+  claim match order {
+    :swap(first, second) => have_traded(old world.ledger, world.ledger, first.hive, second.hive)
+    else => world.ledger.stores == old world.ledger.stores
+  }
+
+  claim world.ledger.puddles.sum()
+    == old world.ledger.puddles.sum()
+      + (if order is :spill(_) { spills.drops_in_a_spill } else { 0 })
+  claim world.ledger.loads == old world.ledger.loads
+    and world.ledger.eaten == old world.ledger.eaten
+  claim world.tallies == old world.tallies
+
+  // A slider acts at once, and on its own hive alone.
+  claim every hive, was in old world.hives {
+    now = world.hives[hive]
+    if order is :keep_alert(chosen, least) and chosen == hive {
+      now.least_alertness == least and now.alertness == max(was.alertness, least)
+    } else {
+      now.least_alertness == was.least_alertness and now.alertness == was.alertness
+    }
+  }
+
+  // No order opens a door, there and then, to a bee who would have been refused.
+  claim every hive: HiveId {
+    every id: BeeId {
+      is_welcome(old world, id, hive) or not is_welcome(world, id, hive)
+    }
+  }
 
   match order {
     :plant(at, note) => plant(edit world, bed_near(at), note)
