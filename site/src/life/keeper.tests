@@ -1,6 +1,7 @@
 import ../rules/honey { hive_count }
 import ../rules/scent { percent, strangeness }
 import ./spills { drops_in_a_spill }
+import ./watching { Seen, watch }
 
 fn world_at_work() -> World {
   var world = World(1)
@@ -108,4 +109,55 @@ test "whatever the viewer does, the bees stay in the world" (orders: [(u8, u8, u
     world.run(2)
     expect world.bees.all(bee => (bee.at - world_size / 2).length() < 1100)
   }
+}
+
+// Robbing is well under way, and the hives are down to these stores or less.
+fn world_in_a_famine(seed: Int, stores: [Size]) -> World {
+  var world = World(seed)
+  obey(edit world, :begin(:drought))
+  world.run(35)
+  for hive, store in stores {
+    world.ledger.eat(hive, max(world.ledger.stores[hive] - store, 0))
+  }
+
+  world
+}
+
+test "the rules hold at every tick while hives run empty, and the guards are kept on edge" {
+  set_time_limit(2m)
+  var world = world_in_a_famine(each(1, 2), [0, 25, 900, 60, 3]), seen = Seen {}
+  obey(edit world, :keep_alert(0, 700))
+  obey(edit world, :keep_alert(2, 1000))
+  watch(edit world, 40, edit seen)
+  expect seen.sisters_refused_at_empty_hives > 10 and seen.decisions_under_a_slider > 100
+  expect seen.thefts_of_the_last_drops > 0 and seen.raids_on_empty_hives > 10
+  expect seen.thefts_on_full_alert > 0
+}
+
+test "the rules hold at every tick after swaps and spills, and as the flowers come back" {
+  set_time_limit(2m)
+  var world = world_in_a_famine(3, [400, 0, 1200, 7, 400]), seen = Seen {}
+  for hive in 1..hive_count {
+    obey(edit world, :swap(Slot { hive: hive - 1, comb: 0 }, Slot { hive, comb: 3 }))
+    obey(edit world, :spill(layout.door(hive)))
+    watch(edit world, 5, edit seen)
+  }
+
+  obey(edit world, :begin(:rain))
+  watch(edit world, 30, edit seen)
+  expect seen.decisions > 1000 and seen.thefts > 20 and seen.drops_lapped_up > 1000
+}
+
+test "whatever the viewer does in a famine, the rules hold at every tick" (
+  stores: [u8; hive_count],
+  orders: [(u8, u8, u8); 8],
+) {
+  set_time_limit(5m)
+  var world = world_in_a_famine(4, stores.map(store => Size(store))), seen = Seen {}
+  for (kind, a, b) in orders {
+    obey(edit world, order_from(kind, a, b))
+    watch(edit world, 1, edit seen)
+  }
+
+  expect seen.decisions > 50
 }
