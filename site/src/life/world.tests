@@ -105,6 +105,18 @@ test "the only way into a hive is past a guard, who keeps to the rule" {
   expect decisions > 400
 }
 
+test "the chart's seconds add up to what happened, and a door remembers twenty of them" {
+  var world = world_in_a_wave()
+  expect world.history.size == 50
+  expect world.history.sum(sample => sample.nectar)
+    == world.ledger.supplied - hive_count * first_store
+  expect world.history.sum(sample => sample.sisters_refused) == refused_sisters(world) > 0
+  expect world.checks.map(check => check.tick / ticks_a_second).min() == 30
+
+  world.run(200)
+  expect world.history.size == 240 and world.history.last()?.robbers == world.robbers()
+}
+
 test "left alone for six years, no hive starves, and the families stay distinct" {
   set_time_limit(5m)
   var world = World(1)

@@ -1,4 +1,5 @@
 import test_tabs { css, wait }
+import ../life/hive { names }
 import ../life/keeper
 import ../life/world { World }
 import ../looking { open_world }
@@ -17,15 +18,23 @@ test "the keys bring a drought and open the books, which balance" {
   var world = World.under_way()
   keeper.obey(edit world, :begin(:drought))
   world.run(48)
-  birch = world.tallies[1]
-  figures = [
-    Int(world.ledger.stores[1]),
-    birch.drops_lost,
-    birch.drops_looted,
-    birch.robbers_admitted,
-    birch.sisters_refused,
-  ]
-  expect tab.texts(css("tbody tr:nth-of-type(2) .numeric")) == figures.map(figure => "{figure}")
+  for hive, tally in world.tallies {
+    figures = [
+      Int(world.ledger.stores[hive]),
+      tally.drops_lost,
+      tally.drops_looted,
+      tally.robbers_admitted,
+      tally.sisters_refused,
+    ]
+    expect tab.texts(css("tbody tr:nth-of-type({hive + 1}) td"))
+      == [Text(names[hive])] + figures.map(figure => "{figure}")
+  }
+
+  // Otherwise two columns could be mixed up unnoticed.
+  expect world.tallies.any(tally => tally.drops_lost != tally.drops_looted)
+  expect world.tallies.any(tally => tally.robbers_admitted != tally.sisters_refused)
+  expect tab.texts(css("thead th"))
+    == ["Hive", "Honey", "Stolen from it", "Stolen by it", "Robbers let in", "Sisters refused"]
 
   stolen = world.tallies.sum(tally => tally.drops_lost).with_commas()
   expect tab.texts(css(".balance"))

@@ -2,6 +2,7 @@
 import shading { Vec2 }
 import ../life/bee { Bee }
 import ../life/hive { names }
+import ../life/laws { is_welcome }
 import ../life/world { World }
 import ../rules/guard { Arrival, tolerance }
 import ../rules/honey { BeeId, HiveId, Load }
@@ -22,6 +23,13 @@ pub data Portrait {
 }
 
 pub fn Portrait.of(world: World, id: BeeId) -> Portrait {
+  // The card foretells what the guards at the door that it names would really decide, and its two
+  // figures agree with that.
+  spec named = next_door(world.bees[id])
+
+  claim result.door == names[named] and result.would_pass == is_welcome(world, id, named)
+  claim result.would_pass == (result.strangeness <= result.tolerance)
+
   (bee, cargo) = (world.bees[id], world.ledger.loads[id])
   door = next_door(bee)
   hive = world.hives[door]

@@ -19,6 +19,17 @@ pub data HiveReport {
 pub data Report { season: Season, headline: Text, hives: List<HiveReport>, history: List<Sample> }
 
 pub fn Report.of(world: World) -> Report {
+  // Each hive's figures appear under its own name.
+  claim result.hives.size == hive_count
+  claim every id, hive in result.hives {
+    hive.id == id
+      and hive.name == names[id]
+      and hive.honey == world.ledger.stores[id]
+      and hive.tally == world.tallies[id]
+      and hive.alertness == world.hives[id].alertness
+      and hive.least_alertness == world.hives[id].least_alertness
+  }
+
   hives = List.filled_by(hive_count, id => HiveReport {
     id,
     name: names[id],
