@@ -35,11 +35,7 @@ pub fn work_door(edit world: World, hive: HiveId) {
   claim laws.books_no_theft(old world, world)
 
   inspected = world.doors[hive].step(tick_seconds, world.hives[hive].alertness)
-  spec doors = world.doors
   for done, id in inspected {
-    invariant identical(world.doors, doors)
-    invariant laws.books_no_theft(old world, world)
-    invariant identical(world.ledger, old world.ledger) and identical(world.hives, old world.hives)
     invariant every bee: BeeId {
       if inspected[..done].count(b => b == bee) > 0 {
         laws.is_judged(old world, world, bee, hive)

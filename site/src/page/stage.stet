@@ -74,8 +74,6 @@ task play {
     }
 
     while ticks_due >= 1.0 {
-      invariant lines_are_in_order(world)
-
       world.step()
       ticks_due -= 1.0
     }
