@@ -22,7 +22,7 @@ pub spec fn is_welcome(world: World, id: BeeId, hive: HiveId) -> Bool {
   guard.admits(arrival, world.hives[hive].family, world.hives[hive].alertness)
 }
 
-pub spec fn is_past_the_guards(bee: Bee, hive: HiveId) -> Bool {
+spec fn is_past_the_guards(bee: Bee, hive: HiveId) -> Bool {
   bee.activity == :walking_in(hive) or bee.activity == :indoors(hive)
 }
 
@@ -38,42 +38,43 @@ pub spec fn guards_keep_the_rule(before: World, after: World) -> Bool {
   }
 }
 
-// These watch the bees' loads from outside, and don't rely on what the world says was stolen.
+// The rules on honey go by the bees' loads, and don't rely on what the world says was stolen.
 pub spec fn gain(before: World, after: World, id: BeeId) -> Int {
   after.ledger.loads[id] - before.ledger.loads[id]
 }
 
 // What a bee has added to her load inside this hive.
-pub spec fn taken(before: World, after: World, id: BeeId, hive: HiveId) -> Int {
+spec fn taken(before: World, after: World, id: BeeId, hive: HiveId) -> Int {
   if before.bees[id].activity == :indoors(hive) { gain(before, after, id) } else { 0 }
 }
 
 // What she has added to it inside any hive, if she was born in this one.
-pub spec fn looted(before: World, after: World, id: BeeId, hive: HiveId) -> Int {
+spec fn looted(before: World, after: World, id: BeeId, hive: HiveId) -> Int {
   was = before.bees[id]
   if was.home == hive and was.activity is :indoors(_) { gain(before, after, id) } else { 0 }
 }
 
 // What she was carrying, if she has just gone indoors here.
-pub spec fn brought(before: World, after: World, id: BeeId, hive: HiveId) -> Int {
+spec fn brought(before: World, after: World, id: BeeId, hive: HiveId) -> Int {
   has_gone_in =
     after.bees[id].activity == :indoors(hive) and before.bees[id].activity != :indoors(hive)
   if has_gone_in { before.ledger.loads[id] } else { 0 }
 }
 
-pub spec fn all_taken(before: World, after: World, hive: HiveId, bees: Int) -> Int {
+// These add up the first so many bees, since a tick moves them one at a time.
+spec fn all_taken(before: World, after: World, hive: HiveId, bees: Int) -> Int {
   require 0 <= bees <= bee_count
 
   range_list(0, bees).sum(id => taken(before, after, id, hive))
 }
 
-pub spec fn all_looted(before: World, after: World, hive: HiveId, bees: Int) -> Int {
+spec fn all_looted(before: World, after: World, hive: HiveId, bees: Int) -> Int {
   require 0 <= bees <= bee_count
 
   range_list(0, bees).sum(id => looted(before, after, id, hive))
 }
 
-pub spec fn all_brought(before: World, after: World, hive: HiveId, bees: Int) -> Int {
+spec fn all_brought(before: World, after: World, hive: HiveId, bees: Int) -> Int {
   require 0 <= bees <= bee_count
 
   range_list(0, bees).sum(id => brought(before, after, id, hive))
@@ -91,14 +92,23 @@ pub spec fn carries_honestly(before: World, after: World, id: BeeId) -> Bool {
   }
 }
 
-// A hive has what it had, less what bees took from it, plus what bees brought, less its own meal.
+// What a hive had, less what the first so many bees took from it, plus what they brought.
+pub spec fn store_left(before: World, after: World, hive: HiveId, bees: Int) -> Int {
+  require 0 <= bees <= bee_count
+
+  before.ledger.stores[hive]
+    - all_taken(before, after, hive, bees)
+    + all_brought(before, after, hive, bees)
+}
+
+pub spec fn after_a_meal(store: Int) -> Int { max(store - (7 + store / 110), 0) }
+
+// Nothing changes a hive's store but the bees who rob it or unload there, and its meal each second.
 pub spec fn stores_add_up(before: World, after: World) -> Bool {
   every hive: HiveId {
-    left = before.ledger.stores[hive]
-      - all_taken(before, after, hive, bee_count)
-      + all_brought(before, after, hive, bee_count)
-    meal = if after.tick % ticks_a_second == 0 { min(7 + left / 110, left) } else { 0 }
-    after.ledger.stores[hive] == left - meal
+    left = store_left(before, after, hive, bee_count)
+    after.ledger.stores[hive]
+      == if after.tick % ticks_a_second == 0 { after_a_meal(left) } else { left }
   }
 }
 
@@ -198,4 +208,48 @@ pub spec fn is_accounted_for(before: World, after: World, id: BeeId) -> Bool {
         and now.drops_lost == was.drops_lost + taken(before, after, id, hive)
         and now.drops_looted == was.drops_looted + looted(before, after, id, hive)
     }
+}
+
+// One bee's move doesn't alter what the bees before her took or brought.
+pub proof fn earlier_totals_stand(start: World, last: World, now: World, id: BeeId) {
+  require every earlier in 0..id {
+    now.ledger.loads[earlier] == last.ledger.loads[earlier]
+      and now.bees[earlier].activity == last.bees[earlier].activity
+  }
+
+  claim every hive: HiveId {
+    all_taken(start, now, hive, id) == all_taken(start, last, hive, id)
+  }
+
+  claim every hive: HiveId {
+    all_looted(start, now, hive, id) == all_looted(start, last, hive, id)
+  }
+
+  claim every hive: HiveId {
+    all_brought(start, now, hive, id) == all_brought(start, last, hive, id)
+  }
+}
+
+// The totals for a whole tick are those of the part in which the bees move.
+pub proof fn only_the_bees_move_loads(start: World, inspected: World, moved: World, end: World) {
+  require inspected.ledger.loads == start.ledger.loads and end.ledger.loads == moved.ledger.loads
+  require every id: BeeId {
+    (was, now) = (start.bees[id], inspected.bees[id])
+    now.home == was.home
+      and (now.activity == was.activity
+        or (was.activity is not :indoors(_) and now.activity is not :indoors(_)))
+      and end.bees[id].activity == moved.bees[id].activity
+  }
+
+  claim every hive: HiveId {
+    all_taken(start, end, hive, bee_count) == all_taken(inspected, moved, hive, bee_count)
+  }
+
+  claim every hive: HiveId {
+    all_looted(start, end, hive, bee_count) == all_looted(inspected, moved, hive, bee_count)
+  }
+
+  claim every hive: HiveId {
+    all_brought(start, end, hive, bee_count) == all_brought(inspected, moved, hive, bee_count)
+  }
 }

@@ -83,6 +83,8 @@ pub fn World.run(edit self, seconds: Int) {
 pub fn World.step(edit self) {
   proved require lines_are_in_order(self)
   claim lines_are_in_order(self)
+  claim @tick == old @tick + 1
+  claim every id: BeeId { @bees[id].home == old @bees[id].home }
   claim laws.guards_keep_the_rule(old self, self)
   claim every id: BeeId { laws.carries_honestly(old self, self, id) }
   claim laws.stores_add_up(old self, self)
@@ -96,8 +98,11 @@ pub fn World.step(edit self) {
   spills.fade(edit self, tick_seconds)
   @meadow.step(tick_seconds, @weather.lushness)
   @work_doors()
+  spec inspected = self
   @step_bees()
+  spec moved = self
   if @tick % ticks_a_second == 0 { @pass_second() }
+  proof laws.only_the_bees_move_loads(old self, inspected, moved, self)
 }
 
 pub fn World.begin(edit self, season: Season) {
@@ -115,6 +120,8 @@ fn World.work_doors(edit self) {
 
   claim identical(@ledger, old @ledger) and identical(@hives, old @hives)
   claim laws.books_no_theft(old self, self)
+  claim every id, was in old @bees { @bees[id].home == was.home and @bees[id].role == was.role }
+  claim @tick == old @tick
 
   for hive in 0..hive_count { customs.work_door(edit self, hive) }
 }
@@ -123,14 +130,12 @@ fn World.step_bees(edit self) {
   proved require lines_are_in_order(self)
   claim lines_are_in_order(self)
   claim every id: BeeId { laws.passes_no_guard(old @bees[id], @bees[id]) }
+  claim every id: BeeId { @bees[id].home == old @bees[id].home }
   claim laws.thefts_raise_the_alarm(old self, self)
   claim every id: BeeId { laws.carries_honestly(old self, self, id) }
   claim laws.books_are_true(old self, self, bee_count)
   claim every hive: HiveId {
-    @ledger.stores[hive]
-      == old @ledger.stores[hive]
-        - laws.all_taken(old self, self, hive, bee_count)
-        + laws.all_brought(old self, self, hive, bee_count)
+    @ledger.stores[hive] == laws.store_left(old self, self, hive, bee_count)
   }
 
   for id in 0..bee_count {
@@ -139,6 +144,7 @@ fn World.step_bees(edit self) {
     invariant every done in 0..id {
       laws.passes_no_guard(old @bees[done], @bees[done])
         and laws.carries_honestly(old self, self, done)
+        and @bees[done].home == old @bees[done].home
     }
 
     invariant every later in id..bee_count {
@@ -147,27 +153,12 @@ fn World.step_bees(edit self) {
 
     invariant laws.books_are_true(old self, self, id)
     invariant every hive: HiveId {
-      @ledger.stores[hive]
-        == old @ledger.stores[hive]
-          - laws.all_taken(old self, self, hive, id)
-          + laws.all_brought(old self, self, hive, id)
+      @ledger.stores[hive] == laws.store_left(old self, self, hive, id)
     }
 
     spec last = self
     @step_bee(id)
-    prove every hive: HiveId {
-      laws.all_taken(old self, self, hive, id) == laws.all_taken(old self, last, hive, id)
-    }
-
-    prove every hive: HiveId {
-      laws.all_brought(old self, self, hive, id) == laws.all_brought(old self, last, hive, id)
-    } by {
-      sum_same(
-        range_list(0, id),
-        b => laws.brought(old self, self, b, hive),
-        b => laws.brought(old self, last, b, hive),
-      )
-    }
+    proof laws.earlier_totals_stand(old self, last, self, id)
   }
 }
 
@@ -198,11 +189,12 @@ fn World.step_bee(edit self, id: BeeId) {
 
 fn World.pass_second(edit self) {
   claim identical(@doors, old @doors)
-  claim every id: BeeId { @bees[id].activity == old @bees[id].activity }
-  claim @ledger.loads == old @ledger.loads and @tallies == old @tallies and @tick == old @tick
-  claim every hive, had in old @ledger.stores {
-    @ledger.stores[hive] == had - min(7 + had / 110, had)
+  claim every id, was in old @bees {
+    @bees[id].activity == was.activity and @bees[id].home == was.home
   }
+
+  claim @ledger.loads == old @ledger.loads and @tallies == old @tallies and @tick == old @tick
+  claim every hive, had in old @ledger.stores { @ledger.stores[hive] == laws.after_a_meal(had) }
 
   for id in 0..hive_count {
     @hives[id].pass_second()
