@@ -1,6 +1,6 @@
 // How an honest forager turns robber, and what she does with her chance.
 import shading { saturate }
-import ../rules/guard { full_alert }
+import ../rules/guard { Arrival, full_alert }
 import ../rules/honey { BeeId, HiveId, changes_only, max_load }
 import ./foraging
 import ./layout
@@ -56,6 +56,10 @@ pub fn plunder(edit world: World, id: BeeId, victim: HiveId) {
   }
 
   claim every hive, was in old world.hives { hive == victim or identical(world.hives[hive], was) }
+  claim every arrival: Arrival {
+    (old world).hives[victim].admits(arrival) or not world.hives[victim].admits(arrival)
+  }
+
   claim if haul == 0 { identical(world, old world) }
 
   drops = world.ledger.steal(id, victim)

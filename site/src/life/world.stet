@@ -92,6 +92,10 @@ pub fn World.step(edit self) {
 
   // Once a second the guards also calm down a little, after any thefts.
   claim if @tick % ticks_a_second != 0 { laws.thefts_raise_the_alarm(old self, self) }
+  claim every hive, was in old @hives {
+    @hives[hive].alertness <= was.alertness
+      or @tallies[hive].drops_lost > old @tallies[hive].drops_lost
+  }
 
   @tick += 1
   if @weather.step(tick_seconds) is some(season) { @begin(season) }
@@ -188,6 +192,7 @@ fn World.step_bee(edit self, id: BeeId) {
 }
 
 fn World.pass_second(edit self) {
+  claim every hive, was in old @hives { @hives[hive].alertness <= was.alertness }
   claim identical(@doors, old @doors)
   claim every id, was in old @bees {
     @bees[id].activity == was.activity and @bees[id].home == was.home
