@@ -1,6 +1,7 @@
 import ../rules/guard { full_alert }
 import ../rules/honey { bees_per_hive }
 import ./bee { Activity }
+import ./keeper
 import ./world { first_store }
 
 const cedar = 2
@@ -41,4 +42,29 @@ test "only a refused sister and an admitted robber are mistakes, and they count 
     == [:robber, :robber, :neighbor, :neighbor, :sister, :sister, :sister, :sister]
   expect world.tallies.map(tally => tally.sisters_refused) == [0, 0, 2, 0, 0]
   expect world.tallies.map(tally => tally.robbers_admitted) == [0, 0, 1, 0, 0]
+}
+
+// A robber from Birch lands at Cedar's door `delay` ticks into a second, with so many of its own
+// bees ahead of her and four behind. The viewer then sets Cedar's slider.
+fn robber_gets_in(delay: Int, ahead: Int, least: guard.Alertness) -> Bool {
+  robber = bees_per_hive
+  var world = World(1)
+  for _ in 0..delay { world.step() }
+  world.bees[robber].role = :robber
+  for place in 0..=ahead + 4 {
+    join_line(
+      edit world,
+      if place == ahead { robber } else { cedar * bees_per_hive + place },
+      cedar,
+    )
+  }
+
+  keeper.obey(edit world, :keep_alert(cedar, least))
+  while world.bees[robber].activity == :queuing(cedar) { world.step() }
+  world.bees[robber].activity != :thrown_out(cedar)
+}
+
+test "moving the slider up a notch doesn't let in a waiting robber who would have been refused" {
+  (delay, ahead) = (20, each(12, 16, 20))
+  expect robber_gets_in(delay, ahead, 50) or not robber_gets_in(delay, ahead, 100)
 }
