@@ -31,6 +31,7 @@ pub fn work_door(edit world: World, hive: HiveId) {
     laws.is_unjudged(old world, world, id) or laws.is_judged(old world, world, id, hive)
   }
 
+  claim laws.keeps_its_own_pace(old world.doors[hive], world.doors[hive])
   claim identical(world.ledger, old world.ledger) and identical(world.hives, old world.hives)
   claim laws.books_no_theft(old world, world)
 

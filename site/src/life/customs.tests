@@ -68,3 +68,19 @@ test "moving the slider up a notch doesn't let in a waiting robber who would hav
   (delay, ahead) = (20, each(12, 16, 20))
   expect robber_gets_in(delay, ahead, 50) or not robber_gets_in(delay, ahead, 100)
 }
+
+type Delay = Int where 0 <= it < 60
+type Place = Int where 0 <= it <= 28
+
+// This covers all that can happen to her between landing and the guard's answer.
+test "wherever a robber stands in line, each notch of the slider can only count against her" (
+  delay: Delay,
+  ahead: Place,
+) {
+  set_time_limit(5m)
+  var notch = 0
+  while notch < 20 and robber_gets_in(delay, ahead, notch * 50) { notch += 1 }
+  for higher in notch + 1..=min(notch + 2, 20) {
+    expect not robber_gets_in(delay, ahead, higher * 50)
+  }
+}

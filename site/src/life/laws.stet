@@ -3,7 +3,8 @@
 import ../rules/guard { Arrival, full_alert }
 import ../rules/honey { BeeId, HiveId, bee_count, changes_only, max_load }
 import ./bee { Bee }
-import ./world { World, ticks_a_second }
+import ./door { Door }
+import ./world { World, tick_seconds, ticks_a_second }
 
 // A bee who's queuing has one place, at that hive's door, and no other bee has any.
 pub spec fn lines_are_in_order(world: World) -> Bool {
@@ -13,6 +14,14 @@ pub spec fn lines_are_in_order(world: World) -> Bool {
         == if world.bees[id].activity == :queuing(hive) { 1 } else { 0 }
     }
   }
+}
+
+// Who's called, and when, depends on the line alone. A wait changes a bee's scent, so anything else
+// that set the pace, such as alertness or where she was born, would have a say in who gets in.
+pub spec fn keeps_its_own_pace(before: Door, after: Door) -> Bool {
+  var alone = copy before
+  _ = alone.step(tick_seconds, 0)
+  identical(after, alone)
 }
 
 // What the guard's rule says of a bee at a door. It reads her scent, her cargo, and the hive's

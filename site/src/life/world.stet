@@ -122,6 +122,7 @@ fn World.work_doors(edit self) {
       or (old @bees[id].activity is :queuing(hive) and laws.is_judged(old self, self, id, hive))
   }
 
+  claim every hive: HiveId { laws.keeps_its_own_pace(old @doors[hive], @doors[hive]) }
   claim identical(@ledger, old @ledger) and identical(@hives, old @hives)
   claim laws.books_no_theft(old self, self)
   claim every id, was in old @bees { @bees[id].home == was.home and @bees[id].role == was.role }
