@@ -3,6 +3,7 @@ import test_tabs { BrowserTab, css, open_tab, wait }
 import ./life/bee { Bee }
 import ./life/door
 import ./life/layout
+import ./life/meadow { Patch }
 import ./life/records { Caller, Check }
 import ./life/world { World }
 import ./looking { Hue, draw, hue_at, note_hues, open_world, play, tap }
@@ -12,16 +13,26 @@ with test_tabs
 
 test "each patch is drawn in its flower's color, on green grass" {
   set_time_limit(10m)
+  var world = World.under_way(), seconds = 0
+  while world.meadow.patches.any(patch => open_petals(world, patch).size < 2) {
+    world.run(1)
+    seconds += 1
+  }
+
   tab = open_world()
+  play(tab, seconds)
   draw(tab)
-  world = World.under_way()
   for patch in world.meadow.patches {
-    petal = if patch.note == :lavender { vec2(3, 6) } else { vec2(0, 9) }
-    petals = List.filled_by(17, k => patch.flower(k) - petal).filter(at => crowd_at(world, at) == 0)
-    expect petals.any(at => hue_at(tab, at) == note_hues[Int(patch.note)])
+    expect open_petals(world, patch).any(at => hue_at(tab, at) == note_hues[Int(patch.note)])
   }
 
   expect hue_at(tab, vec2(30, 940)) == :green
+}
+
+// A place on each flower that no bee is near.
+fn open_petals(world: World, patch: Patch) -> List<Vec2> {
+  petal = if patch.note == :lavender { vec2(3, 6) } else { vec2(0, 9) }
+  List.filled_by(17, k => patch.flower(k) - petal).filter(at => crowd_at(world, at) == 0)
 }
 
 // How far along the bands a note's middle is, from 0 to 1.
@@ -63,6 +74,10 @@ fn loners(world: World) -> List<Bee> {
   world.bees.filter(bee => bee.is_airborne() and crowd_at(world, bee.at) == 1)
 }
 
+fn is_by_a_teal_trail(world: World, at: Vec2) -> Bool {
+  world.bees.any(bee => bee.role == :lost and bee.trail.any(point => (point - at).length() < 30))
+}
+
 fn wears_her_scent(tab: BrowserTab, bee: Bee) -> Bool {
   strongest = Note.all.max_by(note => bee.scent.share(note)) else panic("there are notes")
   on_band = bee.at + direction(bee.heading) * (2 - middle_of(bee.scent, strongest) * 16.5)
@@ -78,10 +93,12 @@ test "a bee is drawn where she is, facing her way, and wearing her own scent" {
   set_time_limit(10m)
   tab = open_world()
   draw(tab)
-  bees = loners(World.under_way())
+  world = World.under_way()
+  bees = loners(world)
   expect bees.size > 12
   expect bees[..12].all(bee => wears_her_scent(tab, bee))
-  expect not has_halo(tab, bees.first_where(bee => bee.role == :forager) else panic("none"), :teal)
+  forager = bees.first_where(bee => bee.role == :forager and not is_by_a_teal_trail(world, bee.at))
+  expect not has_halo(tab, forager else panic("none is in the clear"), :teal)
   expect has_halo(tab, bees.first_where(bee => bee.role == :lost) else panic("none is lost"), :teal)
 }
 
@@ -127,10 +144,15 @@ test "in a wave of robbing, the crowd is drawn at the door, and the guards' mist
   expect in_line[..6].count(bee => wears_her_scent(tab, bee)) >= 4
 }
 
-// A decision whose mark hasn't begun to fade.
+// A decision whose mark hasn't begun to fade, and has no later one drawn over it.
 fn fresh_check(world: World, caller: Caller, is_admitted: Bool) -> Check? {
   world.checks.last_where(check => {
-    check.caller == caller and check.is_admitted == is_admitted and 4 < world.tick - check.tick < 20
+    check.caller == caller
+      and check.is_admitted == is_admitted
+      and 4 < world.tick - check.tick < 20
+      and world.checks.count(
+        other => other.tick >= check.tick and (other.at - check.at).length() < 45
+      ) == 1
   })
 }
 

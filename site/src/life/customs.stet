@@ -35,7 +35,7 @@ pub fn work_door(edit world: World, hive: HiveId) {
   claim identical(world.ledger, old world.ledger) and identical(world.hives, old world.hives)
   claim laws.books_no_theft(old world, world)
 
-  inspected = world.doors[hive].step(tick_seconds, world.hives[hive].alertness)
+  inspected = world.doors[hive].step(tick_seconds)
   for done, id in inspected {
     invariant every bee: BeeId {
       if inspected[..done].count(b => b == bee) > 0 {

@@ -1,9 +1,10 @@
 // The line at one hive's door. Bees are called in the order that they landed, whoever they are.
-import shading { Vec2, direction, fract, mix, vec2 }
-import ../rules/guard { Alertness, full_alert }
+import shading { Vec2, direction, fract, vec2 }
 import ../rules/honey { BeeId }
 
 pub const guard_count = 4
+
+const inspection_seconds: F32 = 0.66
 
 // `side` runs from -1 to 1, and says which part of the crowd a bee stands in.
 data Ticket { bee: BeeId, side: F32 }
@@ -42,9 +43,8 @@ pub fn Door.join(edit self, bee: BeeId) {
   @tickets.push(Ticket { bee, side: @last_side * 2 - 1 })
 }
 
-// Returns the bees whose inspection has just ended. Alert guards take longer over each one, which
-// is why a crowd builds up at a hive that has been robbed.
-pub fn Door.step(edit self, seconds: F32, alertness: Alertness) -> List<BeeId> {
+// Returns the bees whose inspection has just ended.
+pub fn Door.step(edit self, seconds: F32) -> List<BeeId> {
   // Bees are called from the front of the line, and nobody leaves the door without an inspection.
   claim @waiting() <= (old self).waiting()
   claim identical(@tickets[..], (old @tickets)[old @tickets.size - @tickets.size..])
@@ -62,8 +62,7 @@ pub fn Door.step(edit self, seconds: F32, alertness: Alertness) -> List<BeeId> {
     }
 
     if not @tickets.is_empty() {
-      seconds_left = mix(0.52, 0.85, F32(alertness) / F32(full_alert))
-      post = Inspection { bee: @tickets.remove(0).bee, seconds_left }
+      post = Inspection { bee: @tickets.remove(0).bee, seconds_left: inspection_seconds }
     }
   }
 

@@ -1,20 +1,14 @@
-// Lines up twenty bees, and returns those that have been inspected after three seconds.
-fn inspected_at(alertness: Alertness) -> List<BeeId> {
+test "bees are inspected in the order that they landed, four at a time" {
   var door = Door(), inspected = List<BeeId>()
   for bee in reverse 0..20 { door.join(bee) }
-  for _ in 0..180 { inspected += door.step(1.0 / 60.0, alertness) }
-  inspected
-}
-
-test "bees are inspected in the order that they landed, and more slowly by alert guards" {
-  expect inspected_at(0) == List.filled_by(20, k => BeeId(19 - k))
-  expect inspected_at(full_alert) == List.filled_by(12, k => BeeId(19 - k))
+  for _ in 0..180 { inspected += door.step(1.0 / 60.0) }
+  expect inspected == List.filled_by(16, k => BeeId(19 - k))
 }
 
 test "every bee at the door has a spot of her own in front of the guards" {
   var door = Door()
   for bee in 0..60 { door.join(bee) }
-  _ = door.step(0.1, 0)
+  _ = door.step(0.1)
   spots = door.spots()
   expect spots.map(((bee, _)) => bee) == List.filled_by(60, k => BeeId(k))
   for (bee, spot) in spots {

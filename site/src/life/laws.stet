@@ -20,7 +20,7 @@ pub spec fn lines_are_in_order(world: World) -> Bool {
 // that set the pace, such as alertness or where she was born, would have a say in who gets in.
 pub spec fn keeps_its_own_pace(before: Door, after: Door) -> Bool {
   var alone = copy before
-  _ = alone.step(tick_seconds, 0)
+  _ = alone.step(tick_seconds)
   identical(after, alone)
 }
 

@@ -128,7 +128,12 @@ fn World.work_doors(edit self) {
   claim every id, was in old @bees { @bees[id].home == was.home and @bees[id].role == was.role }
   claim @tick == old @tick
 
-  for hive in 0..hive_count { customs.work_door(edit self, hive) }
+  for hive in 0..hive_count {
+    invariant every done in 0..hive { laws.keeps_its_own_pace(old @doors[done], @doors[done]) }
+    invariant every later in hive..hive_count { identical(@doors[later], old @doors[later]) }
+
+    customs.work_door(edit self, hive)
+  }
 }
 
 fn World.step_bees(edit self) {
