@@ -36,6 +36,19 @@ test "watered flowers hold off the robbing in a drought" {
   expect planted.robbers() < 20 and left_alone.robbers() > 80
 }
 
+test "flowers that are planted where others have dried up feed the bees" {
+  var world = World(1)
+  obey(edit world, :plant(vec2(850, 740), :poppy))
+  world.run(70)
+  obey(edit world, :begin(:drought))
+  world.run(15)
+
+  supplied = world.ledger.supplied
+  obey(edit world, :plant(vec2(850, 740), :lavender))
+  world.run(20)
+  expect world.ledger.supplied > supplied + 500
+}
+
 test "mowing the meadow starts robbing in the best of weather" {
   var world = world_at_work()
   for patch in copy world.meadow.patches { obey(edit world, :mow(patch.at)) }
