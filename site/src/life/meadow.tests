@@ -45,3 +45,21 @@ test "every flower is inside its patch" {
     for k in 0..flowers_per_patch { expect (patch.flower(k) - patch.at).length() < patch_radius }
   }
 }
+
+// The places are on a small grid beside a wild patch, so most overlap and some are the same.
+test "however patches overlap, a bee finds the one whose flower or middle she's at" (
+  places: [(u8, u8); 6],
+) {
+  var meadow = new_meadow()
+  for (x, y) in places {
+    meadow.plant(vec2(790 + F32(x % 4) * 40, 660 + F32(y % 3) * 10), :poppy)
+  }
+
+  for index, patch in meadow.patches {
+    // Of two in the very same place, the newer is drawn over the older, flower for flower.
+    if meadow.patches[index + 1..].any(newer => newer.at == patch.at) { continue }
+
+    expect meadow.patch_at(patch.at) == index
+    for k in 0..flowers_per_patch { expect meadow.patch_at(patch.flower(k)) == index }
+  }
+}
