@@ -109,12 +109,16 @@ fn Meadow.find_gap(self, edit dice: Dice) -> Vec2 {
   best
 }
 
-// The position of the nearest patch that covers a place.
+// The position of the patch that covers a place. Where several do, it's the one with the nearest
+// flower or middle, and the newest of those, which is drawn on top.
 pub fn Meadow.patch_at(self, at: Vec2) -> Int? {
   var found: Int? = none, nearest = patch_radius + 5
   for index, patch in @patches {
-    distance = (patch.at - at).length()
-    if distance < nearest { (found, nearest) = (index, distance) }
+    var distance = (patch.at - at).length()
+    if distance >= patch_radius + 5 { continue }
+
+    for k in 0..flowers_per_patch { distance = min(distance, (patch.flower(k) - at).length()) }
+    if distance <= nearest { (found, nearest) = (index, distance) }
   }
 
   found
