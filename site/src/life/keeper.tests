@@ -49,6 +49,17 @@ test "flowers that are planted where others have dried up feed the bees" {
   expect world.ledger.supplied > supplied + 500
 }
 
+test "rain doesn't kill the flowers that the viewer has just planted" {
+  var world = World(1)
+  for patch in copy world.meadow.patches { obey(edit world, :mow(patch.at)) }
+  for x in [F32(500), 900] { obey(edit world, :plant(vec2(x, 700), :lavender)) }
+  obey(edit world, :begin(:rain))
+  world.run(2)
+  expect world.meadow.patches.filter(patch => patch.water > 0).map(patch => patch.at.x)
+    == [500, 900]
+  expect world.meadow.patches.size == 10
+}
+
 test "mowing the meadow starts robbing in the best of weather" {
   var world = world_at_work()
   for patch in copy world.meadow.patches { obey(edit world, :mow(patch.at)) }
