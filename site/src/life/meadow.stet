@@ -41,6 +41,14 @@ fn Patch.step(edit self, seconds: F32, lushness: F32) {
 
 // The patches are in order of age, with the oldest first.
 pub type Meadow { pub readonly patches: List<Patch> }
+  // Until its water runs out, only the viewer can kill a patch: by mowing, or by planting too many.
+  claim every method except [step, mow, plant] {
+    @patches.size >= old @patches.size and every index, was in old @patches {
+      if was.water > 0 {
+        @patches[index].is_dying == was.is_dying and @patches[index].at == was.at
+      }
+    }
+  }
 
 // Each hive begins with its own flower at its feet, and more of it in front of a neighbor.
 const first_patches: [(Note, Vec2); wild_patches] = [
