@@ -45,7 +45,7 @@ pub type Meadow { pub readonly patches: List<Patch> }
   claim every method except [step, mow, plant] {
     @patches.size >= old @patches.size and every index, was in old @patches {
       if was.water > 0 {
-        @patches[index].is_dying == was.is_dying and @patches[index].at == was.at
+        @patches[index].is_dying == was.is_dying and identical(@patches[index].at, was.at)
       }
     }
   }
@@ -78,15 +78,15 @@ pub fn Meadow.step(edit self, seconds: F32, lushness: F32) {
 
 fn Meadow.living(self) -> Int { @patches.count(patch => not patch.is_dying) }
 
-fn Meadow.retire_oldest(edit self) {
-  if @patches.find_where(patch => not patch.is_dying) is some(oldest) {
-    @patches[oldest].is_dying = true
+fn retire_oldest(edit patches: List<Patch>, may_go: fn(Patch) -> Bool) {
+  if patches.find_where(patch => not patch.is_dying and may_go(patch)) is some(oldest) {
+    patches[oldest].is_dying = true
   }
 }
 
 // The viewer's flowers are watered, so for a while they outdo the wild ones in any weather.
 pub fn Meadow.plant(edit self, at: Vec2, note: Note) {
-  if @living() >= most_patches { @retire_oldest() }
+  if @living() >= most_patches { retire_oldest(edit @patches, _ => true) }
   @patches.push(Patch { at, note, growth: 0.25, water: watered_seconds })
 }
 
@@ -96,10 +96,10 @@ pub fn Meadow.mow(edit self, at: Vec2) {
   }
 }
 
-// After a drought, the two oldest patches die, and the scarcest flowers seed themselves in the
-// gaps.
+// After a drought, the two oldest patches that aren't watered die, and the scarcest flowers seed
+// themselves in the gaps.
 pub fn Meadow.reseed(edit self, edit dice: Dice) {
-  for _ in 0..2 { @retire_oldest() }
+  for _ in 0..2 { retire_oldest(edit @patches, patch => patch.water == 0) }
   while @living() < wild_patches {
     note = scent.flowers.min_by(flower => @patches.count(p => p.note == flower and not p.is_dying))
     @patches.push(Patch { at: @find_gap(edit dice), note: note else panic("there are flowers") })
