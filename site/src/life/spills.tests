@@ -1,0 +1,26 @@
+// One bee carries all of a puddle home, which leaves its stain.
+fn drain(edit world: World, puddle: PuddleId) {
+  while world.ledger.lap_up(0, puddle) > 0 { _ = world.ledger.unload(0, 0) }
+}
+
+fn marks(world: World) -> List<Vec2> {
+  world.puddles.filter(puddle => puddle.stain > 0).map(puddle => puddle.at)
+}
+
+test "a spill leaves the stain of an earlier one where it is" {
+  var world = World(1)
+  pour(edit world, vec2(400, 600))
+  drain(edit world, 0)
+  pour(edit world, vec2(1400, 600))
+  expect marks(world) == [vec2(400, 600), vec2(1400, 600)]
+}
+
+test "a bee at the rim of a puddle drinks from it, though there's an older stain beside it" {
+  var world = World(1)
+  for x in [F32(400), 480] { pour(edit world, vec2(x, 600)) }
+  drain(edit world, 0)
+  world.bees[1].goal = vec2(420, 600)
+  world.bees[1].begin(:feeding)
+  foraging.finish_feeding(edit world, 1)
+  expect world.ledger.loads[1] == 10
+}
