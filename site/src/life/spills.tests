@@ -24,3 +24,35 @@ test "a bee at the rim of a puddle drinks from it, though there's an older stain
   foraging.finish_feeding(edit world, 1)
   expect world.ledger.loads[1] == 10
 }
+
+// The places are 40 apart, so that spills join, overlap and stand alone.
+test "whatever was spilled before, no mark is lost, and a bee who's at honey finds it" (
+  steps: [(u8, u8); 20],
+) {
+  var world = World(1)
+  for (kind, place) in steps {
+    match kind % 4 {
+      0 => drain(edit world, place % 6)
+      1 => fade(edit world, 9)
+      else => {
+        (before, at) = (marks(world), vec2(300 + F32(place % 20) * 40, 600))
+        pour(edit world, at)
+        if before.size < puddle_count {
+          expect before.all(mark => marks(world).has(mark)) and finds_honey(world, at)
+        }
+      }
+    }
+
+    for id in 0..puddle_count {
+      if world.ledger.puddles[id] == 0 { continue }
+      for _ in 0..8 {
+        spot = landing_spot(edit world, id)
+        expect finds_honey(world, spot)
+      }
+    }
+  }
+}
+
+fn finds_honey(world: World, at: Vec2) -> Bool {
+  puddle_at(world, at) is some(id) and world.ledger.puddles[id] > 0
+}
