@@ -10,6 +10,7 @@ pub const drops_in_a_spill = 1000
 pub const stain_seconds: F32 = 16
 
 const reach: F32 = 70
+const puddle_ids: List<PuddleId> = List.filled_by(puddle_count, id => PuddleId(id))
 
 // The ledger has the honey that's in it. Once that's gone, the smell lingers for `stain` seconds.
 pub data Puddle { at: Vec2 = Vec2.zero(), stain: F32 = 0, poured_at: Int = 0 }
@@ -17,24 +18,37 @@ pub data Puddle { at: Vec2 = Vec2.zero(), stain: F32 = 0, poured_at: Int = 0 }
 // Half the width of a puddle. Like a patch of flowers, it's seen at a slant.
 pub fn radius(drops: Size) -> F32 { min(F32(drops).sqrt() * 1.9, 110) }
 
-// Honey that's poured on a puddle joins it. So does any that's poured while all are in use.
+// Honey that's poured on a puddle joins it. Elsewhere it makes a new one, or if all are wet, it
+// joins the nearest.
 pub fn pour(edit world: World, at: Vec2) {
-  unused = world.ledger.puddles.find(0)
-  id: PuddleId = puddle_at(world, at) else unused else nearest(world, at)
-  if id == unused { world.puddles[id] = Puddle { at, poured_at: world.tick } }
+  id = match puddle_at(world, at) {
+    some(beneath) if not is_dry(world, beneath) => beneath
+    else => faintest_stain(world) else nearest(world, at)
+  }
+
+  if is_dry(world, id) { world.puddles[id] = Puddle { at, poured_at: world.tick } }
   world.puddles[id].stain = stain_seconds
   world.ledger.spill(id, drops_in_a_spill)
   foraging.lure(edit world, copy world.puddles[id].at)
 }
 
-fn nearest(world: World, at: Vec2) -> PuddleId {
-  distances = world.puddles.map(puddle => (puddle.at - at).length())
-  distances.find_where(distance => distance == distances.min()) else 0
+fn is_dry(world: World, id: PuddleId) -> Bool { world.ledger.puddles[id] == 0 }
+
+fn distance_to(world: World, id: PuddleId, at: Vec2) -> F32 { (world.puddles[id].at - at).length() }
+
+fn faintest_stain(world: World) -> PuddleId? {
+  puddle_ids.filter(id => is_dry(world, id)).min_by(id => world.puddles[id].stain)
 }
 
-// The puddle, wet or dry, that can be smelled at a place.
+fn nearest(world: World, at: Vec2) -> PuddleId {
+  puddle_ids.min_by(id => distance_to(world, id, at)) else panic("there are puddles")
+}
+
+// The nearest puddle that can be smelled at a place, where a wet one comes before any stain.
 pub fn puddle_at(world: World, at: Vec2) -> PuddleId? {
-  world.puddles.find_where(puddle => puddle.stain > 0 and (puddle.at - at).length() < reach)
+  puddle_ids
+    .filter(id => world.puddles[id].stain > 0 and distance_to(world, id, at) < reach)
+    .min_by(id => (is_dry(world, id), distance_to(world, id, at)))
 }
 
 // Bees drink from the rim.
@@ -54,7 +68,7 @@ pub fn drink(edit world: World, id: BeeId, puddle: PuddleId) {
 
 pub fn fade(edit world: World, seconds: F32) {
   for id in 0..puddle_count {
-    if world.ledger.puddles[id] == 0 {
+    if is_dry(world, id) {
       world.puddles[id].stain = max(world.puddles[id].stain - seconds, 0)
     }
   }
