@@ -2,7 +2,7 @@ import shading { vec2 }
 import test_tabs { css }
 import ../life/hive { names }
 import ../life/world { World }
-import ../looking { draw, hue_at, open_world, tap }
+import ../looking { draw, hue_at, open_world, play, tap }
 import ../rules/scent { strangeness }
 
 with test_tabs
@@ -29,4 +29,34 @@ test "tapping a lost bee rings her, and compares her with the hive that she's ma
 
   tap(tab, vec2(30, 940))
   expect tab.count(css(".closeup")) == 0
+}
+
+// A bee who's flying to a calm hive, and is less than half a percent too strange for it.
+fn near_miss(world: World) -> Int? {
+  for id, bee in world.bees {
+    :flying_to(host) = bee.activity else continue
+    excess = Int(strangeness(bee.scent, world.hives[host].family))
+      - (38 + world.ledger.loads[id]) * percent
+    if world.hives[host].alertness == 0 and 0 < excess < percent / 2 { return id }
+  }
+
+  none
+}
+
+test "a bee who's only just too strange is shown as stranger than the guards allow" {
+  set_time_limit(10m)
+  var world = World.under_way(), seconds = 0
+  while near_miss(world) is none {
+    world.run(1)
+    seconds += 1
+  }
+
+  id = near_miss(world) else panic("the loop found one")
+  allowed = 38 + world.ledger.loads[id]
+  tab = open_world()
+  play(tab, seconds)
+  tap(tab, world.bees[id].at)
+  expect tab.texts(css(".prospect")) == [
+    "She smells {allowed + 1}% strange there, and the guards allow {allowed}%. She'd be turned away.",
+  ]
 }
