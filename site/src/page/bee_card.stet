@@ -9,8 +9,7 @@ pub view BeeCard(bee: Portrait) {
     <ScentBar label="Her scent" smell={bee.scent}/>
     <ScentBar label="{bee.door}'s family smell" smell={bee.family}/>
     <p class="prospect">
-      "She smells {in_percent(bee.strangeness)}% strange there, and the guards allow "
-      "{in_percent(bee.tolerance)}%. "
+      "She smells {bee.percent_strange}% strange there, and the guards allow {bee.percent_allowed}%. "
       <strong>
         if bee.would_pass { "She'd be let in." } else { "She'd be turned away." }
       </strong>

@@ -6,7 +6,7 @@ import ../life/laws { is_welcome }
 import ../life/world { World }
 import ../rules/guard { Arrival, tolerance }
 import ../rules/honey { BeeId, HiveId, Load }
-import ../rules/scent { Scent, Share, strangeness }
+import ../rules/scent { Scent, percent, strangeness }
 
 // `door` is the hive that she's at or making for, or else her own. The fields after it say how its
 // guards would see her now.
@@ -17,18 +17,22 @@ pub data Portrait {
   scent: Scent,
   door: Text,
   family: Scent,
-  strangeness: Share,
-  tolerance: Share,
+  percent_strange: Int,
+  percent_allowed: Int,
   would_pass: Bool,
 }
 
 pub fn Portrait.of(world: World, id: BeeId) -> Portrait {
   // The card foretells what the guards at the door that it names would really decide, and its two
-  // figures agree with that.
+  // figures, as they're printed, agree with that and are within one of the truth.
   spec named = next_door(world.bees[id])
+  spec true_strangeness = strangeness(world.bees[id].scent, world.hives[named].family)
+  spec true_tolerance = tolerance(world.ledger.loads[id], world.hives[named].alertness)
 
   claim result.door == names[named] and result.would_pass == is_welcome(world, id, named)
-  claim result.would_pass == (result.strangeness <= result.tolerance)
+  claim result.would_pass == (result.percent_strange <= result.percent_allowed)
+  claim (result.percent_strange * percent - true_strangeness).abs() < percent
+  claim (result.percent_allowed * percent - true_tolerance).abs() < percent
 
   (bee, cargo) = (world.bees[id], world.ledger.loads[id])
   door = next_door(bee)
@@ -40,8 +44,8 @@ pub fn Portrait.of(world: World, id: BeeId) -> Portrait {
     scent: bee.scent,
     door: names[door],
     family: hive.family,
-    strangeness: strangeness(bee.scent, hive.family),
-    tolerance: tolerance(cargo, hive.alertness),
+    percent_strange: (strangeness(bee.scent, hive.family) + percent / 2) / percent,
+    percent_allowed: (tolerance(cargo, hive.alertness) + percent / 2) / percent,
     would_pass: hive.admits(Arrival { scent: bee.scent, cargo }),
   }
 }
