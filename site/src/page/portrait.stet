@@ -37,6 +37,11 @@ pub fn Portrait.of(world: World, id: BeeId) -> Portrait {
   (bee, cargo) = (world.bees[id], world.ledger.loads[id])
   door = next_door(bee)
   hive = world.hives[door]
+  would_pass = hive.admits(Arrival { scent: bee.scent, cargo })
+
+  // Her strangeness is rounded to the nearest percent that's on her own side of the guards' line.
+  allowed = tolerance(cargo, hive.alertness) / percent
+  nearest = (strangeness(bee.scent, hive.family) + percent / 2) / percent
   Portrait {
     home: names[bee.home],
     doing: doing(bee, door, cargo),
@@ -44,9 +49,9 @@ pub fn Portrait.of(world: World, id: BeeId) -> Portrait {
     scent: bee.scent,
     door: names[door],
     family: hive.family,
-    percent_strange: (strangeness(bee.scent, hive.family) + percent / 2) / percent,
-    percent_allowed: (tolerance(cargo, hive.alertness) + percent / 2) / percent,
-    would_pass: hive.admits(Arrival { scent: bee.scent, cargo }),
+    percent_strange: if would_pass { min(nearest, allowed) } else { max(nearest, allowed + 1) },
+    percent_allowed: allowed,
+    would_pass,
   }
 }
 
