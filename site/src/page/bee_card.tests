@@ -1,5 +1,5 @@
 import shading { vec2 }
-import test_tabs { css }
+import test_tabs { css, role, wait }
 import ../life/hive { names }
 import ../life/world { World }
 import ../looking { draw, hue_at, open_world, play, tap }
@@ -59,4 +59,19 @@ test "a bee who's only just too strange is shown as stranger than the guards all
   expect tab.texts(css(".prospect")) == [
     "She smells {allowed + 1}% strange there, and the guards allow {allowed}%. She'd be turned away.",
   ]
+}
+
+test "the keyboard can find out what each band of a bee's scent is" {
+  set_time_limit(10m)
+  bee = World.under_way().bees.first_where(bee => bee.is_airborne())
+    else panic("somebody is flying")
+  tab = open_world()
+  tap(tab, bee.at)
+  tab.focus("Close")
+  for note in scent.Note.all {
+    tab.press("tab")
+    wait(500ms)
+    share = (bee.scent.share(note) + percent / 2) / percent
+    expect tab.texts(role(:tooltip)) == ["{note.label}: {share}%"]
+  }
 }

@@ -76,6 +76,16 @@ test "the keyboard can aim a tool and use it" {
   expect hue_at(tab, vec2(850 - 160, 490 + 200)) == :amber
 }
 
+test "the keyboard's aim can be seen with the Look tool" {
+  set_time_limit(10m)
+  tab = open_world()
+  tab.focus(css("canvas"))
+  for _ in 0..20 { tab.press("left") }
+  for _ in 0..3 { tab.press("up") }
+  draw(tab)
+  expect hue_at(tab, vec2(50 + 12, 370)) == :white and hue_at(tab, vec2(50, 370)) == :green
+}
+
 test "in a drought, the grass stays green around a planted patch" {
   set_time_limit(10m)
   tab = open_world()
