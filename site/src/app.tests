@@ -192,6 +192,19 @@ test "on a phone, the controls and a hive's card fit in the window" {
   }
 }
 
+test "whatever has a tooltip can take the keyboard's focus" {
+  set_time_limit(10m)
+  bee = loners(World.under_way())[0]
+  tab = open_world()
+  for at in [layout.comb_center(0, 0), bee.at] {
+    tab.click("Look")
+    tap(tab, at)
+    tab.click("Plant")
+    expect tab.count(css(".closeup [data-tip]")) > 0
+    expect tab.count(css("[data-tip]:not(button):not([tabindex='0'])")) == 0
+  }
+}
+
 test "a browser with no GPU is told so" {
   tab = open_tab("/")
   wait(100ms)

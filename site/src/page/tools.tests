@@ -76,14 +76,19 @@ test "the keyboard can aim a tool and use it" {
   expect hue_at(tab, vec2(850 - 160, 490 + 200)) == :amber
 }
 
-test "the keyboard's aim can be seen with the Look tool" {
+// The place is beside the hives and above the meadow, where no tool could act.
+test "the keyboard's aim can be seen, whichever tool is in hand" {
   set_time_limit(10m)
   tab = open_world()
   tab.focus(css("canvas"))
   for _ in 0..20 { tab.press("left") }
   for _ in 0..3 { tab.press("up") }
-  draw(tab)
-  expect hue_at(tab, vec2(50 + 12, 370)) == :white and hue_at(tab, vec2(50, 370)) == :green
+  for tool in Tool.all {
+    tab.set_gpu_drawing(false)
+    tab.press(tool.keys)
+    draw(tab)
+    expect hue_at(tab, vec2(50 + 12, 370)) == :white and hue_at(tab, vec2(50, 370)) == :green
+  }
 }
 
 test "in a drought, the grass stays green around a planted patch" {
