@@ -125,7 +125,7 @@ canvas { position: fixed; inset: 0; width: 100%; height: 100%; touch-action: non
 @media (max-width: 480px) { .closeup { left: 0.6rem; bottom: 5.8rem; width: auto; } }
 
 .scent { display: flex; height: 1.2rem; overflow: hidden; border: 1.5px solid var(--ink); border-radius: 6px; }
-.scent span { box-shadow: inset -1px 0 var(--ink); }
+.scent span { box-shadow: inset -1px 0 var(--ink); outline-offset: -3px; }
 .prospect { min-height: 2lh; }
 
 /* The dialogs */

@@ -24,8 +24,12 @@ view ScentBar(label: Str, smell: Scent) {
     <small>{label}</small>
     <div class="scent">
       for note in Note.all {
+        tip = "{note.label}: {in_percent(smell.share(note))}%"
         <span
-          data-tip="{note.label}: {in_percent(smell.share(note))}%"
+          role="img"
+          tabindex="0"
+          aria-label={tip}
+          data-tip={tip}
           style.width="{F64(smell.share(note)) / F64(percent)}%"
           style.background-color={note.color}
         ></span>

@@ -5,8 +5,9 @@ import extra/gestures { Motion }
 import ./stage
 import ./tools
 
-// Where the mouse is in the window, or the middle of it while the keyboard is in use.
+// Where in the window the mouse is, or where the arrow keys have moved the aim to.
 pub var pointer: Vec2? = none
+pub var is_aiming_by_keys = false
 
 var pointers = gestures.Pointers.new()
 
@@ -19,6 +20,7 @@ fn follow(motion: Motion) {
 
 fn move(event: PointerEvent) {
   @pointer = if event.touch { none } else { place_of(event) }
+  @is_aiming_by_keys = false
   if @pointers.move(event) is some(motion) { follow(motion) }
 }
 
@@ -41,7 +43,7 @@ fn press_key(event: KeyEvent) {
   if step_for(event.key) is some(step) {
     to = (from + step).max(Vec2.zero()).min(window)
     stage.move_camera(to, to - from - step, 1)
-    @pointer = to
+    (@pointer, @is_aiming_by_keys) = (to, true)
   } else if event.key == "Enter" {
     tools.use_at(stage.camera.to_world(from))
   } else if gestures.key(event, F64(window.x), F64(window.y)) is some(motion) {

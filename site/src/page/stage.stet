@@ -4,6 +4,7 @@ import gpu
 import graphics
 import shading { Vec2, vec2 }
 import ../art/combs { Swap }
+import ../art/cursor { Outline }
 import ../art/scene
 import ../life/keeper { Order }
 import ../life/laws { lines_are_in_order }
@@ -114,7 +115,14 @@ fn aim_camera(element: HTMLCanvasElement, world: World, seconds: F32) {
 
 fn draw(element: HTMLCanvasElement, world: World) {
   graphics.resize_to_display(element)
-  var outlines = tools.outlines(canvas.pointer.map(pixel => @camera.to_world(pixel)))
+  pointer = canvas.pointer.map(pixel => @camera.to_world(pixel))
+  var outlines = tools.outlines(pointer)
+
+  // The keyboard has no arrow on the screen, as a mouse does.
+  if canvas.is_aiming_by_keys and pointer is some(center) {
+    outlines.push(Outline { center, half_size: vec2(12, 12), is_box: true })
+  }
+
   if focus.ring(world) is some(ring) { outlines.push(ring) }
   scene.draw(element, world, @camera.view(), @swap, outlines)
 }
