@@ -1,5 +1,6 @@
 // The page: a canvas that fills the window, with the beekeeper's controls over it.
 import widgets/tooltips
+import ./life/apiary { Apiary }
 import ./life/hive { Hive }
 import ./life/keeper
 import ./life/world { World }
@@ -16,8 +17,12 @@ import ./page/stage
 import ./page/toolbar { Toolbar }
 import ./rules/honey { Ledger }
 
-// Whatever a handler or a task does, honey moves and alertness changes only in a tick or by an
-// order, so the claims of those two cover the whole page.
+// The page runs no world but an Apiary's, whose fields it can't write.
+claim never uses World.new except [Apiary.new]
+claim never uses World.step except [Apiary.new, Apiary.step]
+claim never uses keeper.obey except [Apiary.obey]
+
+// Honey moves and alertness changes only in a tick or by an order.
 claim never uses Ledger.new except [World.new]
 claim never uses Ledger.steal except [World.step]
 claim never uses Ledger.gather except [World.step]

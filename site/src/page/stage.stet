@@ -6,8 +6,8 @@ import shading { Vec2, vec2 }
 import ../art/combs { Swap }
 import ../art/cursor { Outline }
 import ../art/scene
+import ../life/apiary { Apiary }
 import ../life/keeper { Order }
-import ../life/laws { lines_are_in_order }
 import ../life/world { World, ticks_a_second }
 import ./camera { Camera }
 import ./canvas
@@ -58,27 +58,26 @@ task find_gpu {
 task play {
   run while @screen is some(screen)
 
-  var world = World.under_way()
+  var apiary = Apiary()
   var last_frame = await Window.next_frame(), ticks_due = 0.25, reported_at = -1000.0
   loop {
-    invariant lines_are_in_order(world)
-
     now = await Window.next_frame()
 
     // A hidden tab gets no frames, so the gap is limited.
     seconds = min(now - last_frame, 100.0) / 1000.0
     last_frame = now
     is_stale = @is_paused or not @orders.is_empty() or now - reported_at > report_gap_ms
-    carry_out_orders(edit world, F32(seconds))
+    carry_out_orders(edit apiary, F32(seconds))
     if not @is_paused {
       ticks_due += seconds * F64(ticks_a_second * (if @is_fast { 4 } else { 1 }))
     }
 
     while ticks_due >= 1.0 {
-      world.step()
+      apiary.step()
       ticks_due -= 1.0
     }
 
+    world = apiary.world
     if is_stale { (@report, reported_at) = (Report.of(world), now) }
     focus.update(world)
     aim_camera(screen, world, F32(seconds))
@@ -87,10 +86,7 @@ task play {
 }
 
 // A swap is shown by the page's clock, so that it finishes even while the world is paused.
-fn carry_out_orders(edit world: World, seconds: F32) {
-  proved require lines_are_in_order(world)
-  claim lines_are_in_order(world)
-
+fn carry_out_orders(edit apiary: Apiary, seconds: F32) {
   if @swap is some(shown) {
     @swap = if shown.progress < 1 {
       Swap { ..shown, progress: shown.progress + seconds }
@@ -100,7 +96,7 @@ fn carry_out_orders(edit world: World, seconds: F32) {
   }
 
   for next in replace(edit @orders, []) {
-    keeper.obey(edit world, next)
+    apiary.obey(next)
     if next is :swap(first, second) { @swap = Swap { first, second } }
   }
 }
