@@ -31,7 +31,8 @@ pub fn work_door(edit world: World, hive: HiveId) {
     laws.is_unjudged(old world, world, id) or laws.is_judged(old world, world, id, hive)
   }
 
-  claim laws.keeps_its_own_pace(old world.doors[hive], world.doors[hive])
+  claim identical(world.doors[hive], laws.left_to_itself(old world.doors[hive]))
+  claim every other, was in old world.doors { other == hive or identical(world.doors[other], was) }
   claim identical(world.ledger, old world.ledger) and identical(world.hives, old world.hives)
   claim laws.books_no_theft(old world, world)
 

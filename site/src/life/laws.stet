@@ -16,12 +16,24 @@ pub spec fn lines_are_in_order(world: World) -> Bool {
   }
 }
 
-// Who's called, and when, depends on the line alone. A wait changes a bee's scent, so anything else
-// that set the pace, such as alertness or where she was born, would have a say in who gets in.
-pub spec fn keeps_its_own_pace(before: Door, after: Door) -> Bool {
-  var alone = copy before
+// What a tick makes of a door that's cut off from the rest of the world.
+pub spec fn left_to_itself(door: Door) -> Door {
+  var alone = copy door
   _ = alone.step(tick_seconds)
-  identical(after, alone)
+  alone
+}
+
+// When a bee's wait ends depends on the line alone. Waiting changes her scent, so anything else
+// that set the pace, such as alertness or where she was born, would have a say in who gets in.
+pub spec fn lines_keep_their_own_pace(before: World, after: World) -> Bool {
+  every hive: HiveId {
+    every id: BeeId {
+      if before.bees[id].activity == :queuing(hive) {
+        is_waiting = after.bees[id].activity == :queuing(hive)
+        is_waiting == (left_to_itself(before.doors[hive]).places_of(id) > 0)
+      }
+    }
+  }
 }
 
 // What the guard's rule says of a bee at a door. It reads her scent, her cargo, and the hive's
@@ -157,13 +169,14 @@ pub spec fn is_judged(before: World, after: World, id: BeeId, hive: HiveId) -> B
       == if is_welcome(before, id, hive) { :walking_in(hive) } else { :thrown_out(hive) }
 }
 
-// She has neither got past any guards nor left their line, and if they'd just let her in, she's
-// still in.
+// She has neither got past any guards nor left their line. If they'd just let her in, she's still
+// in, and if they'd just thrown her out, she isn't back in line.
 pub spec fn passes_no_guard(was: Bee, now: Bee) -> Bool {
   every hive: HiveId {
     (is_past_the_guards(was, hive) or not is_past_the_guards(now, hive))
       and (was.activity != :queuing(hive) or now.activity == :queuing(hive))
       and (was.activity != :walking_in(hive) or is_past_the_guards(now, hive))
+      and (was.activity != :thrown_out(hive) or now.activity != :queuing(hive))
   }
 }
 

@@ -86,6 +86,7 @@ pub fn World.step(edit self) {
   claim @tick == old @tick + 1
   claim every id: BeeId { @bees[id].home == old @bees[id].home }
   claim laws.guards_keep_the_rule(old self, self)
+  claim laws.lines_keep_their_own_pace(old self, self)
   claim every id: BeeId { laws.carries_honestly(old self, self, id) }
   claim laws.stores_add_up(old self, self)
   claim laws.books_are_true(old self, self, bee_count)
@@ -122,17 +123,24 @@ fn World.work_doors(edit self) {
       or (old @bees[id].activity is :queuing(hive) and laws.is_judged(old self, self, id, hive))
   }
 
-  claim every hive: HiveId { laws.keeps_its_own_pace(old @doors[hive], @doors[hive]) }
+  claim every hive: HiveId {
+    identical(@doors[hive], laws.left_to_itself(old @doors[hive]))
+  }
+
   claim identical(@ledger, old @ledger) and identical(@hives, old @hives)
   claim laws.books_no_theft(old self, self)
   claim every id, was in old @bees { @bees[id].home == was.home and @bees[id].role == was.role }
   claim @tick == old @tick
 
   for hive in 0..hive_count {
-    invariant every done in 0..hive { laws.keeps_its_own_pace(old @doors[done], @doors[done]) }
+    invariant every done in 0..hive {
+      identical(@doors[done], laws.left_to_itself(old @doors[done]))
+    }
+
     invariant every later in hive..hive_count { identical(@doors[later], old @doors[later]) }
 
     customs.work_door(edit self, hive)
+    prove identical(@doors[hive], laws.left_to_itself(old @doors[hive]))
   }
 }
 
