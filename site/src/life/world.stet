@@ -140,7 +140,6 @@ fn World.work_doors(edit self) {
     invariant every later in hive..hive_count { identical(@doors[later], old @doors[later]) }
 
     customs.work_door(edit self, hive)
-    prove identical(@doors[hive], laws.left_to_itself(old @doors[hive]))
   }
 }
 

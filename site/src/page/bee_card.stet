@@ -9,7 +9,8 @@ pub view BeeCard(bee: Portrait) {
     <ScentBar label="Her scent" smell={bee.scent}/>
     <ScentBar label="{bee.door}'s family smell" smell={bee.family}/>
     <p class="prospect">
-      "She smells {bee.percent_strange}% strange there, and the guards allow {bee.percent_allowed}%. "
+      "She smells {bee.percent_strange}% strange there, and the guards allow "
+      "{bee.percent_allowed}%. "
       <strong>
         if bee.would_pass { "She'd be let in." } else { "She'd be turned away." }
       </strong>
