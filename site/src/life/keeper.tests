@@ -80,10 +80,20 @@ test "a spill is lapped up, and the bees who come too late try the hives" {
   expect world.puddles.all(puddle => puddle.stain == 0)
 }
 
-test "honey that's spilled with no puddle to spare joins the nearest" {
-  var world = World(1)
-  for x in [F32(100), 300, 500, 700, 900, 1100, 620, 110] { obey(edit world, :spill(vec2(x, 700))) }
-  expect world.ledger.puddles.map(drops => drops / drops_in_a_spill) == [2, 1, 1, 2, 1, 1]
+// There are six puddles down the left of the meadow.
+fn world_with_no_puddle_to_spare() -> World {
+  var world = World.under_way()
+  for k in 0..6 {
+    obey(edit world, :spill(vec2(100 + F32(k % 3) * 200, 600 + F32(k / 3) * 200)))
+  }
+
+  world
+}
+
+test "honey that's spilled with no puddle to spare doesn't land across the meadow" {
+  var world = world_with_no_puddle_to_spare()
+  obey(edit world, :spill(vec2(1600, 700)))
+  expect world.ledger.puddles == [1000; 6]
 }
 
 test "swapped combs take their smell with them, and blur the line between two hives" {
