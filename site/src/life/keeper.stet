@@ -37,6 +37,7 @@ pub fn obey(edit world: World, order: Order) {
   claim world.ledger.loads == old world.ledger.loads
     and world.ledger.eaten == old world.ledger.eaten
   claim world.tallies == old world.tallies
+  claim if order is :spill(at) { spills.lands_at(old world, world, ground_near(at)) }
 
   // A slider acts at once, and on its own hive alone.
   claim every hive, was in old world.hives {

@@ -21,6 +21,8 @@ pub fn radius(drops: Size) -> F32 { min(F32(drops).sqrt() * 1.9, 110) }
 // Honey that's poured on a puddle joins it. Elsewhere it makes a new one, or if all are wet, it
 // joins the nearest.
 pub fn pour(edit world: World, at: Vec2) {
+  claim lands_at(old world, world, at)
+
   id = match puddle_at(world, at) {
     some(beneath) if not is_dry(world, beneath) => beneath
     else => faintest_stain(world) else nearest(world, at)
@@ -30,6 +32,25 @@ pub fn pour(edit world: World, at: Vec2) {
   world.puddles[id].stain = stain_seconds
   world.ledger.spill(id, drops_in_a_spill)
   foraging.lure(edit world, copy world.puddles[id].at)
+}
+
+// Any honey that's new has joined a puddle that was under the tap, or made one exactly there.
+pub spec fn lands_at(before: World, after: World, at: Vec2) -> Bool {
+  every id: PuddleId {
+    if after.ledger.puddles[id] == before.ledger.puddles[id] {
+      identical(after.puddles[id], before.puddles[id])
+    } else if before.ledger.puddles[id] == 0 {
+      identical(after.puddles[id].at, at)
+    } else {
+      is_under(before, id, at) and identical(after.puddles[id].at, before.puddles[id].at)
+    }
+  }
+}
+
+// A large puddle spreads beyond the reach of its smell, and its edge wanders by up to a fifth.
+fn is_under(world: World, id: PuddleId, at: Vec2) -> Bool {
+  offset = (world.puddles[id].at - at) / vec2(1, 0.62)
+  distance_to(world, id, at) < reach or offset.length() < radius(world.ledger.puddles[id]) * 1.2
 }
 
 fn is_dry(world: World, id: PuddleId) -> Bool { world.ledger.puddles[id] == 0 }
