@@ -45,6 +45,13 @@ canvas { position: fixed; inset: 0; width: 100%; height: 100%; touch-action: non
 .seed { width: 1.5rem; height: 1.5rem; min-height: 0; border-radius: 50%; }
 .seed[aria-pressed="true"] { box-shadow: 0 0 0 2px var(--ink), 0 0 0 4px var(--paper); }
 
+/* So as not to hide the meadow, only the newest notice shows, and like the hint it lets taps through. */
+.toasts { --toasts-inset: auto 0.5rem 5.6rem; margin-inline: auto; }
+.toast:has(~ .toast) { display: none; }
+.toasts, .toast { pointer-events: none; }
+.toast { padding-block: 0.25rem; font-size: 0.8rem; color: var(--ink); background: var(--paper); }
+.toast button { pointer-events: auto; }
+
 @media (max-width: 480px) {
   .tool { padding-inline: 0.45rem; gap: 0.2rem; }
 }

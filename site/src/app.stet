@@ -1,4 +1,5 @@
 // The page: a canvas that fills the window, with the beekeeper's controls over it.
+import widgets/toasts
 import widgets/tooltips
 import ./life/apiary { Apiary }
 import ./life/hive { Hive }
@@ -52,6 +53,7 @@ view Page() {
     if stage.has_gpu == false {
       <p class="no-gpu panel">"This page needs WebGPU to draw the bees."</p>
     }
+    <toasts.ToastList/>
     <tooltips.Tooltips/>
   </main>
 }

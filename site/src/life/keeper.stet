@@ -21,7 +21,14 @@ pub type Order =
   | keep_alert(hive: HiveId, least: Alertness)
   | begin(Season)
 
+// Fails with a Refusal if there's no room for what's ordered.
 pub fn obey(edit world: World, order: Order) {
+  claim if fails { identical(world, old world) }
+  claim fails == match order {
+    :spill(at) => spills.has_no_room(old world, ground_near(at))
+    else => false
+  }
+
   claim if lines_are_in_order(old world) { lines_are_in_order(world) }
   claim every id: BeeId { laws.passes_no_guard(old world.bees[id], world.bees[id]) }
 
@@ -33,7 +40,7 @@ pub fn obey(edit world: World, order: Order) {
 
   claim world.ledger.puddles.sum()
     == old world.ledger.puddles.sum()
-      + (if order is :spill(_) { spills.drops_in_a_spill } else { 0 })
+      + (if succeeds and order is :spill(_) { spills.drops_in_a_spill } else { 0 })
   claim world.ledger.loads == old world.ledger.loads
     and world.ledger.eaten == old world.ledger.eaten
   claim world.tallies == old world.tallies

@@ -1,5 +1,6 @@
 import ../rules/honey { hive_count }
 import ../rules/scent { percent, strangeness }
+import ./refusal { Refusal }
 import ./spills { drops_in_a_spill }
 import ./watching { Seen, watch }
 
@@ -80,6 +81,10 @@ test "a spill is lapped up, and the bees who come too late try the hives" {
   expect world.puddles.all(puddle => puddle.stain == 0)
 }
 
+fn looks_the_same(a: World, b: World) -> Bool {
+  a.bees == b.bees and a.ledger == b.ledger and a.puddles == b.puddles and a.meadow == b.meadow
+}
+
 // There are six puddles down the left of the meadow.
 fn world_with_no_puddle_to_spare() -> World {
   var world = World.under_way()
@@ -92,8 +97,26 @@ fn world_with_no_puddle_to_spare() -> World {
 
 test "honey that's spilled with no puddle to spare doesn't land across the meadow" {
   var world = world_with_no_puddle_to_spare()
+  before = copy world
+  expect obey(edit world, :spill(vec2(1600, 700))) fails Refusal.no_puddle_to_spare
+  expect world.ledger.puddles == [1000; 6] and looks_the_same(world, before)
+
+  obey(edit world, :spill(vec2(110, 600)))
+  expect world.ledger.puddles == [2000, 1000, 1000, 1000, 1000, 1000]
+
+  while not world.ledger.puddles.has(0) { world.step() }
+  dry = world.ledger.puddles.find(0) else panic("the loop found one")
   obey(edit world, :spill(vec2(1600, 700)))
-  expect world.ledger.puddles == [1000; 6]
+  expect world.ledger.puddles[dry] == 1000 and world.puddles[dry].at == vec2(1600, 700)
+}
+
+test "with no puddle to spare, honey joins a large one at its very edge, and not beyond" {
+  var world = world_with_no_puddle_to_spare()
+  for _ in 0..3 { obey(edit world, :spill(vec2(500, 600))) }
+  obey(edit world, :spill(vec2(610, 600)))
+  expect world.ledger.puddles == [1000, 1000, 5000, 1000, 1000, 1000]
+  expect obey(edit world, :spill(vec2(640, 600))) fails Refusal.no_puddle_to_spare
+  expect obey(edit world, :spill(vec2(500, 510))) fails Refusal.no_puddle_to_spare
 }
 
 test "swapped combs take their smell with them, and blur the line between two hives" {
@@ -135,11 +158,16 @@ fn order_from(kind: u8, a: u8, b: u8) -> Order {
   }
 }
 
+fn give(edit world: World, order: Order) {
+  before = copy world
+  obey(edit world, order) catch _ { expect looks_the_same(world, before) }
+}
+
 test "whatever the viewer does, the bees stay in the world" (orders: [(u8, u8, u8); 12]) {
   set_time_limit(2m)
   var world = World(1)
   for (kind, a, b) in orders {
-    obey(edit world, order_from(kind, a, b))
+    give(edit world, order_from(kind, a, b))
     world.run(2)
     expect world.bees.all(bee => (bee.at - world_size / 2).length() < 1100)
   }
@@ -189,7 +217,7 @@ test "whatever the viewer does in a famine, the rules hold at every tick" (
   set_time_limit(5m)
   var world = world_in_a_famine(4, stores.map(store => Size(store))), seen = Seen {}
   for (kind, a, b) in orders {
-    obey(edit world, order_from(kind, a, b))
+    give(edit world, order_from(kind, a, b))
     watch(edit world, 1, edit seen)
   }
 

@@ -4,6 +4,7 @@ import shading { Vec2, vec2 }
 import ../rules/honey { BeeId, PuddleId, puddle_count }
 import ../rules/scent { Scent, percent }
 import ./foraging
+import ./refusal { Refusal }
 import ./world { World }
 
 pub const drops_in_a_spill = 1000
@@ -18,14 +19,16 @@ pub data Puddle { at: Vec2 = Vec2.zero(), stain: F32 = 0, poured_at: Int = 0 }
 // Half the width of a puddle. Like a patch of flowers, it's seen at a slant.
 pub fn radius(drops: Size) -> F32 { min(F32(drops).sqrt() * 1.9, 110) }
 
-// Honey that's poured on a puddle joins it. Elsewhere it makes a new one, or if all are wet, it
-// joins the nearest.
+// Honey that's poured on a puddle joins it. Elsewhere it makes a new one, or is refused if all
+// are wet.
 pub fn pour(edit world: World, at: Vec2) {
   claim lands_at(old world, world, at)
+  claim fails == has_no_room(old world, at)
+  claim if fails { identical(world, old world) }
 
   id = match puddle_at(world, at) {
     some(beneath) if not is_dry(world, beneath) => beneath
-    else => faintest_stain(world) else nearest(world, at)
+    else => faintest_stain(world) else nearest_under(world, at) else fail Refusal.no_puddle_to_spare
   }
 
   if is_dry(world, id) { world.puddles[id] = Puddle { at, poured_at: world.tick } }
@@ -47,6 +50,11 @@ pub spec fn lands_at(before: World, after: World, at: Vec2) -> Bool {
   }
 }
 
+// Every puddle is wet, and the tap is on none of them.
+pub spec fn has_no_room(world: World, at: Vec2) -> Bool {
+  every id: PuddleId { world.ledger.puddles[id] > 0 and not is_under(world, id, at) }
+}
+
 // A large puddle spreads beyond the reach of its smell, and its edge wanders by up to a fifth.
 fn is_under(world: World, id: PuddleId, at: Vec2) -> Bool {
   offset = (world.puddles[id].at - at) / vec2(1, 0.62)
@@ -61,8 +69,8 @@ fn faintest_stain(world: World) -> PuddleId? {
   puddle_ids.filter(id => is_dry(world, id)).min_by(id => world.puddles[id].stain)
 }
 
-fn nearest(world: World, at: Vec2) -> PuddleId {
-  puddle_ids.min_by(id => distance_to(world, id, at)) else panic("there are puddles")
+fn nearest_under(world: World, at: Vec2) -> PuddleId? {
+  puddle_ids.filter(id => is_under(world, id, at)).min_by(id => distance_to(world, id, at))
 }
 
 // The nearest puddle that can be smelled at a place, where a wet one comes before any stain.

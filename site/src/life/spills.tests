@@ -36,7 +36,7 @@ test "whatever was spilled before, no mark is lost, and a bee who's at honey fin
       1 => fade(edit world, 9)
       else => {
         (before, at) = (marks(world), vec2(300 + F32(place % 20) * 40, 600))
-        pour(edit world, at)
+        pour(edit world, at) catch _ { expect world.ledger.puddles.all(drops => drops > 0) }
         if before.size < puddle_count {
           expect before.all(mark => marks(world).has(mark)) and finds_honey(world, at)
         }

@@ -3,6 +3,7 @@ import browser
 import gpu
 import graphics
 import shading { Vec2, vec2 }
+import widgets/toasts
 import ../art/combs { Swap }
 import ../art/cursor { Outline }
 import ../art/scene
@@ -96,7 +97,11 @@ fn carry_out_orders(edit apiary: Apiary, seconds: F32) {
   }
 
   for next in replace(edit @orders, []) {
-    apiary.obey(next)
+    apiary.obey(next) catch refusal {
+      toasts.show(refusal.reason)
+      continue
+    }
+
     if next is :swap(first, second) { @swap = Swap { first, second } }
   }
 }

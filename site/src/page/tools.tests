@@ -1,4 +1,4 @@
-import test_tabs { css, wait }
+import test_tabs { BrowserTab, css, wait }
 import ../life/meadow
 import ../looking { draw, hue_at, open_world, play, tap }
 
@@ -31,6 +31,29 @@ test "spilled honey makes a puddle, and the tool's outline shows where" {
   draw(tab)
   expect hue_at(tab, bare_grass) == :amber and hue_at(tab, bare_grass + vec2(60, 0)) == :amber
   expect hue_at(tab, bare_grass + vec2(48, 0)) != :amber
+}
+
+// What's on show in the part of the page that a screen reader announces, less its Dismiss button.
+fn notices(tab: BrowserTab) -> List<Text> {
+  tab.texts(css("[aria-live] .toast")).map(text => text.replace(" ×", ""))
+}
+
+test "a seventh puddle is refused, and the page says why, to a screen reader too" {
+  set_time_limit(10m)
+  tab = open_world()
+  tab.click("Spill")
+  for k in 0..6 {
+    tap(tab, vec2(100 + F32(k % 3) * 200, 600 + F32(k / 3) * 200))
+  }
+
+  tap(tab, vec2(110, 600))
+  expect notices(tab).is_empty()
+
+  tap(tab, vec2(1600, 560))
+  expect notices(tab)
+    == ["Can't spill there: six puddles are still wet. Add to one, or wait for one to dry."]
+  draw(tab)
+  expect hue_at(tab, vec2(1600, 560)) == :green
 }
 
 // A place on a comb's top bar that's in the widest band of both Alder and Elder.

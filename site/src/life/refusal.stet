@@ -1,0 +1,5 @@
+// Why the world may refuse one of the viewer's orders, in the words that the page shows.
+
+pub table Refusal    | reason: Str {
+  no_puddle_to_spare | "Can't spill there: six puddles are still wet. Add to one, or wait for one to dry."
+}
