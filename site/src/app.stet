@@ -4,6 +4,7 @@ import widgets/tooltips
 import ./life/apiary { Apiary }
 import ./life/hive { Hive }
 import ./life/keeper
+import ./life/meadow { Meadow }
 import ./life/world { World }
 import ./page/bee_card { BeeCard }
 import ./page/books { Books }
@@ -35,6 +36,10 @@ claim never uses Ledger.trade_combs except [keeper.obey]
 claim never uses Hive.notice_theft except [World.step]
 claim never uses Hive.pass_second except [World.step]
 claim never uses Hive.keep_alert except [keeper.obey]
+
+// No tick mows the meadow or starts it afresh, so it can't get at a watered patch that way.
+claim never uses Meadow.new except [World.new]
+claim never uses Meadow.mow except [keeper.obey]
 
 view Page() {
   <main class="light" on.keydown={commands.press(event)}>

@@ -7,6 +7,7 @@ import ./foraging
 import ./hive { CombId }
 import ./laws { is_welcome, lines_are_in_order }
 import ./layout { meadow_top, world_size }
+import ./meadow { spares_the_watered }
 import ./spills
 import ./weather { Season }
 import ./world { World }
@@ -45,6 +46,7 @@ pub fn obey(edit world: World, order: Order) {
     and world.ledger.eaten == old world.ledger.eaten
   claim world.tallies == old world.tallies
   claim if order is :spill(at) { spills.lands_at(old world, world, ground_near(at)) }
+  claim order is :mow(_) or spares_the_watered(old world.meadow.patches, world.meadow.patches)
 
   // A slider acts at once, and on its own hive alone.
   claim every hive, was in old world.hives {

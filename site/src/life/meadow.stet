@@ -41,14 +41,16 @@ fn Patch.step(edit self, seconds: F32, lushness: F32) {
 
 // The patches are in order of age, with the oldest first.
 pub type Meadow { pub readonly patches: List<Patch> }
-  // Until its water runs out, only the viewer can kill a patch: by mowing, or by planting too many.
-  claim every method except [step, mow, plant] {
-    @patches.size >= old @patches.size and every index, was in old @patches {
-      if was.water > 0 {
-        @patches[index].is_dying == was.is_dying and identical(@patches[index].at, was.at)
-      }
+  // Until its water runs out, only mowing can kill a patch.
+  claim every method except [step, mow] { spares_the_watered(old @patches, @patches) }
+
+pub spec fn spares_the_watered(before: [Patch], after: [Patch]) -> Bool {
+  after.size >= before.size and every index, was in before {
+    if was.water > 0 {
+      after[index].is_dying == was.is_dying and identical(after[index].at, was.at)
     }
   }
+}
 
 // Each hive begins with its own flower at its feet, and more of it in front of a neighbor.
 const first_patches: [(Note, Vec2); wild_patches] = [
@@ -72,6 +74,9 @@ pub fn Meadow.new(edit dice: Dice) -> Meadow {
 }
 
 pub fn Meadow.step(edit self, seconds: F32, lushness: F32) {
+  // Time only clears away the patches that were dying already.
+  claim @living() == (old self).living()
+
   for edit patch in @patches { patch.step(seconds, lushness) }
   @patches.retain(patch => not patch.is_dying or patch.growth > 0)
 }
