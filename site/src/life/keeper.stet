@@ -26,6 +26,7 @@ pub type Order =
 pub fn obey(edit world: World, order: Order) {
   claim if fails { identical(world, old world) }
   claim fails == match order {
+    :plant(_, _) => (old world).meadow.has_no_room()
     :spill(at) => spills.has_no_room(old world, ground_near(at))
     else => false
   }

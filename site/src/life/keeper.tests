@@ -119,6 +119,28 @@ test "with no puddle to spare, honey joins a large one at its very edge, and not
   expect obey(edit world, :spill(vec2(500, 510))) fails Refusal.no_puddle_to_spare
 }
 
+fn living_places(world: World) -> List<Vec2> {
+  world.meadow.patches.filter(patch => not patch.is_dying).map(patch => patch.at)
+}
+
+test "new patches replace the wild ones, oldest first, and then are refused until one is mown" {
+  var world = World.under_way()
+  wild = living_places(world)
+  mine = List.filled_by(22, k => vec2(100 + F32(k % 11) * 150, 570 + F32(k / 11) * 360))
+  for k, at in mine {
+    obey(edit world, :plant(at, :poppy))
+    expect living_places(world) == wild[max(k - 11, 0)..] + mine[..=k]
+  }
+
+  before = copy world
+  expect obey(edit world, :plant(vec2(850, 740), :daisy)) fails Refusal.no_patch_to_spare
+  expect looks_the_same(world, before)
+
+  obey(edit world, :mow(mine[21]))
+  obey(edit world, :plant(vec2(850, 740), :daisy))
+  expect living_places(world) == mine[..21] + [vec2(850, 740)]
+}
+
 test "swapped combs take their smell with them, and blur the line between two hives" {
   var world = world_at_work()
   before = copy world

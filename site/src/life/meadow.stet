@@ -3,6 +3,7 @@ import shading { Vec2, saturate, vec2 }
 import ../rules/scent { Note }
 import ./dice { Dice }
 import ./layout
+import ./refusal { Refusal }
 
 pub const flowers_per_patch = 17
 pub const patch_radius: F32 = 85
@@ -83,15 +84,26 @@ pub fn Meadow.step(edit self, seconds: F32, lushness: F32) {
 
 fn Meadow.living(self) -> Int { @patches.count(patch => not patch.is_dying) }
 
-fn retire_oldest(edit patches: List<Patch>, may_go: fn(Patch) -> Bool) {
-  if patches.find_where(patch => not patch.is_dying and may_go(patch)) is some(oldest) {
-    patches[oldest].is_dying = true
-  }
+// Kills the oldest patch that isn't watered, and returns whether there was one.
+fn Meadow.retire_oldest(edit self) -> Bool {
+  oldest = @patches.find_where(patch => not patch.is_dying and patch.water == 0) else return false
+  @patches[oldest].is_dying = true
+  true
+}
+
+pub spec fn Meadow.has_no_room(self) -> Bool {
+  @living() >= most_patches and every patch in @patches { patch.is_dying or patch.water != 0 }
 }
 
 // The viewer's flowers are watered, so for a while they outdo the wild ones in any weather.
 pub fn Meadow.plant(edit self, at: Vec2, note: Note) {
-  if @living() >= most_patches { retire_oldest(edit @patches, _ => true) }
+  claim fails == (old self).has_no_room()
+  claim if fails { identical(self, old self) }
+  claim if succeeds {
+    @living() == (old self).living() + (if (old self).living() < most_patches { 1 } else { 0 })
+  }
+
+  if @living() >= most_patches and not @retire_oldest() { fail Refusal.no_patch_to_spare }
   @patches.push(Patch { at, note, growth: 0.25, water: watered_seconds })
 }
 
@@ -104,7 +116,7 @@ pub fn Meadow.mow(edit self, at: Vec2) {
 // After a drought, the two oldest patches that aren't watered die, and the scarcest flowers seed
 // themselves in the gaps.
 pub fn Meadow.reseed(edit self, edit dice: Dice) {
-  for _ in 0..2 { retire_oldest(edit @patches, patch => patch.water == 0) }
+  for _ in 0..2 { _ = @retire_oldest() }
   while @living() < wild_patches {
     note = scent.flowers.min_by(flower => @patches.count(p => p.note == flower and not p.is_dying))
     @patches.push(Patch { at: @find_gap(edit dice), note: note else panic("there are flowers") })

@@ -34,9 +34,20 @@ test "a mown meadow grows back with two patches of each flower" {
 
 test "a 23rd patch in a row doesn't kill the first" {
   var meadow = new_meadow()
-  for k in 0..23 { meadow.plant(vec2(F32(k), 900), :poppy) }
+  for k in 0..22 { meadow.plant(vec2(F32(k), 900), :poppy) }
+  expect meadow.plant(vec2(22, 900), :poppy) fails Refusal.no_patch_to_spare
   pass(edit meadow, 1, 1)
   expect meadow.patches.map(patch => patch.at.x) == List.filled_by(22, k => F32(k))
+}
+
+test "once their water runs out, planting without end replaces the oldest patches" {
+  var meadow = new_meadow()
+  for k in 0..40 {
+    meadow.plant(vec2(F32(k), 900), :poppy)
+    pass(edit meadow, 4, 1)
+  }
+
+  expect meadow.patches.size == most_patches and meadow.patches[0].at.x == 18
 }
 
 test "every flower is inside its patch" {

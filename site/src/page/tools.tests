@@ -56,6 +56,29 @@ test "a seventh puddle is refused, and the page says why, to a screen reader too
   expect hue_at(tab, vec2(1600, 560)) == :green
 }
 
+test "a 23rd patch is refused, and the page says why, until one has been mown" {
+  set_time_limit(10m)
+  tab = open_world()
+  tab.click("Plant")
+  tab.click("Cornflower")
+  for k in 0..22 { tap(tab, vec2(500 + F32(k % 11) * 100, 570 + F32(k / 11) * 200)) }
+  expect notices(tab).is_empty()
+
+  for _ in 0..2 { tap(tab, bare_grass) }
+  expect notices(tab)
+    == ["Can't plant: all 22 patches are still watered. Mow one, or wait for one to dry."]
+  petal = meadow.Patch { at: bare_grass, note: :cornflower }.flower(0) + vec2(0, -5)
+  draw(tab)
+  expect hue_at(tab, petal) == :green
+
+  tab.click("Mow")
+  tap(tab, vec2(1500, 570))
+  tab.click("Plant")
+  tap(tab, bare_grass)
+  draw(tab)
+  expect hue_at(tab, petal) == :blue
+}
+
 // A place on a comb's top bar that's in the widest band of both Alder and Elder.
 fn on_bar(hive: Int, comb: Int) -> Vec2 { layout.comb_center(hive, comb) + vec2(0, -43) }
 
