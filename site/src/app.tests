@@ -1,5 +1,5 @@
 import shading { Vec2, direction, vec2 }
-import test_tabs { BrowserTab, css, open_tab, wait }
+import test_tabs { BrowserTab, TestColor, css, open_tab, wait }
 import ./life/bee { Bee }
 import ./life/door
 import ./life/layout
@@ -33,6 +33,36 @@ test "each patch is drawn in its flower's color, on green grass" {
 fn open_petals(world: World, patch: Patch) -> List<Vec2> {
   petal = if patch.note == :lavender { vec2(3, 6) } else { vec2(0, 9) }
   List.filled_by(17, k => patch.flower(k) - petal).filter(at => crowd_at(world, at) == 0)
+}
+
+// The patch is thick with bees, so this looks at three petals of each flower, wherever they're
+// clear.
+fn red_petals(tab: BrowserTab, world: World, patch: Patch) -> Int {
+  List
+    .filled_by(51, k => patch.flower(k / 3) + direction(F32(k) * 2.1) * 8)
+    .filter(at => world.bees.all(bee => (bee.at - at).length() > 16))
+    .count(at => hue_at(tab, at) == :red)
+}
+
+fn colors_of(tab: BrowserTab, patch: Patch) -> List<TestColor> {
+  [0, 8, 16].map(k => tab.color_at(css("canvas"), F64(patch.flower(k).x), F64(patch.flower(k).y)))
+}
+
+test "poppies that are mown while the world is paused are cut at once, and nothing else is" {
+  set_time_limit(10m)
+  world = World.under_way()
+  poppies = Patch { at: vec2(170, 660), note: :poppy }
+  others = world.meadow.patches.filter(patch => patch.at != poppies.at)
+  tab = open_world()
+  draw(tab)
+  expect red_petals(tab, world, poppies) > 3 and others.size == 9
+  before = others.map(patch => colors_of(tab, patch))
+
+  tab.click("Mow")
+  tap(tab, poppies.at)
+  draw(tab)
+  expect red_petals(tab, world, poppies) == 0
+  expect others.map(patch => colors_of(tab, patch)) == before
 }
 
 // How far along the bands a note's middle is, from 0 to 1.
