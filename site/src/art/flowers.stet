@@ -5,14 +5,18 @@ import shading { Quad, Rgb, Rgba, Vec2, cos, mix, noise, random, saturate, smoot
 import ../life/meadow { Meadow, flowers_per_patch }
 import ../rules/scent { Note }
 import ./backdrop { wind }
-import ./paint { Brush, Light, disk, ellipse, ink, note_colors }
+import ./paint { Brush, Light, disk, ellipse, ink, note_colors, stroke }
 
 const stalk = srgb(0x6fb04a)
 const watered_grass = srgb(0x2f7a3a)
 const husk = srgb(0x6b4f2a)
+const hay = srgb(0xd9d28a)
 const seeds = srgb(0x4a2a12)
 
 data Flower { at: Vec2, note: Note, color: Rgb, size: F32, bloom: F32, twist: F32 }
+
+// `at` is where a cut flower was rooted.
+data Stump { at: Vec2, size: F32, twist: F32 }
 
 pub fn draw(edit pass: RenderPass, meadow: Meadow, light: Light) {
   // The grass stays green around a patch for as long as it's watered.
@@ -28,6 +32,12 @@ pub fn draw(edit pass: RenderPass, meadow: Meadow, light: Light) {
     },
   )
   pass.draw_quads(
+    gpu.Buffer.of(stumps_in(meadow)),
+    :premultiplied,
+    stump => Quad.rectangle(stump.at, vec2(60, 36) * stump.size, 0),
+    (pixel, stump) => stump.color_at(pixel.position_2d(), light),
+  )
+  pass.draw_quads(
     gpu.Buffer.of(flowers_in(meadow)),
     :premultiplied,
     flower => Quad.rectangle(flower.at + vec2(0, 12) * flower.size, vec2(52, 76) * flower.size, 0),
@@ -35,10 +45,34 @@ pub fn draw(edit pass: RenderPass, meadow: Meadow, light: Light) {
   )
 }
 
+// A patch is cut the moment that it dies, since the world may be paused. Its stubble then shrinks
+// away.
+fn stumps_in(meadow: Meadow) -> List<Stump> {
+  meadow.patches
+    .filter(patch => patch.is_dying and patch.growth > 0)
+    .flat_map(patch => List.filled_by(flowers_per_patch, index => Stump {
+      at: patch.flower(index) + vec2(0, 36),
+      size: patch.growth,
+      twist: random(index) * 40,
+    }))
+}
+
+// What's left standing, and the stalk that has fallen beside it.
+fn Stump.color_at(self, place: Vec2, light: Light) -> Rgba {
+  at = (place - @at) / @size
+  var brush = Brush { pixel: light.pixel / @size }
+  brush.fill(stroke(at, vec2(0, 3), shading.direction(@twist) * vec2(26, 9), 1.1), hay * 0.6)
+  brush.fill(stroke(at, Vec2.zero(), vec2(0, -8), 1.5), stalk * 0.6)
+  brush.fill(disk(at - vec2(0, -8), 1.8), hay)
+  brush.color
+}
+
 // A patch opens from its middle outward, and its flowers wither one by one.
 fn flowers_in(meadow: Meadow) -> List<Flower> {
   var flowers = List<Flower>()
   for patch in meadow.patches {
+    if patch.is_dying { continue }
+
     for index in 0..flowers_per_patch {
       chance = random(index + patch.at.x.to_int_clamped(-9999, 9999) * 31)
       grown = smoothstep(0, 0.5, patch.growth - F32(index) / F32(flowers_per_patch) * 0.5)
