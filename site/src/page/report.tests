@@ -1,3 +1,6 @@
+import shading { vec2 }
+import ../life/keeper
+
 test "the headlines tell the story of a year, in order" {
   var world = World.under_way(), told = List<Text>()
   for _ in 0..210 {
@@ -7,4 +10,32 @@ test "the headlines tell the story of a year, in order" {
   }
 
   expect told == ["family.", "empty.", "doors.", "who.", "rob.", "it."]
+}
+
+test "all through a drought, even with a watered patch, the news never says that nectar is plentiful" {
+  var world = World.under_way()
+  keeper.obey(edit world, :begin(:drought))
+  expect not headline(world).contains("plentiful")
+
+  keeper.obey(edit world, :plant(vec2(850, 740), :poppy))
+  while world.weather.season == :drought {
+    expect not headline(world).contains("plentiful")
+    world.step()
+  }
+}
+
+test "the news doesn't say that nectar is running out as the rain brings it back" {
+  var world = World.under_way()
+  keeper.obey(edit world, :begin(:drought))
+  world.run(5)
+  expect headline(world).contains("running out")
+  keeper.obey(edit world, :begin(:rain))
+  world.step()
+  expect not headline(world).contains("running out")
+}
+
+test "the news knows at once that the whole meadow has been mown" {
+  var world = World.under_way()
+  for patch in copy world.meadow.patches { keeper.obey(edit world, :mow(patch.at)) }
+  expect headline(world).contains("running out")
 }

@@ -61,7 +61,10 @@ test "a 23rd patch is refused, and the page says why, until one has been mown" {
   tab = open_world()
   tab.click("Plant")
   tab.click("Cornflower")
-  for k in 0..22 { tap(tab, vec2(500 + F32(k % 11) * 100, 570 + F32(k / 11) * 200)) }
+  for k in 0..22 {
+    tap(tab, vec2(500 + F32(k % 11) * 100, 570 + F32(k / 11) * 200))
+  }
+
   expect notices(tab).is_empty()
 
   for _ in 0..2 { tap(tab, bare_grass) }
