@@ -6,6 +6,9 @@ import ../life/world { World }
 import ../rules/guard { Alertness }
 import ../rules/honey { HiveId, hive_count }
 
+const plenty = "Nectar is plentiful, so the guards let in anyone who smells roughly like family."
+const shortage = "The nectar is running out. Foragers will soon be coming home empty."
+
 pub data HiveReport {
   key id: HiveId,
   name: Text,
@@ -28,6 +31,16 @@ pub fn Report.of(world: World) -> Report {
       and hive.tally == world.tallies[id]
       and hive.alertness == world.hives[id].alertness
       and hive.least_alertness == world.hives[id].least_alertness
+  }
+
+  // The news agrees with the season that's shown beside it, and with the meadow.
+  spec is_bare = every patch in world.meadow.patches { patch.is_dying }
+
+  claim result.season == world.weather.season
+  claim if result.season == :drought or is_bare {
+    result.headline != plenty
+  } else {
+    result.headline != shortage
   }
 
   hives = List.filled_by(hive_count, id => HiveReport {
@@ -55,10 +68,10 @@ fn headline(world: World) -> Text {
   } else if world.ledger.puddles.any(drops => drops > 0) {
     "Every bee at the spill comes away smelling of the same honey."
   } else if not has_flowers {
-    "The nectar is running out. Foragers will soon be coming home empty."
+    shortage
   } else if world.hives.any(hive => hive.alertness > 250) {
     "There's little robbing, but the guards are on edge, and sisters pay for it."
   } else {
-    "Nectar is plentiful, so the guards let in anyone who smells roughly like family."
+    plenty
   }
 }
