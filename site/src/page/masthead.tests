@@ -1,9 +1,22 @@
-import test_tabs { css }
+import shading { vec2 }
+import test_tabs { css, wait }
 import ../life/keeper
 import ../life/world { World }
-import ../looking { open_world, play }
+import ../looking { open_world, play, tap }
 
 with test_tabs
+
+test "the news follows a drought at once, even while the world is paused" {
+  set_time_limit(10m)
+  tab = open_world()
+  expect tab.has_text(css(".title p"), "In bloom Nectar is plentiful")
+  tab.click("Bring a drought")
+  wait(100ms)
+  expect tab.has_text(css(".title p"), "Drought The nectar is running out.")
+  tab.click("Plant")
+  tap(tab, vec2(850, 740))
+  expect tab.has_text(css(".title p"), "Drought The meadow is drying up.")
+}
 
 test "the page tells of a drought and its robbers, and shows each hive's honey" {
   set_time_limit(10m)

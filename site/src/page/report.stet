@@ -58,7 +58,9 @@ pub fn Report.of(world: World) -> Report {
 
 fn headline(world: World) -> Text {
   robbers = world.history.last()?.robbers else 0
-  has_flowers = world.meadow.patches.any(patch => patch.bloom > 0.8)
+  is_drought = world.weather.season == :drought
+  living = world.meadow.patches.filter(patch => not patch.is_dying)
+  has_flowers = living.any(patch => patch.growth > 0 and patch.bloom > 0.8)
   if robbers >= 70 {
     "A wave of robbing: {robbers} bees are raiding, and the guards can't tell who's who."
   } else if robbers >= 15 and has_flowers {
@@ -67,10 +69,16 @@ fn headline(world: World) -> Text {
     "{robbers} bees have given up on flowers, and are trying the neighbors' doors."
   } else if world.ledger.puddles.any(drops => drops > 0) {
     "Every bee at the spill comes away smelling of the same honey."
-  } else if not has_flowers {
+  } else if living.is_empty() or (is_drought and not has_flowers) {
     shortage
+  } else if not has_flowers {
+    "The flowers are coming back, and their nectar with them."
   } else if world.hives.any(hive => hive.alertness > 250) {
     "There's little robbing, but the guards are on edge, and sisters pay for it."
+  } else if is_drought and living.any(patch => patch.water > 0) {
+    "The meadow is drying up. Only watered flowers will keep their nectar."
+  } else if is_drought {
+    shortage
   } else {
     plenty
   }
