@@ -4,11 +4,13 @@ import shading { Vec2 }
 import test_tabs { BrowserTab, css, open_blank_tab, wait }
 
 // The page opens paused, at a size where a pixel of the window is a unit of the world.
-pub fn open_world() -> BrowserTab {
+pub fn open_world() -> BrowserTab { open_world_at(1700, 980) }
+
+pub fn open_world_at(width: Int, height: Int) -> BrowserTab {
   tab = open_blank_tab()
   tab.add_gpu()
   tab.set_reduced_motion(true)
-  tab.resize(1700, 980)
+  tab.resize(width, height)
   tab.set_frame_rate(10)
   tab.set_gpu_drawing(false)
   tab.visit("/")

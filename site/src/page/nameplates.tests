@@ -1,0 +1,44 @@
+import test_tabs { BoundingBox, BrowserTab, css }
+import ../looking { open_world_at, play }
+
+with test_tabs
+
+// A line of a nameplate is 1.05 times as tall as its type.
+fn expect_clear_plates(tab: BrowserTab) {
+  covers = tab.bounding_boxes(css(".title, .timeline, .hint, .toolbar"))
+  for plate in tab.bounding_boxes(css(".nameplate")) {
+    expect not covers.any(cover => cover.overlaps(plate))
+  }
+
+  expect tab.bounding_boxes(css(".nameplate > *")).all(line => line.height >= 9.0 * 1.05)
+}
+
+// The hives whose nameplates are in the window, none of which may be cut off by its edge.
+fn plates_in_sight(tab: BrowserTab) -> List<Int> {
+  window = tab.bounding_box(css("canvas"))
+  var seen = List<Int>()
+  for hive, plate in tab.bounding_boxes(css(".nameplate")) {
+    if not plate.overlaps(window) { continue }
+
+    expect plate.x >= 0.0 and plate.x + plate.width <= window.width and plate.y >= 0.0
+    seen.push(hive)
+  }
+
+  seen
+}
+
+test "on a phone, the hives' names and totals can be read, at first and in a wave of robbing" {
+  set_time_limit(10m)
+  (width, height) = each((390, 664), (360, 640), (740, 340))
+  hives: List<Int> = if width > height { [0, 1, 2, 3, 4] } else { [1, 2, 3] }
+  tab = open_world_at(width, height)
+  expect_clear_plates(tab)
+  expect plates_in_sight(tab) == hives
+
+  tab.click("Fast forward")
+  play(tab, 25)
+  tab.click("Plant")
+  expect tab.has_text(css(".headline"), "A wave of robbing")
+  expect_clear_plates(tab)
+  expect plates_in_sight(tab) == hives
+}
