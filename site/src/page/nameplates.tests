@@ -1,5 +1,5 @@
-import test_tabs { BoundingBox, BrowserTab, css }
-import ../looking { open_world_at, play }
+import test_tabs { BoundingBox, BrowserTab, css, wait }
+import ../looking { open_world, open_world_at, play }
 
 with test_tabs
 
@@ -41,4 +41,20 @@ test "on a phone, the hives' names and totals can be read, at first and in a wav
   expect tab.has_text(css(".headline"), "A wave of robbing")
   expect_clear_plates(tab)
   expect plates_in_sight(tab) == hives
+}
+
+// Turning the window on its side frames the world afresh, as opening the page does.
+test "in any window, either way up, no panel covers a nameplate, and its type can be read" {
+  set_time_limit(10m)
+  tab = open_world()
+  tab.click("Plant")
+  for short in [320, 375, 430, 500, 540, 700, 830] {
+    for long in [568, 667, 850, 1024, 1400].filter(long => long > short) {
+      for (width, height) in [(short, long), (long, short)] {
+        tab.resize(width, height)
+        wait(200ms)
+        expect_clear_plates(tab)
+      }
+    }
+  }
 }
