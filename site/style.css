@@ -84,15 +84,22 @@ canvas { position: fixed; inset: 0; width: 100%; height: 100%; touch-action: non
   width: auto; min-height: 0; padding: 0.05em 0.5em; gap: 0; border-radius: 0.6em;
 }
 
+/* One that's too large for its gable needs a backing. */
+.nameplate.outgrown { padding-inline: 0.3em; background: rgb(255 248 230 / 0.93); }
 .nameplate:hover, .nameplate[aria-pressed="true"] { background: #f7b733; }
 
 .nameplate b { font-family: var(--font-heading); }
 .nameplate span { font-size: 0.82em; font-variant-numeric: tabular-nums; }
 
+/* Wherever the news may need two lines it always has them, so that the world doesn't shift with it. */
+@media (max-width: 600px), (max-width: 1040px) and (min-height: 501px) {
+  .title p { min-height: 2lh; }
+}
+
 @media (max-width: 820px) {
   .masthead { flex-direction: column; align-items: stretch; gap: 0.3rem; }
   .title h1 { font-size: 1.05rem; }
-  .title p { min-height: 2lh; font-size: 0.8rem; }
+  .title p { font-size: 0.8rem; }
   .timeline svg { flex: 1; min-width: 0; }
 }
 

@@ -4,6 +4,9 @@ import ../rules/honey { HiveId, combs_per_hive, hive_count }
 
 pub const world_size = vec2(1700, 980)
 
+// There's only sky above this line.
+pub const roof_top: F32 = 100
+
 // Flowers grow, and honey can be spilled, anywhere below this line.
 pub const meadow_top: F32 = 500
 

@@ -1,19 +1,24 @@
 // The part of the world that the window shows.
 import shading { Camera2d, Vec2, vec2 }
-import ../life/layout { world_size }
+import ../life/layout { roof_top, world_size }
 
 const most_scale: F32 = 5
 
-// `window` is in CSS pixels, and `zoom` is 1 when the whole world just fits in it.
+// `window` is in CSS pixels, and `zoom` is 1 when the whole world just fits in it. The header
+// covers `headroom` pixels at its top, and at that zoom it may only hide sky.
 pub type Camera {
   pub readonly window: Vec2 = world_size,
+  pub readonly headroom: F32 = 0,
   center: Vec2 = world_size / 2,
   pub readonly zoom: F32 = 1,
 }
 
 pub fn Camera.new() -> Camera { Camera {} }
 
-fn Camera.fitting_scale(self) -> F32 { min(@window.x / world_size.x, @window.y / world_size.y) }
+fn Camera.fitting_scale(self) -> F32 {
+  under_the_header = (@window.y - @headroom) / (world_size.y - roof_top)
+  min(min(@window.x / world_size.x, @window.y / world_size.y), under_the_header)
+}
 
 // The number of CSS pixels for each of the world's units.
 pub fn Camera.scale(self) -> F32 { @fitting_scale() * @zoom }
@@ -28,11 +33,16 @@ pub fn Camera.to_world(self, pixel: Vec2) -> Vec2 { @view().top_left + pixel / @
 pub fn Camera.to_window(self, at: Vec2) -> Vec2 { (at - @view().top_left) * @scale() }
 
 // A tall window would make specks of the bees, so it begins zoomed in on the middle hives.
-pub fn Camera.resize(edit self, window: Vec2) {
+pub fn Camera.resize(edit self, window: Vec2, headroom: F32 = 0) {
   was_tall = @window.y > @window.x
+
+  // Roofs that were in sight stay so.
+  if @to_window(vec2(0, roof_top)).y > @headroom - 1 { @center.y = 0 }
   @window = window.max(vec2(1, 1))
+  @headroom = min(headroom, @window.y / 2)
   if was_tall != (@window.y > @window.x) {
-    @zoom = if was_tall { 1 } else { @window.y / (world_size.y * 1.25) / @fitting_scale() }
+    close_up = (@window.y - @headroom) / (world_size.y * 1.1)
+    @zoom = if was_tall { 1 } else { close_up / @fitting_scale() }
   }
 
   @keep_in_bounds()
@@ -55,7 +65,10 @@ pub fn Camera.drift_toward(edit self, at: Vec2, part: F32) {
 
 fn Camera.keep_in_bounds(edit self) {
   @zoom = max(min(@zoom, most_scale / @fitting_scale()), 1)
-  middle = world_size / 2
-  slack = (middle - @view().size / 2).max(Vec2.zero())
-  @center = @center.max(middle - slack).min(middle + slack)
+
+  // There's as much more sky as it takes to bring the roofs out from under the header.
+  more_sky = vec2(0, max(@headroom / @scale() - roof_top, 0))
+  half_view = @view().size / 2
+  least = (half_view - more_sky).min(world_size / 2)
+  @center = @center.min(world_size - half_view).max(least)
 }

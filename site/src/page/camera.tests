@@ -25,3 +25,24 @@ test "the world can't be dragged or zoomed out of sight" {
   camera.move(vec2(0, 0), Vec2.zero(), 0.001)
   expect camera.view().size == world_size
 }
+
+type Side = Int where 300 <= it <= 4000
+
+test "however tall the header, the world opens with its roofs below it and its meadow in sight" (
+  width: Side,
+  height: Side,
+  header_percent: u8,
+) {
+  headroom = F32(height * (header_percent % 50) / 100)
+  var camera = Camera()
+  camera.resize(vec2(F32(width), F32(height)), headroom: headroom)
+  expect camera.to_window(vec2(0, roof_top)).y > headroom - 0.01
+  expect camera.to_window(world_size).y < F32(height) + 0.01
+}
+
+test "the roofs stay below the header when a tall window gets shorter" {
+  var camera = Camera()
+  camera.resize(vec2(390, 844), headroom: 150)
+  camera.resize(vec2(390, 600), headroom: 150)
+  expect camera.to_window(vec2(0, roof_top)).y > 149.99
+}

@@ -28,10 +28,13 @@ pub var is_paused = Window.matches_media("(prefers-reduced-motion: reduce)")
 pub var is_fast = false
 
 var screen: HTMLCanvasElement? = none
+var header: HTMLElement? = none
 var orders: List<Order> = []
 var swap: Swap? = none
 
 pub fn show_on(element: HTMLCanvasElement) { @screen = element }
+
+pub fn keep_clear_of(element: HTMLElement) { @header = element }
 
 pub fn toggle_pause() { @is_paused = not @is_paused }
 
@@ -59,7 +62,9 @@ task find_gpu {
 task play {
   run while @screen is some(screen)
 
+  // The report brings the header, which has to be there to be measured at the first frame.
   var apiary = Apiary()
+  @report = Report.of(apiary.world)
   var last_frame = await Window.next_frame(), ticks_due = 0.25, reported_at = -1000.0
   loop {
     now = await Window.next_frame()
@@ -108,7 +113,11 @@ fn carry_out_orders(edit apiary: Apiary, seconds: F32) {
 
 fn aim_camera(element: HTMLCanvasElement, world: World, seconds: F32) {
   window = vec2(F32(element.client_width), F32(element.client_height))
-  if window != @camera.window { @camera.resize(window) }
+  headroom = F32(@header.map(shown => shown.offset_top + shown.offset_height) else 0)
+  if window != @camera.window or headroom != @camera.headroom {
+    @camera.resize(window, headroom: headroom)
+  }
+
   if not @is_paused and focus.ring(world) is some(ring) {
     @camera.drift_toward(ring.center, seconds * 3)
   }
