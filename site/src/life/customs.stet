@@ -2,8 +2,9 @@
 import shading { direction, vec2 }
 import ../rules/guard { Arrival }
 import ../rules/honey { BeeId, HiveId, Load, combs_per_hive }
-import ../rules/scent { Scent, percent, strangeness }
+import ../rules/scent { Scent, percent, rub_together, strangeness }
 import ./bee { Bee, Role }
+import ./fairness
 import ./foraging
 import ./hive { Hive }
 import ./laws { is_welcome, lines_are_in_order }
@@ -55,17 +56,20 @@ pub fn work_door(edit world: World, hive: HiveId) {
 // Bees who stand in line rub off on each other. So the longer the wait, the more a robber smells
 // like a sister, and the more a sister smells like a robber.
 pub fn jostle(edit world: World, hive: HiveId) {
+  proved require lines_are_in_order(world)
   claim identical(world, World { ..old world, bees: world.bees })
+  claim fairness.has_rubbed_together(old world, world, world.doors[hive].line())
+  claim every id: BeeId {
+    world.doors[hive].line().has(id) or world.bees[id].scent == old world.bees[id].scent
+  }
+
   claim every id: BeeId {
     identical(world.bees[id], Bee { ..old world.bees[id], scent: world.bees[id].scent })
   }
 
   line = world.doors[hive].line()
-  for place in 1..line.size {
-    (ahead, behind) = (world.bees[line[place - 1]].scent, world.bees[line[place]].scent)
-    world.bees[line[place - 1]].scent = ahead.mix(behind, 7 * percent)
-    world.bees[line[place]].scent = behind.mix(ahead, 7 * percent)
-  }
+  rubbed = rub_together(line.map(id => world.bees[id].scent))
+  for place, id in line { world.bees[id].scent = rubbed[place] }
 }
 
 fn lets_in(hive: Hive, bee: Bee, cargo: Load) -> Bool {
@@ -83,6 +87,7 @@ fn inspect(edit world: World, id: BeeId, hive: HiveId) {
   spec passes = is_welcome(old world, id, hive)
 
   claim world.bees[id].activity == if passes { :walking_in(hive) } else { :thrown_out(hive) }
+  claim world.bees[id].scent == fairness.scent_after_the_guard(old world, id, hive)
   claim every other, was in old world.bees { other == id or identical(world.bees[other], was) }
 
   // The hive's card and the marks at its door show the decision that was really made.
@@ -166,6 +171,7 @@ fn throw_out(edit world: World, id: BeeId, hive: HiveId) {
 // A lost bee sees her mistake at once. A sister keeps trying, and may end up begging next door.
 pub fn try_again(edit world: World, id: BeeId, refused_at: HiveId) {
   claim laws.is_an_outing(old world, world, id)
+  claim world.bees[id].scent == old world.bees[id].scent
 
   home = world.bees[id].home
   if refused_at != home and world.bees[id].role == :robber and robbing.persists(world, id) {
@@ -185,6 +191,7 @@ fn turn_for_home(edit world: World, id: BeeId) {
 
 pub fn go_in(edit world: World, id: BeeId, hive: HiveId) {
   claim world.bees[id].activity == :indoors(hive)
+  claim world.bees[id].scent == old world.bees[id].scent
   claim laws.thefts_raise_the_alarm(old world, world)
   claim if old world.bees[id].activity == :walking_in(hive) {
     laws.is_accounted_for(old world, world, id)

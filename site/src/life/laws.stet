@@ -4,6 +4,7 @@ import ../rules/guard { Arrival, full_alert }
 import ../rules/honey { BeeId, HiveId, bee_count, changes_only, max_load }
 import ./bee { Bee }
 import ./door { Door }
+import ./fairness
 import ./world { World, tick_seconds, ticks_a_second }
 
 // A bee who's queuing has one place, at that hive's door, and no other bee has any.
@@ -167,6 +168,7 @@ pub spec fn is_judged(before: World, after: World, id: BeeId, hive: HiveId) -> B
   was.activity == :queuing(hive)
     and now.activity
       == if is_welcome(before, id, hive) { :walking_in(hive) } else { :thrown_out(hive) }
+    and now.scent == fairness.scent_after_the_guard(before, id, hive)
 }
 
 // She has neither got past any guards nor left their line. If they'd just let her in, she's still

@@ -5,6 +5,7 @@ import ./bee { Bee }
 import ./customs
 import ./dice { Dice }
 import ./door { Door }
+import ./fairness
 import ./foraging
 import ./hive { Hive }
 import ./laws { lines_are_in_order }
@@ -87,6 +88,7 @@ pub fn World.step(edit self) {
   claim every id: BeeId { @bees[id].home == old @bees[id].home }
   claim laws.guards_keep_the_rule(old self, self)
   claim laws.lines_keep_their_own_pace(old self, self)
+  claim fairness.scents_rub_off_alike(old self, self)
   claim every id: BeeId { laws.carries_honestly(old self, self, id) }
   claim laws.stores_add_up(old self, self)
   claim laws.books_are_true(old self, self, bee_count)
@@ -106,7 +108,24 @@ pub fn World.step(edit self) {
   spec inspected = self
   @step_bees()
   spec moved = self
-  if @tick % ticks_a_second == 0 { @pass_second() }
+  prove every id: BeeId {
+    if @bees[id].activity is :queuing(_) { @bees[id].scent == old @bees[id].scent }
+  }
+
+  prove every hive: HiveId {
+    every id in @doors[hive].line() { @bees[id].activity == :queuing(hive) }
+  }
+
+  prove every hive: HiveId {
+    fairness.scents_of(self, @doors[hive].line())
+      == fairness.scents_of(old self, @doors[hive].line())
+  }
+
+  if @tick % ticks_a_second == 0 {
+    @jostle_lines()
+    @pass_second()
+  }
+
   proof laws.only_the_bees_move_loads(old self, inspected, moved, self)
 }
 
@@ -147,6 +166,7 @@ fn World.step_bees(edit self) {
   proved require lines_are_in_order(self)
   claim lines_are_in_order(self)
   claim every id: BeeId { laws.passes_no_guard(old @bees[id], @bees[id]) }
+  claim every id: BeeId { fairness.is_left_alone(old @bees[id], @bees[id]) }
   claim every id: BeeId { @bees[id].home == old @bees[id].home }
   claim laws.thefts_raise_the_alarm(old self, self)
   claim every id: BeeId { laws.carries_honestly(old self, self, id) }
@@ -160,6 +180,7 @@ fn World.step_bees(edit self) {
     invariant laws.thefts_raise_the_alarm(old self, self)
     invariant every done in 0..id {
       laws.passes_no_guard(old @bees[done], @bees[done])
+        and fairness.is_left_alone(old @bees[done], @bees[done])
         and laws.carries_honestly(old self, self, done)
         and @bees[done].home == old @bees[done].home
     }
@@ -183,6 +204,7 @@ fn World.step_bee(edit self, id: BeeId) {
   proved require lines_are_in_order(self)
   claim lines_are_in_order(self)
   claim laws.passes_no_guard(old @bees[id], @bees[id])
+  claim fairness.is_left_alone(old @bees[id], @bees[id])
   claim laws.touches_one_bee(old self, self, id)
   claim laws.is_accounted_for(old self, self, id)
   claim laws.thefts_raise_the_alarm(old self, self)
@@ -204,19 +226,52 @@ fn World.step_bee(edit self, id: BeeId) {
   }
 }
 
-fn World.pass_second(edit self) {
-  claim every hive, was in old @hives { @hives[hive].alertness <= was.alertness }
-  claim identical(@doors, old @doors)
-  claim every id, was in old @bees {
-    @bees[id].activity == was.activity and @bees[id].home == was.home
+fn World.jostle_lines(edit self) {
+  proved require lines_are_in_order(self)
+  claim every hive: HiveId {
+    fairness.has_rubbed_together(old self, self, @doors[hive].line())
   }
 
+  claim every id: BeeId {
+    fairness.is_in_a_line(self, id) or @bees[id].scent == old @bees[id].scent
+  }
+
+  claim identical(self, World { ..old self, bees: @bees })
+  claim every id, was in old @bees { identical(@bees[id], Bee { ..was, scent: @bees[id].scent }) }
+
+  for hive in 0..hive_count {
+    invariant lines_are_in_order(self)
+    invariant every id, was in old @bees {
+      identical(@bees[id], Bee { ..was, scent: @bees[id].scent })
+    }
+
+    invariant every done in 0..hive {
+      fairness.has_rubbed_together(old self, self, @doors[done].line())
+    }
+
+    invariant every id, was in old @bees {
+      @bees[id].scent == was.scent
+        or (was.activity is :queuing(at) and at < hive and @doors[at].line().has(id))
+    }
+
+    prove every other: HiveId {
+      every id in @doors[other].line() { @bees[id].activity == :queuing(other) }
+    }
+
+    prove fairness.scents_of(self, @doors[hive].line())
+      == fairness.scents_of(old self, @doors[hive].line())
+    customs.jostle(edit self, hive)
+  }
+}
+
+fn World.pass_second(edit self) {
+  claim every hive, was in old @hives { @hives[hive].alertness <= was.alertness }
+  claim identical(@doors, old @doors) and identical(@bees, old @bees)
   claim @ledger.loads == old @ledger.loads and @tallies == old @tallies and @tick == old @tick
   claim every hive, had in old @ledger.stores { @ledger.stores[hive] == laws.after_a_meal(had) }
 
   for id in 0..hive_count {
     @hives[id].pass_second()
-    customs.jostle(edit self, id)
 
     // A colony with plenty raises more brood, and so eats more.
     @ledger.eat(id, 7 + @ledger.stores[id] / 110)

@@ -61,6 +61,20 @@ pub fn average(scents: [Scent]) -> Scent {
   blend
 }
 
+// Each scent in a row trades a little with the next, from the front to the back.
+pub fn rub_together(row: [Scent]) -> List<Scent> {
+  claim result.size == row.size
+
+  var rubbed: List<Scent> = copy row
+  for place in 1..row.size {
+    (ahead, behind) = (rubbed[place - 1], rubbed[place])
+    rubbed[place - 1] = ahead.mix(behind, 7 * percent)
+    rubbed[place] = behind.mix(ahead, 7 * percent)
+  }
+
+  rubbed
+}
+
 // How much of one scent would have to be replaced to turn it into the other.
 pub fn strangeness(a: Scent, b: Scent) -> Share {
   claim 2 * result == Note.all.sum(note => (a.share(note) - b.share(note)).abs())
