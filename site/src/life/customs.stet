@@ -17,6 +17,22 @@ const hopeless_crowd = 42
 
 // Only a sister will wait behind any number of others.
 pub fn join_line(edit world: World, id: BeeId, hive: HiveId) {
+  spec she = old world.bees[id]
+
+  // Landing does nothing to her or to the hive, but put her in the line.
+  claim identical(world, World {
+    ..old world,
+    bees: world.bees,
+    doors: world.doors,
+    dice: world.dice,
+  })
+
+  claim if fairness.may_turn_back(she, hive, old world.doors[hive]) {
+    laws.is_an_outing(old world, world, id) and world.bees[id].scent == she.scent
+  } else {
+    identical(world.bees[id], Bee { ..she, activity: :queuing(hive), timer: 0 })
+  }
+
   if world.bees[id].home != hive and world.doors[hive].waiting() >= hopeless_crowd {
     return turn_for_home(edit world, id)
   }

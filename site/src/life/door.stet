@@ -74,6 +74,8 @@ pub fn guard_spot(post: Int) -> Vec2 { vec2((F32(post) - 1.5) * 33, 13) }
 
 // Where each bee at the door should stand, measured from the doorsill.
 pub fn Door.spots(self) -> List<(BeeId, Vec2)> {
+  claim every spot in result { @places_of(spot.0) > 0 }
+
   var spots = List<(BeeId, Vec2)>()
   for index, post in @posts {
     if post is some(inspection) {

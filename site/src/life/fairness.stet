@@ -1,11 +1,12 @@
 // The rules that keep birth away from the door, from a bee's landing until she's indoors or has
 // been thrown out. Each says just what happens to her, in terms that leave out where she was born.
 // As in laws.stet, World.step and the functions under it claim these, and nothing here is ever run.
-import ../rules/honey { BeeId, HiveId }
+import ../rules/honey { BeeId, HiveId, hive_count }
 import ../rules/scent { Scent, percent, rub_together }
-import ./bee { Bee }
+import ./bee { Bee, trail_length }
+import ./door { Door }
 import ./laws { is_welcome }
-import ./world { World, ticks_a_second }
+import ./world { World, tick_seconds, ticks_a_second }
 
 // She's at a door, or on her way to one.
 pub spec fn is_calling(bee: Bee) -> Bool {
@@ -49,11 +50,51 @@ pub spec fn has_rubbed_together(before: World, after: World, line: [BeeId]) -> B
   }
 }
 
-// Her own move in a tick leaves a caller smelling the same, and she only joins a line by flying to
-// it.
-pub spec fn is_left_alone(was: Bee, now: Bee) -> Bool {
-  (now.scent == was.scent or not is_calling(was))
-    and (now.activity is not :queuing(_)
-      or now.activity == was.activity
-      or was.activity is :flying_to(_))
+// A bee with nothing left on her that tells where she was born, or where she has been.
+pub spec fn nameless(bee: Bee) -> Bee {
+  Bee { ..bee, home: 0, role: :forager, lead: none, trail: [bee.at; trail_length] }
+}
+
+// Where a tick would take anyone in her place.
+pub spec fn moved(bee: Bee) -> Bee {
+  opaque
+
+  var anyone = nameless(bee)
+  anyone.move(tick_seconds)
+  nameless(anyone)
+}
+
+pub spec fn is_landing(bee: Bee, hive: HiveId) -> Bool {
+  bee.activity == :flying_to(hive) and moved(bee).has_arrived()
+}
+
+// This is the one thing at a door that her birth may decide, and it's her own choice.
+pub spec fn may_turn_back(bee: Bee, hive: HiveId, door: Door) -> Bool {
+  bee.home != hive and door.waiting() >= 42
+}
+
+// A bee joins a line when she lands at it, and at no other time. If she doesn't, she turned back.
+pub spec fn lands_in_line(was: Bee, now: Bee, doors: [Door]) -> Bool {
+  require doors.size == hive_count
+
+  every hive: HiveId {
+    has_joined = now.activity == :queuing(hive) and was.activity != :queuing(hive)
+    has_joined == is_landing(was, hive)
+      or (is_landing(was, hive) and may_turn_back(was, hive, doors[hive]))
+  }
+}
+
+// Nobody who was at the door has gained or lost a place or a moment. Those who have joined are
+// behind them, in the order that they moved.
+pub spec fn only_grows_at_the_back(before: Door, after: Door) -> Bool {
+  (was, now) = (before.line(), after.line())
+  identical(after.posts, before.posts)
+    and now.size >= was.size
+    and (every place, id in was { now[place] == id })
+    and every place in was.size + 1..now.size { now[place - 1] < now[place] }
+}
+
+// Her own move leaves a caller smelling the same.
+pub spec fn keeps_her_scent(was: Bee, now: Bee) -> Bool {
+  now.scent == was.scent or not is_calling(was)
 }

@@ -156,10 +156,10 @@ pub spec fn thefts_raise_the_alarm(before: World, after: World) -> Bool {
 
 // The rest say what the parts of a tick may do, from which the rules above follow.
 
-// A guard would see her just as before.
+// She's just as she was, though if she's in a line she may have been shown where to stand.
 pub spec fn is_unjudged(before: World, after: World, id: BeeId) -> Bool {
   (was, now) = (before.bees[id], after.bees[id])
-  now.activity == was.activity and now.scent == was.scent
+  identical(now, if was.activity is :queuing(_) { Bee { ..was, goal: now.goal } } else { was })
 }
 
 // She was queuing at this hive, and has been given the rule's answer.

@@ -89,6 +89,11 @@ pub fn World.step(edit self) {
   claim laws.guards_keep_the_rule(old self, self)
   claim laws.lines_keep_their_own_pace(old self, self)
   claim fairness.scents_rub_off_alike(old self, self)
+  claim every id: BeeId { fairness.lands_in_line(old @bees[id], @bees[id], @doors) }
+  claim every hive, was in old @doors {
+    fairness.only_grows_at_the_back(laws.left_to_itself(was), @doors[hive])
+  }
+
   claim every id: BeeId { laws.carries_honestly(old self, self, id) }
   claim laws.stores_add_up(old self, self)
   claim laws.books_are_true(old self, self, bee_count)
@@ -166,7 +171,9 @@ fn World.step_bees(edit self) {
   proved require lines_are_in_order(self)
   claim lines_are_in_order(self)
   claim every id: BeeId { laws.passes_no_guard(old @bees[id], @bees[id]) }
-  claim every id: BeeId { fairness.is_left_alone(old @bees[id], @bees[id]) }
+  claim every id: BeeId { fairness.keeps_her_scent(old @bees[id], @bees[id]) }
+  claim every id: BeeId { fairness.lands_in_line(old @bees[id], @bees[id], @doors) }
+  claim every hive, was in old @doors { fairness.only_grows_at_the_back(was, @doors[hive]) }
   claim every id: BeeId { @bees[id].home == old @bees[id].home }
   claim laws.thefts_raise_the_alarm(old self, self)
   claim every id: BeeId { laws.carries_honestly(old self, self, id) }
@@ -180,9 +187,17 @@ fn World.step_bees(edit self) {
     invariant laws.thefts_raise_the_alarm(old self, self)
     invariant every done in 0..id {
       laws.passes_no_guard(old @bees[done], @bees[done])
-        and fairness.is_left_alone(old @bees[done], @bees[done])
+        and fairness.keeps_her_scent(old @bees[done], @bees[done])
         and laws.carries_honestly(old self, self, done)
         and @bees[done].home == old @bees[done].home
+    }
+
+    invariant every done in 0..id { fairness.lands_in_line(old @bees[done], @bees[done], @doors) }
+    invariant every hive, was in old @doors {
+      fairness.only_grows_at_the_back(was, @doors[hive])
+        and every place in was.line().size..@doors[hive].line().size {
+          @doors[hive].line()[place] < id
+        }
     }
 
     invariant every later in id..bee_count {
@@ -204,7 +219,13 @@ fn World.step_bee(edit self, id: BeeId) {
   proved require lines_are_in_order(self)
   claim lines_are_in_order(self)
   claim laws.passes_no_guard(old @bees[id], @bees[id])
-  claim fairness.is_left_alone(old @bees[id], @bees[id])
+  claim fairness.keeps_her_scent(old @bees[id], @bees[id])
+  claim fairness.lands_in_line(old @bees[id], @bees[id], old @doors)
+  claim every hive, was in old @doors {
+    identical(@doors[hive].posts, was.posts)
+      and (@doors[hive].line() == was.line() or @doors[hive].line() == was.line() + [id])
+  }
+
   claim laws.touches_one_bee(old self, self, id)
   claim laws.is_accounted_for(old self, self, id)
   claim laws.thefts_raise_the_alarm(old self, self)
@@ -212,8 +233,7 @@ fn World.step_bee(edit self, id: BeeId) {
     laws.gain(old self, self, id) == laws.haul(old self, id, hive)
   }
 
-  if @tick % 8 == 0 { @bees[id].extend_trail() }
-  @bees[id].move(tick_seconds)
+  move(edit @bees[id], @tick)
   (is_due, has_arrived) = (@bees[id].timer <= 0, @bees[id].has_arrived())
   match @bees[id].activity {
     :indoors(hive) if is_due => customs.come_out(edit self, id, hive)
@@ -224,6 +244,15 @@ fn World.step_bee(edit self, id: BeeId) {
     :thrown_out(hive) if is_due => customs.try_again(edit self, id, hive)
     else => {}
   }
+}
+
+fn move(edit bee: Bee, tick: Int) {
+  claim identical(fairness.nameless(bee), fairness.moved(old bee))
+  claim bee.home == old bee.home and bee.role == old bee.role
+  claim bee.activity == old bee.activity and bee.scent == old bee.scent
+
+  if tick % 8 == 0 { bee.extend_trail() }
+  bee.move(tick_seconds)
 }
 
 fn World.jostle_lines(edit self) {
