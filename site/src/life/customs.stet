@@ -4,7 +4,7 @@ import ../rules/guard { Arrival }
 import ../rules/honey { BeeId, HiveId, Load, combs_per_hive }
 import ../rules/scent { Scent, percent, rub_together, strangeness }
 import ./bee { Bee, Role }
-import ./fairness
+import ./fairness { nameless }
 import ./foraging
 import ./hive { Hive }
 import ./laws { is_welcome, lines_are_in_order }
@@ -98,12 +98,37 @@ pub proof fn birth_makes_no_difference(hive: Hive, one: Bee, another: Bee, cargo
   claim if one.scent == another.scent { lets_in(hive, one, cargo) == lets_in(hive, another, cargo) }
 }
 
+fn once_inspected(world: World, id: BeeId, hive: HiveId) -> Bee {
+  var after = copy world
+  inspect(edit after, id, hive)
+  after.bees[id]
+}
+
+// Nor does it make a difference to anything else that the guard does to them, such as how far
+// they're thrown. The two worlds may differ in every other way.
+pub proof fn twins_are_treated_alike(
+  here: World,
+  one: BeeId,
+  there: World,
+  another: BeeId,
+  hive: HiveId,
+) {
+  require identical(nameless(here.bees[one]), nameless(there.bees[another]))
+  require here.ledger.loads[one] == there.ledger.loads[another]
+  require identical(here.hives[hive], there.hives[hive]) and identical(here.dice, there.dice)
+
+  claim identical(
+    nameless(once_inspected(here, one, hive)),
+    nameless(once_inspected(there, another, hive)),
+  )
+}
+
 fn inspect(edit world: World, id: BeeId, hive: HiveId) {
   spec she = old world.bees[id]
   spec passes = is_welcome(old world, id, hive)
 
   claim world.bees[id].activity == if passes { :walking_in(hive) } else { :thrown_out(hive) }
-  claim world.bees[id].scent == fairness.scent_after_the_guard(old world, id, hive)
+  claim fairness.is_handled_like_anyone(old world, world, id, hive)
   claim every other, was in old world.bees { other == id or identical(world.bees[other], was) }
 
   // The hive's card and the marks at its door show the decision that was really made.

@@ -52,6 +52,18 @@ pub fn Door.step(edit self, seconds: F32) -> List<BeeId> {
     @places_of(bee) + result.count(done => done == bee) == (old self).places_of(bee)
   }
 
+  // Every inspection takes as long, whoever it's of, and no guard is idle while a bee waits.
+  claim every index, was in old @posts {
+    now = @posts[index]
+    if was is some(busy) and busy.seconds_left - seconds > 0 {
+      identical(now, Inspection { ..busy, seconds_left: busy.seconds_left - seconds })
+    } else if now is some(begun) {
+      begun.seconds_left == inspection_seconds and (old self).line().has(begun.bee)
+    } else {
+      @tickets.is_empty()
+    }
+  }
+
   var inspected = List<BeeId>()
   for edit post in @posts {
     if edit post is some(inspection) {

@@ -5,6 +5,7 @@ import ../rules/honey { BeeId, HiveId, hive_count }
 import ../rules/scent { Scent, percent, rub_together }
 import ./bee { Bee, trail_length }
 import ./door { Door }
+import ./hive { Hive }
 import ./laws { is_welcome }
 import ./world { World, tick_seconds, ticks_a_second }
 
@@ -14,9 +15,23 @@ pub spec fn is_calling(bee: Bee) -> Bool {
 }
 
 // How she smells once this hive's guard has dealt with her.
-pub spec fn scent_after_the_guard(world: World, id: BeeId, hive: HiveId) -> Scent {
+spec fn scent_after_the_guard(world: World, id: BeeId, hive: HiveId) -> Scent {
   worn = world.bees[id].scent
   if is_welcome(world, id, hive) { worn } else { worn.mix(world.hives[hive].family, 15 * percent) }
+}
+
+// Apart from sending her on her way, the guard does nothing else to a bee whom she has judged.
+pub spec fn is_handled_like_anyone(before: World, after: World, id: BeeId, hive: HiveId) -> Bool {
+  (was, now, passes) = (before.bees[id], after.bees[id], is_welcome(before, id, hive))
+  identical(now, Bee {
+    ..was,
+    scent: scent_after_the_guard(before, id, hive),
+    timer: if passes { 0 } else { 1.1 },
+    activity: now.activity,
+    setbacks: now.setbacks,
+    goal: now.goal,
+    velocity: now.velocity,
+  }) and now.setbacks == was.setbacks + (if passes { 0 } else { 1 })
 }
 
 pub spec fn scents_of(world: World, line: [BeeId]) -> [Scent] {
@@ -97,4 +112,23 @@ pub spec fn only_grows_at_the_back(before: Door, after: Door) -> Bool {
 // Her own move leaves a caller smelling the same.
 pub spec fn keeps_her_scent(was: Bee, now: Bee) -> Bool {
   now.scent == was.scent or not is_calling(was)
+}
+
+// Until she's indoors or free to fly, she shuffles, walks or tumbles as anyone would, and for as
+// long.
+pub spec fn goes_at_anyones_pace(was: Bee, now: Bee) -> Bool {
+  anyone = moved(was)
+  match was.activity {
+    :walking_in(hive) if anyone.has_arrived() => now.activity == :indoors(hive)
+    :thrown_out(_) if anyone.timer <= 0 => laws.is_in_the_open(now)
+    :queuing(_) | :walking_in(_) | :thrown_out(_) => identical(nameless(now), anyone)
+    else => true
+  }
+}
+
+// What a second makes of a hive that's cut off from the rest of the world.
+pub spec fn a_second_on(hive: Hive) -> Hive {
+  var alone = copy hive
+  alone.pass_second()
+  alone
 }

@@ -50,7 +50,8 @@ pub fn lure(edit world: World, at: Vec2) {
   claim identical(world, World { ..old world, dice: world.dice, bees: world.bees })
   claim every id: BeeId {
     (was, now) = (old world.bees[id], world.bees[id])
-    identical(now, was) or (is_in_the_open(was) and is_in_the_open(now) and now.scent == was.scent)
+    identical(now, was)
+      or (was.activity is :flying_out | :feeding and is_in_the_open(now) and now.scent == was.scent)
   }
 
   for id in 0..bee_count {

@@ -3,6 +3,7 @@ import shading { Vec2, vec2 }
 import ../rules/guard { Alertness }
 import ../rules/honey { BeeId, HiveId, have_traded }
 import ../rules/scent { Note }
+import ./fairness { is_calling }
 import ./foraging
 import ./hive { CombId }
 import ./laws { is_welcome, lines_are_in_order }
@@ -33,6 +34,10 @@ pub fn obey(edit world: World, order: Order) {
 
   claim if lines_are_in_order(old world) { lines_are_in_order(world) }
   claim every id: BeeId { laws.passes_no_guard(old world.bees[id], world.bees[id]) }
+
+  // No order touches a line, or a bee who's at a door or on her way to one.
+  claim identical(world.doors, old world.doors)
+  claim every id, was in old world.bees { identical(world.bees[id], was) or not is_calling(was) }
 
   // Only a swap moves a hive's honey, only a spill adds any, and neither counts as a theft.
   claim match order {

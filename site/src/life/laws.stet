@@ -168,7 +168,7 @@ pub spec fn is_judged(before: World, after: World, id: BeeId, hive: HiveId) -> B
   was.activity == :queuing(hive)
     and now.activity
       == if is_welcome(before, id, hive) { :walking_in(hive) } else { :thrown_out(hive) }
-    and now.scent == fairness.scent_after_the_guard(before, id, hive)
+    and fairness.is_handled_like_anyone(before, after, id, hive)
 }
 
 // She has neither got past any guards nor left their line. If they'd just let her in, she's still

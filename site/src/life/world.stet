@@ -172,6 +172,7 @@ fn World.step_bees(edit self) {
   claim lines_are_in_order(self)
   claim every id: BeeId { laws.passes_no_guard(old @bees[id], @bees[id]) }
   claim every id: BeeId { fairness.keeps_her_scent(old @bees[id], @bees[id]) }
+  claim every id: BeeId { fairness.goes_at_anyones_pace(old @bees[id], @bees[id]) }
   claim every id: BeeId { fairness.lands_in_line(old @bees[id], @bees[id], @doors) }
   claim every hive, was in old @doors { fairness.only_grows_at_the_back(was, @doors[hive]) }
   claim every id: BeeId { @bees[id].home == old @bees[id].home }
@@ -188,6 +189,7 @@ fn World.step_bees(edit self) {
     invariant every done in 0..id {
       laws.passes_no_guard(old @bees[done], @bees[done])
         and fairness.keeps_her_scent(old @bees[done], @bees[done])
+        and fairness.goes_at_anyones_pace(old @bees[done], @bees[done])
         and laws.carries_honestly(old self, self, done)
         and @bees[done].home == old @bees[done].home
     }
@@ -220,6 +222,12 @@ fn World.step_bee(edit self, id: BeeId) {
   claim lines_are_in_order(self)
   claim laws.passes_no_guard(old @bees[id], @bees[id])
   claim fairness.keeps_her_scent(old @bees[id], @bees[id])
+  claim fairness.goes_at_anyones_pace(old @bees[id], @bees[id])
+
+  // No bee changes a hive from outside it, so she can't teach its guards her smell.
+  claim identical(@hives, old @hives)
+    or old @bees[id].activity is :indoors(_)
+    or @bees[id].activity is :indoors(_)
   claim fairness.lands_in_line(old @bees[id], @bees[id], old @doors)
   claim every hive, was in old @doors {
     identical(@doors[hive].posts, was.posts)
@@ -295,11 +303,18 @@ fn World.jostle_lines(edit self) {
 
 fn World.pass_second(edit self) {
   claim every hive, was in old @hives { @hives[hive].alertness <= was.alertness }
+  claim every hive, was in old @hives { identical(@hives[hive], fairness.a_second_on(was)) }
   claim identical(@doors, old @doors) and identical(@bees, old @bees)
   claim @ledger.loads == old @ledger.loads and @tallies == old @tallies and @tick == old @tick
   claim every hive, had in old @ledger.stores { @ledger.stores[hive] == laws.after_a_meal(had) }
 
   for id in 0..hive_count {
+    invariant every done in 0..id {
+      identical(@hives[done], fairness.a_second_on(old @hives[done]))
+    }
+
+    invariant every later in id..hive_count { identical(@hives[later], old @hives[later]) }
+
     @hives[id].pass_second()
 
     // A colony with plenty raises more brood, and so eats more.
