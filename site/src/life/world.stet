@@ -277,11 +277,6 @@ fn World.jostle_lines(edit self) {
   claim every id, was in old @bees { identical(@bees[id], Bee { ..was, scent: @bees[id].scent }) }
 
   for hive in 0..hive_count {
-    invariant lines_are_in_order(self)
-    invariant every id, was in old @bees {
-      identical(@bees[id], Bee { ..was, scent: @bees[id].scent })
-    }
-
     invariant every done in 0..hive {
       fairness.has_rubbed_together(old self, self, @doors[done].line())
     }
@@ -309,12 +304,6 @@ fn World.pass_second(edit self) {
   claim every hive, had in old @ledger.stores { @ledger.stores[hive] == laws.after_a_meal(had) }
 
   for id in 0..hive_count {
-    invariant every done in 0..id {
-      identical(@hives[done], fairness.a_second_on(old @hives[done]))
-    }
-
-    invariant every later in id..hive_count { identical(@hives[later], old @hives[later]) }
-
     @hives[id].pass_second()
 
     // A colony with plenty raises more brood, and so eats more.
