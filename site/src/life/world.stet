@@ -113,6 +113,8 @@ pub fn World.step(edit self) {
   spec inspected = self
   @step_bees()
   spec moved = self
+
+  // Everyone in a line still smells as she did when the tick began.
   prove every id: BeeId {
     if @bees[id].activity is :queuing(_) { @bees[id].scent == old @bees[id].scent }
   }
@@ -286,6 +288,7 @@ fn World.jostle_lines(edit self) {
         or (was.activity is :queuing(at) and at < hive and @doors[at].line().has(id))
     }
 
+    // No bee is in two lines, so this one hasn't been jostled yet.
     prove every other: HiveId {
       every id in @doors[other].line() { @bees[id].activity == :queuing(other) }
     }

@@ -18,3 +18,9 @@ test "any blend adds up to the whole" (dabs: List<(Note, Share)>) {
   for (note, amount) in dabs { blend = blend.mix(Scent.pure(note), amount) }
   expect Note.all.sum(note => Int(blend.share(note))) == whole
 }
+
+test "neighbors in a row trade 7% of their scents, from the front to the back" {
+  rubbed = rub_together([poppy, daisy, daisy])
+  expect rubbed.map(worn => Int(worn.share(:poppy))) == [930_000, 65_100, 4900]
+  expect rub_together([poppy]) == [poppy] and rub_together([]).is_empty()
+}
