@@ -1,15 +1,15 @@
+import ../rules/colony { first_bee }
 import ../rules/guard { full_alert }
-import ../rules/honey { bees_per_hive }
 import ./bee { Activity }
 import ./keeper
-import ./world { first_store }
 
 const cedar = 2
+const first_store = 1500
 
 // Cedar's guards inspect a bee whose scent is their family's with `daisy_percent` of it replaced.
 // The family is 9% daisy already, so she's about nine tenths of that strange.
 fn inspect_caller(edit world: World, home: HiveId, role: Role, daisy_percent: Int) -> Activity {
-  id = home * bees_per_hive
+  id = first_bee(home)
   world.bees[id].role = role
   world.bees[id].scent = world.hives[cedar].family.mix(Scent.pure(:daisy), daisy_percent * percent)
   inspect(edit world, id, cedar)
@@ -27,7 +27,7 @@ test "sisters, strays and robbers face the same line, however little honey the h
   expect inspect_caller(edit world, home, role, 13) == :walking_in(cedar)
   expect inspect_caller(edit world, home, role, 14) == :thrown_out(cedar)
 
-  _ = world.ledger.gather(home * bees_per_hive, 10)
+  _ = world.ledger.gather(first_bee(home), 10)
   expect inspect_caller(edit world, home, role, 24) == :walking_in(cedar)
   expect inspect_caller(edit world, home, role, 25) == :thrown_out(cedar)
 }
@@ -47,16 +47,12 @@ test "only a refused sister and an admitted robber are mistakes, and they count 
 // A robber from Birch lands at Cedar's door `delay` ticks into a second, with so many of its own
 // bees ahead of her and four behind. The viewer then sets Cedar's slider.
 fn robber_gets_in(delay: Int, ahead: Int, least: guard.Alertness) -> Bool {
-  robber = bees_per_hive
+  robber = first_bee(1)
   var world = World(1)
   for _ in 0..delay { world.step() }
   world.bees[robber].role = :robber
   for place in 0..=ahead + 4 {
-    join_line(
-      edit world,
-      if place == ahead { robber } else { cedar * bees_per_hive + place },
-      cedar,
-    )
+    join_line(edit world, if place == ahead { robber } else { first_bee(cedar) + place }, cedar)
   }
 
   keeper.obey(edit world, :keep_alert(cedar, least))

@@ -141,16 +141,31 @@ test "new patches replace the wild ones, oldest first, and then are refused unti
   expect living_places(world) == mine[..21] + [vec2(850, 740)]
 }
 
-test "swapped combs take their smell with them, and blur the line between two hives" {
+test "swapped combs take their smell with them" {
   var world = world_at_work()
   before = copy world
   obey(edit world, :swap(Slot { hive: 0, comb: 1 }, Slot { hive: 1, comb: 3 }))
   expect world.hives[0].combs[1] == before.hives[1].combs[3]
   expect world.hives[1].combs[3] == before.hives[0].combs[1]
   expect world.hives[0].combs[0] == before.hives[0].combs[0]
+}
 
-  world.run(40)
-  expect gap(world) < gap(before) - 10
+// Families also drift apart by themselves, by up to eight points in a world where they're unlucky.
+test "swapped combs blur the line between two hives" {
+  var falls = List<Int>()
+  for seed in 1..=4 {
+    var left_alone = World(seed)
+    left_alone.run(15)
+    var swapped = copy left_alone
+    at_first = gap(swapped)
+    obey(edit swapped, :swap(Slot { hive: 0, comb: 1 }, Slot { hive: 1, comb: 3 }))
+    swapped.run(40)
+    left_alone.run(40)
+    expect gap(swapped) < gap(left_alone) - 10
+    falls.push(at_first - gap(swapped))
+  }
+
+  expect falls.sum() > 10 * falls.size
 }
 
 test "swapping a full comb for an empty one moves honey between the hives" {

@@ -7,6 +7,8 @@ import ./door { Door }
 import ./fairness
 import ./world { World, tick_seconds, ticks_a_second }
 
+const damson = 3
+
 // A bee who's queuing has one place, at that hive's door, and no other bee has any.
 pub spec fn lines_are_in_order(world: World) -> Bool {
   every hive: HiveId {
@@ -123,14 +125,17 @@ pub spec fn store_left(before: World, after: World, hive: HiveId, bees: Int) -> 
     + all_brought(before, after, hive, bees)
 }
 
-pub spec fn after_a_meal(store: Int) -> Int { max(store - (7 + store / 110), 0) }
+// Damson's meal is four drops smaller than another hive's.
+pub spec fn after_a_meal(hive: HiveId, store: Int) -> Int {
+  max(store - (7 + store / 110 - (if hive == damson { 4 } else { 0 })), 0)
+}
 
 // Nothing changes a hive's store but the bees who rob it or unload there, and its meal each second.
 pub spec fn stores_add_up(before: World, after: World) -> Bool {
   every hive: HiveId {
     left = store_left(before, after, hive, bee_count)
     after.ledger.stores[hive]
-      == if after.tick % ticks_a_second == 0 { after_a_meal(left) } else { left }
+      == if after.tick % ticks_a_second == 0 { after_a_meal(hive, left) } else { left }
   }
 }
 

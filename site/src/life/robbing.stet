@@ -1,17 +1,18 @@
 // How an honest forager turns robber, and what she does with her chance.
 import shading { saturate }
+import ../rules/colony
 import ../rules/guard { Arrival, full_alert }
 import ../rules/honey { BeeId, HiveId, changes_only, max_load }
 import ./foraging
 import ./layout
 import ./records { Tally }
-import ./world { World, first_store }
+import ./world { World }
 
 // A bee who has found nothing may try a neighbor's door instead. That's likelier if she's bold, and
-// if her own hive is running short.
+// if her own hive is running short, by a measure that's the same for every hive.
 pub fn is_tempted(edit world: World, id: BeeId) -> Bool {
   store = world.ledger.stores[world.bees[id].home]
-  hunger = saturate(1.2 - F32(store) / F32(first_store))
+  hunger = saturate(1.2 - F32(store) / F32(colony.strong.first_store))
   world.dice.chance(world.bees[id].boldness.powi(2) * (0.5 + hunger * 0.3))
 }
 

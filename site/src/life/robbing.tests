@@ -1,18 +1,16 @@
-import ../rules/honey { bees_per_hive }
-
 // A bee from Birch.
-const robber = bees_per_hive + 7
+const robber = colony.first_bee(1) + 7
 
 // Birch's robber raids Damson, which has `store` drops left.
 fn after_raid(store: Size) -> World {
   var world = World(1)
-  world.ledger.eat(3, first_store - store)
+  world.ledger.eat(3, world.ledger.stores[3] - store)
   plunder(edit world, robber, 3)
   world
 }
 
 test "a raid takes a full load or the last drops, and the books name the victim and the thief" {
-  (store, haul) = each((1500, 10), (10, 10), (9, 9), (1, 1), (0, 0))
+  (store, haul) = each((750, 10), (10, 10), (9, 9), (1, 1), (0, 0))
   world = after_raid(store)
   expect world.ledger.stores == [1500, 1500, 1500, store - haul, 1500]
   expect world.ledger.loads[robber] == haul and world.ledger.loads.sum() == haul

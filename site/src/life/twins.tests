@@ -1,13 +1,14 @@
 // Lands the same bee at the same door in two worlds, which differ only in where she was born, and
 // compares all that happens to her and to those around her.
 import shading { vec2 }
+import ../rules/colony { first_bee }
 import ../rules/guard { Alertness, full_alert }
-import ../rules/honey { BeeId, HiveId, Load, bees_per_hive }
+import ../rules/honey { BeeId, HiveId, Load }
 import ../rules/scent { Note, Scent, percent, strangeness }
 import ./bee { Activity, Bee, Role }
 import ./customs
 import ./layout
-import ./world { World, first_store }
+import ./world { World }
 
 const birch = 1
 const cedar = 2
@@ -20,7 +21,7 @@ type Few = Int where 0 <= it < 8
 // `delay` ticks into a second, and `ahead` bees are in the line.
 data Landing {
   hive: HiveId = cedar,
-  store: u16 = first_store,
+  store: u16 = 1500,
   least_alertness: Alertness = 0,
   other: Note = :daisy,
   percent_other: Percent,
@@ -36,7 +37,7 @@ data Landing {
 data Visit { her: List<Bee>, crowd: List<Bee>, family: Scent, alertness: Alertness }
 
 // The crowd is drawn from every hive, and has none of the twins in it.
-fn bystander(place: Int) -> BeeId { place % 5 * bees_per_hive + 1 + place / 5 }
+fn bystander(place: Int) -> BeeId { first_bee(place % 5) + 1 + place / 5 }
 
 fn line_up(edit world: World, hive: HiveId, first: Int, count: Int) {
   for place in first..first + count {
@@ -47,11 +48,11 @@ fn line_up(edit world: World, hive: HiveId, first: Int, count: Int) {
 
 // Every other bee stays indoors, and the line only begins to move once she has landed.
 fn just_landed(landing: Landing, home: HiveId, role: Role) -> World {
-  (hive, id) = (landing.hive, home * bees_per_hive)
+  (hive, id) = (landing.hive, first_bee(home))
   var world = World(1)
   for edit bee in world.bees { bee.timer = 1000 }
   world.tick = landing.delay
-  world.ledger.eat(hive, max(first_store - Int(landing.store), 0))
+  world.ledger.eat(hive, max(world.ledger.stores[hive] - Int(landing.store), 0))
   world.hives[hive].keep_alert(landing.least_alertness)
   _ = world.ledger.gather(id, landing.cargo)
 
@@ -74,7 +75,7 @@ fn just_landed(landing: Landing, home: HiveId, role: Role) -> World {
 }
 
 fn visit(landing: Landing, home: HiveId, role: Role = :forager) -> Visit {
-  (hive, id) = (landing.hive, home * bees_per_hive)
+  (hive, id) = (landing.hive, first_bee(home))
   var world = just_landed(landing, home, role), her = List<Bee>(), crowd = List<Bee>()
   line_up(edit world, hive, 50, landing.behind)
   while world.bees[id].activity is :queuing(_) | :walking_in(_) | :thrown_out(_) {
@@ -123,7 +124,7 @@ test "being thrown out rubs as much of the family smell on a stranger as on a si
 
 test "a stranger joins a line of 41 and turns back from one of 42, where a sister waits" {
   (home, ahead, joins) = each((birch, 41, true), (birch, 42, false), (cedar, 42, true))
-  id = home * bees_per_hive
+  id = first_bee(home)
   var world = World(1)
   line_up(edit world, cedar, 0, ahead)
   customs.join_line(edit world, id, cedar)

@@ -90,7 +90,7 @@ fn watch_honey(before: World, after: World, edit books: List<Tally>, edit seen: 
 
   if after.tick % 60 == 0 {
     for hive in 0..hive_count {
-      meal = min(7 + stores[hive] / 110, stores[hive])
+      meal = min([7, 7, 7, 3, 7][hive] + stores[hive] / 110, stores[hive])
       stores[hive] -= meal
       eaten += meal
       alertness[hive] = max(alertness[hive] - 12, before.hives[hive].least_alertness)

@@ -1,6 +1,7 @@
 // The whole apiary, and the clock that moves it. foraging.stet has what a bee does in the meadow,
 // and customs.stet what happens to her at a hive.
-import ../rules/honey { BeeId, HiveId, Ledger, bee_count, bees_per_hive, hive_count, puddle_count }
+import ../rules/colony { appetite, colonies, home_of }
+import ../rules/honey { BeeId, HiveId, Ledger, bee_count, hive_count, puddle_count }
 import ./bee { Bee }
 import ./customs
 import ./dice { Dice }
@@ -16,7 +17,6 @@ import ./weather { Season, Weather }
 
 pub const ticks_a_second = 60
 pub const tick_seconds: F32 = 1.0 / 60.0
-pub const first_store = 1500
 
 const seconds_of_checks = 20
 
@@ -46,7 +46,7 @@ pub fn World.new(seed: Int) -> World {
   for id in 0..bee_count {
     invariant every bee in bees { bee.activity is :indoors(_) }
 
-    home = id / bees_per_hive
+    home = home_of(id)
     bees.push(Bee(home, hives[home].smell(), edit dice))
   }
 
@@ -55,7 +55,7 @@ pub fn World.new(seed: Int) -> World {
     dice,
     weather: Weather(),
     meadow,
-    ledger: Ledger(first_store),
+    ledger: Ledger(colonies.map(founded => founded.first_store)),
     hives,
     doors: List.filled(hive_count, Door()),
     bees,
@@ -304,13 +304,13 @@ fn World.pass_second(edit self) {
   claim every hive, was in old @hives { identical(@hives[hive], fairness.a_second_on(was)) }
   claim identical(@doors, old @doors) and identical(@bees, old @bees)
   claim @ledger.loads == old @ledger.loads and @tallies == old @tallies and @tick == old @tick
-  claim every hive, had in old @ledger.stores { @ledger.stores[hive] == laws.after_a_meal(had) }
+  claim every hive, had in old @ledger.stores {
+    @ledger.stores[hive] == laws.after_a_meal(hive, had)
+  }
 
   for id in 0..hive_count {
     @hives[id].pass_second()
-
-    // A colony with plenty raises more brood, and so eats more.
-    @ledger.eat(id, 7 + @ledger.stores[id] / 110)
+    @ledger.eat(id, appetite(id, @ledger.stores[id]))
   }
 
   oldest = @tick - seconds_of_checks * ticks_a_second

@@ -6,12 +6,20 @@ fn count_checks(world: World, caller: Caller, is_admitted: Bool) -> Int {
   world.checks.count(check => check.caller == caller and check.is_admitted == is_admitted)
 }
 
+test "a new world has 450 bees, and Damson has half of another hive's bees and honey" {
+  world = World(1)
+  expect world.bees.size == 450
+  expect List.filled_by(hive_count, hive => world.bees.count(bee => bee.home == hive))
+    == [100, 100, 100, 50, 100]
+  expect world.ledger.stores == [1500, 1500, 1500, 750, 1500]
+}
+
 test "in the bloom, sisters get in, some lost neighbors don't, and every hive's store grows" {
   var world = World(1)
   world.run(70)
   expect count_checks(world, :sister, true) > 50 * count_checks(world, :sister, false)
   expect count_checks(world, :neighbor, false) > 5
-  expect world.ledger.stores.all(store => store > first_store)
+  for hive, store in world.ledger.stores { expect store > colonies[hive].first_store }
 }
 
 test "no bee gets stuck: each one is indoors again within 80 seconds" {
@@ -109,7 +117,7 @@ test "the chart's seconds add up to what happened, and a door remembers twenty o
   var world = world_in_a_wave()
   expect world.history.size == 50
   expect world.history.sum(sample => sample.nectar)
-    == world.ledger.supplied - hive_count * first_store
+    == world.ledger.supplied - World(4).ledger.supplied
   expect world.history.sum(sample => sample.sisters_refused) == refused_sisters(world) > 0
   expect world.checks.map(check => check.tick / ticks_a_second).min() == 30
 
@@ -117,12 +125,12 @@ test "the chart's seconds add up to what happened, and a door remembers twenty o
   expect world.history.size == 240 and world.history.last()?.robbers == world.robbers()
 }
 
-test "left alone for six years, no hive starves, and the families stay distinct" {
+test "left alone for six years, no hive but Damson starves, and the families stay distinct" {
   set_time_limit(5m)
   var world = World(1)
   for _ in 0..103 {
     world.run(10)
-    expect world.ledger.stores.all(store => store > 100)
+    expect [0, 1, 2, 4].all(hive => world.ledger.stores[hive] > 100)
     expect world.doors.all(door => door.waiting() < 100)
   }
 

@@ -2,8 +2,7 @@
 // here hold whatever the bees and the viewer do.
 
 pub const hive_count = 5
-pub const bees_per_hive = 100
-pub const bee_count = hive_count * bees_per_hive
+pub const bee_count = 450
 pub const combs_per_hive = 4
 pub const puddle_count = 6
 pub const max_load = 10
@@ -34,15 +33,17 @@ pub spec fn changes_only(before: [Int], after: [Int], place: Int, drops: Int) ->
   }
 }
 
-pub fn Ledger.new(first_store: Size) -> Ledger {
-  claim every store in result.stores { store == first_store }
-  claim result.supplied == first_store * hive_count and result.eaten == 0
+pub fn Ledger.new(first_stores: [Size]) -> Ledger {
+  require first_stores.size == hive_count
+
+  claim result.stores == first_stores
+  claim result.supplied == first_stores.sum() and result.eaten == 0
 
   Ledger {
-    stores: List.filled(hive_count, first_store),
+    stores: first_stores,
     loads: List.filled(bee_count, 0),
     puddles: List.filled(puddle_count, 0),
-    supplied: first_store * hive_count,
+    supplied: first_stores.sum(),
   }
 }
 
