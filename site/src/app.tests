@@ -90,7 +90,7 @@ test "a hive shows its family's bands, its honey, its guards and a calm flag" {
   }
 
   expect honey_across(tab, 1, -30) > 2 and honey_across(tab, 1, 30) == 0
-  guards = List.filled_by(door.guard_count, post => layout.door(2) + door.guard_spot(post))
+  guards = List.filled_by(4, gap => layout.door(2) + door.guard_spot(gap))
   expect guards.count(at => hue_at(tab, at - vec2(0, 10)) == :blue) >= 3
   expect hue_at(tab, layout.door(4) + vec2(148, -22)) == :mint
 }

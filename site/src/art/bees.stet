@@ -6,10 +6,11 @@ import shading {
   Quad, Rgb, Rgba, Vec2, direction, noise, saturate, sin, smoothstep, sqrt, srgb, vec2, white,
 }
 import ../life/bee { Bee, Role }
-import ../life/door { guard_count, guard_spot }
+import ../life/door { guard_spot }
 import ../life/layout
 import ../life/records { Caller }
 import ../life/world { World }
+import ../rules/garrison { GapId, gap_count }
 import ../rules/guard { full_alert }
 import ../rules/honey { HiveId, Load, hive_count, max_load }
 import ./bands { Bands }
@@ -43,7 +44,9 @@ data Figure {
 pub fn draw_grounded(edit pass: RenderPass, world: World, light: Light) {
   var figures = List<Figure>()
   for hive in 0..hive_count {
-    for post in 0..guard_count { figures.push(guard_figure(world, hive, post, light.time)) }
+    for gap in 0..world.garrisons[hive].guards {
+      figures.push(guard_figure(world, hive, gap, light.time))
+    }
   }
 
   for id, bee in world.bees {
@@ -105,17 +108,17 @@ fn figure_of(bee: Bee, load: Load) -> Figure {
   }
 }
 
-// A guard leans in to sniff whoever is at her post, and raises her wings as she grows alarmed.
-fn guard_figure(world: World, hive: HiveId, post: Int, time: F32) -> Figure {
+// A guard leans in to sniff whoever is in her gap, and raises her wings as she grows alarmed.
+fn guard_figure(world: World, hive: HiveId, gap: GapId, time: F32) -> Figure {
   alarm = F32(world.hives[hive].alertness) / F32(full_alert)
-  fidget = sin(time * 9 + F32(post + hive * guard_count) * 2)
-  lean = match world.doors[hive].posts[post] {
+  fidget = sin(time * 9 + F32(gap + hive * gap_count) * 2)
+  lean = match world.doors[hive].gaps[gap] {
     some(inspection) => smoothstep(0, 0.15, inspection.seconds_left) * (2.5 + fidget)
     none => 0
   }
 
   Figure {
-    at: layout.door(hive) + guard_spot(post) + vec2(0, lean - 5),
+    at: layout.door(hive) + guard_spot(gap) + vec2(0, lean - 5),
     facing: direction(pi / 2 + fidget * (0.04 + alarm * 0.16)),
     size: 1.25,
     bands: Bands.of(world.hives[hive].family),

@@ -1,15 +1,17 @@
 // What happens to a bee at a hive: the line, the guard's decision, and what follows from it.
 import shading { direction, vec2 }
+import ../rules/garrison { GapId }
 import ../rules/guard { Arrival }
 import ../rules/honey { BeeId, HiveId, Load, combs_per_hive }
 import ../rules/scent { Scent, percent, rub_together, strangeness }
 import ./bee { Bee, Role }
+import ./door { guard_spot }
 import ./fairness { nameless }
 import ./foraging
 import ./hive { Hive }
 import ./laws { is_welcome, lines_are_in_order }
 import ./layout
-import ./records { Caller, Check, Tally }
+import ./records { Caller, Check, Slip, Tally }
 import ./robbing
 import ./world { World, tick_seconds }
 
@@ -45,7 +47,7 @@ pub fn work_door(edit world: World, hive: HiveId) {
   proved require lines_are_in_order(world)
   claim lines_are_in_order(world)
   claim every id: BeeId {
-    laws.is_unjudged(old world, world, id) or laws.is_judged(old world, world, id, hive)
+    laws.is_untouched(old world, world, id) or laws.has_had_her_turn(old world, world, id, hive)
   }
 
   claim identical(world.doors[hive], laws.left_to_itself(old world.doors[hive]))
@@ -53,17 +55,17 @@ pub fn work_door(edit world: World, hive: HiveId) {
   claim identical(world.ledger, old world.ledger) and identical(world.hives, old world.hives)
   claim laws.books_no_theft(old world, world)
 
-  inspected = world.doors[hive].step(tick_seconds)
-  for done, id in inspected {
+  turns = world.doors[hive].step(tick_seconds)
+  for done, turn in turns {
     invariant every bee: BeeId {
-      if inspected[..done].count(b => b == bee) > 0 {
-        laws.is_judged(old world, world, bee, hive)
+      if turns[..done].count(earlier => earlier.bee == bee) > 0 {
+        laws.has_had_her_turn(old world, world, bee, hive)
       } else {
-        laws.is_unjudged(old world, world, bee)
+        laws.is_untouched(old world, world, bee)
       }
     }
 
-    inspect(edit world, id, hive)
+    end_turn(edit world, turn.bee, hive, turn.gap)
   }
 
   for (id, spot) in world.doors[hive].spots() { world.bees[id].goal = layout.door(hive) + spot }
@@ -98,13 +100,13 @@ pub proof fn birth_makes_no_difference(hive: Hive, one: Bee, another: Bee, cargo
   claim if one.scent == another.scent { lets_in(hive, one, cargo) == lets_in(hive, another, cargo) }
 }
 
-fn once_inspected(world: World, id: BeeId, hive: HiveId) -> Bee {
+fn after_her_turn(world: World, id: BeeId, hive: HiveId, gap: GapId) -> Bee {
   var after = copy world
-  inspect(edit after, id, hive)
+  end_turn(edit after, id, hive, gap)
   after.bees[id]
 }
 
-// Nor does it make a difference to anything else that the guard does to them, such as how far
+// Nor does it make a difference to anything else that's done to them in a gap, such as how far
 // they're thrown. The two worlds may differ in every other way.
 pub proof fn twins_are_treated_alike(
   here: World,
@@ -112,23 +114,63 @@ pub proof fn twins_are_treated_alike(
   there: World,
   another: BeeId,
   hive: HiveId,
+  gap: GapId,
 ) {
   require identical(nameless(here.bees[one]), nameless(there.bees[another]))
   require here.ledger.loads[one] == there.ledger.loads[another]
   require identical(here.hives[hive], there.hives[hive]) and identical(here.dice, there.dice)
+  require here.garrisons[hive].guards == there.garrisons[hive].guards
 
   claim identical(
-    nameless(once_inspected(here, one, hive)),
-    nameless(once_inspected(there, another, hive)),
+    nameless(after_her_turn(here, one, hive, gap)),
+    nameless(after_her_turn(there, another, hive, gap)),
   )
 }
 
-fn inspect(edit world: World, id: BeeId, hive: HiveId) {
+fn end_turn(edit world: World, id: BeeId, hive: HiveId, gap: GapId) {
+  if world.garrisons[hive].covers(gap) {
+    inspect(edit world, id, hive, gap)
+  } else {
+    slip_in(edit world, id, hive, gap)
+  }
+}
+
+fn slip_in(edit world: World, id: BeeId, hive: HiveId, gap: GapId) {
+  spec she = old world.bees[id]
+
+  claim world.bees[id].activity == :walking_in(hive)
+  claim fairness.is_handled_like_anyone(old world, world, id, hive, true)
+  claim every other, was in old world.bees { other == id or identical(world.bees[other], was) }
+
+  // No guard has decided anything, so the books count a robber apart from those who were let in.
+  claim identical(world.checks, old world.checks)
+  claim every other, was in old world.tallies {
+    is_robbed = other == hive and she.home != hive and she.role == :robber
+    world.tallies[other] == Tally {
+      ..was,
+      robbers_slipped_in: was.robbers_slipped_in + (if is_robbed { 1 } else { 0 }),
+    }
+  }
+
+  if caller(world.bees[id].home == hive, world.bees[id].role) == :robber {
+    world.tallies[hive].robbers_slipped_in += 1
+    world.slips.push(Slip { hive, at: world.bees[id].at, tick: world.tick })
+  }
+
+  walk_in(edit world.bees[id], hive, gap)
+}
+
+fn walk_in(edit bee: Bee, hive: HiveId, gap: GapId) {
+  bee.goal = layout.door(hive) + vec2(guard_spot(gap).x, -16)
+  bee.begin(:walking_in(hive))
+}
+
+fn inspect(edit world: World, id: BeeId, hive: HiveId, gap: GapId) {
   spec she = old world.bees[id]
   spec passes = is_welcome(old world, id, hive)
 
   claim world.bees[id].activity == if passes { :walking_in(hive) } else { :thrown_out(hive) }
-  claim fairness.is_handled_like_anyone(old world, world, id, hive)
+  claim fairness.is_handled_like_anyone(old world, world, id, hive, passes)
   claim every other, was in old world.bees { other == id or identical(world.bees[other], was) }
 
   // The hive's card and the marks at its door show the decision that was really made.
@@ -167,9 +209,7 @@ fn inspect(edit world: World, id: BeeId, hive: HiveId) {
   is_admitted = lets_in(world.hives[hive], world.bees[id], world.ledger.loads[id])
   record(edit world, id, hive, is_admitted)
   if is_admitted {
-    world.bees[id].goal =
-      layout.door(hive) + vec2((world.bees[id].at.x - layout.door(hive).x) * 0.5, -16)
-    world.bees[id].begin(:walking_in(hive))
+    walk_in(edit world.bees[id], hive, gap)
   } else {
     throw_out(edit world, id, hive)
   }

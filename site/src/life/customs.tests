@@ -12,7 +12,7 @@ fn inspect_caller(edit world: World, home: HiveId, role: Role, daisy_percent: In
   id = first_bee(home)
   world.bees[id].role = role
   world.bees[id].scent = world.hives[cedar].family.mix(Scent.pure(:daisy), daisy_percent * percent)
-  inspect(edit world, id, cedar)
+  inspect(edit world, id, cedar, 0)
   world.bees[id].activity
 }
 

@@ -1,8 +1,8 @@
-// The line at one hive's door. Bees are called in the order that they landed, whoever they are.
+// The line at one hive's door, and the gaps that it's called to. Bees are called in the order that
+// they landed, whoever they are, and a gap takes as long whether or not it has a guard.
 import shading { Vec2, direction, fract, vec2 }
+import ../rules/garrison { GapId, gap_count }
 import ../rules/honey { BeeId }
-
-pub const guard_count = 4
 
 const inspection_seconds: F32 = 0.66
 
@@ -11,15 +11,18 @@ data Ticket { bee: BeeId, side: F32 }
 
 pub data Inspection { bee: BeeId, seconds_left: F32 }
 
+// A bee whose time in a gap has just ended.
+pub data Turn { bee: BeeId, gap: GapId }
+
 pub type Door {
   tickets: List<Ticket> = [],
-  pub readonly posts: [Inspection?; guard_count] = [none; guard_count],
+  pub readonly gaps: [Inspection?; gap_count] = [none; gap_count],
   last_side: F32 = 0,
 }
 
-// How many places a bee has here, in the line or in front of a guard.
+// How many places a bee has here, in the line or in a gap.
 pub spec fn Door.places_of(self, bee: BeeId) -> Int {
-  @tickets.count(ticket => ticket.bee == bee) + @posts.count(post => post?.bee == bee)
+  @tickets.count(ticket => ticket.bee == bee) + @gaps.count(gap => gap?.bee == bee)
 }
 
 pub fn Door.new() -> Door {
@@ -43,18 +46,20 @@ pub fn Door.join(edit self, bee: BeeId) {
   @tickets.push(Ticket { bee, side: @last_side * 2 - 1 })
 }
 
-// Returns the bees whose inspection has just ended.
-pub fn Door.step(edit self, seconds: F32) -> List<BeeId> {
-  // Bees are called from the front of the line, and nobody leaves the door without an inspection.
+// The gaps are filled from the left, which is where the guards are.
+pub fn Door.step(edit self, seconds: F32) -> List<Turn> {
+  // Bees are called from the front of the line, and nobody leaves the door but through a gap.
   claim @waiting() <= (old self).waiting()
   claim identical(@tickets[..], (old @tickets)[old @tickets.size - @tickets.size..])
   claim every bee: BeeId {
-    @places_of(bee) + result.count(done => done == bee) == (old self).places_of(bee)
+    @places_of(bee) + result.count(done => done.bee == bee) == (old self).places_of(bee)
   }
 
-  // Every inspection takes as long, whoever it's of, and no guard is idle while a bee waits.
-  claim every index, was in old @posts {
-    now = @posts[index]
+  claim every done in result { (old @gaps)[done.gap]?.bee == done.bee }
+
+  // Every gap takes as long, whoever is in it, and none is idle while a bee waits.
+  claim every index, was in old @gaps {
+    now = @gaps[index]
     if was is some(busy) and busy.seconds_left - seconds > 0 {
       identical(now, Inspection { ..busy, seconds_left: busy.seconds_left - seconds })
     } else if now is some(begun) {
@@ -64,33 +69,33 @@ pub fn Door.step(edit self, seconds: F32) -> List<BeeId> {
     }
   }
 
-  var inspected = List<BeeId>()
-  for edit post in @posts {
-    if edit post is some(inspection) {
+  var ended = List<Turn>()
+  for gap in 0..gap_count {
+    if edit @gaps[gap] is some(inspection) {
       inspection.seconds_left -= seconds
       if inspection.seconds_left > 0 { continue }
-      inspected.push(inspection.bee)
-      post = none
+      ended.push(Turn { bee: inspection.bee, gap })
+      @gaps[gap] = none
     }
 
     if not @tickets.is_empty() {
-      post = Inspection { bee: @tickets.remove(0).bee, seconds_left: inspection_seconds }
+      @gaps[gap] = Inspection { bee: @tickets.remove(0).bee, seconds_left: inspection_seconds }
     }
   }
 
-  inspected
+  ended
 }
 
-// Where a guard stands, measured from the doorsill.
-pub fn guard_spot(post: Int) -> Vec2 { vec2((F32(post) - 1.5) * 33, 13) }
+// Where a gap's guard stands, measured from the doorsill.
+pub fn guard_spot(gap: GapId) -> Vec2 { vec2((F32(gap) - 1.5) * 33, 13) }
 
 // Where each bee at the door should stand, measured from the doorsill.
 pub fn Door.spots(self) -> List<(BeeId, Vec2)> {
   claim every spot in result { @places_of(spot.0) > 0 }
 
   var spots = List<(BeeId, Vec2)>()
-  for index, post in @posts {
-    if post is some(inspection) {
+  for index, gap in @gaps {
+    if gap is some(inspection) {
       spots.push((inspection.bee, guard_spot(index) + vec2(0, 28)))
     }
   }

@@ -6,7 +6,7 @@ import ../rules/scent { Scent, percent, rub_together }
 import ./bee { Bee, trail_length }
 import ./door { Door }
 import ./hive { Hive }
-import ./laws { is_welcome }
+import ./laws { gets_in }
 import ./world { World, tick_seconds, ticks_a_second }
 
 // She's at a door, or on her way to one.
@@ -14,18 +14,24 @@ pub spec fn is_calling(bee: Bee) -> Bool {
   bee.activity is :flying_to(_) | :queuing(_) | :walking_in(_) | :thrown_out(_)
 }
 
-// How she smells once this hive's guard has dealt with her.
-spec fn scent_after_the_guard(world: World, id: BeeId, hive: HiveId) -> Scent {
+// How she smells once she has got into this hive, or been thrown out of it.
+spec fn scent_after_the_gap(world: World, id: BeeId, hive: HiveId, passes: Bool) -> Scent {
   worn = world.bees[id].scent
-  if is_welcome(world, id, hive) { worn } else { worn.mix(world.hives[hive].family, 15 * percent) }
+  if passes { worn } else { worn.mix(world.hives[hive].family, 15 * percent) }
 }
 
-// Apart from sending her on her way, the guard does nothing else to a bee whom she has judged.
-pub spec fn is_handled_like_anyone(before: World, after: World, id: BeeId, hive: HiveId) -> Bool {
-  (was, now, passes) = (before.bees[id], after.bees[id], is_welcome(before, id, hive))
+// Apart from sending her on her way, nothing else is done to a bee whose time in a gap ends.
+pub spec fn is_handled_like_anyone(
+  before: World,
+  after: World,
+  id: BeeId,
+  hive: HiveId,
+  passes: Bool,
+) -> Bool {
+  (was, now) = (before.bees[id], after.bees[id])
   identical(now, Bee {
     ..was,
-    scent: scent_after_the_guard(before, id, hive),
+    scent: scent_after_the_gap(before, id, hive, passes),
     timer: if passes { 0 } else { 1.1 },
     activity: now.activity,
     setbacks: now.setbacks,
@@ -49,7 +55,7 @@ pub spec fn scents_rub_off_alike(before: World, after: World) -> Bool {
   every id: BeeId {
     (was, now) = (before.bees[id], after.bees[id])
     if was.activity is :queuing(hive) and now.activity != :queuing(hive) {
-      now.scent == scent_after_the_guard(before, id, hive)
+      now.scent == scent_after_the_gap(before, id, hive, gets_in(before, id, hive))
     } else if is_calling(was) and not (is_jostled and is_in_a_line(after, id)) {
       now.scent == was.scent
     }
@@ -103,7 +109,7 @@ pub spec fn lands_in_line(was: Bee, now: Bee, doors: [Door]) -> Bool {
 // behind them, in the order that they moved.
 pub spec fn only_grows_at_the_back(before: Door, after: Door) -> Bool {
   (was, now) = (before.line(), after.line())
-  identical(after.posts, before.posts)
+  identical(after.gaps, before.gaps)
     and now.size >= was.size
     and (every place, id in was { now[place] == id })
     and every place in was.size + 1..now.size { now[place - 1] < now[place] }

@@ -1,5 +1,6 @@
 // The rules of the running world, as comparisons of it before and after. World.step and the
 // functions under it claim these, and nothing here is ever run.
+import ../rules/garrison { GapId }
 import ../rules/guard { Arrival, full_alert }
 import ../rules/honey { BeeId, HiveId, bee_count, changes_only, max_load }
 import ./bee { Bee }
@@ -46,18 +47,31 @@ pub spec fn is_welcome(world: World, id: BeeId, hive: HiveId) -> Bool {
   guard.admits(arrival, world.hives[hive].family, world.hives[hive].alertness)
 }
 
+// She's in a gap that has no guard. A hive's guards stand in its first so many gaps.
+pub spec fn is_unwatched(world: World, id: BeeId, hive: HiveId) -> Bool {
+  any gap: GapId {
+    world.doors[hive].gaps[gap]?.bee == id and gap >= world.garrisons[hive].guards
+  }
+}
+
+// Whether she'd get in, if her time in a gap were to end now.
+pub spec fn gets_in(world: World, id: BeeId, hive: HiveId) -> Bool {
+  is_unwatched(world, id, hive) or is_welcome(world, id, hive)
+}
+
 spec fn is_past_the_guards(bee: Bee, hive: HiveId) -> Bool {
   bee.activity == :walking_in(hive) or bee.activity == :indoors(hive)
 }
 
-// A bee gets into a hive exactly when her wait at its door ends and the rule welcomes her.
+// A bee gets into a hive exactly when her wait at its door ends, and either the rule welcomes her
+// or her gap has no guard.
 pub spec fn guards_keep_the_rule(before: World, after: World) -> Bool {
   every hive: HiveId {
     every id: BeeId {
       (was, now) = (before.bees[id], after.bees[id])
       has_entered = is_past_the_guards(now, hive) and not is_past_the_guards(was, hive)
       has_left_the_line = was.activity == :queuing(hive) and now.activity != :queuing(hive)
-      has_entered == (has_left_the_line and is_welcome(before, id, hive))
+      has_entered == (has_left_the_line and gets_in(before, id, hive))
     }
   }
 }
@@ -162,18 +176,18 @@ pub spec fn thefts_raise_the_alarm(before: World, after: World) -> Bool {
 // The rest say what the parts of a tick may do, from which the rules above follow.
 
 // She's just as she was, though if she's in a line she may have been shown where to stand.
-pub spec fn is_unjudged(before: World, after: World, id: BeeId) -> Bool {
+pub spec fn is_untouched(before: World, after: World, id: BeeId) -> Bool {
   (was, now) = (before.bees[id], after.bees[id])
   identical(now, if was.activity is :queuing(_) { Bee { ..was, goal: now.goal } } else { was })
 }
 
-// She was queuing at this hive, and has been given the rule's answer.
-pub spec fn is_judged(before: World, after: World, id: BeeId, hive: HiveId) -> Bool {
+// She was queuing at this hive, and has been given the rule's answer, or has slipped in.
+pub spec fn has_had_her_turn(before: World, after: World, id: BeeId, hive: HiveId) -> Bool {
   (was, now) = (before.bees[id], after.bees[id])
   was.activity == :queuing(hive)
     and now.activity
-      == if is_welcome(before, id, hive) { :walking_in(hive) } else { :thrown_out(hive) }
-    and fairness.is_handled_like_anyone(before, after, id, hive)
+      == if gets_in(before, id, hive) { :walking_in(hive) } else { :thrown_out(hive) }
+    and fairness.is_handled_like_anyone(before, after, id, hive, gets_in(before, id, hive))
 }
 
 // She has neither got past any guards nor left their line. If they'd just let her in, she's still

@@ -24,10 +24,14 @@ pub data Check {
 pub fn Check.refuses_a_sister(self) -> Bool { @caller == :sister and not @is_admitted }
 pub fn Check.admits_a_robber(self) -> Bool { @caller == :robber and @is_admitted }
 
+// A robber who has got in through a gap with no guard.
+pub data Slip { hive: HiveId, at: Vec2, tick: Int }
+
 // One hive's totals since the world began.
 pub data Tally {
   sisters_refused: Int = 0,
   robbers_admitted: Int = 0,
+  robbers_slipped_in: Int = 0,
   drops_lost: Int = 0,
   drops_looted: Int = 0,
 }

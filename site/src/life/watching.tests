@@ -10,6 +10,7 @@ pub data Seen {
   decisions: Int = 0,
   sisters_refused_at_empty_hives: Int = 0,
   decisions_under_a_slider: Int = 0,
+  slips: Int = 0,
   thefts: Int = 0,
   thefts_of_the_last_drops: Int = 0,
   thefts_on_full_alert: Int = 0,
@@ -43,6 +44,15 @@ fn watch_doors(before: World, after: World, edit books: List<Tally>, edit seen: 
     if now is :indoors(hive) { expect bee.activity == :walking_in(hive) }
     if now is :walking_in(hive) | :thrown_out(hive) { expect bee.activity == :queuing(hive) }
     :queuing(hive) = bee.activity else continue
+
+    gap = before.doors[hive].gaps.find_where(held => held?.bee == id)
+      else panic("she has left the line without going through a gap")
+    if gap >= before.garrisons[hive].guards {
+      expect now == :walking_in(hive) and after.bees[id].scent == bee.scent
+      if bee.home != hive and bee.role == :robber { books[hive].robbers_slipped_in += 1 }
+      seen.slips += 1
+      continue
+    }
 
     passes = should_pass(before, id, hive)
     expect now == if passes { :walking_in(hive) } else { :thrown_out(hive) }

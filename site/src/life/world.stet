@@ -1,6 +1,7 @@
 // The whole apiary, and the clock that moves it. foraging.stet has what a bee does in the meadow,
 // and customs.stet what happens to her at a hive.
 import ../rules/colony { appetite, colonies, home_of }
+import ../rules/garrison { Garrison }
 import ../rules/honey { BeeId, HiveId, Ledger, bee_count, hive_count, puddle_count }
 import ./bee { Bee }
 import ./customs
@@ -11,7 +12,7 @@ import ./foraging
 import ./hive { Hive }
 import ./laws { lines_are_in_order }
 import ./meadow { Meadow }
-import ./records { Check, Sample, Tally, history_seconds }
+import ./records { Check, Sample, Slip, Tally, history_seconds }
 import ./spills { Puddle }
 import ./weather { Season, Weather }
 
@@ -20,8 +21,8 @@ pub const tick_seconds: F32 = 1.0 / 60.0
 
 const seconds_of_checks = 20
 
-// `checks` has the guards' latest decisions, and `history` the latest seconds, with the oldest
-// first.
+// `checks` has the guards' latest decisions, `slips` the robbers who got by without one, and
+// `history` the latest seconds, with the oldest first.
 pub data World {
   dice: Dice,
   tick: Int = 0,
@@ -31,12 +32,16 @@ pub data World {
   ledger: Ledger,
   hives: List<Hive>,
   doors: List<Door>,
+  garrisons: List<Garrison>,
   bees: List<Bee>,
   checks: List<Check> = [],
+  slips: List<Slip> = [],
   tallies: List<Tally>,
   history: List<Sample> = [],
   this_second: Sample = Sample {},
-} where hives.size == doors.size == tallies.size == hive_count and bees.size == bee_count
+}
+  where hives.size == doors.size == garrisons.size == tallies.size == hive_count
+    and bees.size == bee_count
 
 pub fn World.new(seed: Int) -> World {
   claim lines_are_in_order(result)
@@ -58,6 +63,7 @@ pub fn World.new(seed: Int) -> World {
     ledger: Ledger(colonies.map(founded => founded.first_store)),
     hives,
     doors: List.filled(hive_count, Door()),
+    garrisons: colonies.map(founded => Garrison(founded.guards)),
     bees,
     tallies: List.filled(hive_count, Tally {}),
   }
@@ -145,8 +151,9 @@ fn World.work_doors(edit self) {
   proved require lines_are_in_order(self)
   claim lines_are_in_order(self)
   claim every id: BeeId {
-    laws.is_unjudged(old self, self, id)
-      or (old @bees[id].activity is :queuing(hive) and laws.is_judged(old self, self, id, hive))
+    laws.is_untouched(old self, self, id)
+      or (old @bees[id].activity is :queuing(hive)
+        and laws.has_had_her_turn(old self, self, id, hive))
   }
 
   claim every hive: HiveId {
@@ -232,7 +239,7 @@ fn World.step_bee(edit self, id: BeeId) {
     or @bees[id].activity is :indoors(_)
   claim fairness.lands_in_line(old @bees[id], @bees[id], old @doors)
   claim every hive, was in old @doors {
-    identical(@doors[hive].posts, was.posts)
+    identical(@doors[hive].gaps, was.gaps)
       and (@doors[hive].line() == was.line() or @doors[hive].line() == was.line() + [id])
   }
 
@@ -315,6 +322,7 @@ fn World.pass_second(edit self) {
 
   oldest = @tick - seconds_of_checks * ticks_a_second
   @checks.retain(check => check.tick > oldest)
+  @slips.retain(slip => slip.tick > oldest)
   if @history.size == history_seconds { _ = @history.remove(0) }
   @history.push(Sample { ..@this_second, robbers: @robbers() })
   @this_second = Sample {}

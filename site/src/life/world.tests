@@ -91,7 +91,7 @@ test "with all the bees at work, each drop that leaves a hive is eaten or is in 
   expect world.tallies.sum(tally => tally.drops_looted) == lost_before + stolen
 }
 
-test "the only way into a hive is past a guard, who keeps to the rule" {
+test "the only way into a hive is past a guard who keeps to the rule, or by Damson's unguarded gaps" {
   var world = world_in_a_wave(), decisions = 0
   for _ in 0..20 * ticks_a_second {
     before = copy world
@@ -102,6 +102,11 @@ test "the only way into a hive is past a guard, who keeps to the rule" {
       if now is :indoors(hive) { expect bee.activity == :walking_in(hive) }
       if now is :walking_in(hive) | :thrown_out(hive) {
         expect bee.activity == :queuing(hive)
+        if hive == 3 and before.doors[3].gaps[2..].any(held => held?.bee == id) {
+          expect now == :walking_in(3)
+          continue
+        }
+
         arrival = guard.Arrival { scent: bee.scent, cargo: before.ledger.loads[id] }
         is_welcome = guard.admits(arrival, before.hives[hive].family, before.hives[hive].alertness)
         expect is_welcome == (now is :walking_in(_))

@@ -1,12 +1,13 @@
 // How strong each colony is. Damson is the weak one.
+import ./garrison { GuardCount }
 import ./honey { BeeId, HiveId, hive_count }
 
 // `least_meal` is what it eats in a second when its store is low.
-pub data Colony { bees: Size, first_store: Size, least_meal: Size }
+pub data Colony { bees: Size, guards: GuardCount, first_store: Size, least_meal: Size }
 
-pub const strong = Colony { bees: 100, first_store: 1500, least_meal: 7 }
+pub const strong = Colony { bees: 100, guards: 4, first_store: 1500, least_meal: 7 }
 
-const weak = Colony { bees: 50, first_store: 750, least_meal: 3 }
+const weak = Colony { bees: 50, guards: 2, first_store: 750, least_meal: 3 }
 
 pub const colonies: [Colony; hive_count] = [strong, strong, strong, weak, strong]
 

@@ -1,0 +1,105 @@
+// Lands a few strange bees together at an idle door, and follows each to the end of her wait.
+import shading { vec2 }
+import ../rules/colony { first_bee }
+import ../rules/guard { full_alert }
+import ../rules/honey { HiveId }
+import ../rules/scent { Scent, percent, strangeness }
+import ./bee { Role }
+import ./keeper { obey }
+import ./layout
+import ./records { Tally }
+import ./world { World }
+
+pub const alder = 0
+pub const cedar = 2
+pub const damson = 3
+
+// A new world, in which no bee comes or goes.
+pub fn still_world() -> World {
+  var world = World(1)
+  for edit bee in world.bees { bee.timer = 1000 }
+  world
+}
+
+// The first so many bees of a hive, smelling of pure poppy, land at a door in one tick.
+pub fn land(
+  edit world: World,
+  count: Int,
+  home: HiveId = alder,
+  role: Role = :robber,
+  at: HiveId = damson,
+) {
+  spot = layout.door(at) + vec2(0, 105)
+  for id in first_bee(home)..first_bee(home) + count {
+    edit bee = world.bees[id]
+    (bee.role, bee.scent, bee.at, bee.goal) = (role, Scent.pure(:poppy), spot, spot)
+    bee.begin(:flying_to(at))
+  }
+
+  world.step()
+}
+
+// Each has the number of inspections' time that she waited, at 40 ticks to each.
+type Fate = thrown_out(F64) | got_in(F64)
+
+// What becomes of the bees who landed in the first tick, in the order of their line.
+fn fates(edit world: World, count: Int, home: HiveId = alder) -> List<Fate> {
+  var seen = List<Fate?>.filled(count, none)
+  while seen.has(none) {
+    world.step()
+    waited = F64(world.tick - 2) / 40.0
+    for place in 0..count {
+      if seen[place] is not none { continue }
+
+      seen[place] = match world.bees[first_bee(home) + place].activity {
+        :queuing(_) => none
+        :thrown_out(_) => Fate.thrown_out(waited)
+        :walking_in(_) => Fate.got_in(waited)
+        else => panic("she has dropped out of the line")
+      }
+    }
+  }
+
+  seen.filter_map(fate => fate)
+}
+
+test "of four robbers at Damson, two are thrown out and two slip in and steal, however alert it is" {
+  least = each(0, full_alert)
+  var world = still_world()
+  obey(edit world, :keep_alert(damson, least))
+  land(edit world, 4)
+  expect (strangeness(world.bees[0].scent, world.hives[damson].family) + percent / 2) / percent
+    == 91
+  expect fates(edit world, 4) == [:thrown_out(1), :thrown_out(1), :got_in(1), :got_in(1)]
+  expect world.bees[2..4].all(bee => bee.scent == Scent.pure(:poppy))
+  expect world.checks.map(check => check.is_admitted) == [false, false]
+  expect world.slips.map(slip => Int(slip.hive)) == [damson, damson]
+
+  while world.bees[2..4].any(bee => bee.activity is :walking_in(_) | :indoors(_)) { world.step() }
+  expect world.ledger.loads[..4] == [0, 0, 10, 10]
+  expect world.tallies[damson] == Tally { robbers_slipped_in: 2, drops_lost: 20 }
+  expect world.hives[damson].alertness > 100
+}
+
+test "Damson's own foragers fare the same with that smell, and steal nothing" {
+  var world = still_world()
+  land(edit world, 4, home: damson, role: :forager)
+  expect fates(edit world, 4, home: damson)
+    == [:thrown_out(1), :thrown_out(1), :got_in(1), :got_in(1)]
+  expect world.tallies[damson] == Tally { sisters_refused: 2 } and world.slips.is_empty()
+
+  world.run(20)
+  expect world.tallies[damson].drops_lost == 0
+}
+
+test "a bee takes a guarded gap if there's a choice" {
+  var world = still_world()
+  land(edit world, 6)
+  expect fates(edit world, 6)[4..] == [:thrown_out(2), :thrown_out(2)]
+}
+
+test "nobody slips into a hive that has four guards" {
+  var world = still_world()
+  land(edit world, 4, at: cedar)
+  expect fates(edit world, 4) == [Fate.thrown_out(1); 4]
+}
