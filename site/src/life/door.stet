@@ -14,9 +14,13 @@ pub data Inspection { bee: BeeId, seconds_left: F32 }
 // A bee whose time in a gap has just ended.
 pub data Turn { bee: BeeId, gap: GapId }
 
+pub type OpenGaps = Int where 1 <= it <= gap_count
+
+// The gaps that are open are the leftmost.
 pub type Door {
   tickets: List<Ticket> = [],
   pub readonly gaps: [Inspection?; gap_count] = [none; gap_count],
+  pub readonly open_gaps: OpenGaps = gap_count,
   last_side: F32 = 0,
 }
 
@@ -46,6 +50,18 @@ pub fn Door.join(edit self, bee: BeeId) {
   @tickets.push(Ticket { bee, side: @last_side * 2 - 1 })
 }
 
+// A bee who's in a gap that closes stays there until her time is up.
+pub fn Door.set_entrance(edit self, open_gaps: OpenGaps) {
+  claim identical(self, Door { ..old self, open_gaps })
+
+  @open_gaps = open_gaps
+}
+
+// A gap is free if it's empty, or will be once so many seconds have passed.
+spec fn is_free(gap: Inspection?, seconds: F32) -> Bool {
+  not (gap is some(busy) and busy.seconds_left - seconds > 0)
+}
+
 // The gaps are filled from the left, which is where the guards are.
 pub fn Door.step(edit self, seconds: F32) -> List<Turn> {
   // Bees are called from the front of the line, and nobody leaves the door but through a gap.
@@ -57,15 +73,17 @@ pub fn Door.step(edit self, seconds: F32) -> List<Turn> {
 
   claim every done in result { (old @gaps)[done.gap]?.bee == done.bee }
 
-  // Every gap takes as long, whoever is in it, and none is idle while a bee waits.
+  // Every gap takes as long, whoever is in it, and nobody enters one that's closed. The first free
+  // gap gets the first bee in line, the second the second, and so on.
+  claim @open_gaps == old @open_gaps
   claim every index, was in old @gaps {
-    now = @gaps[index]
+    (now, place) = (@gaps[index], (old @gaps)[..index].count(gap => is_free(gap, seconds)))
     if was is some(busy) and busy.seconds_left - seconds > 0 {
       identical(now, Inspection { ..busy, seconds_left: busy.seconds_left - seconds })
-    } else if now is some(begun) {
-      begun.seconds_left == inspection_seconds and (old self).line().has(begun.bee)
+    } else if index < @open_gaps and place < (old self).waiting() {
+      identical(now, Inspection { bee: (old self).line()[place], seconds_left: inspection_seconds })
     } else {
-      @tickets.is_empty()
+      now is none
     }
   }
 
@@ -78,7 +96,7 @@ pub fn Door.step(edit self, seconds: F32) -> List<Turn> {
       @gaps[gap] = none
     }
 
-    if not @tickets.is_empty() {
+    if gap < @open_gaps and not @tickets.is_empty() {
       @gaps[gap] = Inspection { bee: @tickets.remove(0).bee, seconds_left: inspection_seconds }
     }
   }

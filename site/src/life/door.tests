@@ -16,3 +16,25 @@ test "every bee at the door has a spot of her own in front of the guards" {
     expect spots.all(((other, there)) => other == bee or (there - spot).length() > 6)
   }
 }
+
+type Event = land | set_entrance(OpenGaps) | wait(ticks: u8)
+
+test "however the entrance changes, each bee has one turn, in the order that they landed" (
+  events: [Event; 60],
+) {
+  var door = Door(), landed = List<BeeId>(), ended = List<Turn>()
+  for event in events {
+    match event {
+      :land => for _ in 0..3 {
+        bee = landed.size * 7 % 450
+        door.join(bee)
+        landed.push(bee)
+      }
+      :set_entrance(open_gaps) => door.set_entrance(open_gaps)
+      :wait(ticks) => for _ in 0..ticks % 50 { ended += door.step(1.0 / 60.0) }
+    }
+  }
+
+  while not door.spots().is_empty() { ended += door.step(1.0 / 60.0) }
+  expect ended.map(turn => turn.bee) == landed
+}

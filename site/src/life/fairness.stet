@@ -110,6 +110,7 @@ pub spec fn lands_in_line(was: Bee, now: Bee, doors: [Door]) -> Bool {
 pub spec fn only_grows_at_the_back(before: Door, after: Door) -> Bool {
   (was, now) = (before.line(), after.line())
   identical(after.gaps, before.gaps)
+    and after.open_gaps == before.open_gaps
     and now.size >= was.size
     and (every place, id in was { now[place] == id })
     and every place in was.size + 1..now.size { now[place - 1] < now[place] }

@@ -103,3 +103,32 @@ test "nobody slips into a hive that has four guards" {
   land(edit world, 4, at: cedar)
   expect fates(edit world, 4) == [Fate.thrown_out(1); 4]
 }
+
+test "narrowing Damson's entrance closes its unguarded gaps first" {
+  (open_gaps, expected) = each(
+    (3, [Fate.thrown_out(1), :thrown_out(1), :got_in(1), :thrown_out(2)]),
+    (2, [Fate.thrown_out(1), :thrown_out(1), :thrown_out(2), :thrown_out(2)]),
+    (1, [Fate.thrown_out(1), :thrown_out(2), :thrown_out(3), :thrown_out(4)]),
+  )
+  var world = still_world()
+  obey(edit world, :set_entrance(damson, open_gaps))
+  land(edit world, 4)
+  expect fates(edit world, 4) == expected
+}
+
+test "a bee in a gap that closes finishes as she would have, and the line keeps its order" {
+  (hive, in_the_closed_gaps) = each((damson, Fate.got_in(1)), (cedar, Fate.thrown_out(1)))
+  var world = still_world()
+  land(edit world, 6, at: hive)
+  world.step()
+  expect world.doors[hive].line() == [4, 5]
+  obey(edit world, :set_entrance(hive, 1))
+  expect fates(edit world, 6) == [
+    :thrown_out(1),
+    :thrown_out(1),
+    in_the_closed_gaps,
+    in_the_closed_gaps,
+    :thrown_out(2),
+    :thrown_out(3),
+  ]
+}

@@ -3,6 +3,7 @@ import shading { Vec2, vec2 }
 import ../rules/guard { Alertness }
 import ../rules/honey { BeeId, HiveId, have_traded }
 import ../rules/scent { Note }
+import ./door { OpenGaps }
 import ./fairness { is_calling }
 import ./foraging
 import ./hive { CombId }
@@ -21,6 +22,7 @@ pub type Order =
   | spill(at: Vec2)
   | swap(first: Slot, second: Slot)
   | keep_alert(hive: HiveId, least: Alertness)
+  | set_entrance(hive: HiveId, open_gaps: OpenGaps)
   | begin(Season)
 
 // Fails with a Refusal if there's no room for what's ordered.
@@ -35,8 +37,19 @@ pub fn obey(edit world: World, order: Order) {
   claim if lines_are_in_order(old world) { lines_are_in_order(world) }
   claim every id: BeeId { laws.passes_no_guard(old world.bees[id], world.bees[id]) }
 
-  // No order touches a line, or a bee who's at a door or on her way to one.
-  claim identical(world.doors, old world.doors)
+  // An entrance is set at once, on its own hive alone.
+  claim order is :set_entrance(_, _) or identical(world.doors, old world.doors)
+  claim every hive, was in old world.doors {
+    world.doors[hive].open_gaps
+      == if order is :set_entrance(chosen, open) and chosen == hive { open } else { was.open_gaps }
+  }
+
+  // No order touches a line, a guard, or a bee who's at a door or on her way to one.
+  claim every hive, was in old world.doors {
+    world.doors[hive].line() == was.line() and identical(world.doors[hive].gaps, was.gaps)
+  }
+
+  claim identical(world.garrisons, old world.garrisons)
   claim every id, was in old world.bees { identical(world.bees[id], was) or not is_calling(was) }
 
   // Only a swap moves a hive's honey, only a spill adds any, and neither counts as a theft.
@@ -77,6 +90,7 @@ pub fn obey(edit world: World, order: Order) {
     :spill(at) => spills.pour(edit world, ground_near(at))
     :swap(first, second) => swap_combs(edit world, first, second)
     :keep_alert(hive, least) => world.hives[hive].keep_alert(least)
+    :set_entrance(hive, open_gaps) => world.doors[hive].set_entrance(open_gaps)
     :begin(season) => world.begin(season)
   }
 }

@@ -185,12 +185,13 @@ test "guards who are kept on full alert turn away their own sisters" {
 // An order for any place in or around the world.
 fn order_from(kind: u8, a: u8, b: u8) -> Order {
   at = vec2(F32(a) * 12 - 700, F32(b) * 8 - 500)
-  match kind % 6 {
+  match kind % 7 {
     0 => :plant(at, scent.flowers[a % 5])
     1 => :mow(at)
     2 => :spill(at)
     3 => :swap(Slot { hive: a % 5, comb: a % 4 }, Slot { hive: b % 5, comb: b % 4 })
     4 => :keep_alert(a % 5, Int(b) * 1000 / 255)
+    5 => :set_entrance(a % 5, b % 4 + 1)
     else => :begin(Season.all[a % 3])
   }
 }

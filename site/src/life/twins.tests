@@ -7,6 +7,7 @@ import ../rules/honey { BeeId, HiveId, Load }
 import ../rules/scent { Note, Scent, percent, strangeness }
 import ./bee { Activity, Bee, Role }
 import ./customs
+import ./door { OpenGaps }
 import ./layout
 import ./world { World }
 
@@ -23,6 +24,7 @@ data Landing {
   hive: HiveId = cedar,
   store: u16 = 1500,
   least_alertness: Alertness = 0,
+  open_gaps: OpenGaps = 4,
   other: Note = :daisy,
   percent_other: Percent,
   cargo: Load = 0,
@@ -54,10 +56,14 @@ fn just_landed(landing: Landing, home: HiveId, role: Role) -> World {
   world.tick = landing.delay
   world.ledger.eat(hive, max(world.ledger.stores[hive] - Int(landing.store), 0))
   world.hives[hive].keep_alert(landing.least_alertness)
+  world.doors[hive].set_entrance(landing.open_gaps)
   _ = world.ledger.gather(id, landing.cargo)
 
-  // The guards take the first four at once.
-  if landing.ahead > 0 { line_up(edit world, hive, 0, landing.ahead + 4) }
+  // The open gaps take the first few at once.
+  if landing.ahead > 0 {
+    line_up(edit world, hive, 0, landing.ahead + landing.open_gaps)
+  }
+
   spot = layout.door(hive) + vec2(0, 105)
   world.bees[id] = Bee {
     ..world.bees[99],

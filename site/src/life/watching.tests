@@ -2,6 +2,7 @@
 // hive. It has its own copy of the rules and calls none of theirs, so a slip there shows up here.
 import ../rules/honey { BeeId, HiveId, hive_count }
 import ../rules/scent { Note }
+import ./door { Door }
 import ./records { Tally }
 import ./world { World }
 
@@ -23,6 +24,7 @@ pub fn watch(edit world: World, seconds: Int, edit seen: Seen) {
     before = copy world
     world.step()
     var books = copy before.tallies
+    for hive in 0..hive_count { watch_line(before.doors[hive], world.doors[hive]) }
     watch_doors(before, world, edit books, edit seen)
     watch_honey(before, world, edit books, edit seen)
     expect world.tallies == books
@@ -34,6 +36,23 @@ fn should_pass(world: World, id: BeeId, hive: HiveId) -> Bool {
   (scent, family) = (world.bees[id].scent, world.hives[hive].family)
   surplus = Note.all.sum(note => max(Int(scent.share(note)) - family.share(note), 0))
   surplus <= 380_000 - 260 * world.hives[hive].alertness + 10_000 * world.ledger.loads[id]
+}
+
+// The gaps that are free and open are filled from the left, by the bees at the front of the line.
+fn watch_line(before: Door, after: Door) {
+  var line = before.line()
+  for gap, was in before.gaps {
+    now = after.gaps[gap]?.bee
+    if was is some(busy) and busy.seconds_left > 1.0 / 60.0 {
+      expect now == busy.bee
+    } else if gap < before.open_gaps and not line.is_empty() {
+      expect now == line.remove(0)
+    } else {
+      expect now is none
+    }
+  }
+
+  expect after.line()[..line.size] == line and after.open_gaps == before.open_gaps
 }
 
 fn watch_doors(before: World, after: World, edit books: List<Tally>, edit seen: Seen) {

@@ -240,6 +240,7 @@ fn World.step_bee(edit self, id: BeeId) {
   claim fairness.lands_in_line(old @bees[id], @bees[id], old @doors)
   claim every hive, was in old @doors {
     identical(@doors[hive].gaps, was.gaps)
+      and @doors[hive].open_gaps == was.open_gaps
       and (@doors[hive].line() == was.line() or @doors[hive].line() == was.line() + [id])
   }
 
