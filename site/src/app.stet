@@ -31,6 +31,8 @@ claim never uses Ledger.gather except [World.step]
 claim never uses Ledger.lap_up except [World.step]
 claim never uses Ledger.unload except [World.step]
 claim never uses Ledger.eat except [World.step]
+claim never uses Ledger.draw_syrup except [World.step]
+claim never uses Ledger.feed except [keeper.obey]
 claim never uses Ledger.spill except [keeper.obey]
 claim never uses Ledger.trade_combs except [keeper.obey]
 claim never uses Hive.notice_theft except [World.step]

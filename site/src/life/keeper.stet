@@ -10,6 +10,7 @@ import ./hive { CombId }
 import ./laws { is_welcome, lines_are_in_order }
 import ./layout { meadow_top, world_size }
 import ./meadow { spares_the_watered }
+import ./refusal { Refusal }
 import ./spills
 import ./weather { Season }
 import ./world { World }
@@ -23,6 +24,7 @@ pub type Order =
   | swap(first: Slot, second: Slot)
   | keep_alert(hive: HiveId, least: Alertness)
   | set_entrance(hive: HiveId, open_gaps: OpenGaps)
+  | feed(HiveId)
   | begin(Season)
 
 // Fails with a Refusal if there's no room for what's ordered.
@@ -31,6 +33,7 @@ pub fn obey(edit world: World, order: Order) {
   claim fails == match order {
     :plant(_, _) => (old world).meadow.has_no_room()
     :spill(at) => spills.has_no_room(old world, ground_near(at))
+    :feed(hive) => (old world).ledger.feeders[hive] > 0
     else => false
   }
 
@@ -52,7 +55,7 @@ pub fn obey(edit world: World, order: Order) {
   claim identical(world.garrisons, old world.garrisons)
   claim every id, was in old world.bees { identical(world.bees[id], was) or not is_calling(was) }
 
-  // Only a swap moves a hive's honey, only a spill adds any, and neither counts as a theft.
+  // Only a swap moves a hive's honey, only a spill or a feed adds any, and none counts as a theft.
   claim match order {
     :swap(first, second) => have_traded(old world.ledger, world.ledger, first.hive, second.hive)
     else => world.ledger.stores == old world.ledger.stores
@@ -66,6 +69,18 @@ pub fn obey(edit world: World, order: Order) {
   claim world.tallies == old world.tallies
   claim if order is :spill(at) { spills.lands_at(old world, world, ground_near(at)) }
   claim order is :mow(_) or spares_the_watered(old world.meadow.patches, world.meadow.patches)
+
+  // A feed goes into that hive's feeder and its books, and no other order touches either.
+  claim every hive: HiveId {
+    syrup = if succeeds and order is :feed(chosen) and chosen == hive { 500 } else { 0 }
+    world.ledger.feeders[hive] == (old world).ledger.feeders[hive] + syrup
+      and world.ledger.fed[hive] == (old world).ledger.fed[hive] + syrup
+  }
+
+  // Syrup has no smell, and lures nobody.
+  claim if order is :feed(_) {
+    identical(world, World { ..old world, ledger: world.ledger })
+  }
 
   // A slider acts at once, and on its own hive alone.
   claim every hive, was in old world.hives {
@@ -91,6 +106,7 @@ pub fn obey(edit world: World, order: Order) {
     :swap(first, second) => swap_combs(edit world, first, second)
     :keep_alert(hive, least) => world.hives[hive].keep_alert(least)
     :set_entrance(hive, open_gaps) => world.doors[hive].set_entrance(open_gaps)
+    :feed(hive) => feed(edit world, hive)
     :begin(season) => world.begin(season)
   }
 }
@@ -104,6 +120,11 @@ pub fn bed_near(at: Vec2) -> Vec2 { ground_near(at.max(vec2(0, meadow_top + 60))
 fn plant(edit world: World, at: Vec2, note: Note) {
   world.meadow.plant(at, note)
   foraging.lure(edit world, at)
+}
+
+fn feed(edit world: World, hive: HiveId) {
+  if world.ledger.feeders[hive] > 0 { fail Refusal.feeder_in_use }
+  world.ledger.feed(hive)
 }
 
 fn swap_combs(edit world: World, first: Slot, second: Slot) {

@@ -185,13 +185,14 @@ test "guards who are kept on full alert turn away their own sisters" {
 // An order for any place in or around the world.
 fn order_from(kind: u8, a: u8, b: u8) -> Order {
   at = vec2(F32(a) * 12 - 700, F32(b) * 8 - 500)
-  match kind % 7 {
+  match kind % 8 {
     0 => :plant(at, scent.flowers[a % 5])
     1 => :mow(at)
     2 => :spill(at)
     3 => :swap(Slot { hive: a % 5, comb: a % 4 }, Slot { hive: b % 5, comb: b % 4 })
     4 => :keep_alert(a % 5, Int(b) * 1000 / 255)
     5 => :set_entrance(a % 5, b % 4 + 1)
+    6 => :feed(a % 5)
     else => :begin(Season.all[a % 3])
   }
 }
@@ -234,12 +235,13 @@ test "the rules hold at every tick while hives run empty, and the guards are kep
   expect seen.thefts_on_full_alert > 0 and seen.slips > 20
 }
 
-test "the rules hold at every tick after swaps and spills, and as the flowers come back" {
+test "the rules hold at every tick after swaps, spills and feeds, and as the flowers come back" {
   set_time_limit(2m)
   var world = world_in_a_famine(3, [400, 0, 1200, 7, 400]), seen = Seen {}
   for hive in 1..hive_count {
     obey(edit world, :swap(Slot { hive: hive - 1, comb: 0 }, Slot { hive, comb: 3 }))
     obey(edit world, :spill(layout.door(hive)))
+    obey(edit world, :feed(hive))
     watch(edit world, 5, edit seen)
   }
 

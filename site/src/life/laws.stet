@@ -144,12 +144,28 @@ pub spec fn after_a_meal(hive: HiveId, store: Int) -> Int {
   max(store - (7 + store / 110 - (if hive == damson { 4 } else { 0 })), 0)
 }
 
-// Nothing changes a hive's store but the bees who rob it or unload there, and its meal each second.
+// What a feeder gives up, just before a meal.
+pub spec fn syrup(world: World, hive: HiveId) -> Int { min(world.ledger.feeders[hive], 10) }
+
+// That's all that ever leaves a feeder, so no robber takes from one.
+pub spec fn feeders_add_up(before: World, after: World) -> Bool {
+  after.ledger.fed == before.ledger.fed and every hive: HiveId {
+    drawn = if after.tick % ticks_a_second == 0 { syrup(before, hive) } else { 0 }
+    after.ledger.feeders[hive] == before.ledger.feeders[hive] - drawn
+  }
+}
+
+// Nothing changes a hive's store but the bees who rob it or unload there, and each second, its
+// syrup and then its meal.
 pub spec fn stores_add_up(before: World, after: World) -> Bool {
   every hive: HiveId {
     left = store_left(before, after, hive, bee_count)
     after.ledger.stores[hive]
-      == if after.tick % ticks_a_second == 0 { after_a_meal(hive, left) } else { left }
+      == if after.tick % ticks_a_second == 0 {
+        after_a_meal(hive, left + syrup(before, hive))
+      } else {
+        left
+      }
   }
 }
 

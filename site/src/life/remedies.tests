@@ -1,7 +1,8 @@
-// What the beekeeper's remedies do for the world that a visitor finds, and what they cost.
+// What the beekeeper's remedies do, and what they cost.
 import ../rules/guard { full_alert }
-import ./gaps { cedar, damson }
-import ./keeper { Order, obey }
+import ./gaps { cedar, damson, still_world }
+import ./keeper { Order, Slot, obey }
+import ./refusal { Refusal }
 import ./world { World }
 
 const to_the_end_of_the_rain = 126
@@ -34,4 +35,41 @@ test "an entrance of one gap leaves Cedar with a crowd at its door, and less hon
   (narrowed, left_alone) = (played(35, first: :set_entrance(cedar, 1)), played(35))
   expect narrowed.doors[cedar].waiting() > 30 and left_alone.doors[cedar].waiting() < 15
   expect narrowed.ledger.stores[cedar] <= left_alone.ledger.stores[cedar] - 400
+}
+
+test "feeding Damson with its entrance wide open only gives the robbers more" {
+  var fed = World.under_way()
+  while fed.weather.season != :drought { fed.step() }
+  obey(edit fed, :feed(damson))
+  left_alone = played(to_the_end_of_the_rain)
+  while fed.tick < left_alone.tick { fed.step() }
+  expect damsons_loss(fed) > damsons_loss(left_alone)
+}
+
+test "a feeder gives ten drops before each meal, and can't be filled until it's empty" {
+  var world = still_world()
+  world.ledger.eat(damson, 750)
+  obey(edit world, :feed(damson))
+  expect world.ledger.feeders == [0, 0, 0, 500, 0] and world.ledger.stores[damson] == 0
+  expect world.ledger.fed == [0, 0, 0, 500, 0]
+
+  world.run(10)
+  expect world.ledger.feeders[damson] == 400 and world.ledger.stores[damson] == 70
+  before = copy world.ledger
+  expect obey(edit world, :feed(damson)) fails Refusal.feeder_in_use
+  expect world.ledger == before
+
+  world.run(39)
+  expect obey(edit world, :feed(damson)) fails Refusal.feeder_in_use
+  world.run(1)
+  expect world.ledger.feeders[damson] == 0
+  obey(edit world, :feed(damson))
+  expect world.ledger.feeders[damson] == 500 and world.ledger.fed[damson] == 1000
+}
+
+test "a swap leaves feeders alone" {
+  var world = still_world()
+  obey(edit world, :feed(damson))
+  obey(edit world, :swap(Slot { hive: damson, comb: 0 }, Slot { hive: cedar, comb: 0 }))
+  expect world.ledger.feeders == [0, 0, 0, 500, 0]
 }

@@ -117,8 +117,14 @@ fn watch_honey(before: World, after: World, edit books: List<Tally>, edit seen: 
     }
   }
 
+  var feeders = copy before.ledger.feeders
   if after.tick % 60 == 0 {
     for hive in 0..hive_count {
+      if feeders[hive] > 0 {
+        feeders[hive] -= 10
+        stores[hive] += 10
+      }
+
       meal = min([7, 7, 7, 3, 7][hive] + stores[hive] / 110, stores[hive])
       stores[hive] -= meal
       eaten += meal
@@ -127,6 +133,7 @@ fn watch_honey(before: World, after: World, edit books: List<Tally>, edit seen: 
   }
 
   expect after.ledger.stores.map(store => Int(store)) == stores
+  expect after.ledger.feeders == feeders and after.ledger.fed == before.ledger.fed
   expect after.hives.map(hive => Int(hive.alertness)) == alertness
   expect after.ledger.eaten == before.ledger.eaten + eaten
 

@@ -102,6 +102,7 @@ pub fn World.step(edit self) {
 
   claim every id: BeeId { laws.carries_honestly(old self, self, id) }
   claim laws.stores_add_up(old self, self)
+  claim laws.feeders_add_up(old self, self)
   claim laws.books_are_true(old self, self, bee_count)
 
   // Once a second the guards also calm down a little, after any thefts.
@@ -313,11 +314,13 @@ fn World.pass_second(edit self) {
   claim identical(@doors, old @doors) and identical(@bees, old @bees)
   claim @ledger.loads == old @ledger.loads and @tallies == old @tallies and @tick == old @tick
   claim every hive, had in old @ledger.stores {
-    @ledger.stores[hive] == laws.after_a_meal(hive, had)
+    @ledger.stores[hive] == laws.after_a_meal(hive, had + laws.syrup(old self, hive))
+      and @ledger.feeders[hive] == old @ledger.feeders[hive] - laws.syrup(old self, hive)
   }
 
   for id in 0..hive_count {
     @hives[id].pass_second()
+    @ledger.draw_syrup(id)
     @ledger.eat(id, appetite(id, @ledger.stores[id]))
   }
 

@@ -6,6 +6,9 @@ pub const bee_count = 450
 pub const combs_per_hive = 4
 pub const puddle_count = 6
 pub const max_load = 10
+pub const drops_in_a_feed = 500
+
+const syrup_at_a_meal = 10
 
 pub type HiveId = Int where 0 <= it < hive_count
 pub type BeeId = Int where 0 <= it < bee_count
@@ -15,16 +18,21 @@ pub type PuddleId = Int where 0 <= it < puddle_count
 pub type Load = Int where 0 <= it <= max_load
 
 // `supplied` counts all that has come into the world: the first stores, the flowers' nectar and
-// what the viewer has spilled.
+// what the viewer has spilled or fed. `fed` has all that has been put in each hive's feeder.
 pub type Ledger {
   pub readonly stores: List<Size>,
   pub readonly loads: List<Load>,
   pub readonly puddles: List<Size>,
+  pub readonly feeders: List<Size>,
+  pub readonly fed: List<Size>,
   pub readonly supplied: Size,
   pub readonly eaten: Size = 0,
-} where stores.size == hive_count and loads.size == bee_count and puddles.size == puddle_count
-  // Every drop is in a hive, on a bee or on the ground, or else it has been eaten.
-  claim @stores.sum() + @loads.sum() + @puddles.sum() + @eaten == @supplied
+}
+  where stores.size == feeders.size == fed.size == hive_count
+    and loads.size == bee_count
+    and puddles.size == puddle_count
+  // Every drop is in a hive or its feeder, on a bee or on the ground, or else it has been eaten.
+  claim @stores.sum() + @feeders.sum() + @loads.sum() + @puddles.sum() + @eaten == @supplied
 
 // The amount at one place has changed by `drops`, and every other is as it was.
 pub spec fn changes_only(before: [Int], after: [Int], place: Int, drops: Int) -> Bool {
@@ -43,6 +51,8 @@ pub fn Ledger.new(first_stores: [Size]) -> Ledger {
     stores: first_stores,
     loads: List.filled(bee_count, 0),
     puddles: List.filled(puddle_count, 0),
+    feeders: List.filled(hive_count, 0),
+    fed: List.filled(hive_count, 0),
     supplied: first_stores.sum(),
   }
 }
@@ -103,6 +113,29 @@ pub fn Ledger.eat(edit self, hive: HiveId, appetite: Size) {
   drops = min(appetite, @stores[hive])
   @stores[hive] -= drops
   @eaten += drops
+}
+
+pub fn Ledger.feed(edit self, hive: HiveId) {
+  claim changes_only(old @feeders, @feeders, hive, drops_in_a_feed)
+  claim changes_only(old @fed, @fed, hive, drops_in_a_feed)
+  claim @supplied == old @supplied + drops_in_a_feed
+  claim identical(self, Ledger { ..old self, feeders: @feeders, fed: @fed, supplied: @supplied })
+
+  @feeders[hive] += drops_in_a_feed
+  @fed[hive] += drops_in_a_feed
+  @supplied += drops_in_a_feed
+}
+
+pub fn Ledger.draw_syrup(edit self, hive: HiveId) {
+  spec syrup = min(syrup_at_a_meal, old @feeders[hive])
+
+  claim changes_only(old @feeders, @feeders, hive, -syrup)
+  claim changes_only(old @stores, @stores, hive, syrup)
+  claim identical(self, Ledger { ..old self, stores: @stores, feeders: @feeders })
+
+  drops = min(syrup_at_a_meal, @feeders[hive])
+  @feeders[hive] -= drops
+  @stores[hive] += drops
 }
 
 pub fn Ledger.spill(edit self, puddle: PuddleId, drops: Size) {
