@@ -42,12 +42,12 @@ pub fn land(
 // Each has the number of inspections' time that she waited, at 40 ticks to each.
 type Fate = thrown_out(F64) | got_in(F64)
 
-// What becomes of the bees who landed in the first tick, in the order of their line.
-fn fates(edit world: World, count: Int, home: HiveId = alder) -> List<Fate> {
+// What becomes of the bees who landed together, in the order of their line.
+fn fates(edit world: World, count: Int, home: HiveId = alder, landed_at: Int = 1) -> List<Fate> {
   var seen = List<Fate?>.filled(count, none)
   while seen.has(none) {
     world.step()
-    waited = F64(world.tick - 2) / 40.0
+    waited = F64(world.tick - landed_at - 1) / 40.0
     for place in 0..count {
       if seen[place] is not none { continue }
 
@@ -131,4 +131,27 @@ test "a bee in a gap that closes finishes as she would have, and the line keeps 
     :thrown_out(2),
     :thrown_out(3),
   ]
+}
+
+// Six robbers land at Cedar a third of a second before the last of so many meals.
+fn fates_across_a_meal(edit world: World, meals: Int) -> List<Fate> {
+  for _ in 0..meals * 60 - 20 { world.step() }
+  land(edit world, 6, at: cedar)
+  fates(edit world, 6, landed_at: world.tick)
+}
+
+test "a bee whose guard is lost while she's in the gap slips in, and nobody loses her place" {
+  var world = still_world()
+  world.ledger.eat(cedar, 1500)
+  expect fates_across_a_meal(edit world, 5)
+    == [:thrown_out(1), :thrown_out(1), :thrown_out(1), :got_in(1), :thrown_out(2), :thrown_out(2)]
+}
+
+test "a bee whose gap regains its guard is judged, and nobody loses her place" {
+  var world = still_world()
+  world.ledger.eat(cedar, 1500)
+  world.run(15)
+  obey(edit world, :feed(cedar))
+  expect fates_across_a_meal(edit world, 20)
+    == [:thrown_out(1), :thrown_out(1), :got_in(1), :got_in(1), :thrown_out(2), :thrown_out(2)]
 }

@@ -232,7 +232,11 @@ test "the rules hold at every tick while hives run empty, and the guards are kep
   watch(edit world, 40, edit seen)
   expect seen.sisters_refused_at_empty_hives > 10 and seen.decisions_under_a_slider > 100
   expect seen.thefts_of_the_last_drops > 0 and seen.raids_on_empty_hives > 10
-  expect seen.thefts_on_full_alert > 0 and seen.slips > 20
+  expect seen.thefts_on_full_alert > 0 and seen.slips > 20 and seen.guards_lost > 3
+
+  obey(edit world, :feed(0))
+  watch(edit world, 20, edit seen)
+  expect seen.guards_regained > 0
 }
 
 test "the rules hold at every tick after swaps, spills and feeds, and as the flowers come back" {

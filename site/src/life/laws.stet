@@ -1,6 +1,6 @@
 // The rules of the running world, as comparisons of it before and after. World.step and the
 // functions under it claim these, and nothing here is ever run.
-import ../rules/garrison { GapId }
+import ../rules/garrison { GapId, follows_the_meal }
 import ../rules/guard { Arrival, full_alert }
 import ../rules/honey { BeeId, HiveId, bee_count, changes_only, max_load }
 import ./bee { Bee }
@@ -166,6 +166,18 @@ pub spec fn stores_add_up(before: World, after: World) -> Bool {
       } else {
         left
       }
+  }
+}
+
+// Nothing but its own meals changes how many guards a hive has.
+pub spec fn guards_follow_the_meals(before: World, after: World) -> Bool {
+  every hive: HiveId {
+    (was, now) = (before.garrisons[hive], after.garrisons[hive])
+    if after.tick % ticks_a_second == 0 {
+      follows_the_meal(was, now, after.ledger.stores[hive])
+    } else {
+      identical(now, was)
+    }
   }
 }
 

@@ -73,3 +73,25 @@ test "a swap leaves feeders alone" {
   obey(edit world, :swap(Slot { hive: damson, comb: 0 }, Slot { hive: cedar, comb: 0 }))
   expect world.ledger.feeders == [0, 0, 0, 500, 0]
 }
+
+// Cedar's guards after each of so many meals.
+fn guards_over(edit world: World, meals: Int) -> List<Int> {
+  var counts = List<Int>()
+  for _ in 0..meals {
+    world.run(1)
+    counts.push(world.garrisons[cedar].guards)
+  }
+
+  counts
+}
+
+test "an empty hive loses a guard at every fifth meal but keeps its last, and one feed brings them back" {
+  var world = still_world()
+  world.ledger.eat(cedar, 1500)
+  expect guards_over(edit world, 20) == [4, 4, 4, 4, 3, 3, 3, 3, 3, 2, 2, 2, 2, 2, 1, 1, 1, 1, 1, 1]
+
+  obey(edit world, :feed(cedar))
+  counts = guards_over(edit world, 60)
+  expect [19, 20, 39, 40, 59, 60].map(meal => counts[meal - 1]) == [1, 2, 2, 3, 3, 4]
+  expect world.ledger.stores[cedar] == 60
+}

@@ -12,6 +12,8 @@ pub data Seen {
   sisters_refused_at_empty_hives: Int = 0,
   decisions_under_a_slider: Int = 0,
   slips: Int = 0,
+  guards_lost: Int = 0,
+  guards_regained: Int = 0,
   thefts: Int = 0,
   thefts_of_the_last_drops: Int = 0,
   thefts_on_full_alert: Int = 0,
@@ -27,6 +29,7 @@ pub fn watch(edit world: World, seconds: Int, edit seen: Seen) {
     for hive in 0..hive_count { watch_line(before.doors[hive], world.doors[hive]) }
     watch_doors(before, world, edit books, edit seen)
     watch_honey(before, world, edit books, edit seen)
+    watch_guards(before, world, edit seen)
     expect world.tallies == books
   }
 }
@@ -149,5 +152,21 @@ fn count_raid(edit seen: Seen, haul: Int, alertness: Int) {
     seen.thefts += 1
     if haul < 10 { seen.thefts_of_the_last_drops += 1 }
     if alertness == 1000 { seen.thefts_on_full_alert += 1 }
+  }
+}
+
+fn watch_guards(before: World, after: World, edit seen: Seen) {
+  for hive, was in before.garrisons {
+    var guards = Int(was.guards), empty = was.empty_meals % 5, good = was.good_meals % 20
+    if after.tick % 60 == 0 {
+      (empty, good) = if after.ledger.stores[hive] == 0 { (empty + 1, 0) } else { (0, good + 1) }
+      if empty == 5 { (guards, empty) = (max(guards - 1, 1), 0) }
+      if good == 20 { (guards, good) = (min(guards + 1, [4, 4, 4, 2, 4][hive]), 0) }
+    }
+
+    now = after.garrisons[hive]
+    expect now.guards == guards and now.empty_meals % 5 == empty and now.good_meals % 20 == good
+    if guards < was.guards { seen.guards_lost += 1 }
+    if guards > was.guards { seen.guards_regained += 1 }
   }
 }

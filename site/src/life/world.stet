@@ -1,7 +1,7 @@
 // The whole apiary, and the clock that moves it. foraging.stet has what a bee does in the meadow,
 // and customs.stet what happens to her at a hive.
 import ../rules/colony { appetite, colonies, home_of }
-import ../rules/garrison { Garrison }
+import ../rules/garrison { Garrison, follows_the_meal }
 import ../rules/honey { BeeId, HiveId, Ledger, bee_count, hive_count, puddle_count }
 import ./bee { Bee }
 import ./customs
@@ -103,6 +103,7 @@ pub fn World.step(edit self) {
   claim every id: BeeId { laws.carries_honestly(old self, self, id) }
   claim laws.stores_add_up(old self, self)
   claim laws.feeders_add_up(old self, self)
+  claim laws.guards_follow_the_meals(old self, self)
   claim laws.books_are_true(old self, self, bee_count)
 
   // Once a second the guards also calm down a little, after any thefts.
@@ -318,10 +319,15 @@ fn World.pass_second(edit self) {
       and @ledger.feeders[hive] == old @ledger.feeders[hive] - laws.syrup(old self, hive)
   }
 
+  claim every hive, was in old @garrisons {
+    follows_the_meal(was, @garrisons[hive], @ledger.stores[hive])
+  }
+
   for id in 0..hive_count {
     @hives[id].pass_second()
     @ledger.draw_syrup(id)
     @ledger.eat(id, appetite(id, @ledger.stores[id]))
+    @garrisons[id].count_meal(@ledger.stores[id])
   }
 
   oldest = @tick - seconds_of_checks * ticks_a_second
