@@ -118,8 +118,14 @@ canvas { position: fixed; inset: 0; width: 100%; height: 100%; touch-action: non
 
 .closeup header { display: flex; justify-content: space-between; align-items: center; margin-right: -0.5rem; }
 .closeup h2 { margin: 0; font: 700 1.05rem var(--font-heading); }
+.closeup h3 { margin: 0; font: 700 0.85rem var(--font-heading); }
 .closeup p { margin: 0; }
 .closeup label { gap: 0; font-size: 0.8rem; }
+
+.remedies { display: flex; align-items: center; gap: 0.5rem; font-size: 0.8rem; }
+.remedies .segmented { flex: 1; display: flex; }
+.remedies .segmented button { flex: 1; padding-inline: 0; }
+.remedies button[aria-pressed="true"] { background: #f7b733; color: var(--ink); }
 
 .arrivals { width: 100%; font-size: 9.5px; fill: var(--ink); }
 .arrivals .refusing { fill: #3d2a26; }
@@ -131,9 +137,9 @@ canvas { position: fixed; inset: 0; width: 100%; height: 100%; touch-action: non
 .legend { display: flex; flex-wrap: wrap; gap: 0 0.9rem; font-size: 0.75rem; }
 .swatch { display: inline-block; width: 0.75em; height: 0.75em; margin-right: 0.35em; border-radius: 50%; outline: 1px solid var(--ink); }
 
-.mistakes { display: flex; justify-content: space-between; gap: 0.5rem; margin: 0; }
-.mistakes dt { font-size: 0.75rem; }
-.mistakes dd { margin: 0; font-size: 1.05rem; font-weight: 700; font-variant-numeric: tabular-nums; }
+.strength, .mistakes { display: flex; justify-content: space-between; gap: 0.5rem; margin: 0; }
+.closeup dt { font-size: 0.75rem; }
+.closeup dd { margin: 0; font-size: 1.05rem; font-weight: 700; font-variant-numeric: tabular-nums; }
 
 @media (max-width: 1340px) { .closeup { bottom: 5.6rem; max-height: calc(100% - 6.2rem); } }
 @media (max-width: 480px) { .closeup { left: 0.6rem; bottom: 5.8rem; width: auto; } }
@@ -147,7 +153,7 @@ canvas { position: fixed; inset: 0; width: 100%; height: 100%; touch-action: non
 dialog { color: var(--ink); background: var(--paper); }
 dialog h2, dialog h3 { font-family: var(--font-heading); }
 dialog::backdrop { background: rgb(30 20 0 / 0.3); backdrop-filter: none; }
-.books { width: 53rem; }
+.books { width: 62rem; }
 .books :is(div, table, thead, tr, th, td) { background: transparent; }
 .guide { width: 38rem; }
 .guide ul { margin: 0; padding-left: 1.1rem; }

@@ -186,6 +186,22 @@ fn fresh_check(world: World, caller: Caller, is_admitted: Bool) -> Check? {
   })
 }
 
+test "a robber who slips in is marked by a pink arrowhead with a white edge" {
+  set_time_limit(10m)
+  var world = World.under_way(), seconds = 0
+  while not (world.slips.last() is some(slip) and 10 < world.tick - slip.tick < 24) {
+    world.run(1)
+    seconds += 1
+  }
+
+  tab = open_world()
+  play(tab, seconds)
+  draw(tab)
+  latest = world.slips[world.slips.size - 1]
+  middle = latest.at - vec2(0, 24 + F32(world.tick - latest.tick) / 48 * 30)
+  expect hue_at(tab, middle) == :pink and hue_at(tab, middle + vec2(0, 10)) == :white
+}
+
 test "rain dims the hives" {
   set_time_limit(10m)
   tab = open_world()

@@ -40,6 +40,11 @@ pub fn draw(tab: BrowserTab) {
   wait(100ms)
 }
 
+// What's on show in the part of the page that a screen reader announces, less its Dismiss button.
+pub fn notices(tab: BrowserTab) -> List<Text> {
+  tab.texts(css("[aria-live] .toast")).map(text => text.replace(" ×", ""))
+}
+
 pub type Hue =
   | red
   | yellow

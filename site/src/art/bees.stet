@@ -108,6 +108,9 @@ fn figure_of(bee: Bee, load: Load) -> Figure {
   }
 }
 
+// Where each guard but the first waits, while her gap is closed and empty.
+const waiting_spots = [vec2(-86, 13), vec2(80, 15), vec2(102, 21)]
+
 // A guard leans in to sniff whoever is in her gap, and raises her wings as she grows alarmed.
 fn guard_figure(world: World, hive: HiveId, gap: GapId, time: F32) -> Figure {
   alarm = F32(world.hives[hive].alertness) / F32(full_alert)
@@ -117,8 +120,10 @@ fn guard_figure(world: World, hive: HiveId, gap: GapId, time: F32) -> Figure {
     none => 0
   }
 
+  is_needed = gap < world.doors[hive].open_gaps or world.doors[hive].gaps[gap] is not none
+  spot = if is_needed { guard_spot(gap) } else { waiting_spots[gap - 1] }
   Figure {
-    at: layout.door(hive) + guard_spot(gap) + vec2(0, lean - 5),
+    at: layout.door(hive) + spot + vec2(0, lean - 5),
     facing: direction(pi / 2 + fidget * (0.04 + alarm * 0.16)),
     size: 1.25,
     bands: Bands.of(world.hives[hive].family),

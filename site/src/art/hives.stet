@@ -1,14 +1,17 @@
-// The hives. Each has its family smell over the door, and a flag that climbs with its alertness.
+// The hives. Each has its family smell over the gaps of its door, a feeder on one side, and on the
+// other a flag that climbs with its alertness.
 import gpu
 import graphics { RenderPass }
 import shading { Quad, Rgb, Rgba, Vec2, fract, mix, noise, sin, smoothstep, srgb, vec2 }
+import ../life/door { guard_spot }
 import ../life/layout
 import ../life/world { World }
+import ../rules/garrison { gap_count }
 import ../rules/guard { full_alert }
-import ../rules/honey { hive_count }
+import ../rules/honey { drops_in_a_feed, hive_count }
 import ../rules/scent
 import ./bands { Bands }
-import ./paint { Brush, Light, box, cream, disk, ink, note_colors, stroke }
+import ./paint { Brush, Light, amber, box, cream, disk, ink, note_colors, stroke }
 
 const whitewash = srgb(0xf0e4c6)
 const timber = srgb(0xa88a68)
@@ -16,9 +19,19 @@ const dark_timber = srgb(0x6b4526)
 const calm = srgb(0x6fdc8c)
 const wary = srgb(0xffc53d)
 const alarmed = srgb(0xff2a3c)
+const new_plank = srgb(0xffe2a6)
+const glass = srgb(0xdcefff)
 
-// `alarm` is the alertness, from 0 to 1.
-data House { door: Vec2, family: Bands, alarm: F32, trim: Rgb }
+// `alarm` is the alertness and `syrup` the feeder's level, each from 0 to 1.
+data House {
+  door: Vec2,
+  family: Bands,
+  alarm: F32,
+  trim: Rgb,
+  open_gaps: F32,
+  guards: F32,
+  syrup: F32,
+}
 
 pub fn draw(edit pass: RenderPass, world: World, light: Light) {
   houses = List.filled_by(hive_count, id => House {
@@ -26,6 +39,9 @@ pub fn draw(edit pass: RenderPass, world: World, light: Light) {
     family: Bands.of(world.hives[id].family),
     alarm: F32(world.hives[id].alertness) / F32(full_alert),
     trim: note_colors[Int(scent.flowers[id])].mix(dark_timber, 0.45) * 0.8,
+    open_gaps: F32(world.doors[id].open_gaps),
+    guards: F32(world.garrisons[id].guards),
+    syrup: F32(world.ledger.feeders[id]) / F32(drops_in_a_feed),
   })
 
   pass.draw_quads(
@@ -41,6 +57,7 @@ fn House.color_at(self, at: Vec2, light: Light) -> Rgba {
   brush.shadow(box(at - vec2(12, 48), vec2(128, 72), 30), 16, 0.5)
   @paint_flag(edit brush, at, light.time)
   paint_board(edit brush, at)
+  @paint_feeder(edit brush, at - layout.feeder_spot)
   paint_walls(edit brush, at)
   @paint_roof(edit brush, at)
   @paint_door(edit brush, at)
@@ -93,8 +110,36 @@ fn House.paint_roof(self, edit brush: Brush, at: Vec2) {
 // The doorway glows when the guards are alarmed.
 fn House.paint_door(self, edit brush: Brush, at: Vec2) {
   glow = alarmed * (@alarm * smoothstep(-24, 4, at.y) * 0.5)
-  brush.outlined(box(at - vec2(0, -11), vec2(82, 11), 7), ink * 0.3 + glow, 1.5)
+  brush.outlined(box(at - vec2(0, -15), vec2(72, 15), 4), dark_timber, 1.5)
+  for gap in 0..gap_count { @paint_gap(edit brush, at - guard_spot(gap), F32(gap), glow) }
   brush.wash(alarmed, @alarm * 0.4 * smoothstep(1, 0, (at / vec2(112, 50)).length()))
+}
+
+// A closed gap is boarded up. An open one with no guard has an amber frame, and an empty ring where
+// she would stand, which is what `at` is measured from.
+fn House.paint_gap(self, edit brush: Brush, at: Vec2, gap: F32, glow: Rgb) {
+  in_hole = at - vec2(0, -27)
+  hole = box(in_hole, vec2(14, 13), 4)
+  if gap >= @open_gaps {
+    brush.outlined(hole, new_plank, 1)
+    brush.fill(max(hole, (in_hole.y.abs() - 4.5).abs() - 0.5), dark_timber)
+  } else {
+    brush.outlined(hole, ink * 0.3 + glow, 1)
+    if gap >= @guards {
+      brush.outlined(min((hole + 2).abs() - 2, disk(at, 8).abs() - 1.5), amber, 0.8)
+    }
+  }
+}
+
+fn House.paint_feeder(self, edit brush: Brush, at: Vec2) {
+  brush.outlined(box(at - vec2(2, 35), vec2(16, 4), 2), dark_timber, 1.5)
+  brush.outlined(box(at, vec2(12, 31), 6), glass, 1.5)
+  if @syrup > 0 {
+    brush.fill(max(box(at, vec2(10, 28), 4), mix(27, -28, @syrup) - at.y), amber)
+  }
+
+  brush.wash(cream, brush.coverage(stroke(at, vec2(-6, -20), vec2(-6, 8), 1.2)) * 0.7)
+  brush.outlined(box(at - vec2(0, -33), vec2(10, 4), 2), @trim, 1.5)
 }
 
 fn House.paint_flag(self, edit brush: Brush, at: Vec2, time: F32) {

@@ -19,6 +19,9 @@ pub fn comb_center(hive: HiveId, comb: Int) -> Vec2 {
   door(hive) + vec2((F32(comb) - 1.5) * (comb_size.x + 3), -126)
 }
 
+// A feeder hangs on the left of its hive. This is its middle, measured from the doorsill.
+pub const feeder_spot = vec2(-125, -42)
+
 // The column of combs that's nearest to a place.
 pub fn nearest_comb(hive: HiveId, at: Vec2) -> Int {
   ((at.x - door(hive).x) / (comb_size.x + 3) + 2).floor().to_int_clamped(0, combs_per_hive - 1)

@@ -14,8 +14,13 @@ test "tapping a lost bee rings her, and compares her with the hive that she's ma
     else panic("somebody is lost")
   (bee, cargo) = (world.bees[id], world.ledger.loads[id])
   :flying_to(host) = bee.activity else panic("she's flying")
-  strange = (strangeness(bee.scent, world.hives[host].family) + percent / 2) / percent
-  verdict = if strange <= 38 + cargo { "let in" } else { "turned away" }
+  exactly = strangeness(bee.scent, world.hives[host].family)
+  rounded = (exactly + percent / 2) / percent
+  (strange, verdict) = if exactly <= (38 + cargo) * percent {
+    (rounded, "let in")
+  } else {
+    (max(rounded, 39 + cargo), "turned away")
+  }
 
   tab = open_world()
   tap(tab, bee.at)

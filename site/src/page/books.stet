@@ -7,9 +7,11 @@ import ./report { HiveReport }
 data Entry {
   name: Text,
   honey: Int,
+  fed: Int,
   drops_lost: Int,
   drops_looted: Int,
   robbers_admitted: Int,
+  robbers_slipped_in: Int,
   sisters_refused: Int,
 }
 
@@ -19,9 +21,11 @@ fn entry_for(hive: HiveReport) -> Entry {
   Entry {
     name: hive.name,
     honey: hive.honey,
+    fed: hive.fed,
     drops_lost: hive.tally.drops_lost,
     drops_looted: hive.tally.drops_looted,
     robbers_admitted: hive.tally.robbers_admitted,
+    robbers_slipped_in: hive.tally.robbers_slipped_in,
     sisters_refused: hive.tally.sisters_refused,
   }
 }
@@ -29,11 +33,13 @@ fn entry_for(hive: HiveReport) -> Entry {
 pub view Books(hives: List<HiveReport>, on.close) {
   live columns = [
     data_table.column("name", "Hive", width: 90),
-    data_table.column("honey", "Honey", width: 100, numeric: true),
-    data_table.column("drops_lost", "Stolen from it", width: 150, numeric: true),
-    data_table.column("drops_looted", "Stolen by it", width: 150, numeric: true),
-    data_table.column("robbers_admitted", "Robbers let in", width: 150, numeric: true),
-    data_table.column("sisters_refused", "Sisters refused", width: 150, numeric: true),
+    data_table.column("honey", "Honey", width: 85, numeric: true),
+    data_table.column("fed", "Fed to it", width: 95, numeric: true),
+    data_table.column("drops_lost", "Stolen from it", width: 130, numeric: true),
+    data_table.column("drops_looted", "Stolen by it", width: 115, numeric: true),
+    data_table.column("robbers_admitted", "Robbers let in", width: 130, numeric: true),
+    data_table.column("robbers_slipped_in", "Robbers slipped in", width: 160, numeric: true),
+    data_table.column("sisters_refused", "Sisters refused", width: 135, numeric: true),
   ]
 
   live table =

@@ -9,6 +9,8 @@ with test_tabs
 test "the keys bring a drought and open the books, which balance" {
   set_time_limit(10m)
   tab = open_world()
+  tab.click("Look at Birch")
+  tab.click("Feed")
   for key in ["d", "f", "p"] { tab.press(key) }
   wait(12s)
   tab.press("p")
@@ -16,14 +18,17 @@ test "the keys bring a drought and open the books, which balance" {
   wait(100ms)
 
   var world = World.under_way()
+  keeper.obey(edit world, :feed(1))
   keeper.obey(edit world, :begin(:drought))
   world.run(48)
   for hive, tally in world.tallies {
     figures = [
       Int(world.ledger.stores[hive]),
+      [0, 500, 0, 0, 0][hive],
       tally.drops_lost,
       tally.drops_looted,
       tally.robbers_admitted,
+      tally.robbers_slipped_in,
       tally.sisters_refused,
     ]
     expect tab.texts(css("tbody tr:nth-of-type({hive + 1}) td"))
@@ -33,8 +38,11 @@ test "the keys bring a drought and open the books, which balance" {
   // Otherwise two columns could be mixed up unnoticed.
   expect world.tallies.any(tally => tally.drops_lost != tally.drops_looted)
   expect world.tallies.any(tally => tally.robbers_admitted != tally.sisters_refused)
-  expect tab.texts(css("thead th"))
-    == ["Hive", "Honey", "Stolen from it", "Stolen by it", "Robbers let in", "Sisters refused"]
+  expect world.tallies[3].robbers_slipped_in > world.tallies[3].robbers_admitted
+  expect tab.texts(css("thead th")) == [
+    "Hive", "Honey", "Fed to it", "Stolen from it", "Stolen by it", "Robbers let in",
+    "Robbers slipped in", "Sisters refused",
+  ]
 
   stolen = world.tallies.sum(tally => tally.drops_lost).with_commas()
   expect tab.texts(css(".balance"))

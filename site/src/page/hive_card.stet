@@ -1,5 +1,7 @@
-// One hive's customs desk: its latest arrivals, plotted against the line that its guards draw.
+// One hive's customs desk: its strength, the keeper's remedies, and its latest arrivals, plotted
+// against the line that its guards draw.
 import ../life/records { Caller, Check }
+import ../rules/garrison { gap_count }
 import ../rules/guard { Alertness, full_alert, tolerance }
 import ../rules/honey { Load, max_load }
 import ../rules/scent { percent }
@@ -13,6 +15,14 @@ pub view HiveCard(hive: HiveReport) {
   live robbers = hive.checks.filter(check => check.caller == :robber)
 
   <Card title="The door at {hive.name}">
+    <dl class="strength">
+      <div><dt>"Bees"</dt><dd>"{hive.bees}"</dd></div>
+      <div><dt>"Guards"</dt><dd>"{hive.guards}"</dd></div>
+      <div><dt>"Open gaps"</dt><dd>"{hive.open_gaps}"</dd></div>
+      <div><dt>"In the feeder"</dt><dd>"{hive.feeder} drops"</dd></div>
+    </dl>
+    <Remedies hive={hive}/>
+    <h3>"The last 20 seconds"</h3>
     <Arrivals checks={hive.checks} alertness={hive.alertness}/>
     <p class="legend">
       for caller in Caller.all {
@@ -30,19 +40,38 @@ pub view HiveCard(hive: HiveReport) {
       </div>
       <div><dt>"Alertness"</dt><dd>"{in_percent(hive.alertness)}%"</dd></div>
     </dl>
-    <label>
-      <span>"Keep the guards at least {in_percent(hive.least_alertness)}% alert"</span>
-      <input
-        type="range"
-        aria-label="Least alertness"
-        min="0"
-        max="1000"
-        step="50"
-        value={hive.least_alertness}
-        on.input={stage.order(:keep_alert(hive.id, value))}
-      />
-    </label>
+    <p class="slips">"Robbers who slipped in unjudged: " <b>"{hive.slips}"</b></p>
   </Card>
+}
+
+view Remedies(hive: HiveReport) {
+  <div class="remedies">
+    <span>"Entrance"</span>
+    <div class="segmented" role="group" aria-label="Entrance">
+      for open_gaps in 1..=gap_count {
+        <button
+          aria-label={open_gaps.with_noun("open gap", "open gaps")}
+          aria-pressed={hive.open_gaps == open_gaps}
+          on.click={stage.order(:set_entrance(hive.id, open_gaps))}
+        >
+          "{open_gaps}"
+        </button>
+      }
+    </div>
+    <button on.click={stage.order(:feed(hive.id))}>"Feed"</button>
+  </div>
+  <label>
+    <span>"Keep the guards at least {in_percent(hive.least_alertness)}% alert"</span>
+    <input
+      type="range"
+      aria-label="Least alertness"
+      min="0"
+      max="1000"
+      step="50"
+      value={hive.least_alertness}
+      on.input={stage.order(:keep_alert(hive.id, value))}
+    />
+  </label>
 }
 
 fn in_percent(alertness: Alertness) -> Int { alertness * 100 / full_alert }
@@ -73,7 +102,7 @@ view Arrivals(checks: List<Check>, alertness: Alertness) {
     class="arrivals"
     viewBox="0 0 302 136"
     role="img"
-    aria-label="The last 20 seconds' arrivals, by how strange they smelled and what they carried"
+    aria-label="The last 20 seconds' judged arrivals, by how strange they smelled and what they carried"
   >
     <rect class="refusing" x="14" y="0" width="288" height="122"/>
     <polygon class="admitting" points={welcome_area(alertness)}/>

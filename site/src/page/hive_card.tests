@@ -1,8 +1,10 @@
-import test_tabs { css, wait }
+import shading { Vec2, vec2 }
+import test_tabs { BrowserTab, css, wait }
+import ../life/door { guard_spot }
 import ../life/keeper
 import ../life/layout
 import ../life/world { World }
-import ../looking { open_world, play, tap }
+import ../looking { Hue, draw, hue_at, notices, open_world, play, tap }
 
 with test_tabs
 
@@ -32,10 +34,109 @@ test "a hive's card counts its guards' mistakes, and its slider makes them stric
     == ["{refused} of {sisters}", "{let_in} of {robbers}", "{world.hives[3].alertness / 10}%"]
   expect tab.count(css(".arrivals circle")) == checks.size
   expect tab.count(css(".arrivals .is-refused")) == checks.count(check => not check.is_admitted)
+  slips = world.slips.count(slip => slip.hive == 3)
+  expect slips > let_in and tab.texts(css(".slips b")) == ["{slips}"]
 
   tab.click("Look at Alder")
+  expect tab.texts(css(".slips b")) == ["0"]
   expect tab.is_visible("The door at Alder")
   expect tab.is_visible("Keep the guards at least 0% alert")
   tab.click("Close")
   expect tab.count(css(".closeup")) == 0
+}
+
+type Drawn = guarded | unguarded | closed
+
+// This looks at the top of each gap, which is above the guards and the traffic.
+fn gaps_drawn(tab: BrowserTab, hive: Int) -> List<Drawn> {
+  draw(tab)
+  seen = List.filled_by(
+    4,
+    gap => match hue_at(tab, layout.door(hive) + vec2(guard_spot(gap).x, -25)) {
+      :amber => Drawn.unguarded
+      :gold => Drawn.closed
+      else => Drawn.guarded
+    },
+  )
+  tab.set_gpu_drawing(false)
+  seen
+}
+
+fn is_flown_over(world: World, at: Vec2) -> Bool {
+  world.bees.any(bee => bee.is_airborne() and bee.trail.any(point => (point - at).length() < 14))
+}
+
+// The widest band of a guard, if one is standing at each of these places.
+fn guard_hues(tab: BrowserTab, hive: Int, spots: [Vec2]) -> List<Hue> {
+  spots.map(spot => hue_at(tab, layout.door(hive) + spot - vec2(0, 13)))
+}
+
+test "Damson's card and its door show how weak it is, and narrowing it shows at once while paused" {
+  set_time_limit(10m)
+  tab = open_world()
+  tab.click("Look at Damson")
+  expect tab.texts(css(".strength dt")) == ["Bees", "Guards", "Open gaps", "In the feeder"]
+  expect tab.texts(css(".strength dd")) == ["50", "2", "4", "0 drops"]
+  expect gaps_drawn(tab, 3) == [:guarded, :guarded, :unguarded, :unguarded]
+
+  tab.click("3 open gaps")
+  expect gaps_drawn(tab, 3) == [:guarded, :guarded, :unguarded, :closed]
+  expect tab.texts(css(".strength dd")) == ["50", "2", "3", "0 drops"]
+  expect tab.texts(css(".remedies [aria-pressed=true]")) == ["3"]
+
+  tab.click("Look at Cedar")
+  expect tab.texts(css(".strength dd")) == ["100", "4", "4", "0 drops"]
+}
+
+test "each guard is drawn, at her gap or beside the door if that's closed" {
+  set_time_limit(10m)
+  tab = open_world()
+  tab.click("Look at Cedar")
+  tab.click("1 open gap")
+  draw(tab)
+  at_the_gaps = List.filled_by(4, gap => guard_spot(gap))
+  expect guard_hues(tab, 3, at_the_gaps).map(hue => hue == :white) == [true, true, false, false]
+
+  // Cedar's guards first finish with the bees who were in the gaps.
+  expect guard_hues(tab, 2, at_the_gaps) == [Hue.blue; 4]
+
+  // Bees take off over the guards who wait, so this finds a moment when none does.
+  aside = [vec2(-86, 13), vec2(80, 15), vec2(102, 21)]
+  var world = World.under_way(), seconds = 1
+  keeper.obey(edit world, :set_entrance(2, 1))
+  world.run(seconds)
+  while aside.any(spot => is_flown_over(world, layout.door(2) + spot - vec2(0, 13))) {
+    world.run(1)
+    seconds += 1
+  }
+
+  play(tab, seconds)
+  draw(tab)
+  expect guard_hues(tab, 2, aside) == [Hue.blue; 3]
+  expect guard_hues(tab, 2, at_the_gaps).map(hue => hue == :blue) == [true, false, false, false]
+}
+
+// Whether there's syrup near the bottom of a hive's feeder, and near its top.
+fn syrup_drawn(tab: BrowserTab, hive: Int) -> List<Bool> {
+  [F32(22), -22].map(
+    y => hue_at(tab, layout.door(hive) + layout.feeder_spot + vec2(2, y)) == :amber
+  )
+}
+
+test "a feed shows at once, and the page says why a second is refused, to a screen reader too" {
+  set_time_limit(10m)
+  tab = open_world()
+  tab.click("Look at Damson")
+  tab.click("Feed")
+  draw(tab)
+  expect tab.texts(css(".strength dd"))[3] == "500 drops" and notices(tab).is_empty()
+  expect syrup_drawn(tab, 3) == [true, true] and syrup_drawn(tab, 2) == [false, false]
+
+  play(tab, 10)
+  tab.click("Feed")
+  draw(tab)
+  expect notices(tab)
+    == ["Can't feed: this hive's feeder still has syrup in it. Wait for it to empty."]
+  expect tab.texts(css(".strength dd"))[3] == "400 drops"
+  expect syrup_drawn(tab, 3) == [true, false]
 }

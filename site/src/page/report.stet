@@ -1,22 +1,31 @@
 // The figures and sentences that the page shows, worked out from the world a few times a second.
+import ../life/door { OpenGaps }
 import ../life/hive { names }
 import ../life/records { Check, Sample, Tally }
 import ../life/weather { Season }
 import ../life/world { World }
+import ../rules/garrison { GuardCount }
 import ../rules/guard { Alertness }
 import ../rules/honey { HiveId, hive_count }
 
 const plenty = "Nectar is plentiful, so the guards let in anyone who smells roughly like family."
 const shortage = "The nectar is running out. Foragers will soon be coming home empty."
 
+// `checks` and `slips` cover the same few seconds.
 pub data HiveReport {
   key id: HiveId,
   name: Text,
   honey: Size,
+  bees: Size,
+  guards: GuardCount,
+  open_gaps: OpenGaps,
+  feeder: Size,
+  fed: Size,
   alertness: Alertness,
   least_alertness: Alertness,
   tally: Tally,
   checks: List<Check>,
+  slips: Size,
 }
 
 pub data Report { season: Season, headline: Text, hives: List<HiveReport>, history: List<Sample> }
@@ -28,6 +37,11 @@ pub fn Report.of(world: World) -> Report {
     hive.id == id
       and hive.name == names[id]
       and hive.honey == world.ledger.stores[id]
+      and hive.bees == world.bees.count(bee => bee.home == id)
+      and hive.guards == world.garrisons[id].guards
+      and hive.open_gaps == world.doors[id].open_gaps
+      and hive.feeder == world.ledger.feeders[id]
+      and hive.fed == world.ledger.fed[id]
       and hive.tally == world.tallies[id]
       and hive.alertness == world.hives[id].alertness
       and hive.least_alertness == world.hives[id].least_alertness
@@ -47,10 +61,16 @@ pub fn Report.of(world: World) -> Report {
     id,
     name: names[id],
     honey: world.ledger.stores[id],
+    bees: world.bees.count(bee => bee.home == id),
+    guards: world.garrisons[id].guards,
+    open_gaps: world.doors[id].open_gaps,
+    feeder: world.ledger.feeders[id],
+    fed: world.ledger.fed[id],
     alertness: world.hives[id].alertness,
     least_alertness: world.hives[id].least_alertness,
     tally: world.tallies[id],
     checks: world.checks.filter(check => check.hive == id),
+    slips: world.slips.count(slip => slip.hive == id),
   })
 
   Report { season: world.weather.season, headline: headline(world), hives, history: world.history }

@@ -1,6 +1,6 @@
-import test_tabs { BrowserTab, css, wait }
+import test_tabs { css, wait }
 import ../life/meadow
-import ../looking { draw, hue_at, open_world, play, tap }
+import ../looking { draw, hue_at, notices, open_world, play, tap }
 
 with test_tabs
 
@@ -31,11 +31,6 @@ test "spilled honey makes a puddle, and the tool's outline shows where" {
   draw(tab)
   expect hue_at(tab, bare_grass) == :amber and hue_at(tab, bare_grass + vec2(60, 0)) == :amber
   expect hue_at(tab, bare_grass + vec2(48, 0)) != :amber
-}
-
-// What's on show in the part of the page that a screen reader announces, less its Dismiss button.
-fn notices(tab: BrowserTab) -> List<Text> {
-  tab.texts(css("[aria-live] .toast")).map(text => text.replace(" ×", ""))
 }
 
 test "a seventh puddle is refused, and the page says why, to a screen reader too" {
@@ -118,11 +113,11 @@ test "the keyboard can aim a tool and use it" {
   tab = open_world()
   tab.click("Spill")
   tab.focus(css("canvas"))
-  for _ in 0..4 { tab.press("left") }
-  for _ in 0..5 { tab.press("down") }
+  for _ in 0..18 { tab.press("left") }
+  for _ in 0..10 { tab.press("down") }
   tab.press("enter")
   draw(tab)
-  expect hue_at(tab, vec2(850 - 160, 490 + 200)) == :amber
+  expect hue_at(tab, vec2(850 - 720, 490 + 400)) == :amber
 }
 
 // The place is beside the hives and above the meadow, where no tool could act.
