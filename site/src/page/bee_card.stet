@@ -12,7 +12,13 @@ pub view BeeCard(bee: Portrait) {
       "She smells {bee.percent_strange}% strange there, and the guards allow "
       "{bee.percent_allowed}%. "
       <strong>
-        if bee.would_pass { "She'd be let in." } else { "She'd be turned away." }
+        if bee.would_pass {
+          "She'd be let in."
+        } else if bee.might_slip_in {
+          "But she might slip in, by a gap with no guard."
+        } else {
+          "She'd be turned away."
+        }
       </strong>
     </p>
   </Card>

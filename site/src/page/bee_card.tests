@@ -36,13 +36,13 @@ test "tapping a lost bee rings her, and compares her with the hive that she's ma
   expect tab.count(css(".closeup")) == 0
 }
 
-// A bee who's flying to a calm hive, and is less than half a percent too strange for it.
+// A bee who's flying to a calm, strong hive, and is less than half a percent too strange for it.
 fn near_miss(world: World) -> Int? {
   for id, bee in world.bees {
     :flying_to(host) = bee.activity else continue
     excess = Int(strangeness(bee.scent, world.hives[host].family))
       - (38 + world.ledger.loads[id]) * percent
-    if world.hives[host].alertness == 0 and 0 < excess < percent / 2 { return id }
+    if host != 3 and world.hives[host].alertness == 0 and 0 < excess < percent / 2 { return id }
   }
 
   none
@@ -64,6 +64,33 @@ test "a bee who's only just too strange is shown as stranger than the guards all
   expect tab.texts(css(".prospect")) == [
     "She smells {allowed + 1}% strange there, and the guards allow {allowed}%. She'd be turned away.",
   ]
+}
+
+fn stranger_to_damson(world: World) -> Int? {
+  world.bees.find_where(
+    bee => bee.activity == :flying_to(3)
+      and strangeness(bee.scent, world.hives[3].family) > 48 * percent
+  )
+}
+
+test "a stranger who's making for Damson is only promised a refusal once it has been narrowed" {
+  set_time_limit(10m)
+  var world = World.under_way(), seconds = 0
+  while stranger_to_damson(world) is none {
+    world.run(1)
+    seconds += 1
+  }
+
+  bee = world.bees[stranger_to_damson(world) else panic("the loop found one")]
+  tab = open_world()
+  play(tab, seconds)
+  tap(tab, bee.at)
+  expect tab.texts(css(".prospect strong")) == ["But she might slip in, by a gap with no guard."]
+
+  tab.click("Look at Damson")
+  tab.click("2 open gaps")
+  tap(tab, bee.at)
+  expect tab.texts(css(".prospect strong")) == ["She'd be turned away."]
 }
 
 test "the keyboard can find out what each band of a bee's scent is" {

@@ -2,14 +2,14 @@
 import shading { Vec2 }
 import ../life/bee { Bee }
 import ../life/hive { names }
-import ../life/laws { is_welcome }
+import ../life/laws { is_unwatched, is_welcome }
 import ../life/world { World }
 import ../rules/guard { Arrival, tolerance }
 import ../rules/honey { BeeId, HiveId, Load }
 import ../rules/scent { Scent, percent, strangeness }
 
 // `door` is the hive that she's at or making for, or else her own. The fields after it say how its
-// guards would see her now.
+// guards would see her now, and whether she might get by without being seen.
 pub data Portrait {
   home: Text,
   doing: Text,
@@ -20,6 +20,7 @@ pub data Portrait {
   percent_strange: Int,
   percent_allowed: Int,
   would_pass: Bool,
+  might_slip_in: Bool,
 }
 
 pub fn Portrait.of(world: World, id: BeeId) -> Portrait {
@@ -33,6 +34,15 @@ pub fn Portrait.of(world: World, id: BeeId) -> Portrait {
   claim result.would_pass == (result.percent_strange <= result.percent_allowed)
   claim (result.percent_strange * percent - true_strangeness).abs() < percent
   claim (result.percent_allowed * percent - true_tolerance).abs() < percent
+
+  // It promises no refusal to a bee who's in a gap with no guard, or who may yet be called to one.
+  spec entrance = world.doors[named]
+  spec is_in_a_gap = any held in entrance.gaps { held?.bee == id }
+
+  claim if is_unwatched(world, id, named) { result.might_slip_in }
+  claim if not is_in_a_gap and entrance.open_gaps > world.garrisons[named].guards {
+    result.might_slip_in
+  }
 
   (bee, cargo) = (world.bees[id], world.ledger.loads[id])
   door = next_door(bee)
@@ -52,7 +62,15 @@ pub fn Portrait.of(world: World, id: BeeId) -> Portrait {
     percent_strange: if would_pass { min(nearest, allowed) } else { max(nearest, allowed + 1) },
     percent_allowed: allowed,
     would_pass,
+    might_slip_in: might_slip_in(world, id, door),
   }
+}
+
+// Until she has a gap, she may get any that's open, and the last is the least likely to be guarded.
+fn might_slip_in(world: World, id: BeeId, hive: HiveId) -> Bool {
+  door = world.doors[hive]
+  gap = door.gaps.find_last_where(held => held?.bee == id) else (door.open_gaps - 1)
+  not world.garrisons[hive].is_sure_to_cover(gap)
 }
 
 fn next_door(bee: Bee) -> HiveId {

@@ -24,6 +24,11 @@ pub fn Garrison.new(guards: GuardCount) -> Garrison { Garrison { first_guards: g
 // The guards fill the gaps from the left.
 pub fn Garrison.covers(self, gap: GapId) -> Bool { gap < @guards }
 
+// A hive that's going hungry may lose its next guard while a bee is in that gap.
+pub fn Garrison.is_sure_to_cover(self, gap: GapId) -> Bool {
+  @covers(gap) and (@empty_meals == 0 or gap == 0 or gap < @guards - 1)
+}
+
 // Every fifth meal in a row that leaves nothing costs a guard, and every twentieth that leaves some
 // honey brings one back.
 pub spec fn follows_the_meal(before: Garrison, after: Garrison, drops_left: Int) -> Bool {
