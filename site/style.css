@@ -91,9 +91,13 @@ canvas { position: fixed; inset: 0; width: 100%; height: 100%; touch-action: non
 .nameplate b { font-family: var(--font-heading); }
 .nameplate span { font-size: 0.82em; font-variant-numeric: tabular-nums; }
 
-/* Wherever the news may need two lines it always has them, so that the world doesn't shift with it. */
+/* The news always has the lines that it's likely to need, so that the world doesn't shift with it. */
+.title p { min-height: 2lh; }
+.troubles { display: block; color: #b3124f; font-weight: 600; }
+
 @media (max-width: 600px), (max-width: 1040px) and (min-height: 501px) {
-  .title p { min-height: 2lh; }
+  .title p { min-height: 3lh; }
+  .troubles { display: inline; }
 }
 
 @media (max-width: 820px) {

@@ -12,6 +12,7 @@ pub view Masthead(report: Report) {
       <h1>"Customs at the Hive Door"</h1>
       <p>
         <strong>{report.season.label}</strong>" "<span class="headline">{report.headline}</span>
+        " "<b class="troubles">{report.troubles}</b>
       </p>
     </div>
     <Timeline history={report.history}/>

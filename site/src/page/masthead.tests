@@ -23,6 +23,7 @@ test "the page tells of a drought and its robbers, and shows each hive's honey" 
   tab = open_world()
   var world = World.under_way()
   expect tab.texts(css(".title strong")) == ["In bloom"]
+    and not tab.has_text(css(".title"), "Damson")
 
   tab.click("Bring a drought")
   keeper.obey(edit world, :begin(:drought))
@@ -32,6 +33,7 @@ test "the page tells of a drought and its robbers, and shows each hive's honey" 
   robbers = world.bees.count(bee => bee.role == :robber)
   expect tab.texts(css(".title strong")) == ["Drought"]
   expect tab.has_text(css(".headline"), "A wave of robbing: {robbers} bees are raiding")
+  expect tab.texts(css(".troubles")) == ["Damson is being robbed through an unguarded gap."]
   expect tab.texts(css(".key.robbers")) == ["Robbers: {robbers}"]
   points = tab.attribute(css("polygon.robbers"), "points")
   expect points == area(world.history.map(sample => sample.robbers), 270)

@@ -7,6 +7,7 @@ import ../life/world { World }
 import ../rules/garrison { GuardCount }
 import ../rules/guard { Alertness }
 import ../rules/honey { HiveId, hive_count }
+import ./troubles { name_troubles }
 
 const plenty = "Nectar is plentiful, so the guards let in anyone who smells roughly like family."
 const shortage = "The nectar is running out. Foragers will soon be coming home empty."
@@ -28,7 +29,13 @@ pub data HiveReport {
   slips: Size,
 }
 
-pub data Report { season: Season, headline: Text, hives: List<HiveReport>, history: List<Sample> }
+pub data Report {
+  season: Season,
+  headline: Text,
+  troubles: Text,
+  hives: List<HiveReport>,
+  history: List<Sample>,
+}
 
 pub fn Report.of(world: World) -> Report {
   // Each hive's figures appear under its own name.
@@ -73,7 +80,13 @@ pub fn Report.of(world: World) -> Report {
     slips: world.slips.count(slip => slip.hive == id),
   })
 
-  Report { season: world.weather.season, headline: headline(world), hives, history: world.history }
+  Report {
+    season: world.weather.season,
+    headline: headline(world),
+    troubles: name_troubles(world),
+    hives,
+    history: world.history,
+  }
 }
 
 fn headline(world: World) -> Text {
