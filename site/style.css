@@ -162,5 +162,7 @@ dialog::backdrop { background: rgb(30 20 0 / 0.3); backdrop-filter: none; }
 .guide { width: 38rem; }
 .guide ul { margin: 0; padding-left: 1.1rem; }
 .guide .marks { padding: 0; list-style: none; }
+.signs li { display: flex; align-items: center; gap: 0.5rem; margin-block: 2px; }
+.signs svg { flex: none; width: 1.5rem; height: 1.5rem; border-radius: 5px; background: #5c4630; }
 .guide p { color: inherit; }
 .guide .shortcuts { display: grid; grid-template-columns: repeat(3, 1fr); gap: 0 1.5rem; font-size: 0.8rem; }

@@ -1,0 +1,15 @@
+import test_tabs { css }
+import ../looking { open_world }
+
+test "the guide suggests saving Damson, and pictures and explains each mark at a door"
+    with test_tabs {
+  set_time_limit(10m)
+  tab = open_world()
+  tab.click("Field guide")
+  expect tab.has_text(css(".guide"), "Save Damson")
+  expect tab.texts(css(".signs li")).map(line => Text(line.cut(':').0)) == [
+    "A white ring", "A white cross", "A large pink ring", "A large gold cross", "A pink arrowhead",
+    "An amber frame, over an amber ring", "Pale boards", "A red glow", "A jar",
+  ]
+  expect tab.count(css(".signs svg")) == 9
+}
