@@ -148,6 +148,17 @@ canvas { position: fixed; inset: 0; width: 100%; height: 100%; touch-action: non
 @media (max-width: 1340px) { .closeup { bottom: 5.6rem; max-height: calc(100% - 6.2rem); } }
 @media (max-width: 480px) { .closeup { left: 0.6rem; bottom: 5.8rem; width: auto; } }
 
+/* A hive's card leaves room for its door: above it in a tall window, and beside it in a wide one. */
+.desk { scroll-padding-top: 3rem; }
+.desk header { position: sticky; top: -0.3rem; z-index: 1; background: var(--paper); }
+@media (max-width: 1340px), (orientation: portrait) {
+  .desk { --above-toolbar: 5.8rem; bottom: var(--above-toolbar); max-height: calc(100% - 0.6rem - var(--above-toolbar)); }
+}
+
+@media (pointer: coarse) { .desk { --above-toolbar: 6.8rem; } }
+@media (orientation: portrait) { .desk { max-height: calc(50% - var(--above-toolbar)); } }
+@media (orientation: landscape) { .desk { left: auto; width: min(21rem, 60%); } }
+
 .scent { display: flex; height: 1.2rem; overflow: hidden; border: 1.5px solid var(--ink); border-radius: 6px; }
 .scent span { box-shadow: inset -1px 0 var(--ink); outline-offset: -3px; }
 .prospect { min-height: 2lh; }

@@ -6,8 +6,9 @@ import test_tabs { BrowserTab, css, open_blank_tab, wait }
 // The page opens paused, at a size where a pixel of the window is a unit of the world.
 pub fn open_world() -> BrowserTab { open_world_at(1700, 980) }
 
-pub fn open_world_at(width: Int, height: Int) -> BrowserTab {
+pub fn open_world_at(width: Int, height: Int, has_touch: Bool = false) -> BrowserTab {
   tab = open_blank_tab()
+  if has_touch { tab.add_touch_screen() }
   tab.add_gpu()
   tab.set_reduced_motion(true)
   tab.resize(width, height)

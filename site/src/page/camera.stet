@@ -4,13 +4,18 @@ import ../life/layout { roof_top, world_size }
 
 const most_scale: F32 = 5
 
+// A rectangle, by its top left and bottom right corners.
+pub data Area { from: Vec2, to: Vec2 }
+
 // `window` is in CSS pixels, and `zoom` is 1 when the whole world just fits in it. The header
-// covers `headroom` pixels at its top, and at that zoom it may only hide sky.
+// covers `headroom` pixels at its top, and at that zoom it may only hide sky. The world can
+// be moved `slack` pixels further left and up than its edges allow, to get out from under a card.
 pub type Camera {
   pub readonly window: Vec2 = world_size,
   pub readonly headroom: F32 = 0,
   center: Vec2 = world_size / 2,
   pub readonly zoom: F32 = 1,
+  slack: Vec2 = Vec2.zero(),
 }
 
 pub fn Camera.new() -> Camera { Camera {} }
@@ -63,6 +68,30 @@ pub fn Camera.drift_toward(edit self, at: Vec2, part: F32) {
   @keep_in_bounds()
 }
 
+// Brings a part of the world into sight above a card or to its left, moving no more than it must.
+// It only zooms out if the part wouldn't fit.
+pub fn Camera.show_beside(edit self, card: Area, part: Area) {
+  above = Area { from: vec2(0, @headroom), to: vec2(@window.x, card.from.y) }
+  left = Area { from: vec2(0, @headroom), to: vec2(card.from.x, card.to.y) }
+  clear = if @scale_within(above, part) >= @scale_within(left, part) { above } else { left }
+  @slack = @window - clear.to
+  @zoom *= @scale_within(clear, part) / @scale()
+  @keep_in_bounds()
+  @center += (@to_window(part.to) - clear.to).max(Vec2.zero()) / @scale()
+  @center += (@to_window(part.from) - clear.from).min(Vec2.zero()) / @scale()
+  @keep_in_bounds()
+}
+
+pub fn Camera.forget_card(edit self) {
+  @slack = Vec2.zero()
+  @keep_in_bounds()
+}
+
+fn Camera.scale_within(self, pixels: Area, part: Area) -> F32 {
+  fitting = (pixels.to - pixels.from) / (part.to - part.from)
+  min(@scale(), min(fitting.x, fitting.y))
+}
+
 fn Camera.keep_in_bounds(edit self) {
   @zoom = max(min(@zoom, most_scale / @fitting_scale()), 1)
 
@@ -70,5 +99,5 @@ fn Camera.keep_in_bounds(edit self) {
   more_sky = vec2(0, max(@headroom / @scale() - roof_top, 0))
   half_view = @view().size / 2
   least = (half_view - more_sky).min(world_size / 2)
-  @center = @center.min(world_size - half_view).max(least)
+  @center = @center.min(world_size - half_view + @slack / @scale()).max(least)
 }

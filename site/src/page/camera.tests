@@ -1,3 +1,5 @@
+import ../rules/honey { HiveId }
+
 fn camera_in(width: F32, height: F32) -> Camera {
   var camera = Camera()
   camera.resize(vec2(width, height))
@@ -45,4 +47,44 @@ test "the roofs stay below the header when a tall window gets shorter" {
   camera.resize(vec2(390, 844), headroom: 150)
   camera.resize(vec2(390, 600), headroom: 150)
   expect camera.to_window(vec2(0, roof_top)).y > 149.99
+}
+
+type Zoom = Int where 1 <= it <= 20
+
+test "wherever the camera was, a door is brought out from under a card, and from under the header" (
+  width: Side,
+  height: Side,
+  zoom: Zoom,
+  corner: (Bool, Bool),
+  hive: HiveId,
+) {
+  window = vec2(F32(width), F32(height))
+  var camera = Camera()
+  camera.resize(window, headroom: 60)
+  camera.move(
+    vec2(if corner.0 { window.x } else { 0 }, if corner.1 { window.y } else { 0 }),
+    Vec2.zero(),
+    F32(zoom),
+  )
+  card = Area {
+    from: window * (if height > width { vec2(0, 0.5) } else { vec2(0.4, 0) }),
+    to: window - 10,
+  }
+
+  part = Area { from: layout.door(hive) - vec2(145, 85), to: layout.door(hive) + vec2(125, 60) }
+  camera.show_beside(card, part)
+  (from, to) = (camera.to_window(part.from), camera.to_window(part.to))
+  expect from.x > -0.5 and from.y > 59.5 and to.x < window.x + 0.5 and to.y < card.to.y + 0.5
+  expect to.x < card.from.x + 0.5 or to.y < card.from.y + 0.5
+}
+
+test "a door that's in sight stays put, and a world that has made way for a card comes back" {
+  var camera = camera_in(1000, 490)
+  (at_first, card) = (camera.view(), Area { from: vec2(650, 10), to: vec2(990, 400) })
+  camera.show_beside(card, Area { from: vec2(700, 270), to: vec2(970, 420) })
+  expect camera.view() == at_first
+  camera.show_beside(card, Area { from: vec2(1340, 270), to: vec2(1610, 420) })
+  expect camera.to_window(vec2(1610, 420)) == vec2(650, 210)
+  camera.forget_card()
+  expect camera.view() == at_first
 }

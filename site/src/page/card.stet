@@ -2,8 +2,8 @@
 import icons
 import ./toolbar { IconButton }
 
-pub view Card(title: Str, children: view()) {
-  <aside class="closeup panel" aria-label={title}>
+pub view Card(title: Str, children: view(), ...aside) {
+  <aside class="closeup panel" aria-label={title} ...>
     <header>
       <h2>{title}</h2>
       <IconButton label="Close" icon={icons.x} does={:look_away}/>

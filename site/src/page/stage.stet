@@ -9,8 +9,10 @@ import ../art/cursor { Outline }
 import ../art/scene
 import ../life/apiary { Apiary }
 import ../life/keeper { Order }
+import ../life/layout
 import ../life/world { World, ticks_a_second }
-import ./camera { Camera }
+import ../rules/honey { HiveId }
+import ./camera { Area, Camera }
 import ./canvas
 import ./focus
 import ./report { Report }
@@ -29,12 +31,18 @@ pub var is_fast = false
 
 var screen: HTMLCanvasElement? = none
 var header: HTMLElement? = none
+var hive_card: (HiveId, HTMLElement)? = none
 var orders: List<Order> = []
 var swap: Swap? = none
+
+// The hive whose door the camera last brought into sight, and where its card was then.
+var door_shown: (HiveId, Area)? = none
 
 pub fn show_on(element: HTMLCanvasElement) { @screen = element }
 
 pub fn keep_clear_of(element: HTMLElement) { @header = element }
+
+pub fn keep_door_in_sight(hive: HiveId, card: HTMLElement) { @hive_card = (hive, card) }
 
 pub fn toggle_pause() { @is_paused = not @is_paused }
 
@@ -114,13 +122,32 @@ fn carry_out_orders(edit apiary: Apiary, seconds: F32) {
 fn aim_camera(element: HTMLCanvasElement, world: World, seconds: F32) {
   window = vec2(F32(element.client_width), F32(element.client_height))
   headroom = F32(@header.map(shown => shown.offset_top + shown.offset_height) else 0)
-  if window != @camera.window or headroom != @camera.headroom {
-    @camera.resize(window, headroom: headroom)
-  }
+  is_resized = window != @camera.window or headroom != @camera.headroom
+  if is_resized { @camera.resize(window, headroom: headroom) }
+
+  // Between these moments, the viewer is free to move away from the door.
+  card = open_hive_card()
+  if is_resized or card != @door_shown { show_door(card) }
 
   if not @is_paused and focus.ring(world) is some(ring) {
     @camera.drift_toward(ring.center, seconds * 3)
   }
+}
+
+fn open_hive_card() -> (HiveId, Area)? {
+  (hive, card) = try @hive_card
+  if not card.is_connected { return none }
+
+  from = vec2(F32(card.offset_left), F32(card.offset_top))
+  (hive, Area { from, to: from + vec2(F32(card.offset_width), F32(card.offset_height)) })
+}
+
+// That takes in the feeder, the gaps and the bees who are in them.
+fn show_door(card: (HiveId, Area)?) {
+  @door_shown = card
+  (hive, covered) = card else return @camera.forget_card()
+  sill = layout.door(hive)
+  @camera.show_beside(covered, Area { from: sill - vec2(145, 85), to: sill + vec2(125, 60) })
 }
 
 fn draw(element: HTMLCanvasElement, world: World) {

@@ -1,0 +1,104 @@
+import test_tabs { BoundingBox, BrowserTab, css, role, wait }
+import ../life/door { guard_spot }
+import ../life/hive { names }
+import ../looking { open_world, open_world_at, play }
+
+with test_tabs
+
+// Where a place that's measured from a hive's doorsill is in the window, going by the nameplates.
+fn in_window(tab: BrowserTab, hive: HiveId, offset: Vec2) -> (F64, F64) {
+  plates = tab.bounding_boxes(css(".nameplate"))
+  middles = plates.map(plate => plate.x + plate.width / 2.0)
+  scale = (middles[1] - middles[0]) / 320.0
+  (
+    middles[hive] + F64(offset.x) * scale,
+    plates[hive].y + plates[hive].height / 2.0 + F64(offset.y + 214) * scale,
+  )
+}
+
+fn is_within(inner: BoundingBox, outer: BoundingBox) -> Bool {
+  inner.x >= outer.x
+    and inner.x + inner.width <= outer.x + outer.width
+    and inner.y >= outer.y
+    and inner.y + inner.height <= outer.y + outer.height
+}
+
+fn expect_door_in_sight(tab: BrowserTab, hive: HiveId) {
+  (x, y) = in_window(tab, hive, vec2(-138, -78))
+  (right, bottom) = in_window(tab, hive, vec2(112, 50))
+  doorway = BoundingBox { x, y, width: right - x, height: bottom - y }
+  expect is_within(doorway, tab.bounding_box(css("canvas")))
+  expect not tab.bounding_boxes(css(".panel")).any(panel => panel.overlaps(doorway))
+}
+
+// Boards are pale, and an open gap is dark.
+fn closed_gaps(tab: BrowserTab, hive: HiveId) -> List<Bool> {
+  looking.draw(tab)
+  seen = List.filled_by(4, gap => {
+    (x, y) = in_window(tab, hive, vec2(guard_spot(gap).x, -22))
+    tab.color_at(css("canvas"), x, y).g > 140
+  })
+
+  tab.set_gpu_drawing(false)
+  seen
+}
+
+test "at each size, Cedar's gaps are seen to close, and touch and keys reach all of its card" {
+  set_time_limit(10m)
+  (width, height) = each((1440, 850), (390, 664), (360, 640), (740, 340))
+  tab = open_world_at(width, height, has_touch: true)
+  tab.tap("Look at Cedar")
+  wait(200ms)
+  expect closed_gaps(tab, 2) == [false; 4]
+  card = tab.bounding_box(css(".closeup"))
+  controls = tab.bounding_boxes(css(".closeup :is(button, input)"))
+  expect is_within(card, tab.bounding_box(css("canvas")))
+  expect not card.overlaps(tab.bounding_box(css(".toolbar")))
+  expect controls.size == 7 and controls.all(control => is_within(control, card))
+
+  tab.tap("1 open gap")
+  expect closed_gaps(tab, 2) == [false, true, true, true]
+  expect_door_in_sight(tab, 2)
+
+  var narrowed = Apiary()
+  narrowed.obey(:set_entrance(2, 1))
+  for _ in 0..35 * ticks_a_second { narrowed.step() }
+  play(tab, 35)
+  expect tab.texts(css(".nameplate span"))[2]
+    == "{narrowed.world.ledger.stores[2].with_commas()} drops"
+
+  tab.tap("Feed")
+  tab.tap("Least alertness")
+  wait(100ms)
+  expect tab.texts(css(".strength dd")) == ["100", "4", "1", "500 drops"]
+  expect tab.is_visible("Keep the guards at least 50% alert")
+
+  tab.focus("Look at Elder")
+  for control in [
+    role(:button, "Close"), "1 open gap", "2 open gaps", "3 open gaps", "4 open gaps", "Feed",
+    "Least alertness",
+  ] {
+    tab.press("tab")
+    expect tab.is_focused(control)
+  }
+
+  tab.press_in("2 open gaps", "enter")
+  expect closed_gaps(tab, 2) == [false, false, true, true]
+  tab.tap("Close")
+  expect tab.count(css(".closeup")) == 0
+}
+
+test "in any window, either way up, each hive's door is in sight while its card is open" {
+  set_time_limit(10m)
+  tab = open_world()
+  for (short, long) in [(320, 568), (390, 664), (340, 740), (540, 720), (768, 1024), (650, 1366)] {
+    for (width, height) in [(short, long), (long, short)] {
+      tab.resize(width, height)
+      for hive, name in names {
+        tab.press_in("Look at {name}", "enter")
+        wait(200ms)
+        expect_door_in_sight(tab, hive)
+      }
+    }
+  }
+}
