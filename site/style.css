@@ -171,6 +171,7 @@ dialog::backdrop { background: rgb(30 20 0 / 0.3); backdrop-filter: none; }
 .books { width: 62rem; }
 .books :is(div, table, thead, tr, th, td) { background: transparent; }
 .guide { width: 38rem; }
+.guide h2 { outline: none; }
 .guide ul { margin: 0; padding-left: 1.1rem; }
 .guide .marks { padding: 0; list-style: none; }
 .signs li { display: flex; align-items: center; gap: 0.5rem; margin-block: 2px; }

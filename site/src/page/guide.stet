@@ -18,7 +18,8 @@ table Sign    | meaning: Str {
 
 pub view Guide(on.close) {
   <dialog.Dialog class="guide" aria-label="Field guide" on.close={on.close()}>
-    <h2>"Field guide"</h2>
+    // Otherwise the focus would go to Done, and a long guide would open at its end.
+    <h2 tabindex="-1" autofocus>"Field guide"</h2>
     <p>
       "A bee's bands are the scents that she wears, and the bands over a door are that family's "
       "smell. A guard compares the two. She's more patient with a bee who brings nectar, and less "

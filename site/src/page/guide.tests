@@ -1,5 +1,5 @@
 import test_tabs { css }
-import ../looking { open_world }
+import ../looking { open_world, open_world_at }
 
 test "the guide suggests saving Damson, and pictures and explains each mark at a door"
     with test_tabs {
@@ -12,4 +12,11 @@ test "the guide suggests saving Damson, and pictures and explains each mark at a
     "An amber frame, over an amber ring", "Pale boards", "A red glow", "A jar",
   ]
   expect tab.count(css(".signs svg")) == 9
+}
+
+test "the guide opens at its beginning, though it's longer than the window" with test_tabs {
+  set_time_limit(10m)
+  tab = open_world_at(360, 640)
+  tab.click("Field guide")
+  expect tab.bounding_box(css(".guide h2")).y > 0.0
 }
