@@ -29,6 +29,12 @@ pub spec fn Door.places_of(self, bee: BeeId) -> Int {
   @tickets.count(ticket => ticket.bee == bee) + @gaps.count(gap => gap?.bee == bee)
 }
 
+pub proof fn has_one_gap(door: Door, bee: BeeId, gap: GapId) {
+  require door.places_of(bee) <= 1 and door.gaps[gap]?.bee == bee
+
+  claim every other: GapId { other == gap or door.gaps[other]?.bee != bee }
+}
+
 pub fn Door.new() -> Door {
   claim every bee: BeeId { result.places_of(bee) == 0 }
 
@@ -62,6 +68,24 @@ spec fn is_free(gap: Inspection?, seconds: F32) -> Bool {
   not (gap is some(busy) and busy.seconds_left - seconds > 0)
 }
 
+// How many of the first so many gaps are free and open.
+spec fn vacancies(door: Door, gaps: Int, seconds: F32) -> Int {
+  require 0 <= gaps <= gap_count
+
+  door.gaps[..min(gaps, door.open_gaps)].count(gap => is_free(gap, seconds))
+}
+
+spec fn has_moved_on(before: Door, after: Door, gap: GapId, seconds: F32) -> Bool {
+  (now, place) = (after.gaps[gap], vacancies(before, gap, seconds))
+  if before.gaps[gap] is some(busy) and busy.seconds_left - seconds > 0 {
+    identical(now, Inspection { ..busy, seconds_left: busy.seconds_left - seconds })
+  } else if gap < before.open_gaps and place < before.waiting() {
+    identical(now, Inspection { bee: before.line()[place], seconds_left: inspection_seconds })
+  } else {
+    now is none
+  }
+}
+
 // The gaps are filled from the left, which is where the guards are.
 pub fn Door.step(edit self, seconds: F32) -> List<Turn> {
   // Bees are called from the front of the line, and nobody leaves the door but through a gap.
@@ -76,19 +100,14 @@ pub fn Door.step(edit self, seconds: F32) -> List<Turn> {
   // Every gap takes as long, whoever is in it, and nobody enters one that's closed. The first free
   // gap gets the first bee in line, the second the second, and so on.
   claim @open_gaps == old @open_gaps
-  claim every index, was in old @gaps {
-    (now, place) = (@gaps[index], (old @gaps)[..index].count(gap => is_free(gap, seconds)))
-    if was is some(busy) and busy.seconds_left - seconds > 0 {
-      identical(now, Inspection { ..busy, seconds_left: busy.seconds_left - seconds })
-    } else if index < @open_gaps and place < (old self).waiting() {
-      identical(now, Inspection { bee: (old self).line()[place], seconds_left: inspection_seconds })
-    } else {
-      now is none
-    }
-  }
+  claim every gap: GapId { has_moved_on(old self, self, gap, seconds) }
 
   var ended = List<Turn>()
   for gap in 0..gap_count {
+    invariant @waiting() == max((old self).waiting() - vacancies(old self, gap, seconds), 0)
+    invariant every done in 0..gap { has_moved_on(old self, self, done, seconds) }
+    invariant every later in gap..gap_count { identical(@gaps[later], old @gaps[later]) }
+
     if edit @gaps[gap] is some(inspection) {
       inspection.seconds_left -= seconds
       if inspection.seconds_left > 0 { continue }
