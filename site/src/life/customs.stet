@@ -132,6 +132,11 @@ pub proof fn twins_are_treated_alike(
 }
 
 fn end_turn(edit world: World, id: BeeId, hive: HiveId, gap: GapId) {
+  spec is_guarded = gap < old world.garrisons[hive].guards
+
+  // A decision is recorded just where there's a guard to make it.
+  claim world.checks.size == old world.checks.size + (if is_guarded { 1 } else { 0 })
+
   if world.garrisons[hive].covers(gap) {
     inspect(edit world, id, hive, gap)
   } else {

@@ -76,6 +76,27 @@ pub spec fn guards_keep_the_rule(before: World, after: World) -> Bool {
   }
 }
 
+// Every gap that has no guard is closed and empty.
+spec fn is_sealed(world: World, hive: HiveId) -> Bool {
+  entrance = world.doors[hive]
+  every gap: GapId {
+    gap < world.garrisons[hive].guards or (gap >= entrance.open_gaps and entrance.gaps[gap] is none)
+  }
+}
+
+// A keeper who has narrowed a door to its guards can rely on it for as long as the hive has honey.
+pub spec fn narrow_doors_hold(before: World, after: World) -> Bool {
+  every hive: HiveId {
+    if is_sealed(before, hive) {
+      (is_sealed(after, hive) or after.ledger.stores[hive] == 0) and every id: BeeId {
+        is_welcome(before, id, hive)
+          or is_past_the_guards(before.bees[id], hive)
+          or not is_past_the_guards(after.bees[id], hive)
+      }
+    }
+  }
+}
+
 // The rules on honey go by the bees' loads, and don't rely on what the world says was stolen.
 pub spec fn gain(before: World, after: World, id: BeeId) -> Int {
   after.ledger.loads[id] - before.ledger.loads[id]

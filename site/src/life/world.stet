@@ -93,6 +93,7 @@ pub fn World.step(edit self) {
   claim @tick == old @tick + 1
   claim every id: BeeId { @bees[id].home == old @bees[id].home }
   claim laws.guards_keep_the_rule(old self, self)
+  claim laws.narrow_doors_hold(old self, self)
   claim laws.lines_keep_their_own_pace(old self, self)
   claim fairness.scents_rub_off_alike(old self, self)
   claim every id: BeeId { fairness.lands_in_line(old @bees[id], @bees[id], @doors) }

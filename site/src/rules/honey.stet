@@ -45,6 +45,7 @@ pub fn Ledger.new(first_stores: [Size]) -> Ledger {
   require first_stores.size == hive_count
 
   claim result.stores == first_stores
+  claim every hive: HiveId { result.feeders[hive] == 0 and result.fed[hive] == 0 }
   claim result.supplied == first_stores.sum() and result.eaten == 0
 
   Ledger {
