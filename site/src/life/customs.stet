@@ -67,7 +67,6 @@ pub fn work_door(edit world: World, hive: HiveId) {
 
     // She had only one place, so this is the gap that she was in.
     prove (old world).doors[hive].gaps[turn.gap]?.bee == turn.bee
-    proof door.has_one_gap(old world.doors[hive], turn.bee, turn.gap)
     prove laws.is_unwatched(old world, turn.bee, hive) == not world.garrisons[hive].covers(turn.gap)
     end_turn(edit world, turn.bee, hive, turn.gap)
   }

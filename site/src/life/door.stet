@@ -29,12 +29,6 @@ pub spec fn Door.places_of(self, bee: BeeId) -> Int {
   @tickets.count(ticket => ticket.bee == bee) + @gaps.count(gap => gap?.bee == bee)
 }
 
-pub proof fn has_one_gap(door: Door, bee: BeeId, gap: GapId) {
-  require door.places_of(bee) <= 1 and door.gaps[gap]?.bee == bee
-
-  claim every other: GapId { other == gap or door.gaps[other]?.bee != bee }
-}
-
 pub fn Door.new() -> Door {
   claim every bee: BeeId { result.places_of(bee) == 0 }
 
@@ -105,8 +99,6 @@ pub fn Door.step(edit self, seconds: F32) -> List<Turn> {
   var ended = List<Turn>()
   for gap in 0..gap_count {
     invariant @waiting() == max((old self).waiting() - vacancies(old self, gap, seconds), 0)
-    invariant every done in 0..gap { has_moved_on(old self, self, done, seconds) }
-    invariant every later in gap..gap_count { identical(@gaps[later], old @gaps[later]) }
 
     if edit @gaps[gap] is some(inspection) {
       inspection.seconds_left -= seconds

@@ -169,10 +169,6 @@ fn World.work_doors(edit self) {
   claim @tick == old @tick
 
   for hive in 0..hive_count {
-    invariant every done in 0..hive {
-      identical(@doors[done], laws.left_to_itself(old @doors[done]))
-    }
-
     invariant every later in hive..hive_count { identical(@doors[later], old @doors[later]) }
 
     customs.work_door(edit self, hive)
