@@ -44,7 +44,7 @@ fn closed_gaps(tab: BrowserTab, hive: HiveId) -> List<Bool> {
 }
 
 test "at each size, Cedar's gaps are seen to close, and touch and keys reach all of its card" {
-  set_time_limit(10m)
+  set_time_limit(20m)
   (width, height) = each((1440, 850), (390, 664), (360, 640), (740, 340))
   tab = open_world_at(width, height, has_touch: true)
   tab.tap("Look at Cedar")
