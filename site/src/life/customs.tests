@@ -27,9 +27,13 @@ test "sisters, strays and robbers face the same line, however little honey the h
   expect inspect_caller(edit world, home, role, 13) == :walking_in(cedar)
   expect inspect_caller(edit world, home, role, 14) == :thrown_out(cedar)
 
-  _ = world.ledger.gather(first_bee(home), 10)
-  expect inspect_caller(edit world, home, role, 24) == :walking_in(cedar)
-  expect inspect_caller(edit world, home, role, 25) == :thrown_out(cedar)
+  _ = world.ledger.gather(first_bee(home), 5)
+  expect inspect_caller(edit world, home, role, 35) == :walking_in(cedar)
+  expect inspect_caller(edit world, home, role, 36) == :thrown_out(cedar)
+
+  _ = world.ledger.gather(first_bee(home), 5)
+  expect inspect_caller(edit world, home, role, 52) == :walking_in(cedar)
+  expect inspect_caller(edit world, home, role, 53) == :thrown_out(cedar)
 }
 
 test "only a refused sister and an admitted robber are mistakes, and they count against the door" {

@@ -175,10 +175,10 @@ test "swapping a full comb for an empty one moves honey between the hives" {
   expect world.ledger.stores == [1500, 1125, 1500, 375, 1500]
 }
 
-test "guards who are kept on full alert turn away their own sisters" {
+test "guards who are kept on full alert turn away their own sisters, once a drought lightens the loads" {
   var world = world_at_work()
   obey(edit world, :keep_alert(2, 1000))
-  world.run(40)
+  world.run(100)
   expect world.tallies[2].sisters_refused > 20 and world.tallies[4].sisters_refused < 5
 }
 

@@ -25,6 +25,19 @@ test "left alone, Damson is robbed nearly bare, and full alert doesn't save it" 
   expect world.ledger.stores[damson] < 200
 }
 
+test "left alone, the guards seldom refuse a sister with cargo, though the wave of robbing comes" {
+  var world = World.under_way(), refused = 0, most_robbers = 0
+  for _ in 0..to_the_end_of_the_rain * 60 {
+    world.step()
+    refused += world.checks.count(
+      check => check.tick == world.tick and check.refuses_a_sister() and check.cargo > 0
+    )
+    most_robbers = max(most_robbers, world.robbers())
+  }
+
+  expect refused < 20 and most_robbers > 80
+}
+
 test "an entrance of two gaps saves Damson" {
   narrowed = played(to_the_end_of_the_rain, first: :set_entrance(damson, 2))
   expect 2 * damsons_loss(narrowed) < damsons_loss(played(to_the_end_of_the_rain))

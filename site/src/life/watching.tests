@@ -34,11 +34,14 @@ pub fn watch(edit world: World, seconds: Int, edit seen: Seen) {
   }
 }
 
-// A calm guard allows 38% and one on full alert 12%, with one more for each drop of cargo.
+// A calm guard allows 38% and one more for each drop of cargo. One on full alert allows 12% and
+// four more for each drop, but never admits a bee whom a calm one would refuse.
 fn should_pass(world: World, id: BeeId, hive: HiveId) -> Bool {
   (scent, family) = (world.bees[id].scent, world.hives[hive].family)
   surplus = Note.all.sum(note => max(Int(scent.share(note)) - family.share(note), 0))
-  surplus <= 380_000 - 260 * world.hives[hive].alertness + 10_000 * world.ledger.loads[id]
+  (alertness, drops) = (world.hives[hive].alertness, world.ledger.loads[id])
+  surplus <= 380_000 - 260 * alertness + (10_000 + 30 * alertness) * drops
+    and surplus <= 380_000 + 10_000 * drops
 }
 
 // The gaps that are free and open are filled from the left, by the bees at the front of the line.

@@ -102,7 +102,8 @@ test "the only way into a hive is past a guard who keeps to the rule, or by Dams
       if now is :indoors(hive) { expect bee.activity == :walking_in(hive) }
       if now is :walking_in(hive) | :thrown_out(hive) {
         expect bee.activity == :queuing(hive)
-        if hive == 3 and before.doors[3].gaps[2..].any(held => held?.bee == id) {
+        unguarded = before.doors[3].gaps[before.garrisons[3].guards..]
+        if hive == 3 and unguarded.any(held => held?.bee == id) {
           expect now == :walking_in(3)
           continue
         }

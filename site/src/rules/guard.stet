@@ -11,12 +11,29 @@ pub data Arrival { scent: Scent, cargo: Load }
 
 const calm_tolerance = 38 * percent
 const alert_tolerance = 12 * percent
-const tolerance_for_a_drop = percent
+const calm_drop_worth = percent
+const alert_drop_worth = 4 * percent
 
-// The strangest smell that gets in. Each drop of cargo buys a little patience.
+// The strangest smell that gets in. Each drop of cargo buys a little patience, and buys more from
+// an alarmed guard, since robbers come empty-handed.
 pub fn tolerance(cargo: Load, alertness: Alertness) -> Share {
+  claim if cargo == 0 {
+    result == 38 * percent - 26 * percent * alertness / full_alert
+  }
+
+  claim if alertness == 0 or cargo >= 9 { result == (38 + cargo) * percent }
+  claim if cargo < 9 {
+    result * full_alert
+      == ((38 + cargo) * (full_alert - alertness) + (12 + 4 * cargo) * alertness) * percent
+  }
+
   strictness = (calm_tolerance - alert_tolerance) / full_alert * alertness
-  calm_tolerance - strictness + tolerance_for_a_drop * cargo
+  drop_worth = calm_drop_worth + (alert_drop_worth - calm_drop_worth) / full_alert * alertness
+
+  // Nine or ten drops would gain more from an alarm than it costs them, and raising alertness must
+  // never let anyone in. So no bee is allowed more than a calm guard would allow her.
+  when_calm = calm_tolerance + calm_drop_worth * cargo
+  min(calm_tolerance - strictness + drop_worth * cargo, when_calm)
 }
 
 pub fn admits(arrival: Arrival, family: Scent, alertness: Alertness) -> Bool {
