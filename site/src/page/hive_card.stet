@@ -92,14 +92,19 @@ fn dot_y(check: Check) -> F64 {
   y_of(check.cargo) + (if check.cargo == 0 { 2.0 + spread * 32.0 } else { spread * 5.0 - 2.5 })
 }
 
-// The part of the plot that the guards would admit now.
+// The part of the plot that the guards would admit now. Its edge has an upright step for each
+// cargo, so that spreading the dots never takes one across it.
 fn welcome_area(alertness: Alertness) -> Text {
-  (empty, laden) = (x_of(tolerance(0, alertness)), x_of(tolerance(max_load, alertness)))
-  (bottom, top) = (y_of(0), y_of(max_load))
-  "14,122 {empty},122 {empty},{bottom} {laden},{top} {laden},0 14,0"
-}
+  var corners: Text = "14,122", bottom = 122.0
+  for cargo in 0..=max_load {
+    line = x_of(tolerance(cargo, alertness))
+    top = if cargo == max_load { 0.0 } else { (y_of(cargo) + y_of(cargo + 1)) / 2.0 }
+    corners.add(" {line},{bottom} {line},{top}")
+    bottom = top
+  }
 
-expect welcome_area(0) == "14,122 168,122 168,84 208,19 208,0 14,0"
+  corners + " 14,0"
+}
 
 // A filled dot was let in, and a hollow one wasn't.
 view Arrivals(checks: List<Check>, alertness: Alertness) {

@@ -5,6 +5,8 @@ import ../life/keeper
 import ../life/layout
 import ../life/world { World }
 import ../looking { Hue, draw, hue_at, notices, open_world, play, tap }
+import ../rules/guard { Arrival, admits }
+import ../rules/scent { Scent }
 
 with test_tabs
 
@@ -43,6 +45,63 @@ test "a hive's card counts its guards' mistakes, and its slider makes them stric
   expect tab.is_visible("Keep the guards at least 0% alert")
   tab.click("Close")
   expect tab.count(css(".closeup")) == 0
+}
+
+// Where the edge of the welcome area is at one height of the plot, given the area's corners.
+fn edge_at(points: Str, y: F64) -> F64 {
+  corners =
+    points.words().list().map(corner => corner.split(',').list().filter_map(n => n.to_float()))
+  for index in 1..corners.size {
+    (from, to) = (corners[index - 1], corners[index])
+    if to[1] < y <= from[1] {
+      return from[0] + (to[0] - from[0]) * (from[1] - y) / (from[1] - to[1])
+    }
+  }
+
+  panic("that height is off the plot")
+}
+
+// The percent of strangeness at which the line stands, for each cargo.
+fn line_drawn(tab: BrowserTab) -> List<F64> {
+  points = tab.attribute(css(".admitting"), "points") else panic("the area has corners")
+  List.filled_by(11, cargo => (edge_at(points, 84.0 - 6.5 * F64(cargo)) - 16.0) / 4.0)
+}
+
+test "the plot's line follows the slider at once while paused, for every cargo" {
+  set_time_limit(10m)
+  tab = open_world()
+  tab.click("Look at Cedar")
+  expect line_drawn(tab) == [38, 39, 40, 41, 42, 43, 44, 45, 46, 47, 48]
+  tab.type("Least alertness", "500")
+  wait(100ms)
+  expect line_drawn(tab) == [25, 27.5, 30, 32.5, 35, 37.5, 40, 42.5, 45, 47, 48]
+  tab.type("Least alertness", "1000")
+  wait(100ms)
+  expect line_drawn(tab) == [12, 16, 20, 24, 28, 32, 36, 40, 44, 47, 48]
+}
+
+test "however a dot is spread, it's inside the line just if the guards would let her in" (
+  alertness: Alertness,
+  cargo: Load,
+) {
+  (family, points) = (Scent.pure(:poppy), welcome_area(alertness))
+  for strangeness in [tolerance(cargo, alertness), tolerance(cargo, alertness) + 1] {
+    smell = family.mix(Scent.pure(:daisy), strangeness)
+    is_admitted = admits(Arrival { scent: smell, cargo }, family, alertness)
+    for tick in 0..13 {
+      check = Check {
+        hive: 0,
+        caller: :sister,
+        strangeness,
+        cargo,
+        is_admitted,
+        at: vec2(0, 0),
+        tick,
+      }
+
+      expect (x_of(strangeness) <= edge_at(points, dot_y(check))) == is_admitted
+    }
+  }
 }
 
 type Drawn = guarded | unguarded | closed
