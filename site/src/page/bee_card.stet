@@ -10,7 +10,7 @@ pub view BeeCard(bee: Portrait) {
     <ScentBar label="{bee.door}'s family smell" smell={bee.family}/>
     <p class="prospect">
       "She smells {bee.percent_strange}% strange there, and the guards allow "
-      "{bee.percent_allowed}%. "
+      "{in_exact_percent(bee.allowed)}%. "
       <strong>
         if bee.would_pass {
           "She'd be let in."
@@ -25,6 +25,9 @@ pub view BeeCard(bee: Portrait) {
 }
 
 fn in_percent(share: Share) -> Text { (F64(share) / F64(percent)).to_fixed(0) }
+
+// This has as many decimals as it needs, and none for a whole percent.
+fn in_exact_percent(share: Share) -> Text { "{F64(share) / F64(percent)}" }
 
 view ScentBar(label: Str, smell: Scent) {
   <div>

@@ -3,6 +3,8 @@ import test_tabs { css, role, wait }
 import ../life/hive { names }
 import ../life/world { World }
 import ../looking { draw, hue_at, open_world, play, tap }
+import ../rules/guard { full_alert, tolerance }
+import ../rules/honey { max_load }
 import ../rules/scent { strangeness }
 
 with test_tabs
@@ -64,6 +66,39 @@ test "a bee who's only just too strange is shown as stranger than the guards all
   expect tab.texts(css(".prospect")) == [
     "She smells {allowed + 1}% strange there, and the guards allow {allowed}%. She'd be turned away.",
   ]
+}
+
+test "the portrait of a laden bee gives the alarmed guards' figure, with no rounding" {
+  set_time_limit(10m)
+  world = World.under_way()
+  id = List
+      .filled_by(world.bees.size, id => id)
+      .first_where(
+        id => world.bees[id].home == 2
+          and world.bees[id].activity == :flying_to(2)
+          and world.ledger.loads[id] == 7
+      )
+    else panic("a sister is bringing Cedar seven drops")
+
+  tab = open_world()
+  for (least, figure) in [("500", "42.5"), ("750", "41.25"), ("1000", "40")] {
+    tab.click("Look at Cedar")
+    tab.type("Least alertness", least)
+    tap(tab, world.bees[id].at)
+    expect tab.texts(css(".doing")) == ["Flying home, with 7 drops."]
+    expect tab.has_text(css(".prospect"), "the guards allow {figure}%.")
+  }
+}
+
+test "every line that the guards can draw is printed exactly, in three decimals at most" {
+  for cargo in 0..=max_load {
+    for alertness in 0..=full_alert {
+      line = tolerance(cargo, alertness)
+      printed = in_exact_percent(line)
+      (units, decimals) = printed.cut('.')
+      expect "{units}{(decimals else "").pad_end(3, fill: '0')}0" == "{line}"
+    }
+  }
 }
 
 fn stranger_to_damson(world: World) -> Int? {

@@ -6,7 +6,7 @@ import ../life/laws { is_unwatched, is_welcome }
 import ../life/world { World }
 import ../rules/guard { Arrival, tolerance }
 import ../rules/honey { BeeId, HiveId, Load }
-import ../rules/scent { Scent, percent, strangeness }
+import ../rules/scent { Scent, Share, percent, strangeness }
 
 // `door` is the hive that she's at or making for, or else her own. The fields after it say how its
 // guards would see her now, and whether she might get by without being seen.
@@ -18,22 +18,27 @@ pub data Portrait {
   door: Text,
   family: Scent,
   percent_strange: Int,
-  percent_allowed: Int,
+  allowed: Share,
   would_pass: Bool,
   might_slip_in: Bool,
 }
 
 pub fn Portrait.of(world: World, id: BeeId) -> Portrait {
-  // The card foretells what the guards at the door that it names would really decide, and its two
-  // figures, as they're printed, agree with that and are within one of the truth.
+  // The card foretells what the guards at the door that it names would really decide. Her
+  // strangeness, as it's printed, agrees with that and is within one percent of the truth.
   spec named = next_door(world.bees[id])
   spec true_strangeness = strangeness(world.bees[id].scent, world.hives[named].family)
-  spec true_tolerance = tolerance(world.ledger.loads[id], world.hives[named].alertness)
 
   claim result.door == names[named] and result.would_pass == is_welcome(world, id, named)
-  claim result.would_pass == (result.percent_strange <= result.percent_allowed)
+  claim result.would_pass == (result.percent_strange * percent <= result.allowed)
   claim (result.percent_strange * percent - true_strangeness).abs() < percent
-  claim (result.percent_allowed * percent - true_tolerance).abs() < percent
+
+  // What it says that the guards allow is just what they'd go by, whatever she smelled like.
+  claim result.allowed == tolerance(world.ledger.loads[id], world.hives[named].alertness)
+  claim every smell: Scent {
+    world.hives[named].admits(Arrival { scent: smell, cargo: world.ledger.loads[id] })
+      == (strangeness(smell, world.hives[named].family) <= result.allowed)
+  }
 
   // It promises no refusal to a bee who's in a gap with no guard, or who may yet be called to one.
   spec entrance = world.doors[named]
@@ -50,7 +55,8 @@ pub fn Portrait.of(world: World, id: BeeId) -> Portrait {
   would_pass = hive.admits(Arrival { scent: bee.scent, cargo })
 
   // Her strangeness is rounded to the nearest percent that's on her own side of the guards' line.
-  allowed = tolerance(cargo, hive.alertness) / percent
+  allowed = tolerance(cargo, hive.alertness)
+  last_inside = allowed / percent
   nearest = (strangeness(bee.scent, hive.family) + percent / 2) / percent
   Portrait {
     home: names[bee.home],
@@ -59,8 +65,12 @@ pub fn Portrait.of(world: World, id: BeeId) -> Portrait {
     scent: bee.scent,
     door: names[door],
     family: hive.family,
-    percent_strange: if would_pass { min(nearest, allowed) } else { max(nearest, allowed + 1) },
-    percent_allowed: allowed,
+    percent_strange: if would_pass {
+      min(nearest, last_inside)
+    } else {
+      max(nearest, last_inside + 1)
+    },
+    allowed,
     would_pass,
     might_slip_in: might_slip_in(world, id, door),
   }

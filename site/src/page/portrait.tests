@@ -1,7 +1,12 @@
 import shading { vec2 }
-import ../life/bee { Activity }
-import ../life/gaps { cedar, damson, land, still_world }
+import ../life/bee { Activity, Role }
+import ../life/gaps { alder, cedar, damson, land, still_world }
 import ../life/keeper { obey }
+import ../life/layout
+import ../life/records { Tally }
+import ../rules/colony { first_bee }
+import ../rules/guard { full_alert }
+import ./report { Report }
 
 test "a robber's story is told from one hive to the other" {
   var bee = World(1).bees[0]
@@ -49,4 +54,41 @@ test "no refusal is promised by a guard who may be lost to hunger first" {
   world.step()
   is_hungry = world.ledger.stores[cedar] == 0
   expect hopes(world) == [false, false, false, is_hungry, is_hungry]
+}
+
+// A sister, a lost neighbor and a robber.
+const callers: List<(HiveId, Role)> = [(cedar, :forager), (damson, :lost), (alder, :robber)]
+
+test "on full alert, five drops get anyone in who's 30% strange, as each one's portrait foretells" {
+  (cargo, allowed, gets_in, books) =
+    each((5, 32, true, Tally { robbers_admitted: 1 }), (0, 12, false, Tally { sisters_refused: 1 }))
+  var world = still_world()
+  obey(edit world, :keep_alert(cedar, full_alert))
+  family = world.hives[cedar].family
+  smell = family.mix(Scent.pure(:daisy), 329_670)
+  expect strangeness(smell, family) == 30 * percent
+
+  spot = layout.door(cedar) + vec2(0, 105)
+  for (home, role) in callers {
+    _ = world.ledger.gather(first_bee(home), cargo)
+    edit bee = world.bees[first_bee(home)]
+    (bee.role, bee.scent, bee.at, bee.goal) = (role, smell, spot, spot)
+    bee.begin(:flying_to(cedar))
+  }
+
+  world.step()
+  ids = callers.map(((home, _)) => first_bee(home))
+  for id in ids {
+    seen = Portrait.of(world, id)
+    expect world.bees[id].activity == :queuing(cedar) and seen.door == "Cedar"
+    expect seen.percent_strange == 30 and seen.allowed == allowed * percent
+    expect seen.would_pass == gets_in and not seen.might_slip_in
+  }
+
+  while ids.any(id => world.bees[id].activity is :queuing(_)) { world.step() }
+  for id in ids {
+    expect world.bees[id].activity == if gets_in { :walking_in(cedar) } else { :thrown_out(cedar) }
+  }
+
+  expect Report.of(world).hives[cedar].tally == books
 }
