@@ -22,8 +22,10 @@ pub view Guide(on.close) {
     <h2 tabindex="-1" autofocus>"Field guide"</h2>
     <p>
       "A bee's bands are the scents that she wears, and the bands over a door are that family's "
-      "smell. A guard compares the two. She's more patient with a bee who brings nectar, and less "
-      "so after a theft, when the flag climbs its pole. She can't see what you can:"
+      "smell. A guard compares the two. She's more patient with a bee who brings food, and less "
+      "so after a theft, when the flag climbs its pole. Robbers come empty-handed, so cargo counts "
+      "for more with alarmed guards, though an alarm never makes it easier to get in. A guard "
+      "can't see what you can:"
     </p>
     <ul class="marks">
       <li><Swatch caller={:robber}/>"Bees that glow pink are robbers."</li>

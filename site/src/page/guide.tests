@@ -20,3 +20,10 @@ test "the guide opens at its beginning, though it's longer than the window" with
   tab.click("Field guide")
   expect tab.bounding_box(css(".guide h2")).y > 0.0
 }
+
+test "the guide says that cargo counts for more with alarmed guards" with test_tabs {
+  set_time_limit(10m)
+  tab = open_world()
+  tab.click("Field guide")
+  expect tab.has_text(css(".guide"), "cargo counts for more with alarmed guards")
+}
