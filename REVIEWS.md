@@ -58,3 +58,64 @@ Each begins with the page just opened, and paused. Places are pixels in a 1700x9
   meadow's edge. A mouse gets an outline there first, but a finger doesn't.
 - **Should the news say that "sisters pay for it" when they hardly do?** With Cedar's slider at 30%, it says so
   for all of the first 35 seconds. The five hives refuse 8 sisters in that time, against 4 when left alone.
+
+## 2027-01-09, a second look, at e6b6b2f
+
+Three more bugs, all in the page, and numbered on from the four above, which are still open. I found no new one
+in the simulation.
+
+**What I tried,** keeping to what the review above left:
+
+- Hives' cards at a dozen common window sizes, phones on their side, dark mode, a double-density screen, and
+  losing the GPU. I repeated bugs 5 to 7 on the page that `stet run` serves, with Chromium's own mouse and touches.
+- Whether the news shifts the world as it grows, through a year at eight sizes and a famine at four. It doesn't,
+  and the page's memory didn't grow in the famine.
+- The field guide's advice. Narrowing Damson, planting as a drought begins and swapping two combs all do as it says.
+- Ten minutes of drought, which left every hive empty with one guard. All were at full strength two minutes later.
+- Twenty minutes of plantings and spills, on and beyond the meadow's edges. No bee was out for over 53 seconds.
+- Mowing all but one patch, rain upon rain, and swapping a comb back.
+
+I tried no real GPU, phone or screen reader.
+
+### Bugs, worst first
+
+Each begins with the page just opened, and paused. Places are pixels in the window.
+
+5. **On a laptop, opening a hive's card pushes the hives under the header.**
+   - Input: at 1366x650 with a mouse, click Alder's name.
+   - Right: nothing moves, since the card opens about 700 pixels to the right of Alder's door. README.md moves the
+     world "if the card would cover the door", and says that only zooming in and moving about can take the names and
+     totals under a panel.
+   - Seen: the world jumps up 100 pixels. The header hides the names and totals of Alder, Birch and Elder, and the
+     tops of their combs. The card doesn't give the store either, so Alder's total is out of sight while you feed it.
+     Three nameplates are also covered at 1536x730, four at 1280x800 and all five at 1024x768, but none at
+     1440x850 or 1700x980. Closing the card brings them back.
+6. **On a phone on its side, the toolbar hides the flowers.**
+   - Input: open the page at 740x340 with a touch screen. Drag up from (60, 220) to (60, 80).
+   - Right: the meadow is in sight, or can be dragged into it. It's where the viewer plants, spills and mows, and
+     the owner has named this size in two tickets.
+   - Seen: the toolbar takes two rows, from y 233 down. It covers the middles of all ten patches, and 142 of the
+     170 flowers. The drag moves nothing. Pinching in does bring them out, a part of the meadow at a time. At
+     667x375 it covers five patches' middles and 105 flowers. At 844x390 it has one row.
+7. **Scrolling, pinching or dragging does nothing if it begins on a hive's name.**
+   - Input: at 1700x980, scroll over Cedar's name, at (850, 144). Or at 390x664, put a finger on it, at (195, 188),
+     and drag 120 pixels left, or pinch with a second finger 80 pixels below.
+   - Right: the world zooms or moves. README.md says "Drag to move, and scroll or pinch to zoom", and the name looks
+     like a part of the hive.
+   - Seen: nothing happens. The same gestures work on the combs just below.
+
+### For the owner to decide
+
+- **Should a bee who has just been refused be told that she'd be let in?** At 1700x980, click the bee at (249, 614),
+  and play 3 seconds. Her card reads "Turned away by her own sisters", and then "She smells 37% strange there, and
+  the guards allow 39%. She'd be let in." That's true of her next try, since the scuffle has changed her scent, but
+  it reads as if the guard broke the rule. It's so for 242 of the 874 refusals in the first 126 seconds.
+- **Should swapping a comb back return its honey?** Swap the first combs of Cedar and Damson, and then the same two
+  again. Cedar goes from 1,899 drops to 1,711, and then on to 1,617. That's README.md's quarter of each store, but
+  the smells go back and the honey doesn't.
+- **Should a spill on the grass beside the world be refused?** A wide window draws more grass than there's meadow,
+  with no edge to be seen. At 740x340, a spill at (30, 200) lands 83 pixels to the right, as README.md allows.
+- **Should rain cut down flowers that are in bloom?** Each "Bring rain" cuts two patches, drought or no drought.
+  Five presses while paused leave only stubble, under the news that "The flowers are coming back".
+- **Should the books open at their heading on a phone?** At 390x664 and 740x340 they open scrolled just past it,
+  with Done some 1,200 pixels down, so nothing in sight names them or closes them. The field guide opens at its top.
