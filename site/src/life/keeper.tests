@@ -119,6 +119,34 @@ test "with no puddle to spare, honey joins a large one at its very edge, and not
   expect obey(edit world, :spill(vec2(500, 510))) fails Refusal.no_puddle_to_spare
 }
 
+fn wet_puddles(world: World) -> List<(Vec2, Size)> {
+  List
+    .filled_by(6, id => (world.puddles[id].at, world.ledger.puddles[id]))
+    .filter(((_, drops)) => drops > 0)
+}
+
+test "honey that's spilled on the grass beside a puddle makes another" {
+  var world = World.under_way()
+  for y in [F32(520), 585] { obey(edit world, :spill(vec2(1000, y))) }
+  expect wet_puddles(world) == [(vec2(1000, 520), 1000), (vec2(1000, 585), 1000)]
+}
+
+test "with no puddle to spare, honey that's spilled on the grass beside one is refused" {
+  var world = World.under_way()
+  for k in 1..=6 { obey(edit world, :spill(vec2(F32(k) * 200, 520))) }
+  expect obey(edit world, :spill(vec2(1000, 588))) fails Refusal.no_puddle_to_spare
+  expect world.ledger.puddles == [1000; 6]
+}
+
+test "honey that's spilled far from the middle of a large puddle joins it" {
+  var world = World.under_way()
+  for _ in 0..4 { obey(edit world, :spill(vec2(1000, 545))) }
+  world.run(2)
+  before = world.ledger.puddles.sum()
+  obey(edit world, :spill(vec2(1075, 545)))
+  expect wet_puddles(world) == [(vec2(1000, 545), before + 1000)]
+}
+
 fn living_places(world: World) -> List<Vec2> {
   world.meadow.patches.filter(patch => not patch.is_dying).map(patch => patch.at)
 }
