@@ -1,13 +1,12 @@
 // Spilled honey, and the stain that it leaves.
 import gpu
 import graphics { RenderPass }
-import shading { Quad, Rgba, Vec2, exp, noise, sin, smoothstep, srgb, vec2 }
-import ../life/spills
-import ../life/world { World, tick_seconds }
+import shading { Quad, Rgba, Vec2, noise, sin, smoothstep, srgb, vec2 }
+import ../life/spills { slant }
+import ../life/world { World }
 import ./paint { Brush, Light, amber, cream, ellipse }
 
 const dark_amber = srgb(0x9c4a08)
-const slant = vec2(1, 0.62)
 
 data Pool { at: Vec2, radius: F32, stain_radius: F32, stain: F32 }
 
@@ -16,12 +15,10 @@ pub fn draw(edit pass: RenderPass, world: World, light: Light) {
   for id, puddle in world.puddles {
     if puddle.stain == 0 { continue }
 
-    // Honey is thick, so it takes a second or two to spread.
-    spread = 1 - exp(F32(puddle.poured_at - world.tick) * tick_seconds * 2) * 0.5
     pools.push(Pool {
       at: puddle.at,
-      radius: spills.radius(world.ledger.puddles[id]) * spread,
-      stain_radius: spills.radius(spills.drops_in_a_spill) * spread,
+      radius: spills.wet_radius(world, id),
+      stain_radius: spills.radius(spills.drops_in_a_spill) * puddle.spread(world.tick),
       stain: puddle.stain / spills.stain_seconds,
     })
   }
@@ -37,7 +34,7 @@ pub fn draw(edit pass: RenderPass, world: World, light: Light) {
 fn Pool.color_at(self, place: Vec2, light: Light) -> Rgba {
   var brush = Brush { pixel: light.pixel * 1.4 }
   at = (place - @at) / slant
-  reach = at.length() * (0.84 + noise(at.normalize_or_zero() * 1.6 + @at) * 0.34)
+  reach = spills.radius_to_reach(@at, place)
   brush.wash(dark_amber * 0.35, smoothstep(8, -8, reach - @stain_radius - 4) * @stain * 0.6)
   if @radius < 1 { return brush.color }
 

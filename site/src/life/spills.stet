@@ -1,14 +1,17 @@
 // Spilled honey. It draws bees from every hive, smears them all with the same smell, and leaves
 // them looking for more when it runs out.
-import shading { Vec2, vec2 }
+import shading { Vec2, exp, noise, vec2 }
 import ../rules/honey { BeeId, PuddleId, puddle_count }
 import ../rules/scent { Scent, percent }
 import ./foraging
 import ./refusal { Refusal }
-import ./world { World }
+import ./world { World, tick_seconds }
 
 pub const drops_in_a_spill = 1000
 pub const stain_seconds: F32 = 16
+
+// Like a patch of flowers, a puddle is seen at a slant.
+pub const slant = vec2(1, 0.62)
 
 const reach: F32 = 70
 const puddle_ids: List<PuddleId> = List.filled_by(puddle_count, id => PuddleId(id))
@@ -16,8 +19,28 @@ const puddle_ids: List<PuddleId> = List.filled_by(puddle_count, id => PuddleId(i
 // The ledger has the honey that's in it. Once that's gone, the smell lingers for `stain` seconds.
 pub data Puddle { at: Vec2 = Vec2.zero(), stain: F32 = 0, poured_at: Int = 0 }
 
-// Half the width of a puddle. Like a patch of flowers, it's seen at a slant.
+// Half the width of a puddle that has finished spreading.
 pub fn radius(drops: Size) -> F32 { min(F32(drops).sqrt() * 1.9, 110) }
+
+// Honey is thick, so it begins at half its width, and takes a second or two to spread.
+pub fn Puddle.spread(self, tick: Int) -> F32 {
+  1 - exp(F32(@poured_at - tick) * tick_seconds * 2) * 0.5
+}
+
+pub fn wet_radius(world: World, id: PuddleId) -> F32 {
+  radius(world.ledger.puddles[id]) * world.puddles[id].spread(world.tick)
+}
+
+// The radius at which a puddle's wavy edge would pass through a place. The picture is drawn from
+// this too, so honey is just where the viewer sees it.
+pub fn radius_to_reach(middle: Vec2, place: Vec2) -> F32 {
+  offset = (place - middle) / slant
+  offset.length() * (0.84 + noise(offset.normalize_or_zero() * 1.6 + middle) * 0.34)
+}
+
+pub fn covers(world: World, id: PuddleId, at: Vec2) -> Bool {
+  not is_dry(world, id) and radius_to_reach(world.puddles[id].at, at) < wet_radius(world, id)
+}
 
 // Honey that's poured on a puddle joins it. Elsewhere it makes a new one, or is refused if all
 // are wet.
@@ -37,22 +60,33 @@ pub fn pour(edit world: World, at: Vec2) {
   foraging.lure(edit world, copy world.puddles[id].at)
 }
 
-// Any honey that's new has joined a puddle that was under the tap, or made one exactly there.
+// Any honey that's new has joined the nearest puddle whose honey was under the tap. Only if there
+// was none has it made a puddle, exactly there.
 pub spec fn lands_at(before: World, after: World, at: Vec2) -> Bool {
   every id: PuddleId {
     if after.ledger.puddles[id] == before.ledger.puddles[id] {
       identical(after.puddles[id], before.puddles[id])
     } else if before.ledger.puddles[id] == 0 {
-      identical(after.puddles[id].at, at)
+      identical(after.puddles[id].at, at) and is_clear_of_honey(before, at)
     } else {
-      is_under(before, id, at) and identical(after.puddles[id].at, before.puddles[id].at)
+      is_nearest_honey(before, id, at) and identical(after.puddles[id].at, before.puddles[id].at)
     }
+  }
+}
+
+pub spec fn is_clear_of_honey(world: World, at: Vec2) -> Bool {
+  every id: PuddleId { not covers(world, id, at) }
+}
+
+pub spec fn is_nearest_honey(world: World, id: PuddleId, at: Vec2) -> Bool {
+  covers(world, id, at) and every other: PuddleId {
+    not (covers(world, other, at) and distance_to(world, other, at) < distance_to(world, id, at))
   }
 }
 
 // Every puddle is wet, and the tap is on none of them.
 pub spec fn has_no_room(world: World, at: Vec2) -> Bool {
-  every id: PuddleId { world.ledger.puddles[id] > 0 and not is_under(world, id, at) }
+  is_clear_of_honey(world, at) and every id: PuddleId { world.ledger.puddles[id] > 0 }
 }
 
 // A large puddle spreads beyond the reach of its smell, and its edge wanders by up to a fifth.

@@ -56,3 +56,30 @@ test "whatever was spilled before, no mark is lost, and a bee who's at honey fin
 fn finds_honey(world: World, at: Vec2) -> Bool {
   puddle_at(world, at) is some(id) and world.ledger.puddles[id] > 0
 }
+
+// The taps are close together, so that puddles of every age and size overlap.
+test "a spill joins the nearest puddle whose honey it's on, or else makes one there if it can" (
+  steps: [(u8, u8, u8); 24],
+) {
+  var world = World(1)
+  for (kind, x, y) in steps {
+    world.tick += kind % 40
+    if kind % 7 == 0 { drain(edit world, x % 6) }
+    (before, at) = (copy world, vec2(600 + F32(x % 64) * 4, 600 + F32(y % 32) * 4))
+    beneath = puddle_ids
+      .filter(id => covers(before, id, at))
+      .sorted_by(id => (before.puddles[id].at - at).length())
+    pour(edit world, at) catch _ {
+      expect beneath.is_empty() and not before.ledger.puddles.has(0)
+      continue
+    }
+
+    [filled] = puddle_ids.filter(id => world.ledger.puddles[id] != before.ledger.puddles[id])
+      else panic("a spill goes to one puddle")
+    if beneath.first() is some(nearest) {
+      expect filled == nearest and world.puddles[filled].at == before.puddles[filled].at
+    } else {
+      expect before.ledger.puddles[filled] == 0 and world.puddles[filled].at == at
+    }
+  }
+}

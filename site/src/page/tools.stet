@@ -63,7 +63,7 @@ pub fn outlines(pointer: Vec2?) -> List<Outline> {
 
 fn aim(at: Vec2) -> Outline? {
   patch = vec2(1, 0.68) * patch_radius
-  puddle = vec2(1, 0.62) * spills.radius(spills.drops_in_a_spill)
+  puddle = spills.slant * spills.radius(spills.drops_in_a_spill)
   match @tool {
     :look => none
     :plant => Outline { center: bed_near(at), half_size: patch, color: srgb(@seed.hex) }

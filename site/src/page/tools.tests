@@ -1,5 +1,7 @@
 import test_tabs { css, wait }
+import ../life/keeper
 import ../life/meadow
+import ../life/world { World }
 import ../looking { draw, hue_at, notices, open_world, play, tap }
 
 with test_tabs
@@ -31,6 +33,39 @@ test "spilled honey makes a puddle, and the tool's outline shows where" {
   draw(tab)
   expect hue_at(tab, bare_grass) == :amber and hue_at(tab, bare_grass + vec2(60, 0)) == :amber
   expect hue_at(tab, bare_grass + vec2(48, 0)) != :amber
+}
+
+// Each place is a few pixels inside or outside the edge, where no bee or trail is over it.
+test "honey counts as being just where it's drawn, while it spreads and once it has" {
+  set_time_limit(10m)
+  middle = vec2(1570, 900)
+  var world = World.under_way()
+  tab = open_world()
+  tab.click("Spill")
+  for _ in 0..2 {
+    tap(tab, middle)
+    keeper.obey(edit world, :spill(middle))
+  }
+
+  tab.click("Look")
+  for _ in 0..2 {
+    draw(tab)
+    places = List
+      .filled_by(24, k => {
+        way = shading.direction(F32(k / 2) * 0.52) * spills.slant
+        edge = spills.wet_radius(world, 0) / spills.radius_to_reach(middle, middle + way)
+        middle + way * (edge + (if k % 2 == 0 { -4 } else { 4 }))
+      })
+      .filter(at => world.bees.all(bee => bee.trail.all(point => (point - at).length() > 20)))
+    expect places.size > 12
+    for at in places {
+      color = tab.color_at(css("canvas"), F64(at.x), F64(at.y))
+      expect (color.r > 120 and color.r > color.g) == spills.covers(world, 0, at)
+    }
+
+    play(tab, 1)
+    world.run(1)
+  }
 }
 
 test "a seventh puddle is refused, and the page says why, to a screen reader too" {
