@@ -110,10 +110,14 @@ test "honey that's spilled with no puddle to spare doesn't land across the meado
   expect world.ledger.puddles[dry] == 1000 and world.puddles[dry].at == vec2(1600, 700)
 }
 
-test "with no puddle to spare, honey joins a large one at its very edge, and not beyond" {
+test "with no puddle to spare, honey joins a large one as far as it has spread, and not beyond" {
   var world = world_with_no_puddle_to_spare()
   for _ in 0..3 { obey(edit world, :spill(vec2(500, 600))) }
-  obey(edit world, :spill(vec2(610, 600)))
+  expect obey(edit world, :spill(vec2(590, 600))) fails Refusal.no_puddle_to_spare
+
+  // Time passes, but no bee drinks.
+  world.tick += 180
+  obey(edit world, :spill(vec2(590, 600)))
   expect world.ledger.puddles == [1000, 1000, 5000, 1000, 1000, 1000]
   expect obey(edit world, :spill(vec2(640, 600))) fails Refusal.no_puddle_to_spare
   expect obey(edit world, :spill(vec2(500, 510))) fails Refusal.no_puddle_to_spare

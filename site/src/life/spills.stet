@@ -49,11 +49,7 @@ pub fn pour(edit world: World, at: Vec2) {
   claim fails == has_no_room(old world, at)
   claim if fails { identical(world, old world) }
 
-  id = match puddle_at(world, at) {
-    some(beneath) if not is_dry(world, beneath) => beneath
-    else => faintest_stain(world) else nearest_under(world, at) else fail Refusal.no_puddle_to_spare
-  }
-
+  id = honey_at(world, at) else faintest_stain(world) else fail Refusal.no_puddle_to_spare
   if is_dry(world, id) { world.puddles[id] = Puddle { at, poured_at: world.tick } }
   world.puddles[id].stain = stain_seconds
   world.ledger.spill(id, drops_in_a_spill)
@@ -89,12 +85,6 @@ pub spec fn has_no_room(world: World, at: Vec2) -> Bool {
   is_clear_of_honey(world, at) and every id: PuddleId { world.ledger.puddles[id] > 0 }
 }
 
-// A large puddle spreads beyond the reach of its smell, and its edge wanders by up to a fifth.
-fn is_under(world: World, id: PuddleId, at: Vec2) -> Bool {
-  offset = (world.puddles[id].at - at) / vec2(1, 0.62)
-  distance_to(world, id, at) < reach or offset.length() < radius(world.ledger.puddles[id]) * 1.2
-}
-
 fn is_dry(world: World, id: PuddleId) -> Bool { world.ledger.puddles[id] == 0 }
 
 fn distance_to(world: World, id: PuddleId, at: Vec2) -> F32 { (world.puddles[id].at - at).length() }
@@ -103,8 +93,31 @@ fn faintest_stain(world: World) -> PuddleId? {
   puddle_ids.filter(id => is_dry(world, id)).min_by(id => world.puddles[id].stain)
 }
 
-fn nearest_under(world: World, at: Vec2) -> PuddleId? {
-  puddle_ids.filter(id => is_under(world, id, at)).min_by(id => distance_to(world, id, at))
+fn honey_at(world: World, at: Vec2) -> PuddleId? {
+  claim if result is some(id) {
+    is_nearest_honey(world, id, at)
+  } else {
+    is_clear_of_honey(world, at)
+  }
+
+  var found: PuddleId? = none
+  for id in 0..puddle_count {
+    invariant if found is some(nearest) { covers(world, nearest, at) }
+    invariant every earlier in 0..id {
+      not covers(world, earlier, at)
+        or (found is some(nearest) and not is_nearer(world, earlier, nearest, at))
+    }
+
+    if not covers(world, id, at) { continue }
+    if found is some(nearest) and not is_nearer(world, id, nearest, at) { continue }
+    found = id
+  }
+
+  found
+}
+
+fn is_nearer(world: World, id: PuddleId, other: PuddleId, at: Vec2) -> Bool {
+  distance_to(world, id, at) < distance_to(world, other, at)
 }
 
 // The nearest puddle that can be smelled at a place, where a wet one comes before any stain.

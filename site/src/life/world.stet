@@ -42,6 +42,7 @@ pub data World {
 }
   where hives.size == doors.size == garrisons.size == tallies.size == hive_count
     and bees.size == bee_count
+    and puddles.size == puddle_count
 
 pub fn World.new(seed: Int) -> World {
   claim lines_are_in_order(result)
