@@ -1,6 +1,6 @@
 // What a bee does between leaving one door and reaching the next.
 import shading { Vec2, vec2 }
-import ../rules/honey { BeeId, HiveId, PuddleId, bee_count, hive_count, max_load }
+import ../rules/honey { BeeId, HiveId, PuddleId, bee_count, changes_only, hive_count, max_load }
 import ../rules/scent { Scent, percent, whole }
 import ./hive { Lead }
 import ./laws { is_an_outing, is_in_the_open }
@@ -87,6 +87,7 @@ fn appeal(patch: Patch, from: Vec2, smell: Scent) -> F32 {
 
 fn fly_out(edit world: World, id: BeeId, at: Vec2) {
   claim is_an_outing(old world, world, id)
+  claim world.bees[id].role == old world.bees[id].role
 
   world.bees[id].goal = landing_spot(edit world, at)
   world.bees[id].begin(:flying_out)
@@ -109,6 +110,27 @@ pub fn finish_feeding(edit world: World, id: BeeId) {
   claim world.tallies == old world.tallies
   claim if old world.bees[id].activity == :feeding { laws.is_accounted_for(old world, world, id) }
 
+  spec spot = old world.bees[id].goal
+  spec had = old world.ledger.loads[id]
+
+  // Where there's honey she drinks it, from the nearest puddle that covers the place.
+  claim spills.is_clear_of_honey(old world, spot) or any puddle: PuddleId {
+    drops = min(max_load - had, old world.ledger.puddles[puddle])
+    spills.is_nearest_honey(old world, puddle, spot)
+      and world.ledger.loads[id] == had + drops
+      and changes_only(old world.ledger.puddles, world.ledger.puddles, puddle, -drops)
+  }
+
+  // On a flower that no honey covers, no spill makes any difference to what she gets, and if she
+  // gets anything, she doesn't turn robber.
+  claim if spills.is_clear_of_honey(old world, spot) and (old world).meadow.has_flower_at(spot) {
+    world.ledger.puddles == old world.ledger.puddles
+      and world.ledger.loads[id] == load_after_a_sip(old world, id)
+      and (world.ledger.loads[id] == had
+        or world.bees[id].role != :robber
+        or old world.bees[id].role == :robber)
+  }
+
   at = world.bees[id].goal
   if spills.puddle_at(world, at) is some(puddle) {
     finish_drinking(edit world, id, puddle)
@@ -119,6 +141,12 @@ pub fn finish_feeding(edit world: World, id: BeeId) {
   } else {
     head_home(edit world, id)
   }
+}
+
+fn load_after_a_sip(world: World, id: BeeId) -> Size {
+  var after = copy world
+  _ = sip_nectar(edit after, id, world.bees[id].goal)
+  after.ledger.loads[id]
 }
 
 // A bee who was promised honey and finds only its smell will look for it in the nearest hive.
@@ -162,6 +190,7 @@ fn give_up_on_spot(edit world: World, id: BeeId) {
 // The hives look alike, so now and then she makes for the one next door.
 pub fn head_home(edit world: World, id: BeeId) {
   claim is_an_outing(old world, world, id)
+  claim world.bees[id].role != :robber or old world.bees[id].role == :robber
 
   home = world.bees[id].home
   world.bees[id].setbacks = 0

@@ -83,3 +83,52 @@ test "a cornflower beside a spill gives its own nectar, while that's wet and onc
 
   expect fed_while_wet > 0 and fed_since > 0
 }
+
+// Patches and puddles, wet and dry, lie on and around the wild cornflowers.
+fn cluttered_world(steps: [(u8, u8, u8)]) -> World {
+  var world = World(1)
+  for (kind, x, y) in steps {
+    at = vec2(730 + F32(x % 50) * 4, 600 + F32(y % 40) * 4)
+    if kind % 4 == 0 { world.meadow.plant(at, :poppy) } else { spills.pour(edit world, at) }
+    if kind % 4 == 1 {
+      while world.ledger.lap_up(0, x % 3) > 0 { _ = world.ledger.unload(0, 0) }
+    }
+
+    world.tick += kind % 60
+  }
+
+  world.meadow.step(2, 1)
+  world
+}
+
+fn feed_at(edit world: World, at: Vec2) {
+  world.bees[1].goal = at
+  land(edit world, 1)
+  seconds = world.bees[1].timer
+  finish_feeding(edit world, 1)
+  world.bees[1].timer = seconds
+}
+
+test "however spills lie among flowers, one that no honey covers is just as if there were none" (
+  steps: [(u8, u8, u8); 6],
+) {
+  set_time_limit(2m)
+  world = cluttered_world(steps)
+  unspilled = World { ..world, puddles: World(1).puddles, ledger: World(1).ledger }
+  for patch in world.meadow.patches.filter(patch => (patch.at - vec2(830, 680)).length() < 140) {
+    for k in 0..flowers_per_patch {
+      var spilled = copy world, clean = copy unspilled
+      feed_at(edit spilled, patch.flower(k))
+      if [0, 1, 2, 3, 4, 5].any(id => spills.covers(world, id, patch.flower(k))) {
+        expect spilled.bees[1].cargo_scent == Scent.pure(:honey) and spilled.meadow == world.meadow
+        continue
+      }
+
+      // She stays as long, gets as much, and goes on to the same flower.
+      feed_at(edit clean, patch.flower(k))
+      expect spilled.bees[1] == clean.bees[1] and spilled.meadow == clean.meadow
+      expect spilled.ledger.loads[1] == clean.ledger.loads[1] > 0
+      expect spilled.ledger.puddles == world.ledger.puddles
+    }
+  }
+}

@@ -9,6 +9,8 @@ pub const flowers_per_patch = 17
 pub const patch_radius: F32 = 85
 pub const most_patches = 22
 
+// This is as far as the largest petals go.
+const flower_reach: F32 = 20
 const wild_patches = 10
 const drops_a_second: F32 = 22
 const most_nectar: F32 = 90
@@ -147,6 +149,19 @@ pub fn Meadow.patch_at(self, at: Vec2) -> Int? {
   }
 
   found
+}
+
+// Whether a place is on the head of a living flower.
+pub fn Meadow.has_flower_at(self, at: Vec2) -> Bool {
+  for patch in @patches {
+    if patch.is_dying { continue }
+
+    for k in 0..flowers_per_patch {
+      if (patch.flower(k) - at).length() < flower_reach { return true }
+    }
+  }
+
+  false
 }
 
 // Takes up to `most` whole drops from a patch.
