@@ -84,6 +84,13 @@ test "a cornflower beside a spill gives its own nectar, while that's wet and onc
   expect fed_while_wet > 0 and fed_since > 0
 }
 
+test "honey that's spilled among flowers is drunk to the last drop" {
+  var world = World.under_way()
+  obey(edit world, :spill(each(vec2(830, 660), vec2(505, 650), vec2(1150, 800))))
+  world.run(35)
+  expect world.ledger.puddles.sum() == 0
+}
+
 // Patches and puddles, wet and dry, lie on and around the wild cornflowers.
 fn cluttered_world(steps: [(u8, u8, u8)]) -> World {
   var world = World(1)

@@ -120,17 +120,24 @@ fn is_nearer(world: World, id: PuddleId, other: PuddleId, at: Vec2) -> Bool {
   distance_to(world, id, at) < distance_to(world, other, at)
 }
 
-// The nearest puddle that can be smelled at a place, where a wet one comes before any stain.
+// The puddle that a bee at a place would feed from. Honey comes before a flower, and a flower
+// before what she can only smell. Of those, it's the nearest, and a wet one comes before any stain.
 pub fn puddle_at(world: World, at: Vec2) -> PuddleId? {
-  puddle_ids
+  if honey_at(world, at) is some(id) { return id }
+
+  smelled = try puddle_ids
     .filter(id => world.puddles[id].stain > 0 and distance_to(world, id, at) < reach)
     .min_by(id => (is_dry(world, id), distance_to(world, id, at)))
+  if world.meadow.has_flower_at(at) { none } else { smelled }
 }
 
-// Bees drink from the rim.
+// Bees drink from the rim. Among flowers they wade in, or the honey would shrink away from them,
+// and its last drops would never be drunk.
 pub fn landing_spot(edit world: World, id: PuddleId) -> Vec2 {
-  rim = radius(world.ledger.puddles[id]).clamp(25, reach - 5)
-  world.puddles[id].at + world.dice.within(1).normalize_or_zero() * vec2(rim, rim * 0.62)
+  (middle, way) = (world.puddles[id].at, world.dice.within(1).normalize_or_zero())
+  rim = middle + way * (slant * radius(world.ledger.puddles[id]).clamp(25, reach - 5))
+  must_wade = not is_dry(world, id) and world.meadow.has_flower_at(rim)
+  if must_wade { middle + way * slant * wet_radius(world, id) / 2 } else { rim }
 }
 
 pub fn drink(edit world: World, id: BeeId, puddle: PuddleId) {
