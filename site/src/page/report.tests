@@ -39,3 +39,22 @@ test "the news knows at once that the whole meadow has been mown" {
   for patch in copy world.meadow.patches { keeper.obey(edit world, :mow(patch.at)) }
   expect headline(world).contains("running out")
 }
+
+test "the news says that sisters pay for it only while they do" {
+  var world = World.under_way()
+  world.run(126)
+  expect world.ledger.stores == [1115, 1082, 1229, 0, 1438]
+  world.run(39)
+  expect headline(world)
+    == "There's little robbing, but the guards are on edge, and sisters pay for it."
+  world.run(30)
+  expect headline(world) == "There's little robbing, but the guards are on edge."
+}
+
+test "a slider puts the guards on edge before any sister has paid for it" {
+  var world = World.under_way()
+  keeper.obey(edit world, :keep_alert(2, 300))
+  expect headline(world) == "There's little robbing, but the guards are on edge."
+  world.run(195)
+  expect headline(world) == "There's little robbing, but the guards are on edge."
+}
