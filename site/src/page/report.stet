@@ -11,6 +11,7 @@ import ./troubles { name_troubles }
 
 const plenty = "Nectar is plentiful, so the guards let in anyone who smells roughly like family."
 const shortage = "The nectar is running out. Foragers will soon be coming home empty."
+const sisters_pay = "There's little robbing, but the guards are on edge, and sisters pay for it."
 
 // `checks` and `slips` cover the same few seconds.
 pub data HiveReport {
@@ -64,6 +65,14 @@ pub fn Report.of(world: World) -> Report {
     result.headline != shortage
   }
 
+  // It only says that sisters pay if a hive that's over 25% alert has refused one in 20 seconds.
+  claim result.headline != sisters_pay or any check in world.checks {
+    check.caller == :sister
+      and not check.is_admitted
+      and world.hives[check.hive].alertness > 250
+      and world.tick - check.tick < 20 * 60
+  }
+
   hives = List.filled_by(hive_count, id => HiveReport {
     id,
     name: names[id],
@@ -107,7 +116,7 @@ fn headline(world: World) -> Text {
   } else if not has_flowers {
     "The flowers are coming back, and their nectar with them."
   } else if world.hives.any(hive => hive.alertness > 250) {
-    "There's little robbing, but the guards are on edge, and sisters pay for it."
+    sisters_pay
   } else if is_drought and living.any(patch => patch.water > 0) {
     "The meadow is drying up. Only watered flowers will keep their nectar."
   } else if is_drought {
