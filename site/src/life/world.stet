@@ -18,8 +18,7 @@ import ./weather { Season, Weather }
 
 pub const ticks_a_second = 60
 pub const tick_seconds: F32 = 1.0 / 60.0
-
-const seconds_of_checks = 20
+pub const seconds_of_checks = 20
 
 // `checks` has the guards' latest decisions, `slips` the robbers who got by without one, and
 // `history` the latest seconds, with the oldest first.

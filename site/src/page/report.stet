@@ -1,9 +1,9 @@
 // The figures and sentences that the page shows, worked out from the world a few times a second.
 import ../life/door { OpenGaps }
-import ../life/hive { names }
+import ../life/hive { Hive, names }
 import ../life/records { Check, Sample, Tally }
 import ../life/weather { Season }
-import ../life/world { World }
+import ../life/world { World, seconds_of_checks, ticks_a_second }
 import ../rules/garrison { GuardCount }
 import ../rules/guard { Alertness }
 import ../rules/honey { HiveId, hive_count }
@@ -11,6 +11,7 @@ import ./troubles { name_troubles }
 
 const plenty = "Nectar is plentiful, so the guards let in anyone who smells roughly like family."
 const shortage = "The nectar is running out. Foragers will soon be coming home empty."
+const on_edge = "There's little robbing, but the guards are on edge."
 const sisters_pay = "There's little robbing, but the guards are on edge, and sisters pay for it."
 
 // `checks` and `slips` cover the same few seconds.
@@ -65,13 +66,16 @@ pub fn Report.of(world: World) -> Report {
     result.headline != shortage
   }
 
-  // It only says that sisters pay if a hive that's over 25% alert has refused one in 20 seconds.
-  claim result.headline != sisters_pay or any check in world.checks {
+  // Sisters pay for the guards' nerves if a hive that's over 25% alert has refused one in 20
+  // seconds.
+  spec do_sisters_pay = any check in world.checks {
     check.caller == :sister
       and not check.is_admitted
       and world.hives[check.hive].alertness > 250
       and world.tick - check.tick < 20 * 60
   }
+
+  claim result.headline != (if do_sisters_pay { on_edge } else { sisters_pay })
 
   hives = List.filled_by(hive_count, id => HiveReport {
     id,
@@ -115,8 +119,8 @@ fn headline(world: World) -> Text {
     shortage
   } else if not has_flowers {
     "The flowers are coming back, and their nectar with them."
-  } else if world.hives.any(hive => hive.alertness > 250) {
-    sisters_pay
+  } else if world.hives.any(is_on_edge) {
+    if world.checks.any(check => is_a_recent_cost(world, check)) { sisters_pay } else { on_edge }
   } else if is_drought and living.any(patch => patch.water > 0) {
     "The meadow is drying up. Only watered flowers will keep their nectar."
   } else if is_drought {
@@ -124,4 +128,13 @@ fn headline(world: World) -> Text {
   } else {
     plenty
   }
+}
+
+fn is_on_edge(hive: Hive) -> Bool { hive.alertness > 250 }
+
+// Old checks are only cleared once a second, so some have outstayed their time.
+fn is_a_recent_cost(world: World, check: Check) -> Bool {
+  check.refuses_a_sister()
+    and is_on_edge(world.hives[check.hive])
+    and world.tick - check.tick < seconds_of_checks * ticks_a_second
 }

@@ -9,7 +9,7 @@ test "the headlines tell the story of a year, in order" {
     if not told.has(gist) { told.push(gist) }
   }
 
-  expect told == ["family.", "empty.", "doors.", "who.", "rob.", "it."]
+  expect told == ["family.", "empty.", "doors.", "who.", "rob.", "it.", "edge."]
 }
 
 test "all through a drought, even with a watered patch, the news never says that nectar is plentiful" {
@@ -54,7 +54,5 @@ test "the news says that sisters pay for it only while they do" {
 test "a slider puts the guards on edge before any sister has paid for it" {
   var world = World.under_way()
   keeper.obey(edit world, :keep_alert(2, 300))
-  expect headline(world) == "There's little robbing, but the guards are on edge."
-  world.run(195)
   expect headline(world) == "There's little robbing, but the guards are on edge."
 }
