@@ -58,3 +58,15 @@ test "in any window, either way up, no panel covers a nameplate, and its type ca
     }
   }
 }
+
+// This is one of the few games in which a store holds just one drop after a meal.
+test "a hive that's down to its last drop has \"1 drop\" on its nameplate" {
+  set_time_limit(10m)
+  tab = open_world()
+  for step in ["Look at Elder", "3 open gaps", "Bring a drought", "Fast forward"] {
+    tab.click(step)
+  }
+
+  play(tab, 20)
+  expect tab.texts(css(".nameplate span"))[3] == "1 drop"
+}
