@@ -49,7 +49,7 @@ pub view Books(hives: List<HiveReport>, on.close) {
     <h2>"The books"</h2>
     <data_table.Table table={@table} label="Totals for each hive"/>
     <p class="balance">
-      "The hives have lost {hives.sum(hive => hive.tally.drops_lost).with_commas()} drops to robbers, "
+      "The hives have lost {hives.sum(hive => hive.tally.drops_lost).with_noun("drop")} to robbers, "
       "and stolen {hives.sum(hive => hive.tally.drops_looted).with_commas()} from each other."
     </p>
     <footer><button on.click={on.close()}>"Done"</button></footer>

@@ -24,7 +24,7 @@ pub view HiveCard(hive: HiveReport) {
       <div><dt>"Bees"</dt><dd>"{hive.bees}"</dd></div>
       <div><dt>"Guards"</dt><dd>"{hive.guards}"</dd></div>
       <div><dt>"Open gaps"</dt><dd>"{hive.open_gaps}"</dd></div>
-      <div><dt>"In the feeder"</dt><dd>"{hive.feeder} drops"</dd></div>
+      <div><dt>"In the feeder"</dt><dd>{hive.feeder.with_noun("drop")}</dd></div>
     </dl>
     <Remedies hive={hive}/>
     <h3>"The last 20 seconds"</h3>

@@ -23,6 +23,6 @@ pub view Nameplate(hive: HiveReport) {
     style.font-size="{max(@gable_type_size, least_type_size)}px"
   >
     <b>{hive.name}</b>
-    <span>"{hive.honey.with_commas()} drops"</span>
+    <span>{hive.honey.with_noun("drop")}</span>
   </button>
 }
