@@ -4,20 +4,23 @@ import ./card { Card }
 import ./portrait { Portrait }
 
 pub view BeeCard(bee: Portrait) {
+  live when = if bee.is_thrown_out { " on her next try" } else { "" }
+
   <Card title="A bee from {bee.home}">
     <p class="doing">"{bee.doing}, with {bee.cargo.with_noun("drop", "drops")}."</p>
     <ScentBar label="Her scent" smell={bee.scent}/>
     <ScentBar label="{bee.door}'s family smell" smell={bee.family}/>
     <p class="prospect">
+      if bee.is_thrown_out { "The scuffle has changed her scent. " }
       "She smells {bee.percent_strange}% strange there, and the guards allow "
       "{in_exact_percent(bee.allowed)}%. "
       <strong>
         if bee.would_pass {
-          "She'd be let in."
+          "She'd be let in{@when}."
         } else if bee.might_slip_in {
-          "But she might slip in, by a gap with no guard."
+          "But she might slip in{@when}, by a gap with no guard."
         } else {
-          "She'd be turned away."
+          "She'd be turned away{@when}."
         }
       </strong>
     </p>

@@ -38,6 +38,23 @@ test "tapping a lost bee rings her, and compares her with the hive that she's ma
   expect tab.count(css(".closeup")) == 0
 }
 
+test "the verdict on a bee who's being thrown out is for her next try" {
+  set_time_limit(10m)
+  tab = open_world()
+  tap(tab, vec2(249, 614))
+  play(tab, 3)
+  expect tab.has_text(css(".doing"), "Turned away by her own sisters")
+  expect tab.texts(css(".prospect")) == [
+    "The scuffle has changed her scent. She smells 37% strange there, and the guards allow 39%. "
+      + "She'd be let in on her next try.",
+  ]
+
+  play(tab, 1)
+  expect tab.has_text(css(".doing"), "Flying home")
+  expect tab.texts(css(".prospect"))
+    == ["She smells 37% strange there, and the guards allow 39%. She'd be let in."]
+}
+
 // A bee who's flying to a calm, strong hive, and is less than half a percent too strange for it.
 fn near_miss(world: World) -> Int? {
   for id, bee in world.bees {

@@ -9,7 +9,8 @@ import ../rules/honey { BeeId, HiveId, Load }
 import ../rules/scent { Scent, Share, percent, strangeness }
 
 // `door` is the hive that she's at or making for, or else her own. The fields after it say how its
-// guards would see her now, and whether she might get by without being seen.
+// guards would see her now, and whether she might get by without being seen. For one who's being
+// thrown out, that's her next try.
 pub data Portrait {
   home: Text,
   doing: Text,
@@ -21,6 +22,7 @@ pub data Portrait {
   allowed: Share,
   would_pass: Bool,
   might_slip_in: Bool,
+  is_thrown_out: Bool,
 }
 
 pub fn Portrait.of(world: World, id: BeeId) -> Portrait {
@@ -73,6 +75,7 @@ pub fn Portrait.of(world: World, id: BeeId) -> Portrait {
     allowed,
     would_pass,
     might_slip_in: might_slip_in(world, id, door),
+    is_thrown_out: bee.activity is :thrown_out(_),
   }
 }
 
