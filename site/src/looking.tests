@@ -1,7 +1,8 @@
 // Helpers for the tests that look at the page. The world is the same on every visit, so a test can
 // run a twin of it to learn where things should be drawn.
-import shading { Vec2 }
-import test_tabs { BrowserTab, css, open_blank_tab, wait }
+import shading { Vec2, vec2 }
+import test_tabs { BoundingBox, BrowserTab, css, open_blank_tab, wait }
+import ./life/layout
 
 // The page opens paused, at a size where a pixel of the window is a unit of the world.
 pub fn open_world() -> BrowserTab { open_world_at(1700, 980) }
@@ -33,6 +34,42 @@ pub fn tap(tab: BrowserTab, at: Vec2) {
   tab.pointer_down()
   tab.pointer_up()
   wait(100ms)
+}
+
+// With a finger, so the tab needs a touch screen.
+pub fn drag(tab: BrowserTab, from: Vec2, to: Vec2) {
+  tab.finger_down(css("canvas"), F64(from.x), F64(from.y))
+  tab.finger_move(css("canvas"), F64(to.x), F64(to.y))
+  tab.finger_up()
+  wait(100ms)
+}
+
+// Where a part of the world is in the window, going by the nameplates.
+pub fn box_in_window(tab: BrowserTab, from: Vec2, to: Vec2) -> BoundingBox {
+  middles = tab.bounding_boxes(css(".nameplate")).map(middle_of)
+  scale = (middles[4].x - middles[0].x) / (4 * 320)
+  corner = middles[0] + (from - layout.door(0) + vec2(0, 214)) * scale
+  size = (to - from) * scale
+  BoundingBox { x: F64(corner.x), y: F64(corner.y), width: F64(size.x), height: F64(size.y) }
+}
+
+pub fn in_window(tab: BrowserTab, at: Vec2) -> Vec2 { middle_of(box_in_window(tab, at, at)) }
+
+fn middle_of(box: BoundingBox) -> Vec2 {
+  vec2(F32(box.x + box.width / 2.0), F32(box.y + box.height / 2.0))
+}
+
+pub fn is_within(inner: BoundingBox, outer: BoundingBox) -> Bool {
+  inner.x >= outer.x
+    and inner.x + inner.width <= outer.x + outer.width
+    and inner.y >= outer.y
+    and inner.y + inner.height <= outer.y + outer.height
+}
+
+// Whether all of it is in the window, and under no panel.
+pub fn is_in_sight(tab: BrowserTab, box: BoundingBox) -> Bool {
+  is_within(box, tab.bounding_box(css("canvas")))
+    and not tab.bounding_boxes(css(".panel")).any(panel => panel.overlaps(box))
 }
 
 // Drawing is slow without a real GPU, so it's only turned on for this.

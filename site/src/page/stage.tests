@@ -1,42 +1,21 @@
-import test_tabs { BoundingBox, BrowserTab, css, role, wait }
+import test_tabs { BrowserTab, css, role, wait }
 import ../life/door { guard_spot }
 import ../life/hive { names }
-import ../looking { open_world, open_world_at, play }
+import ../looking { box_in_window, in_window, is_in_sight, is_within, open_world, open_world_at, play }
 
 with test_tabs
 
-// Where a place that's measured from a hive's doorsill is in the window, going by the nameplates.
-fn in_window(tab: BrowserTab, hive: HiveId, offset: Vec2) -> (F64, F64) {
-  plates = tab.bounding_boxes(css(".nameplate"))
-  middles = plates.map(plate => plate.x + plate.width / 2.0)
-  scale = (middles[1] - middles[0]) / 320.0
-  (
-    middles[hive] + F64(offset.x) * scale,
-    plates[hive].y + plates[hive].height / 2.0 + F64(offset.y + 214) * scale,
-  )
-}
-
-fn is_within(inner: BoundingBox, outer: BoundingBox) -> Bool {
-  inner.x >= outer.x
-    and inner.x + inner.width <= outer.x + outer.width
-    and inner.y >= outer.y
-    and inner.y + inner.height <= outer.y + outer.height
-}
-
 fn expect_door_in_sight(tab: BrowserTab, hive: HiveId) {
-  (x, y) = in_window(tab, hive, vec2(-138, -78))
-  (right, bottom) = in_window(tab, hive, vec2(112, 50))
-  doorway = BoundingBox { x, y, width: right - x, height: bottom - y }
-  expect is_within(doorway, tab.bounding_box(css("canvas")))
-  expect not tab.bounding_boxes(css(".panel")).any(panel => panel.overlaps(doorway))
+  sill = layout.door(hive)
+  expect is_in_sight(tab, box_in_window(tab, sill - vec2(138, 78), sill + vec2(112, 50)))
 }
 
 // Boards are pale, and an open gap is dark.
 fn closed_gaps(tab: BrowserTab, hive: HiveId) -> List<Bool> {
   looking.draw(tab)
   seen = List.filled_by(4, gap => {
-    (x, y) = in_window(tab, hive, vec2(guard_spot(gap).x, -22))
-    tab.color_at(css("canvas"), x, y).g > 140
+    at = in_window(tab, layout.door(hive) + vec2(guard_spot(gap).x, -22))
+    tab.color_at(css("canvas"), F64(at.x), F64(at.y)).g > 140
   })
 
   tab.set_gpu_drawing(false)
