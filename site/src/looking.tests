@@ -4,6 +4,20 @@ import shading { Vec2, vec2 }
 import test_tabs { BoundingBox, BrowserTab, css, open_blank_tab, wait }
 import ./life/layout
 
+// Phones, tablets and laptops, by their short and long sides. Tests turn each both ways.
+pub const window_sizes = [
+  (320, 568),
+  (340, 740),
+  (360, 640),
+  (375, 667),
+  (390, 664),
+  (390, 844),
+  (540, 720),
+  (768, 1024),
+  (650, 1366),
+  (980, 1700),
+]
+
 // The page opens paused, at a size where a pixel of the window is a unit of the world.
 pub fn open_world() -> BrowserTab { open_world_at(1700, 980) }
 
