@@ -56,6 +56,12 @@ canvas { position: fixed; inset: 0; width: 100%; height: 100%; touch-action: non
   .tool { padding-inline: 0.45rem; gap: 0.2rem; }
 }
 
+/* A phone on its side has the height for just one row of buttons. */
+@media (max-height: 500px) and (max-width: 800px) {
+  .toolbar { column-gap: 0.5rem; }
+  .tool { flex-direction: column; gap: 0; min-width: 2.75rem; padding: 0 0.4rem; font-size: 0.75rem; line-height: 1.2; }
+}
+
 /* The title and the chart */
 
 .masthead {

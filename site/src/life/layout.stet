@@ -10,6 +10,11 @@ pub const roof_top: F32 = 100
 // Flowers grow, and honey can be spilled, anywhere below this line.
 pub const meadow_top: F32 = 500
 
+// The middle of every wild patch is well above the first of these lines. The flowers of one that's
+// planted at the meadow's very foot reach down to the second.
+pub const wild_foot: F32 = 855
+pub const planted_foot: F32 = 1035
+
 pub const comb_size = vec2(46, 100)
 
 // A hive is measured from the middle of its doorsill.

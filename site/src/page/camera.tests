@@ -28,6 +28,16 @@ test "the world can't be dragged or zoomed out of sight" {
   expect camera.view().size == world_size
 }
 
+test "the meadow can be dragged clear of the controls and no further, and zooming out brings it back" {
+  var camera = camera_in(850, 490)
+  at_first = camera.view()
+  camera.allow_for(100)
+  camera.move(vec2(400, 0), vec2(0, -9000), 1)
+  expect camera.to_window(vec2(0, planted_foot)) == vec2(0, 390) and camera.zoom == 1
+  camera.move(vec2(400, 200), Vec2.zero(), 0)
+  expect camera.view() == at_first
+}
+
 type Side = Int where 300 <= it <= 4000
 
 test "however tall the header, the world opens with its roofs below it and its meadow in sight" (

@@ -7,7 +7,7 @@ import ./stage
 const chart_height = 44.0
 
 pub view Masthead(report: Report) {
-  <header class="masthead" on.mount={stage.keep_clear_of(element)}>
+  <header class="masthead" on.mount={stage.set_header(element)}>
     <div class="title panel">
       <h1>"Customs at the Hive Door"</h1>
       <p>

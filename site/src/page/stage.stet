@@ -31,6 +31,8 @@ pub var is_fast = false
 
 var screen: HTMLCanvasElement? = none
 var header: HTMLElement? = none
+var footer: HTMLElement? = none
+var toolbar: HTMLElement? = none
 var hive_card: (HiveId, HTMLElement)? = none
 var orders: List<Order> = []
 var swap: Swap? = none
@@ -40,7 +42,11 @@ var door_shown: (HiveId, Area)? = none
 
 pub fn show_on(element: HTMLCanvasElement) { @screen = element }
 
-pub fn keep_clear_of(element: HTMLElement) { @header = element }
+pub fn set_header(element: HTMLElement) { @header = element }
+
+pub fn set_footer(element: HTMLElement) { @footer = element }
+
+pub fn set_toolbar(element: HTMLElement) { @toolbar = element }
 
 pub fn keep_door_in_sight(hive: HiveId, card: HTMLElement) { @hive_card = (hive, card) }
 
@@ -121,9 +127,14 @@ fn carry_out_orders(edit apiary: Apiary, seconds: F32) {
 
 fn aim_camera(element: HTMLCanvasElement, world: World, seconds: F32) {
   window = vec2(F32(element.client_width), F32(element.client_height))
-  headroom = F32(@header.map(shown => shown.offset_top + shown.offset_height) else 0)
-  is_resized = window != @camera.window or headroom != @camera.headroom
-  if is_resized { @camera.resize(window, headroom: headroom) }
+  headroom = area_of(@header)?.to.y else 0
+  footroom = window.y - (area_of(@toolbar)?.from.y else window.y)
+  is_resized = (window, headroom, footroom) != (@camera.window, @camera.headroom, @camera.footroom)
+  if is_resized {
+    @camera.resize(window, headroom: headroom, footroom: footroom)
+  }
+
+  @camera.allow_for(window.y - (area_of(@footer)?.from.y else window.y))
 
   // Between these moments, the viewer is free to move away from the door.
   card = open_hive_card()
@@ -134,12 +145,17 @@ fn aim_camera(element: HTMLCanvasElement, world: World, seconds: F32) {
   }
 }
 
+fn area_of(element: HTMLElement?) -> Area? {
+  panel = try element
+  if not panel.is_connected { return none }
+
+  box = panel.get_bounding_client_rect()
+  Area { from: vec2(F32(box.left), F32(box.top)), to: vec2(F32(box.right), F32(box.bottom)) }
+}
+
 fn open_hive_card() -> (HiveId, Area)? {
   (hive, card) = try @hive_card
-  if not card.is_connected { return none }
-
-  from = vec2(F32(card.offset_left), F32(card.offset_top))
-  (hive, Area { from, to: from + vec2(F32(card.offset_width), F32(card.offset_height)) })
+  (hive, try area_of(card))
 }
 
 // That takes in the feeder, the gaps and the bees who are in them.

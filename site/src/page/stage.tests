@@ -1,7 +1,9 @@
 import test_tabs { BrowserTab, css, role, wait }
 import ../life/door { guard_spot }
 import ../life/hive { names }
-import ../looking { box_in_window, in_window, is_in_sight, is_within, open_world, open_world_at, play }
+import ../looking {
+  box_in_window, in_window, is_in_sight, is_within, open_world, open_world_at, play,
+}
 
 with test_tabs
 

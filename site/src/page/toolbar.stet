@@ -1,4 +1,5 @@
 // The controls along the bottom of the window.
+import browser
 import icons { Icon }
 import ../rules/scent
 import ./commands { Action, run }
@@ -14,14 +15,14 @@ table icon_of(tool: Tool) -> icons.Drawing {
 }
 
 pub view Toolbar() {
-  <footer class="controls">
+  <footer class="controls" on.mount={stage.set_footer(element)}>
     <div class="hint panel">
       if tools.tool == :plant { <Seeds/> }
       <p role="status">
         if tools.held is none { {tools.tool.hint} } else { "Now tap a comb in another hive." }
       </p>
     </div>
-    <div class="toolbar panel">
+    <div class="toolbar panel" on.mount={stage.set_toolbar(element)}>
       <Tools/>
       <Switches/>
     </div>
