@@ -1,6 +1,6 @@
 import shading { vec2 }
 import test_tabs { BrowserTab, css, wait }
-import ../looking { is_within, open_world_at, tap }
+import ../looking { is_within, open_world_at, tap, window_sizes }
 
 with test_tabs
 
@@ -22,4 +22,25 @@ test "on a phone, a bee's card leaves the tools uncovered" {
   tab = open_world_at(390, 664, has_touch: true)
   tap(tab, vec2(150, 470))
   expect_card_to_cover_nothing(tab)
+}
+
+test "in any window, with a mouse or a finger, no card covers the news, a tool or a seed" {
+  set_time_limit(10m)
+  (has_touch, subject) = each(
+    (false, vec2(249, 614)),
+    (true, vec2(249, 614)),
+    (false, vec2(850, 230)),
+    (true, vec2(850, 230)),
+  )
+  tab = open_world_at(1700, 980, has_touch: has_touch)
+  tap(tab, subject)
+  for (short, long) in window_sizes {
+    for (width, height) in [(short, long), (long, short)] {
+      tab.resize(width, height)
+      for tool in ["Look", "Plant"] {
+        tab.press_in(tool, "enter")
+        expect_card_to_cover_nothing(tab)
+      }
+    }
+  }
 }
