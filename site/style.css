@@ -21,12 +21,18 @@ canvas { position: fixed; inset: 0; width: 100%; height: 100%; touch-action: non
 
 .no-gpu { position: fixed; top: 45%; left: 50%; translate: -50%; padding: 1rem; }
 
+/* The header, a card and the controls each have a row, so that none can cover another. */
+.panels {
+  position: fixed; inset: 0.6rem;
+  display: grid; grid-template: auto minmax(0, 1fr) auto / minmax(0, 1fr); gap: 0.2rem;
+  pointer-events: none;
+}
+
 /* The controls */
 
 .controls {
-  position: fixed; inset: auto 0.5rem 0.6rem;
+  grid-area: 3 / 1; margin-inline: -0.1rem;
   display: flex; flex-direction: column; align-items: center; gap: 0.35rem;
-  pointer-events: none;
 }
 
 .toolbar { display: flex; flex-wrap: wrap; justify-content: center; gap: 0 1rem; padding: 0.3rem; pointer-events: auto; }
@@ -65,9 +71,8 @@ canvas { position: fixed; inset: 0; width: 100%; height: 100%; touch-action: non
 /* The title and the chart */
 
 .masthead {
-  position: fixed; inset: 0.6rem 0.6rem auto;
+  grid-area: 1 / 1; align-self: start;
   display: flex; justify-content: space-between; align-items: start; gap: 0.5rem;
-  pointer-events: none;
 }
 
 .title { padding: 0.4rem 0.9rem 0.5rem; }
@@ -116,14 +121,15 @@ canvas { position: fixed; inset: 0; width: 100%; height: 100%; touch-action: non
 @media (max-height: 500px) {
   .timeline, .title h1, .hint p { display: none; }
   .hint { padding: 0 0.5rem; }
+  .controls:not(:has(.seeds)) { gap: 0; }
 }
 
 /* A closer look at a hive or a bee */
 
 .closeup {
-  position: fixed; right: 0.6rem; bottom: 0.6rem; box-sizing: border-box; width: 21rem;
+  grid-area: 2 / 1; place-self: end; box-sizing: border-box; width: 21rem;
   display: grid; gap: 0.4rem; padding: 0.3rem 0.8rem 0.7rem; font-size: 0.85rem;
-  max-height: calc(100% - 1.2rem); overflow-y: auto; z-index: 1; background: var(--paper);
+  max-height: 100%; overflow-y: auto; pointer-events: auto; background: var(--paper);
 }
 
 .closeup header { display: flex; justify-content: space-between; align-items: center; margin-right: -0.5rem; }
@@ -151,19 +157,26 @@ canvas { position: fixed; inset: 0; width: 100%; height: 100%; touch-action: non
 .closeup dt { font-size: 0.75rem; }
 .closeup dd { margin: 0; font-size: 1.05rem; font-weight: 700; font-variant-numeric: tabular-nums; }
 
-@media (max-width: 1340px) { .closeup { bottom: 5.6rem; max-height: calc(100% - 6.2rem); } }
-@media (max-width: 480px) { .closeup { left: 0.6rem; bottom: 5.8rem; width: auto; } }
-
-/* A hive's card leaves room for its door: above it in a tall window, and beside it in a wide one. */
-.desk { scroll-padding-top: 3rem; }
-.desk header { position: sticky; top: -0.3rem; z-index: 1; background: var(--paper); }
-@media (max-width: 1340px), (orientation: portrait) {
-  .desk { --above-toolbar: 5.8rem; bottom: var(--above-toolbar); max-height: calc(100% - 0.6rem - var(--above-toolbar)); }
+/* A card comes down beside the toolbar if there's room. Buttons are wider for a finger. */
+@media (orientation: landscape) and (min-width: 84em) and (pointer: fine), (orientation: landscape) and (min-width: 92em) {
+  .closeup { grid-row: 2 / 4; }
 }
 
-@media (pointer: coarse) { .desk { --above-toolbar: 6.8rem; } }
-@media (orientation: portrait) { .desk { max-height: calc(50% - var(--above-toolbar)); } }
-@media (orientation: landscape) { .desk { left: auto; width: min(21rem, 60%); } }
+/* On a phone, it takes the hint's place. */
+@media (max-width: 480px) {
+  .closeup { width: 100%; }
+  .closeup ~ .controls:not(:has(.seeds)) .hint, .closeup ~ .controls .hint p { position: absolute; opacity: 0; }
+}
+
+/* A card leaves room for what it's about: above it in a tall window, and beside it in a wide one. */
+@media (orientation: portrait) {
+  .panels:has(.desk) { grid-template-rows: calc(50% - 0.2rem) minmax(0, 1fr) auto; }
+}
+
+@media (orientation: landscape) { .closeup { width: min(21rem, 60%); } }
+
+.desk { scroll-padding-top: 3rem; }
+.desk header { position: sticky; top: -0.3rem; z-index: 1; background: var(--paper); }
 
 .scent { display: flex; height: 1.2rem; overflow: hidden; border: 1.5px solid var(--ink); border-radius: 6px; }
 .scent span { box-shadow: inset -1px 0 var(--ink); outline-offset: -3px; }

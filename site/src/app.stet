@@ -48,14 +48,18 @@ view Page() {
     <Canvas/>
     if stage.report is some(report) {
       for hive in report.hives { <Nameplate hive={hive}/> }
-      <Masthead report={report}/>
       if commands.sheet == :books {
         <Books hives={report.hives} on.close={commands.close_sheet()}/>
       }
-      if focus.subject is some(:hive(id)) { <HiveCard hive={report.hives[id]} key={id}/> }
     }
-    if focus.followed is some(bee) { <BeeCard bee={bee}/> }
-    <Toolbar/>
+    <div class="panels">
+      if stage.report is some(report) {
+        <Masthead report={report}/>
+        if focus.subject is some(:hive(id)) { <HiveCard hive={report.hives[id]} key={id}/> }
+      }
+      if focus.followed is some(bee) { <BeeCard bee={bee}/> }
+      <Toolbar/>
+    </div>
     if commands.sheet == :guide { <Guide on.close={commands.close_sheet()}/> }
     if stage.has_gpu == false {
       <p class="no-gpu panel">"This page needs WebGPU to draw the bees."</p>
