@@ -12,6 +12,28 @@ fn expect_door_in_sight(tab: BrowserTab, hive: HiveId) {
   expect is_in_sight(tab, box_in_window(tab, sill - vec2(138, 78), sill + vec2(112, 50)))
 }
 
+fn expect_name_in_sight(tab: BrowserTab, hive: HiveId) {
+  expect is_in_sight(tab, tab.bounding_box("Look at {names[hive]}"))
+}
+
+test "on a laptop, Alder's card moves nothing, and each hive's leaves its door and name in sight" {
+  set_time_limit(10m)
+  (width, height) = each((1366, 650), (1536, 730), (1280, 800), (1024, 768))
+  tab = open_world_at(width, height)
+  at_first = tab.bounding_boxes(css(".nameplate"))
+  for hive, name in names {
+    tab.click("Look at {name}")
+    wait(200ms)
+    if hive == 0 { expect tab.bounding_boxes(css(".nameplate")) == at_first }
+    expect_door_in_sight(tab, hive)
+    expect_name_in_sight(tab, hive)
+  }
+
+  tab.click("Close")
+  wait(200ms)
+  expect tab.bounding_boxes(css(".nameplate")) == at_first
+}
+
 // Boards are pale, and an open gap is dark.
 fn closed_gaps(tab: BrowserTab, hive: HiveId) -> List<Bool> {
   looking.draw(tab)
@@ -34,12 +56,13 @@ test "at each size, Cedar's gaps are seen to close, and touch and keys reach all
   card = tab.bounding_box(css(".closeup"))
   controls = tab.bounding_boxes(css(".closeup :is(button, input)"))
   expect is_within(card, tab.bounding_box(css("canvas")))
-  expect not card.overlaps(tab.bounding_box(css(".toolbar")))
+  expect not tab.bounding_boxes(css(".title, .toolbar")).any(panel => panel.overlaps(card))
   expect controls.size == 7 and controls.all(control => is_within(control, card))
 
   tab.tap("1 open gap")
   expect closed_gaps(tab, 2) == [false, true, true, true]
   expect_door_in_sight(tab, 2)
+  expect_name_in_sight(tab, 2)
 
   var narrowed = Apiary()
   narrowed.obey(:set_entrance(2, 1))
