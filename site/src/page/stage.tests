@@ -2,7 +2,7 @@ import test_tabs { BrowserTab, css, role, wait }
 import ../life/door { guard_spot }
 import ../life/hive { names }
 import ../looking {
-  box_in_window, in_window, is_in_sight, is_within, open_world, open_world_at, play,
+  box_in_window, in_window, is_in_sight, is_within, open_world, open_world_at, play, window_sizes,
 }
 
 with test_tabs
@@ -92,16 +92,21 @@ test "at each size, Cedar's gaps are seen to close, and touch and keys reach all
   expect tab.count(css(".closeup")) == 0
 }
 
-test "in any window, either way up, each hive's door is in sight while its card is open" {
+test "in any window, a hive's door and name are in sight of its card, and only move if they must" {
   set_time_limit(10m)
-  tab = open_world()
-  for (short, long) in [(320, 568), (390, 664), (340, 740), (540, 720), (768, 1024), (650, 1366)] {
+  tab = open_world_at(1700, 980, has_touch: each(false, true))
+  for (short, long) in window_sizes {
     for (width, height) in [(short, long), (long, short)] {
       tab.resize(width, height)
+      wait(200ms)
       for hive, name in names {
+        (sill, plates) = (layout.door(hive), tab.bounding_boxes(css(".nameplate")))
+        door_was = box_in_window(tab, sill - vec2(146, 86), sill + vec2(126, 61))
         tab.press_in("Look at {name}", "enter")
         wait(200ms)
         expect_door_in_sight(tab, hive)
+        expect_name_in_sight(tab, hive)
+        if is_in_sight(tab, door_was) { expect tab.bounding_boxes(css(".nameplate")) == plates }
       }
     }
   }
