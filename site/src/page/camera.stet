@@ -4,25 +4,27 @@ import ../life/layout { planted_foot, roof_top, wild_foot, world_size }
 
 const most_scale: F32 = 5
 
-// Below this, a nameplate sticks out over its roof, so the toolbar can't make the world any smaller.
-const least_roomy_scale: F32 = 0.25
+// Below this, a nameplate sticks out over its roof, so the toolbar can't make the world any
+// smaller.
+const least_roomy_scale: F32 = 0.26
 
 // A rectangle, by its top left and bottom right corners.
 pub data Area { from: Vec2, to: Vec2 }
 
+fn Area.size(self) -> Vec2 { @to - @from }
+
 // `window` is in CSS pixels, and `zoom` is 1 when the whole world just fits in it. The header
 // covers `headroom` pixels at its top, and at that zoom it may only hide sky. The toolbar covers
-// `footroom` at its bottom, and may hide no wild patch's middle. With the hint above it, the
-// controls cover `controls`. The world can be moved `slack` pixels further left and up than its
-// edges allow, to get out from under a card.
+// `footroom` at its bottom, and may hide no wild patch's middle. `controls` adds the hint above it,
+// which comes and goes as a card does, and so has no say in the world's size.
 pub type Camera {
   pub readonly window: Vec2 = world_size,
   pub readonly headroom: F32 = 0,
   pub readonly footroom: F32 = 0,
   controls: F32 = 0,
+  card: Area? = none,
   center: Vec2 = world_size / 2,
   pub readonly zoom: F32 = 1,
-  slack: Vec2 = Vec2.zero(),
 }
 
 pub fn Camera.new() -> Camera { Camera {} }
@@ -63,23 +65,39 @@ pub fn Camera.resize(edit self, window: Vec2, headroom: F32 = 0, footroom: F32 =
   @keep_in_bounds()
 }
 
-pub fn Camera.allow_for(edit self, controls: F32) { @controls = controls }
+pub fn Camera.allow_for(edit self, controls: F32, card: Area?) {
+  (@controls, @card) = (controls, card)
+}
+
+// The parts of the window that no panel covers, which are above the card and to its left.
+fn Camera.rooms(self) -> List<Area> {
+  (from, to) = (vec2(0, @headroom), @window - vec2(0, @controls))
+  card = @card else return [Area { from, to }]
+  [
+    Area { from, to: vec2(to.x, min(card.from.y, to.y)) },
+    Area { from, to: vec2(card.from.x, to.y) },
+  ]
+}
+
+fn Camera.largest_room(self) -> Area {
+  @rooms().max_by(room => room.size().x * room.size().y) else panic("there's always one")
+}
 
 // Drags the world by `shift` pixels, and zooms so that what's under `pixel` stays there. It can be
-// dragged out of its bounds until every flower is clear of the controls, and zooming out brings it
-// back.
+// dragged out of bounds until every flower is clear of the panels. Zooming out brings it back.
 pub fn Camera.move(edit self, pixel: Vec2, shift: Vec2, zoom_by: F32) {
   held = @to_world(pixel - shift)
-  was_out_by = (@center - @in_bounds(@center)) * @scale()
+  pixels_out = (@center - @in_bounds(@center)) * @scale() * min(zoom_by, 1)
   @set_zoom(@zoom * zoom_by)
   wanted = @center + held - @to_world(pixel)
-  var farthest = @in_bounds(wanted) + was_out_by * min(zoom_by, 1) / @scale()
+  bounded = @in_bounds(wanted)
+  var most = bounded + pixels_out.max(Vec2.zero()) / @scale()
   if zoom_by >= 1 {
-    corner = @window - vec2(0, @controls)
-    farthest = farthest.max(vec2(world_size.x, planted_foot) - (corner - @window / 2) / @scale())
+    last_flower = vec2(world_size.x, planted_foot)
+    most = most.max(last_flower - (@largest_room().to - @window / 2) / @scale())
   }
 
-  @center = wanted.min(farthest).max(@in_bounds(wanted))
+  @center = wanted.min(most).max(bounded + pixels_out.min(Vec2.zero()) / @scale())
 }
 
 // Moves a part of the way toward having a place in the middle of the window.
@@ -88,27 +106,29 @@ pub fn Camera.drift_toward(edit self, at: Vec2, part: F32) {
   @keep_in_bounds()
 }
 
-// Brings a part of the world into sight above a card or to its left, moving no more than it must.
+// Whether all of a part of the world is in the window, and clear of the panels.
+pub fn Camera.shows(self, part: Area) -> Bool {
+  @rooms().any(
+    room => @shift_into(room, part).length() < 0.1 and @scale_within(room, part) > @scale() * 0.999
+  )
+}
+
+// Brings a part of the world into sight, moving no more than it must, though that's out of bounds.
 // It only zooms out if the part wouldn't fit.
-pub fn Camera.show_beside(edit self, card: Area, part: Area) {
-  above = Area { from: vec2(0, @headroom), to: vec2(@window.x, card.from.y) }
-  left = Area { from: vec2(0, @headroom), to: vec2(card.from.x, card.to.y) }
-  clear = if @scale_within(above, part) >= @scale_within(left, part) { above } else { left }
-  @slack = @window - clear.to
-  @zoom *= @scale_within(clear, part) / @scale()
-  @keep_in_bounds()
-  @center += (@to_window(part.to) - clear.to).max(Vec2.zero()) / @scale()
-  @center += (@to_window(part.from) - clear.from).min(Vec2.zero()) / @scale()
-  @keep_in_bounds()
+pub fn Camera.show(edit self, part: Area) {
+  best = @rooms().min_by(room => (-@scale_within(room, part), @shift_into(room, part).length()))
+    else panic("there's always one")
+  @set_zoom(@zoom * (@scale_within(best, part) / @scale()))
+  @center -= @shift_into(best, part) / @scale()
 }
 
-pub fn Camera.forget_card(edit self) {
-  @slack = Vec2.zero()
-  @keep_in_bounds()
+// In pixels. If the part is too large for the room, its lower right corner comes first.
+fn Camera.shift_into(self, room: Area, part: Area) -> Vec2 {
+  (room.from - @to_window(part.from)).max(Vec2.zero()).min(room.to - @to_window(part.to))
 }
 
-fn Camera.scale_within(self, pixels: Area, part: Area) -> F32 {
-  fitting = (pixels.to - pixels.from) / (part.to - part.from)
+fn Camera.scale_within(self, room: Area, part: Area) -> F32 {
+  fitting = room.size() / part.size()
   min(@scale(), min(fitting.x, fitting.y))
 }
 
@@ -116,7 +136,7 @@ fn Camera.set_zoom(edit self, zoom: F32) {
   @zoom = max(min(zoom, most_scale / @fitting_scale()), 1)
 }
 
-fn Camera.keep_in_bounds(edit self) {
+pub fn Camera.keep_in_bounds(edit self) {
   @set_zoom(@zoom)
   @center = @in_bounds(@center)
 }
@@ -126,5 +146,5 @@ fn Camera.in_bounds(self, center: Vec2) -> Vec2 {
   more_sky = vec2(0, max(@headroom / @scale() - roof_top, 0))
   half_view = @view().size / 2
   least = (half_view - more_sky).min(world_size / 2)
-  center.min(world_size - half_view + @slack / @scale()).max(least)
+  center.min(world_size - half_view).max(least)
 }

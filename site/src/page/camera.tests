@@ -31,7 +31,7 @@ test "the world can't be dragged or zoomed out of sight" {
 test "the meadow can be dragged clear of the controls and no further, and zooming out brings it back" {
   var camera = camera_in(850, 490)
   at_first = camera.view()
-  camera.allow_for(100)
+  camera.allow_for(100, none)
   camera.move(vec2(400, 0), vec2(0, -9000), 1)
   expect camera.to_window(vec2(0, planted_foot)) == vec2(0, 390) and camera.zoom == 1
   camera.move(vec2(400, 200), Vec2.zero(), 0)
@@ -82,19 +82,22 @@ test "wherever the camera was, a door is brought out from under a card, and from
   }
 
   part = Area { from: layout.door(hive) - vec2(145, 85), to: layout.door(hive) + vec2(125, 60) }
-  camera.show_beside(card, part)
+  camera.allow_for(50, card)
+  camera.show(part)
+  expect camera.shows(part)
   (from, to) = (camera.to_window(part.from), camera.to_window(part.to))
-  expect from.x > -0.5 and from.y > 59.5 and to.x < window.x + 0.5 and to.y < card.to.y + 0.5
+  expect from.x > -0.5 and from.y > 59.5 and to.x < window.x + 0.5 and to.y < window.y - 49.5
   expect to.x < card.from.x + 0.5 or to.y < card.from.y + 0.5
 }
 
 test "a door that's in sight stays put, and a world that has made way for a card comes back" {
   var camera = camera_in(1000, 490)
   (at_first, card) = (camera.view(), Area { from: vec2(650, 10), to: vec2(990, 400) })
-  camera.show_beside(card, Area { from: vec2(700, 270), to: vec2(970, 420) })
+  camera.allow_for(0, card)
+  camera.show(Area { from: vec2(700, 270), to: vec2(970, 420) })
   expect camera.view() == at_first
-  camera.show_beside(card, Area { from: vec2(1340, 270), to: vec2(1610, 420) })
+  camera.show(Area { from: vec2(1340, 270), to: vec2(1610, 420) })
   expect camera.to_window(vec2(1610, 420)) == vec2(650, 210)
-  camera.forget_card()
+  camera.keep_in_bounds()
   expect camera.view() == at_first
 }

@@ -1,6 +1,5 @@
 // One hive's customs desk: its strength, the keeper's remedies, and its latest arrivals, plotted
 // against the line that its guards draw.
-import browser
 import ../life/records { Caller, Check }
 import ../rules/garrison { gap_count }
 import ../rules/guard { Alertness, full_alert, tolerance }
@@ -15,11 +14,7 @@ pub view HiveCard(hive: HiveReport) {
   live sisters = hive.checks.filter(check => check.caller == :sister)
   live robbers = hive.checks.filter(check => check.caller == :robber)
 
-  <Card
-    title="The door at {hive.name}"
-    class="desk"
-    on.mount={stage.keep_door_in_sight(hive.id, element)}
-  >
+  <Card title="The door at {hive.name}" class="desk">
     <dl class="strength">
       <div><dt>"Bees"</dt><dd>"{hive.bees}"</dd></div>
       <div><dt>"Guards"</dt><dd>"{hive.guards}"</dd></div>

@@ -14,7 +14,7 @@ import ../life/world { World, ticks_a_second }
 import ../rules/honey { HiveId }
 import ./camera { Area, Camera }
 import ./canvas
-import ./focus
+import ./focus { Subject }
 import ./report { Report }
 import ./tools
 
@@ -33,12 +33,14 @@ var screen: HTMLCanvasElement? = none
 var header: HTMLElement? = none
 var footer: HTMLElement? = none
 var toolbar: HTMLElement? = none
-var hive_card: (HiveId, HTMLElement)? = none
+var open_card: HTMLElement? = none
 var orders: List<Order> = []
 var swap: Swap? = none
 
-// The hive whose door the camera last brought into sight, and where its card was then.
-var door_shown: (HiveId, Area)? = none
+// What the camera keeps in sight, where that is, and whether the viewer has moved the view off it.
+var subject_shown: Subject? = none
+var part_shown: Area? = none
+var has_looked_away = false
 
 pub fn show_on(element: HTMLCanvasElement) { @screen = element }
 
@@ -48,13 +50,16 @@ pub fn set_footer(element: HTMLElement) { @footer = element }
 
 pub fn set_toolbar(element: HTMLElement) { @toolbar = element }
 
-pub fn keep_door_in_sight(hive: HiveId, card: HTMLElement) { @hive_card = (hive, card) }
+pub fn set_card(element: HTMLElement) { @open_card = element }
 
 pub fn toggle_pause() { @is_paused = not @is_paused }
 
 pub fn toggle_speed() { @is_fast = not @is_fast }
 
-pub fn move_camera(pixel: Vec2, shift: Vec2, zoom_by: F32) { @camera.move(pixel, shift, zoom_by) }
+pub fn move_camera(pixel: Vec2, shift: Vec2, zoom_by: F32) {
+  @camera.move(pixel, shift, zoom_by)
+  @has_looked_away = @part_shown is some(part) and not @camera.shows(part)
+}
 
 // The world belongs to the loop below, which carries out the order at the next frame.
 pub fn order(next: Order) { @orders.push(next) }
@@ -99,8 +104,10 @@ task play {
 
     world = apiary.world
     if is_stale { (@report, reported_at) = (Report.of(world), now) }
-    focus.update(world)
+
+    // A tap's card can't be measured until the next frame, so the camera goes first.
     aim_camera(screen, world, F32(seconds))
+    focus.update(world)
     if @has_gpu == true { draw(screen, world) }
   }
 }
@@ -126,23 +133,28 @@ fn carry_out_orders(edit apiary: Apiary, seconds: F32) {
 }
 
 fn aim_camera(element: HTMLCanvasElement, world: World, seconds: F32) {
-  window = vec2(F32(element.client_width), F32(element.client_height))
-  headroom = area_of(@header)?.to.y else 0
-  footroom = window.y - (area_of(@toolbar)?.from.y else window.y)
-  is_resized = (window, headroom, footroom) != (@camera.window, @camera.headroom, @camera.footroom)
-  if is_resized {
-    @camera.resize(window, headroom: headroom, footroom: footroom)
+  measure_panels(element)
+  if focus.subject != @subject_shown {
+    if focus.subject is none { @camera.keep_in_bounds() }
+    (@subject_shown, @part_shown, @has_looked_away) = (focus.subject, none, false)
   }
 
-  @camera.allow_for(window.y - (area_of(@footer)?.from.y else window.y))
-
-  // Between these moments, the viewer is free to move away from the door.
-  card = open_hive_card()
-  if is_resized or card != @door_shown { show_door(card) }
-
+  if focus.subject is some(:hive(hive)) { show_door(hive) }
   if not @is_paused and focus.ring(world) is some(ring) {
     @camera.drift_toward(ring.center, seconds * 3)
   }
+}
+
+fn measure_panels(element: HTMLCanvasElement) {
+  window = vec2(F32(element.client_width), F32(element.client_height))
+  headroom = area_of(@header)?.to.y else 0
+  footroom = window.y - (area_of(@toolbar)?.from.y else window.y)
+  if (window, headroom, footroom) != (@camera.window, @camera.headroom, @camera.footroom) {
+    @camera.resize(window, headroom: headroom, footroom: footroom)
+    @has_looked_away = false
+  }
+
+  @camera.allow_for(window.y - (area_of(@footer)?.from.y else window.y), area_of(@open_card))
 }
 
 fn area_of(element: HTMLElement?) -> Area? {
@@ -153,17 +165,22 @@ fn area_of(element: HTMLElement?) -> Area? {
   Area { from: vec2(F32(box.left), F32(box.top)), to: vec2(F32(box.right), F32(box.bottom)) }
 }
 
-fn open_hive_card() -> (HiveId, Area)? {
-  (hive, card) = try @hive_card
-  (hive, try area_of(card))
+// A door takes in the feeder, the gaps and the bees who are in them. If the world has to move for
+// it, the roof comes too, since that has the hive's name and total.
+fn show_door(hive: HiveId) {
+  sill = layout.door(hive)
+  door = Area { from: sill - vec2(145, 85), to: sill + vec2(125, 60) }
+  keep_in_sight(door, Area { ..door, from: vec2(door.from.x, layout.roof_top) })
 }
 
-// That takes in the feeder, the gaps and the bees who are in them.
-fn show_door(card: (HiveId, Area)?) {
-  @door_shown = card
-  (hive, covered) = card else return @camera.forget_card()
-  sill = layout.door(hive)
-  @camera.show_beside(covered, Area { from: sill - vec2(145, 85), to: sill + vec2(125, 60) })
+// Once the viewer has looked away from a part, it's left alone until it comes back into sight.
+fn keep_in_sight(part: Area, with_its_surroundings: Area) {
+  @part_shown = part
+  if @camera.shows(part) {
+    @has_looked_away = false
+  } else if not @has_looked_away {
+    @camera.show(with_its_surroundings)
+  }
 }
 
 fn draw(element: HTMLCanvasElement, world: World) {

@@ -2,7 +2,8 @@ import test_tabs { BrowserTab, css, role, wait }
 import ../life/door { guard_spot }
 import ../life/hive { names }
 import ../looking {
-  box_in_window, in_window, is_in_sight, is_within, open_world, open_world_at, play, window_sizes,
+  box_in_window, drag, in_window, is_in_sight, is_within, open_world, open_world_at, play,
+  window_sizes,
 }
 
 with test_tabs
@@ -32,6 +33,17 @@ test "on a laptop, Alder's card moves nothing, and each hive's leaves its door a
   tab.click("Close")
   wait(200ms)
   expect tab.bounding_boxes(css(".nameplate")) == at_first
+}
+
+test "the viewer can drag a door out of sight while its card is open, and it stays there" {
+  set_time_limit(10m)
+  tab = open_world_at(390, 664, has_touch: true)
+  tab.tap("Look at Cedar")
+  wait(200ms)
+  at_first = in_window(tab, layout.door(2))
+  drag(tab, vec2(330, 300), vec2(150, 300))
+  play(tab, 1)
+  expect (in_window(tab, layout.door(2)) - (at_first - vec2(180, 0))).length() < 1
 }
 
 // Boards are pale, and an open gap is dark.
