@@ -1,5 +1,5 @@
 import test_tabs { BrowserTab, css, wait }
-import ../looking { box_in_window, in_window, is_in_sight, open_world_at, tap }
+import ../looking { box_in_window, in_window, is_in_sight, open_world_at, tap, window_sizes }
 
 with test_tabs
 
@@ -58,4 +58,26 @@ test "on a laptop, a bee on the lavender stays clear of her card" {
   follow(tab, world, id)
   expect_ring_to_stay_in_sight(tab, edit world, id, 30)
   expect_names_to_come_back(tab)
+}
+
+// In these 40 seconds she's at flowers, in the air, at doors and indoors.
+test "in any window, with any tool and at any zoom, a bee who's followed is in sight" {
+  set_time_limit(10m)
+  (place, tool, zooms) = each((vec2(249, 614), "Plant", 0), (vec2(1530, 665), "Look", 3))
+  var world = World.under_way()
+  id = bee_near(world, place, 26) else panic("a bee is there")
+  tab = open_world_at(1700, 980, has_touch: true)
+  follow(tab, world, id)
+  tab.click(tool)
+  for (short, long) in window_sizes.reversed() {
+    for (width, height) in [(long, short), (short, long)] {
+      // Turning the window undoes any zoom, and resizing it brings back a bee who was zoomed away.
+      tab.resize(width + 1, height)
+      wait(100ms)
+      for _ in 0..zooms { tab.press_in(css("canvas"), "+") }
+      tab.resize(width, height)
+      wait(300ms)
+      expect_ring_to_stay_in_sight(tab, edit world, id, 2)
+    }
+  }
 }
