@@ -170,6 +170,7 @@ canvas { position: fixed; inset: 0; width: 100%; height: 100%; touch-action: non
 
 /* A card leaves room for what it's about: above it in a tall window, and beside it in a wide one. */
 @media (orientation: portrait) {
+  .closeup:not(.desk) { max-height: calc(100% - 5.5rem); }
   .panels:has(.desk) { grid-template-rows: calc(50% - 0.2rem) minmax(0, 1fr) auto; }
 }
 

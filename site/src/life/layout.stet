@@ -4,8 +4,9 @@ import ../rules/honey { HiveId, combs_per_hive, hive_count }
 
 pub const world_size = vec2(1700, 980)
 
-// There's only sky above this line.
+// There's only sky above the first of these lines, and the nameplates are between the two.
 pub const roof_top: F32 = 100
+pub const eaves: F32 = 188
 
 // Flowers grow, and honey can be spilled, anywhere below this line.
 pub const meadow_top: F32 = 500

@@ -1,6 +1,6 @@
 // The part of the world that the window shows.
 import shading { Camera2d, Vec2, vec2 }
-import ../life/layout { planted_foot, roof_top, wild_foot, world_size }
+import ../life/layout { eaves, planted_foot, roof_top, wild_foot, world_size }
 
 const most_scale: F32 = 5
 
@@ -100,10 +100,12 @@ pub fn Camera.move(edit self, pixel: Vec2, shift: Vec2, zoom_by: F32) {
   @center = wanted.min(most).max(bounded + pixels_out.min(Vec2.zero()) / @scale())
 }
 
-// Moves a part of the way toward having a place in the middle of the window.
-pub fn Camera.drift_toward(edit self, at: Vec2, part: F32) {
-  @center = @center.mix(at, part)
-  @keep_in_bounds()
+// Moves a part of the way toward having a place in the middle of the largest room. It makes for the
+// nearest spot that's in bounds, unless the place is hidden.
+pub fn Camera.drift_toward(edit self, at: Vec2, part: F32, is_hidden: Bool) {
+  room = @largest_room()
+  wanted = @center + at - @to_world((room.from + room.to) / 2)
+  @center = @center.mix(if is_hidden { wanted } else { @in_bounds(wanted) }, part)
 }
 
 // Whether all of a part of the world is in the window, and clear of the panels.
@@ -130,6 +132,14 @@ fn Camera.shift_into(self, room: Area, part: Area) -> Vec2 {
 fn Camera.scale_within(self, room: Area, part: Area) -> F32 {
   fitting = room.size() / part.size()
   min(@scale(), min(fitting.x, fitting.y))
+}
+
+// Nameplates that are still in the window come out from under the header.
+pub fn Camera.uncover_roofs(edit self) {
+  @keep_in_bounds()
+  if @to_window(vec2(0, eaves)).y < 0 { return }
+
+  @center.y -= max(@headroom - @to_window(vec2(0, roof_top)).y, 0) / @scale()
 }
 
 fn Camera.set_zoom(edit self, zoom: F32) {

@@ -59,6 +59,16 @@ test "the roofs stay below the header when a tall window gets shorter" {
   expect camera.to_window(vec2(0, roof_top)).y > 149.99
 }
 
+test "nameplates that a zoomed-in camera left under the header come out, unless they're far above" {
+  (shift, roofs_at) = each((F32(-80), F32(60)), (F32(-400), F32(-300)))
+  var camera = Camera()
+  camera.resize(vec2(850, 550), headroom: 60)
+  camera.move(vec2(0, 100), Vec2.zero(), 2)
+  camera.move(vec2(0, 0), vec2(0, 100 - camera.to_window(vec2(0, roof_top)).y + shift), 1)
+  camera.uncover_roofs()
+  expect (camera.to_window(vec2(0, roof_top)).y - roofs_at).abs() < 0.01
+}
+
 type Zoom = Int where 1 <= it <= 20
 
 test "wherever the camera was, a door is brought out from under a card, and from under the header" (

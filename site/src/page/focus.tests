@@ -1,5 +1,7 @@
 import test_tabs { BrowserTab, css, wait }
-import ../looking { box_in_window, in_window, is_in_sight, open_world_at, tap, window_sizes }
+import ../looking {
+  box_in_window, drag, in_window, is_in_sight, open_world_at, play, tap, window_sizes,
+}
 
 with test_tabs
 
@@ -80,4 +82,30 @@ test "in any window, with any tool and at any zoom, a bee who's followed is in s
       expect_ring_to_stay_in_sight(tab, edit world, id, 2)
     }
   }
+}
+
+test "the viewer can drag a bee under her card, and she stays there until the world plays" {
+  set_time_limit(10m)
+  var world = World.under_way()
+  id = bee_near(world, vec2(752, 756), 26) else panic("a stray from Birch is there")
+  tab = open_world_at(390, 664, has_touch: true)
+  follow(tab, world, id)
+  drag(tab, vec2(330, 200), vec2(330, 300))
+  wait(1s)
+  expect not is_ring_in_sight(tab, world, id)
+
+  play(tab, 1)
+  world.run(1)
+  expect_ring_to_stay_in_sight(tab, edit world, id, 10)
+}
+
+test "following a bee who's in the clear doesn't move a world that fits the window" {
+  set_time_limit(10m)
+  var world = World.under_way()
+  id = bee_near(world, vec2(249, 614), 26) else panic("a bee is there")
+  tab = open_world_at(1700, 980)
+  at_first = tab.bounding_boxes(css(".nameplate")).map(plate => plate.y)
+  follow(tab, world, id)
+  expect_ring_to_stay_in_sight(tab, edit world, id, 3)
+  expect tab.bounding_boxes(css(".nameplate")).map(plate => plate.y) == at_first
 }

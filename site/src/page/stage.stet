@@ -21,6 +21,9 @@ import ./tools
 // Figures that changed at every frame couldn't be read.
 const report_gap_ms = 250.0
 
+// In pixels. A bee's card can grow by a line before it's next measured.
+const ring_margin: F32 = 24
+
 pub var has_gpu: Bool? = none
 pub var camera = Camera()
 pub var report: Report? = none
@@ -135,14 +138,17 @@ fn carry_out_orders(edit apiary: Apiary, seconds: F32) {
 fn aim_camera(element: HTMLCanvasElement, world: World, seconds: F32) {
   measure_panels(element)
   if focus.subject != @subject_shown {
-    if focus.subject is none { @camera.keep_in_bounds() }
+    if @subject_shown is some(:bee(_)) and focus.subject is not some(:bee(_)) {
+      @camera.uncover_roofs()
+    } else if focus.subject is none {
+      @camera.keep_in_bounds()
+    }
+
     (@subject_shown, @part_shown, @has_looked_away) = (focus.subject, none, false)
   }
 
   if focus.subject is some(:hive(hive)) { show_door(hive) }
-  if not @is_paused and focus.ring(world) is some(ring) {
-    @camera.drift_toward(ring.center, seconds * 3)
-  }
+  if focus.ring(world) is some(ring) { follow(ring, seconds) }
 }
 
 fn measure_panels(element: HTMLCanvasElement) {
@@ -171,6 +177,13 @@ fn show_door(hive: HiveId) {
   sill = layout.door(hive)
   door = Area { from: sill - vec2(145, 85), to: sill + vec2(125, 60) }
   keep_in_sight(door, Area { ..door, from: vec2(door.from.x, layout.roof_top) })
+}
+
+fn follow(ring: Outline, seconds: F32) {
+  if not @is_paused { @camera.drift_toward(ring.center, seconds * 3, @has_looked_away) }
+  half_size = ring.half_size + ring_margin / @camera.scale()
+  around = Area { from: ring.center - half_size, to: ring.center + half_size }
+  keep_in_sight(around, around)
 }
 
 // Once the viewer has looked away from a part, it's left alone until it comes back into sight.
