@@ -183,6 +183,12 @@ canvas { position: fixed; inset: 0; width: 100%; height: 100%; touch-action: non
 .scent span { box-shadow: inset -1px 0 var(--ink); outline-offset: -3px; }
 .prospect { min-height: 2lh; }
 
+/* In a short window a bee's card is drawn tighter, so that her verdict needs no scrolling. */
+@media (max-height: 500px) {
+  .closeup:not(.desk) { gap: 0.1rem; padding-block: 0 0.3rem; line-height: 1.3; }
+  .scent { height: 0.8rem; }
+}
+
 /* The dialogs */
 
 dialog { color: var(--ink); background: var(--paper); }

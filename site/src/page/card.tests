@@ -1,6 +1,6 @@
 import shading { vec2 }
 import test_tabs { BrowserTab, css, wait }
-import ../looking { is_within, open_world_at, tap, window_sizes }
+import ../looking { is_within, open_world_at, play, tap, window_sizes }
 
 with test_tabs
 
@@ -22,6 +22,17 @@ test "on a phone, a bee's card leaves the tools uncovered" {
   tab = open_world_at(390, 664, has_touch: true)
   tap(tab, vec2(150, 470))
   expect_card_to_cover_nothing(tab)
+}
+
+test "on a phone, all of a bee's verdict shows without scrolling, even as she's thrown out" {
+  set_time_limit(10m)
+  (width, height) = each((740, 340), (360, 640))
+  tab = open_world_at(1700, 980, has_touch: true)
+  tap(tab, vec2(249, 614))
+  play(tab, 3)
+  tab.resize(width, height)
+  expect tab.has_text(css(".prospect"), "on her next try")
+  expect is_within(tab.bounding_box(css(".prospect")), tab.bounding_box(css(".closeup")))
 }
 
 test "in any window, with a mouse or a finger, no card covers the news, a tool or a seed" {
