@@ -1,5 +1,7 @@
 # Reviews
 
+Of the bugs below, 4 and 7 are still open. The rest have since been fixed.
+
 ## 2027-01-09, at 8133019
 
 Four bugs, all in the meadow or the page. I found none in the guards' decisions or the honey's accounts.
