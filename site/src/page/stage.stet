@@ -180,7 +180,10 @@ fn show_door(hive: HiveId) {
 }
 
 fn follow(ring: Outline, seconds: F32) {
-  if not @is_paused { @camera.drift_toward(ring.center, seconds * 3, @has_looked_away) }
+  if not @is_paused {
+    @camera.drift_toward(ring.center, seconds * 3, @has_looked_away)
+  }
+
   half_size = ring.half_size + ring_margin / @camera.scale()
   around = Area { from: ring.center - half_size, to: ring.center + half_size }
   keep_in_sight(around, around)
