@@ -151,6 +151,28 @@ test "honey that's spilled far from the middle of a large puddle joins it" {
   expect wet_puddles(world) == [(vec2(1000, 545), before + 1000)]
 }
 
+test "a spill outside the meadow goes to its nearest edge, and joins any honey that's there" {
+  var world = World(1)
+  for _ in 0..2 { obey(edit world, :spill(vec2(210, 200))) }
+  obey(edit world, :spill(vec2(1900, 1200)))
+  expect wet_puddles(world) == [(vec2(210, 500), 2000), (vec2(1660, 940), 1000)]
+}
+
+test "a tap on honey that has spread beyond the meadow's edge joins it" {
+  var world = World(1)
+  middle = vec2(each(F32(210), 530, 850), 500)
+  for _ in 0..4 { obey(edit world, :spill(middle)) }
+  world.tick += 180
+  for x in -35..35 {
+    for y in -20..0 {
+      at = middle + vec2(F32(x), F32(y)) * 4
+      if spills.covers(world, 0, at) { obey(edit world, :spill(at)) }
+    }
+  }
+
+  expect wet_puddles(world).size == 1 and world.ledger.puddles[0] > 500_000
+}
+
 fn living_places(world: World) -> List<Vec2> {
   world.meadow.patches.filter(patch => not patch.is_dying).map(patch => patch.at)
 }
