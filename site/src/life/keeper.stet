@@ -68,6 +68,10 @@ pub fn obey(edit world: World, order: Order) {
     and world.ledger.eaten == old world.ledger.eaten
   claim world.tallies == old world.tallies
   claim if order is :spill(at) { spills.lands_at(old world, world, ground_near(at)) }
+  claim if order is :spill(at) and not spills.is_clear_of_honey(old world, at) {
+    succeeds and spills.lands_at(old world, world, at)
+  }
+
   claim order is :mow(_) or spares_the_watered(old world.meadow.patches, world.meadow.patches)
 
   // A feed goes into that hive's feeder and its books, and no other order touches either.
