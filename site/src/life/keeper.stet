@@ -32,7 +32,7 @@ pub fn obey(edit world: World, order: Order) {
   claim if fails { identical(world, old world) }
   claim fails == match order {
     :plant(_, _) => (old world).meadow.has_no_room()
-    :spill(at) => spills.has_no_room(old world, ground_near(at))
+    :spill(at) => spills.has_no_room(old world, spill_spot(old world, at))
     :feed(hive) => (old world).ledger.feeders[hive] > 0
     else => false
   }
@@ -67,7 +67,7 @@ pub fn obey(edit world: World, order: Order) {
   claim world.ledger.loads == old world.ledger.loads
     and world.ledger.eaten == old world.ledger.eaten
   claim world.tallies == old world.tallies
-  claim if order is :spill(at) { spills.lands_at(old world, world, ground_near(at)) }
+  claim if order is :spill(at) { spills.lands_at(old world, world, spill_spot(old world, at)) }
   claim if order is :spill(at) and not spills.is_clear_of_honey(old world, at) {
     succeeds and spills.lands_at(old world, world, at)
   }
@@ -106,7 +106,7 @@ pub fn obey(edit world: World, order: Order) {
   match order {
     :plant(at, note) => plant(edit world, bed_near(at), note)
     :mow(at) => world.meadow.mow(at)
-    :spill(at) => spills.pour(edit world, ground_near(at))
+    :spill(at) => spills.pour(edit world, spill_spot(world, at))
     :swap(first, second) => swap_combs(edit world, first, second)
     :keep_alert(hive, least) => world.hives[hive].keep_alert(least)
     :set_entrance(hive, open_gaps) => world.doors[hive].set_entrance(open_gaps)
@@ -120,6 +120,11 @@ pub fn ground_near(at: Vec2) -> Vec2 { at.max(vec2(40, meadow_top)).min(world_si
 
 // The same for a patch of flowers, which needs more room.
 pub fn bed_near(at: Vec2) -> Vec2 { ground_near(at.max(vec2(0, meadow_top + 60))) }
+
+// A puddle at the meadow's edge spreads beyond it, and a tap there is still on its honey.
+fn spill_spot(world: World, at: Vec2) -> Vec2 {
+  if spills.honey_at(world, at) is none { ground_near(at) } else { at }
+}
 
 fn plant(edit world: World, at: Vec2, note: Note) {
   world.meadow.plant(at, note)

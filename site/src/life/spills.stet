@@ -93,7 +93,7 @@ fn faintest_stain(world: World) -> PuddleId? {
   puddle_ids.filter(id => is_dry(world, id)).min_by(id => world.puddles[id].stain)
 }
 
-fn honey_at(world: World, at: Vec2) -> PuddleId? {
+pub fn honey_at(world: World, at: Vec2) -> PuddleId? {
   claim if result is some(id) {
     is_nearest_honey(world, id, at)
   } else {
