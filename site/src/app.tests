@@ -252,6 +252,7 @@ test "whatever has a tooltip can take the keyboard's focus" {
 }
 
 test "a browser with no GPU is told so" {
+  set_time_limit(10m)
   tab = open_tab("/")
   wait(100ms)
   expect tab.is_visible("This page needs WebGPU to draw the bees.")

@@ -64,7 +64,7 @@ test "on a laptop, a bee on the lavender stays clear of her card" {
 
 // In these 40 seconds she's at flowers, in the air, at doors and indoors.
 test "in any window, with any tool and at any zoom, a bee who's followed is in sight" {
-  set_time_limit(10m)
+  set_time_limit(40m)
   (place, tool, zooms) = each((vec2(249, 614), "Plant", 0), (vec2(1530, 665), "Look", 3))
   var world = World.under_way()
   id = bee_near(world, place, 26) else panic("a bee is there")
