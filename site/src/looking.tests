@@ -21,11 +21,16 @@ pub const window_sizes = [
 // The page opens paused, at a size where a pixel of the window is a unit of the world.
 pub fn open_world() -> BrowserTab { open_world_at(1700, 980) }
 
-pub fn open_world_at(width: Int, height: Int, has_touch: Bool = false) -> BrowserTab {
+pub fn open_world_at(
+  width: Int,
+  height: Int,
+  has_touch: Bool = false,
+  wants_less_motion: Bool = true,
+) -> BrowserTab {
   tab = open_blank_tab()
   if has_touch { tab.add_touch_screen() }
   tab.add_gpu()
-  tab.set_reduced_motion(true)
+  tab.set_reduced_motion(wants_less_motion)
   tab.resize(width, height)
   tab.set_frame_rate(10)
   tab.set_gpu_drawing(false)
@@ -90,6 +95,12 @@ pub fn is_in_sight(tab: BrowserTab, box: BoundingBox) -> Bool {
 pub fn draw(tab: BrowserTab) {
   tab.set_gpu_drawing(true)
   wait(100ms)
+}
+
+// The drops of honey that each nameplate gives.
+pub fn totals(tab: BrowserTab) -> List<Int> {
+  tab.texts(css(".nameplate span"))
+    .map(text => text.cut(' ').0.replace(",", "").to_int() else panic("a total is a number"))
 }
 
 // What's on show in the part of the page that a screen reader announces, less its Dismiss button.

@@ -195,6 +195,27 @@ test "new patches replace the wild ones, oldest first, and then are refused unti
   expect living_places(world) == mine[..21] + [vec2(850, 740)]
 }
 
+test "a patch is planted at the nearest place in the meadow that has room for it" {
+  var world = World.under_way()
+  for at in [vec2(210, 200), vec2(1000, 520), vec2(10, 700), vec2(1690, 970)] {
+    obey(edit world, :plant(at, :lavender))
+  }
+
+  expect living_places(world)[10..]
+    == [vec2(210, 560), vec2(1000, 560), vec2(40, 700), vec2(1660, 940)]
+}
+
+test "each rain cuts the two oldest patches, drought or no drought, so five leave none standing" {
+  var world = World.under_way()
+  wild = living_places(world)
+  obey(edit world, :begin(:rain))
+  cut = wild.filter(at => not living_places(world).has(at))
+  expect cut.sorted_by(at => at.x) == [vec2(320, 805), vec2(830, 660)]
+
+  for _ in 0..4 { obey(edit world, :begin(:rain)) }
+  expect not wild.any(at => living_places(world).has(at))
+}
+
 test "swapped combs take their smell with them" {
   var world = world_at_work()
   before = copy world

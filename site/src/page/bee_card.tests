@@ -38,6 +38,26 @@ test "tapping a lost bee rings her, and compares her with the hive that she's ma
   expect tab.count(css(".closeup")) == 0
 }
 
+test "a bee in the meadow is compared with her own hive, and Escape closes her card" {
+  set_time_limit(10m)
+  tab = open_world()
+  tap(tab, vec2(1530, 665))
+  expect tab.is_visible("A bee from Elder") and tab.is_visible("Elder's family smell")
+  expect tab.texts(css(".doing")) == ["Out foraging, with 6 drops."]
+  expect tab.texts(css(".prospect"))
+    == ["She smells 8% strange there, and the guards allow 44%. She'd be let in."]
+
+  tap(tab, vec2(640, 815))
+  expect tab.is_visible("A bee from Cedar") and tab.is_visible("Cedar's family smell")
+  expect tab.texts(css(".doing")) == ["Feeling for something sweet, with 3 drops."]
+  expect tab.texts(css(".prospect"))
+    == ["She smells 19% strange there, and the guards allow 41%. She'd be let in."]
+
+  tab.press("escape")
+  wait(100ms)
+  expect tab.count(css(".closeup")) == 0
+}
+
 test "the verdict on a bee who's being thrown out is for her next try" {
   set_time_limit(10m)
   tab = open_world()

@@ -1,8 +1,10 @@
+import shading { vec2 }
 import test_tabs { css, wait }
 import ../life/hive { names }
 import ../life/keeper
+import ../life/layout
 import ../life/world { World }
-import ../looking { open_world }
+import ../looking { open_world, play, tap }
 
 with test_tabs
 
@@ -49,6 +51,30 @@ test "the keys bring a drought and open the books, which balance" {
     == ["The hives have lost {stolen} drops to robbers, and stolen {stolen} from each other."]
   tab.click("Done")
   expect tab.count(css("dialog")) == 0
+}
+
+test "after every tool and remedy has been used, the books read the same on each visit" {
+  set_time_limit(10m)
+  tab = open_world()
+  for step in ["Look at Damson", "2 open gaps", "Feed", "Look at Cedar"] { tab.click(step) }
+  tab.type("Least alertness", "500")
+  tab.click("Spill")
+  tap(tab, vec2(830, 740))
+  for step in ["Plant", "Lavender"] { tab.click(step) }
+  tap(tab, vec2(1000, 560))
+  tab.click("Swap")
+  for hive in 0..2 { tap(tab, layout.comb_center(hive, 0)) }
+  tab.click("Mow")
+  tap(tab, vec2(170, 660))
+  play(tab, 126)
+  tab.click("The books")
+
+  // These are the honey, the drops stolen from and by each hive, its slips and its refused sisters.
+  expect tab.texts(css("tbody td:nth-of-type(2)")) == ["1162", "1185", "1177", "903", "1180"]
+  expect tab.texts(css("tbody td:nth-of-type(4)")) == ["480", "560", "390", "280", "180"]
+  expect tab.texts(css("tbody td:nth-of-type(5)")) == ["600", "690", "250", "160", "190"]
+  expect tab.texts(css("tbody td:nth-of-type(7)")) == ["0", "0", "0", "0", "0"]
+  expect tab.texts(css("tbody td:nth-of-type(8)")) == ["17", "33", "51", "9", "13"]
 }
 
 test "a number chooses a tool, and the guide lists the keys" {

@@ -18,6 +18,26 @@ test "the news follows a drought at once, even while the world is paused" {
   expect tab.has_text(css(".title p"), "Drought The meadow is drying up.")
 }
 
+test "once the rain has cut every patch, the news says that the flowers are coming back" {
+  set_time_limit(10m)
+  tab = open_world()
+  tab.press("r")
+  wait(100ms)
+  expect tab.texts(css(".title strong")) == ["Rain"]
+  for _ in 0..4 { tab.press("r") }
+  wait(100ms)
+  expect tab.texts(css(".headline")) == ["The flowers are coming back, and their nectar with them."]
+}
+
+test "the news tells of a spill at once, even while the world is paused" {
+  set_time_limit(10m)
+  tab = open_world()
+  tab.click("Spill")
+  tap(tab, vec2(1000, 560))
+  expect tab.texts(css(".headline"))
+    == ["Every bee at the spill comes away smelling of the same honey."]
+}
+
 test "the page tells of a drought and its robbers, and shows each hive's honey" {
   set_time_limit(10m)
   tab = open_world()

@@ -2,11 +2,20 @@ import test_tabs { BrowserTab, css, role, wait }
 import ../life/door { guard_spot }
 import ../life/hive { names }
 import ../looking {
-  box_in_window, drag, in_window, is_in_sight, is_within, open_world, open_world_at, play,
+  box_in_window, drag, in_window, is_in_sight, is_within, open_world, open_world_at, play, totals,
   window_sizes,
 }
 
 with test_tabs
+
+test "the world plays as soon as it opens, unless the device has asked for less motion" {
+  set_time_limit(10m)
+  wants_less_motion = each(false, true)
+  tab = open_world_at(1700, 980, wants_less_motion: wants_less_motion)
+  expect tab.is_visible(if wants_less_motion { "Play" } else { "Pause" })
+  wait(10s)
+  expect if wants_less_motion { totals(tab)[2] == 1899 } else { totals(tab)[2] > 2000 }
+}
 
 fn expect_door_in_sight(tab: BrowserTab, hive: HiveId) {
   sill = layout.door(hive)

@@ -2,7 +2,7 @@ import test_tabs { css, wait }
 import ../life/keeper
 import ../life/meadow
 import ../life/world { World }
-import ../looking { draw, hue_at, notices, open_world, play, tap }
+import ../looking { draw, hue_at, notices, open_world, play, tap, totals }
 
 with test_tabs
 
@@ -126,6 +126,39 @@ test "two combs change places, even while the world is paused" {
   draw(tab)
   expect [on_bar(0, 0), on_bar(0, 1), on_bar(4, 2), on_bar(4, 3)].map(at => hue_at(tab, at))
     == [:red, :violet, :violet, :red]
+}
+
+test "a held comb is put back by a tap on it or the grass, or by a change of tool" {
+  set_time_limit(10m)
+  (first_comb, last_comb) = (vec2(776, 232), vec2(923, 232))
+  tab = open_world()
+  at_first = totals(tab)
+  tab.click("Swap")
+  for put_back_at in [some(first_comb), some(vec2(30, 940)), none] {
+    tap(tab, first_comb)
+    expect tab.texts(css(".hint p")) == ["Now tap a comb in another hive."]
+    match put_back_at {
+      some(at) => tap(tab, at)
+      none => for tool in ["Look", "Swap"] { tab.click(tool) }
+    }
+
+    expect tab.texts(css(".hint p")) == ["Tap a comb, and then a comb in another hive."]
+  }
+
+  for comb in [first_comb, last_comb] { tap(tab, comb) }
+  expect tab.texts(css(".hint p")) == ["Now tap a comb in another hive."]
+  expect totals(tab) == at_first
+}
+
+test "each swap trades a quarter of both stores, so swapping back doesn't return the honey" {
+  set_time_limit(10m)
+  tab = open_world()
+  tab.click("Swap")
+  expect totals(tab)[2..4] == [1899, 1146]
+  for cedar_and_damson in [[1711, 1334], [1617, 1428]] {
+    for comb in [vec2(923, 232), vec2(1096, 232)] { tap(tab, comb) }
+    expect totals(tab)[2..4] == cedar_and_damson
+  }
 }
 
 test "after zooming in, a tap lands on what's under it" {
