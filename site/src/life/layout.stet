@@ -2,6 +2,13 @@
 import shading { Vec2, vec2 }
 import ../rules/honey { HiveId, combs_per_hive, hive_count }
 
+// A rectangle, by its top left and bottom right corners.
+pub data Area { from: Vec2, to: Vec2 }
+
+pub fn Area.size(self) -> Vec2 { @to - @from }
+
+pub fn Area.nearest_to(self, at: Vec2) -> Vec2 { at.min(@to).max(@from) }
+
 pub const world_size = vec2(1700, 980)
 
 // There's only sky above the first of these lines, and the nameplates are between the two.
@@ -20,6 +27,11 @@ pub const comb_size = vec2(46, 100)
 
 // A hive is measured from the middle of its doorsill.
 pub fn door(hive: HiveId) -> Vec2 { vec2(210 + 320 * F32(hive), 358) }
+
+// This takes in the feeder, the gaps and the bees who are in them.
+pub fn around_door(hive: HiveId) -> Area {
+  Area { from: door(hive) - vec2(145, 85), to: door(hive) + vec2(125, 60) }
+}
 
 pub fn comb_center(hive: HiveId, comb: Int) -> Vec2 {
   door(hive) + vec2((F32(comb) - 1.5) * (comb_size.x + 3), -126)

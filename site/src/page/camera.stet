@@ -1,6 +1,6 @@
 // The part of the world that the window shows.
 import shading { Camera2d, Vec2, vec2 }
-import ../life/layout { eaves, planted_foot, roof_top, wild_foot, world_size }
+import ../life/layout { Area, eaves, planted_foot, roof_top, wild_foot, world_size }
 
 const most_scale: F32 = 5
 
@@ -8,21 +8,15 @@ const most_scale: F32 = 5
 // smaller.
 const least_roomy_scale: F32 = 0.26
 
-// A rectangle, by its top left and bottom right corners.
-pub data Area { from: Vec2, to: Vec2 }
+// What covers the window, in CSS pixels. The header's height is measured from the window's top, and
+// the other two from its bottom. The footer is the toolbar together with the hint above it.
+pub data Panels { header: F32 = 0, toolbar: F32 = 0, footer: F32 = 0, card: Area? = none }
 
-fn Area.size(self) -> Vec2 { @to - @from }
-
-// `window` is in CSS pixels, and `zoom` is 1 when the whole world just fits in it. The header
-// covers `headroom` pixels at its top, and at that zoom it may only hide sky. The toolbar covers
-// `footroom` at its bottom, and may hide no wild patch's middle. `controls` adds the hint above it,
-// which comes and goes as a card does, and so has no say in the world's size.
+// `window` is in CSS pixels, and `zoom` is 1 when the whole world just fits in it. At that zoom the
+// header may only hide sky, and the toolbar may hide no wild patch's middle.
 pub type Camera {
   pub readonly window: Vec2 = world_size,
-  pub readonly headroom: F32 = 0,
-  pub readonly footroom: F32 = 0,
-  controls: F32 = 0,
-  card: Area? = none,
+  panels: Panels = Panels {},
   center: Vec2 = world_size / 2,
   pub readonly zoom: F32 = 1,
 }
@@ -30,8 +24,8 @@ pub type Camera {
 pub fn Camera.new() -> Camera { Camera {} }
 
 fn Camera.fitting_scale(self) -> F32 {
-  under_the_header = (@window.y - @headroom) / (world_size.y - roof_top)
-  over_the_toolbar = (@window.y - @headroom - @footroom) / (wild_foot - roof_top)
+  under_the_header = (@window.y - @panels.header) / (world_size.y - roof_top)
+  over_the_toolbar = (@window.y - @panels.header - @panels.toolbar) / (wild_foot - roof_top)
   between_panels = min(under_the_header, max(over_the_toolbar, least_roomy_scale))
   min(min(@window.x / world_size.x, @window.y / world_size.y), between_panels)
 }
@@ -48,31 +42,37 @@ pub fn Camera.to_world(self, pixel: Vec2) -> Vec2 { @view().top_left + pixel / @
 
 pub fn Camera.to_window(self, at: Vec2) -> Vec2 { (at - @view().top_left) * @scale() }
 
-// A tall window would make specks of the bees, so it begins zoomed in on the middle hives.
-pub fn Camera.resize(edit self, window: Vec2, headroom: F32 = 0, footroom: F32 = 0) {
-  was_tall = @window.y > @window.x
+// Returns whether the world has been framed afresh. The hint and a card come and go, so they have
+// no say in that.
+pub fn Camera.fit(edit self, window: Vec2, panels: Panels) -> Bool {
+  is_new_frame =
+    (window, panels.header, panels.toolbar) != (@window, @panels.header, @panels.toolbar)
+  if is_new_frame { @reframe(window, panels) } else { @panels = panels }
+  is_new_frame
+}
 
-  // Roofs that were in sight stay so.
-  if @to_window(vec2(0, roof_top)).y > @headroom - 1 { @center.y = 0 }
+// A tall window would make specks of the bees, so it begins zoomed in on the middle hives. Roofs
+// that were in sight stay so.
+fn Camera.reframe(edit self, window: Vec2, panels: Panels) {
+  was_tall = @is_tall()
+  showed_roofs = @to_window(vec2(0, roof_top)).y > @panels.header - 1
   @window = window.max(vec2(1, 1))
-  @headroom = min(headroom, @window.y / 2)
-  @footroom = footroom
-  if was_tall != (@window.y > @window.x) {
-    close_up = (@window.y - @headroom) / (world_size.y * 1.1)
+  @panels = Panels { ..panels, header: min(panels.header, @window.y / 2) }
+  if was_tall != @is_tall() {
+    close_up = (@window.y - @panels.header) / (world_size.y * 1.1)
     @zoom = if was_tall { 1 } else { close_up / @fitting_scale() }
   }
 
   @keep_in_bounds()
+  if showed_roofs { @center.y = @bounds().from.y }
 }
 
-pub fn Camera.allow_for(edit self, controls: F32, card: Area?) {
-  (@controls, @card) = (controls, card)
-}
+fn Camera.is_tall(self) -> Bool { @window.y > @window.x }
 
 // The parts of the window that no panel covers, which are above the card and to its left.
 fn Camera.rooms(self) -> List<Area> {
-  (from, to) = (vec2(0, @headroom), @window - vec2(0, @controls))
-  card = @card else return [Area { from, to }]
+  (from, to) = (vec2(0, @panels.header), @window - vec2(0, @panels.footer))
+  card = @panels.card else return [Area { from, to }]
   [
     Area { from, to: vec2(to.x, min(card.from.y, to.y)) },
     Area { from, to: vec2(card.from.x, to.y) },
@@ -83,21 +83,26 @@ fn Camera.largest_room(self) -> Area {
   @rooms().max_by(room => room.size().x * room.size().y) else panic("there's always one")
 }
 
-// Drags the world by `shift` pixels, and zooms so that what's under `pixel` stays there. It can be
-// dragged out of bounds until every flower is clear of the panels. Zooming out brings it back.
+// Drags the world by `shift` pixels, and zooms so that what's under `pixel` stays there.
 pub fn Camera.move(edit self, pixel: Vec2, shift: Vec2, zoom_by: F32) {
   held = @to_world(pixel - shift)
-  pixels_out = (@center - @in_bounds(@center)) * @scale() * min(zoom_by, 1)
+
+  // A view that's out of bounds may stay as many pixels out, though zooming out draws it back.
+  slack = (@center - @bounds().nearest_to(@center)) * @scale() * min(zoom_by, 1)
   @set_zoom(@zoom * zoom_by)
   wanted = @center + held - @to_world(pixel)
-  bounded = @in_bounds(wanted)
-  var most = bounded + pixels_out.max(Vec2.zero()) / @scale()
-  if zoom_by >= 1 {
-    last_flower = vec2(world_size.x, planted_foot)
-    most = most.max(last_flower - (@largest_room().to - @window / 2) / @scale())
-  }
+  in_bounds = @bounds().nearest_to(wanted)
+  with_slack = in_bounds + slack / @scale()
+  var allowed = Area { from: in_bounds.min(with_slack), to: in_bounds.max(with_slack) }
 
-  @center = wanted.min(most).max(bounded + pixels_out.min(Vec2.zero()) / @scale())
+  // Unless it's zooming out, it may also go on until every flower is clear of the panels.
+  if zoom_by >= 1 { allowed.to = allowed.to.max(@center_for_the_last_flower()) }
+  @center = allowed.nearest_to(wanted)
+}
+
+// This puts the meadow's lower right corner in that of the largest room.
+fn Camera.center_for_the_last_flower(self) -> Vec2 {
+  vec2(world_size.x, planted_foot) - (@largest_room().to - @window / 2) / @scale()
 }
 
 // Moves a part of the way toward having a place in the middle of the largest room. It makes for the
@@ -105,7 +110,7 @@ pub fn Camera.move(edit self, pixel: Vec2, shift: Vec2, zoom_by: F32) {
 pub fn Camera.drift_toward(edit self, at: Vec2, part: F32, is_hidden: Bool) {
   room = @largest_room()
   wanted = @center + at - @to_world((room.from + room.to) / 2)
-  @center = @center.mix(if is_hidden { wanted } else { @in_bounds(wanted) }, part)
+  @center = @center.mix(if is_hidden { wanted } else { @bounds().nearest_to(wanted) }, part)
 }
 
 // Whether all of a part of the world is in the window, and clear of the panels.
@@ -139,7 +144,7 @@ pub fn Camera.uncover_roofs(edit self) {
   @keep_in_bounds()
   if @to_window(vec2(0, eaves)).y < 0 { return }
 
-  @center.y -= max(@headroom - @to_window(vec2(0, roof_top)).y, 0) / @scale()
+  @center.y -= max(@panels.header - @to_window(vec2(0, roof_top)).y, 0) / @scale()
 }
 
 fn Camera.set_zoom(edit self, zoom: F32) {
@@ -148,13 +153,14 @@ fn Camera.set_zoom(edit self, zoom: F32) {
 
 pub fn Camera.keep_in_bounds(edit self) {
   @set_zoom(@zoom)
-  @center = @in_bounds(@center)
+  @center = @bounds().nearest_to(@center)
 }
 
-// There's as much more sky as it takes to bring the roofs out from under the header.
-fn Camera.in_bounds(self, center: Vec2) -> Vec2 {
-  more_sky = vec2(0, max(@headroom / @scale() - roof_top, 0))
+// The places that the center can be while the view keeps to the world. There's as much more sky as
+// it takes to bring the roofs out from under the header.
+fn Camera.bounds(self) -> Area {
+  more_sky = vec2(0, max(@panels.header / @scale() - roof_top, 0))
   half_view = @view().size / 2
-  least = (half_view - more_sky).min(world_size / 2)
-  center.min(world_size - half_view).max(least)
+  from = (half_view - more_sky).min(world_size / 2)
+  Area { from, to: (world_size - half_view).max(from) }
 }

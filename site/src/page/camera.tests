@@ -1,8 +1,8 @@
 import ../rules/honey { HiveId }
 
-fn camera_in(width: F32, height: F32) -> Camera {
+fn camera_in(width: F32, height: F32, panels: Panels = Panels {}) -> Camera {
   var camera = Camera()
-  camera.resize(vec2(width, height))
+  _ = camera.fit(vec2(width, height), panels)
   camera
 }
 
@@ -31,7 +31,7 @@ test "the world can't be dragged or zoomed out of sight" {
 test "the meadow can be dragged clear of the controls and no further, and zooming out brings it back" {
   var camera = camera_in(850, 490)
   at_first = camera.view()
-  camera.allow_for(100, none)
+  expect not camera.fit(camera.window, Panels { footer: 100 })
   camera.move(vec2(400, 0), vec2(0, -9000), 1)
   expect camera.to_window(vec2(0, planted_foot)) == vec2(0, 390) and camera.zoom == 1
   camera.move(vec2(400, 200), Vec2.zero(), 0)
@@ -45,24 +45,21 @@ test "however tall the header, the world opens with its roofs below it and its m
   height: Side,
   header_percent: u8,
 ) {
-  headroom = F32(height * (header_percent % 50) / 100)
-  var camera = Camera()
-  camera.resize(vec2(F32(width), F32(height)), headroom: headroom)
-  expect camera.to_window(vec2(0, roof_top)).y > headroom - 0.01
+  header = F32(height * (header_percent % 50) / 100)
+  camera = camera_in(F32(width), F32(height), panels: Panels { header })
+  expect camera.to_window(vec2(0, roof_top)).y > header - 0.01
   expect camera.to_window(world_size).y < F32(height) + 0.01
 }
 
 test "the roofs stay below the header when a tall window gets shorter" {
-  var camera = Camera()
-  camera.resize(vec2(390, 844), headroom: 150)
-  camera.resize(vec2(390, 600), headroom: 150)
+  var camera = camera_in(390, 844, panels: Panels { header: 150 })
+  expect camera.fit(vec2(390, 600), Panels { header: 150 })
   expect camera.to_window(vec2(0, roof_top)).y > 149.99
 }
 
 test "nameplates that a zoomed-in camera left under the header come out, unless they're far above" {
   (shift, roofs_at) = each((F32(-80), F32(60)), (F32(-400), F32(-300)))
-  var camera = Camera()
-  camera.resize(vec2(850, 550), headroom: 60)
+  var camera = camera_in(850, 550, panels: Panels { header: 60 })
   camera.move(vec2(0, 100), Vec2.zero(), 2)
   camera.move(vec2(0, 0), vec2(0, 100 - camera.to_window(vec2(0, roof_top)).y + shift), 1)
   camera.uncover_roofs()
@@ -79,8 +76,7 @@ test "wherever the camera was, a door is brought out from under a card, and from
   hive: HiveId,
 ) {
   window = vec2(F32(width), F32(height))
-  var camera = Camera()
-  camera.resize(window, headroom: 60)
+  var camera = camera_in(window.x, window.y, panels: Panels { header: 60 })
   camera.move(
     vec2(if corner.0 { window.x } else { 0 }, if corner.1 { window.y } else { 0 }),
     Vec2.zero(),
@@ -92,7 +88,7 @@ test "wherever the camera was, a door is brought out from under a card, and from
   }
 
   part = Area { from: layout.door(hive) - vec2(145, 85), to: layout.door(hive) + vec2(125, 60) }
-  camera.allow_for(50, card)
+  expect not camera.fit(window, Panels { header: 60, footer: 50, card })
   camera.show(part)
   expect camera.shows(part)
   (from, to) = (camera.to_window(part.from), camera.to_window(part.to))
@@ -103,7 +99,7 @@ test "wherever the camera was, a door is brought out from under a card, and from
 test "a door that's in sight stays put, and a world that has made way for a card comes back" {
   var camera = camera_in(1000, 490)
   (at_first, card) = (camera.view(), Area { from: vec2(650, 10), to: vec2(990, 400) })
-  camera.allow_for(0, card)
+  expect not camera.fit(camera.window, Panels { card })
   camera.show(Area { from: vec2(700, 270), to: vec2(970, 420) })
   expect camera.view() == at_first
   camera.show(Area { from: vec2(1340, 270), to: vec2(1610, 420) })

@@ -9,10 +9,10 @@ import ../art/cursor { Outline }
 import ../art/scene
 import ../life/apiary { Apiary }
 import ../life/keeper { Order }
-import ../life/layout
+import ../life/layout { Area }
 import ../life/world { World, ticks_a_second }
 import ../rules/honey { HiveId }
-import ./camera { Area, Camera }
+import ./camera { Camera, Panels }
 import ./canvas
 import ./focus { Subject }
 import ./report { Report }
@@ -153,14 +153,14 @@ fn aim_camera(element: HTMLCanvasElement, world: World, seconds: F32) {
 
 fn measure_panels(element: HTMLCanvasElement) {
   window = vec2(F32(element.client_width), F32(element.client_height))
-  headroom = area_of(@header)?.to.y else 0
-  footroom = window.y - (area_of(@toolbar)?.from.y else window.y)
-  if (window, headroom, footroom) != (@camera.window, @camera.headroom, @camera.footroom) {
-    @camera.resize(window, headroom: headroom, footroom: footroom)
-    @has_looked_away = false
+  panels = Panels {
+    header: area_of(@header)?.to.y else 0,
+    toolbar: window.y - (area_of(@toolbar)?.from.y else window.y),
+    footer: window.y - (area_of(@footer)?.from.y else window.y),
+    card: area_of(@open_card),
   }
 
-  @camera.allow_for(window.y - (area_of(@footer)?.from.y else window.y), area_of(@open_card))
+  if @camera.fit(window, panels) { @has_looked_away = false }
 }
 
 fn area_of(element: HTMLElement?) -> Area? {
@@ -171,11 +171,9 @@ fn area_of(element: HTMLElement?) -> Area? {
   Area { from: vec2(F32(box.left), F32(box.top)), to: vec2(F32(box.right), F32(box.bottom)) }
 }
 
-// A door takes in the feeder, the gaps and the bees who are in them. If the world has to move for
-// it, the roof comes too, since that has the hive's name and total.
+// If the world has to move for a door, the roof comes too, since that has the hive's name and total.
 fn show_door(hive: HiveId) {
-  sill = layout.door(hive)
-  door = Area { from: sill - vec2(145, 85), to: sill + vec2(125, 60) }
+  door = layout.around_door(hive)
   keep_in_sight(door, Area { ..door, from: vec2(door.from.x, layout.roof_top) })
 }
 
