@@ -2,6 +2,7 @@
 import browser
 import shading { Vec2, vec2 }
 import extra/gestures { Motion }
+import ./sight
 import ./stage
 import ./tools
 
@@ -15,7 +16,7 @@ fn place_of(event: PointerEvent) -> Vec2 { vec2(F32(event.x), F32(event.y)) }
 
 fn follow(motion: Motion) {
   shift = vec2(F32(motion.dx), F32(motion.dy))
-  stage.move_camera(vec2(F32(motion.x), F32(motion.y)), shift, F32(motion.scale))
+  sight.move_camera(vec2(F32(motion.x), F32(motion.y)), shift, F32(motion.scale))
 }
 
 fn move(event: PointerEvent) {
@@ -25,7 +26,7 @@ fn move(event: PointerEvent) {
 }
 
 fn lift(event: PointerEvent) {
-  if @pointers.lift(event) { tools.use_at(stage.camera.to_world(place_of(event))) }
+  if @pointers.lift(event) { tools.use_at(sight.camera.to_world(place_of(event))) }
 }
 
 table step_for(key: Str) -> Vec2? {
@@ -38,14 +39,14 @@ table step_for(key: Str) -> Vec2? {
 
 // The arrows move the pointer, and push the camera along when it reaches the window's edge.
 fn press_key(event: KeyEvent) {
-  window = stage.camera.window
+  window = sight.camera.window
   from = @pointer else window / 2
   if step_for(event.key) is some(step) {
     to = (from + step).max(Vec2.zero()).min(window)
-    stage.move_camera(to, to - from - step, 1)
+    sight.move_camera(to, to - from - step, 1)
     (@pointer, @is_aiming_by_keys) = (to, true)
   } else if event.key == "Enter" {
-    tools.use_at(stage.camera.to_world(from))
+    tools.use_at(sight.camera.to_world(from))
   } else if gestures.key(event, F64(window.x), F64(window.y)) is some(motion) {
     follow(motion)
   }

@@ -6,6 +6,8 @@ import ../life/world { World }
 import ../rules/honey { BeeId, HiveId }
 import ./portrait { Portrait, bee_near }
 
+pub const ring_radius: F32 = 24
+
 pub type Subject = hive(HiveId) | bee(BeeId)
 
 pub var subject: Subject? = none
@@ -30,5 +32,5 @@ fn subject_near(world: World, at: Vec2) -> Subject? {
 // The ring around the bee that's being followed.
 pub fn ring(world: World) -> Outline? {
   some(:bee(id)) = @subject else return none
-  Outline { center: world.bees[id].at, half_size: vec2(24, 24) }
+  Outline { center: world.bees[id].at, half_size: vec2(ring_radius, ring_radius) }
 }

@@ -1,13 +1,13 @@
 // The title, the latest news, and a chart of the last few minutes.
 import browser
 import ../life/records { Sample, history_seconds }
+import ./panels
 import ./report { Report }
-import ./stage
 
 const chart_height = 44.0
 
 pub view Masthead(report: Report) {
-  <header class="masthead" on.mount={stage.set_header(element)}>
+  <header class="masthead" on.mount={panels.set_header(element)}>
     <div class="title panel">
       <h1>"Customs at the Hive Door"</h1>
       <p>

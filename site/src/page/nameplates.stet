@@ -3,14 +3,14 @@ import shading { vec2 }
 import ../life/layout
 import ./focus
 import ./report { HiveReport }
-import ./stage
+import ./sight
 
 // In pixels. The total is set at 0.82 of this, which is just over 9.
 const least_type_size = 11.0
 
 pub view Nameplate(hive: HiveReport) {
-  live at = stage.camera.to_window(layout.door(hive.id) + vec2(0, -214))
-  live gable_type_size = F64(stage.camera.scale()) * 16.0
+  live at = sight.camera.to_window(layout.door(hive.id) + vec2(0, -214))
+  live gable_type_size = F64(sight.camera.scale()) * 16.0
 
   <button
     class="plain nameplate"

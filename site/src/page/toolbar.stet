@@ -3,6 +3,7 @@ import browser
 import icons { Icon }
 import ../rules/scent
 import ./commands { Action, run }
+import ./panels
 import ./stage
 import ./tools { Tool }
 
@@ -15,14 +16,14 @@ table icon_of(tool: Tool) -> icons.Drawing {
 }
 
 pub view Toolbar() {
-  <footer class="controls" on.mount={stage.set_footer(element)}>
+  <footer class="controls" on.mount={panels.set_footer(element)}>
     <div class="hint panel">
       if tools.tool == :plant { <Seeds/> }
       <p role="status">
         if tools.held is none { {tools.tool.hint} } else { "Now tap a comb in another hive." }
       </p>
     </div>
-    <div class="toolbar panel" on.mount={stage.set_toolbar(element)}>
+    <div class="toolbar panel" on.mount={panels.set_toolbar(element)}>
       <Tools/>
       <Switches/>
     </div>
