@@ -2,8 +2,8 @@ import ../rules/colony { first_bee }
 import ../rules/guard { full_alert }
 import ./bee { Activity }
 import ./keeper
+import ./staging { birch, cedar }
 
-const cedar = 2
 const first_store = 1500
 
 // Cedar's guards inspect a bee whose scent is their family's with `daisy_percent` of it replaced.
@@ -17,7 +17,7 @@ fn inspect_caller(edit world: World, home: HiveId, role: Role, daisy_percent: In
 }
 
 test "sisters, strays and robbers face the same line, however little honey the hive has" {
-  (home, role, store) = (each(1, cedar), each(Role.all), each(0, 1, first_store))
+  (home, role, store) = (each(birch, cedar), each(Role.all), each(0, 1, first_store))
   var world = World(1)
   world.ledger.eat(cedar, first_store - store)
   expect inspect_caller(edit world, home, role, 41) == :walking_in(cedar)
@@ -38,7 +38,7 @@ test "sisters, strays and robbers face the same line, however little honey the h
 
 test "only a refused sister and an admitted robber are mistakes, and they count against the door" {
   var world = World(1)
-  for (home, role) in [(1, Role.robber), (1, :lost), (cedar, :forager), (cedar, :robber)] {
+  for (home, role) in [(birch, Role.robber), (birch, :lost), (cedar, :forager), (cedar, :robber)] {
     for daisy_percent in [0, 100] { _ = inspect_caller(edit world, home, role, daisy_percent) }
   }
 
@@ -51,7 +51,7 @@ test "only a refused sister and an admitted robber are mistakes, and they count 
 // A robber from Birch lands at Cedar's door `delay` ticks into a second, with so many of its own
 // bees ahead of her and four behind. The viewer then sets Cedar's slider.
 fn robber_gets_in(delay: Int, ahead: Int, least: guard.Alertness) -> Bool {
-  robber = first_bee(1)
+  robber = first_bee(birch)
   var world = World(1)
   for _ in 0..delay { world.step() }
   world.bees[robber].role = :robber

@@ -1,43 +1,12 @@
 // Lands a few strange bees together at an idle door, and follows each to the end of her wait.
-import shading { vec2 }
 import ../rules/colony { first_bee }
 import ../rules/guard { full_alert }
 import ../rules/honey { HiveId }
 import ../rules/scent { Scent, percent, strangeness }
-import ./bee { Role }
 import ./keeper { obey }
-import ./layout
 import ./records { Tally }
+import ./staging { alder, cedar, damson, land, still_world }
 import ./world { World }
-
-pub const alder = 0
-pub const cedar = 2
-pub const damson = 3
-
-// A new world, in which no bee comes or goes.
-pub fn still_world() -> World {
-  var world = World(1)
-  for edit bee in world.bees { bee.timer = 1000 }
-  world
-}
-
-// The first so many bees of a hive, smelling of pure poppy, land at a door in one tick.
-pub fn land(
-  edit world: World,
-  count: Int,
-  home: HiveId = alder,
-  role: Role = :robber,
-  at: HiveId = damson,
-) {
-  spot = layout.door(at) + vec2(0, 105)
-  for id in first_bee(home)..first_bee(home) + count {
-    edit bee = world.bees[id]
-    (bee.role, bee.scent, bee.at, bee.goal) = (role, Scent.pure(:poppy), spot, spot)
-    bee.begin(:flying_to(at))
-  }
-
-  world.step()
-}
 
 // Each has the number of inspections' time that she waited, at 40 ticks to each.
 type Fate = thrown_out(F64) | got_in(F64)

@@ -1,8 +1,8 @@
 // What the beekeeper's remedies do, and what they cost.
 import ../rules/guard { full_alert }
-import ./gaps { cedar, damson, still_world }
 import ./keeper { Order, Slot, obey }
 import ./refusal { Refusal }
+import ./staging { cedar, damson, still_world }
 import ./world { World }
 
 const to_the_end_of_the_rain = 126

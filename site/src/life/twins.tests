@@ -1,6 +1,5 @@
 // Lands the same bee at the same door in two worlds, which differ only in where she was born, and
 // compares all that happens to her and to those around her.
-import shading { vec2 }
 import ../rules/colony { first_bee }
 import ../rules/guard { Alertness, full_alert }
 import ../rules/honey { BeeId, HiveId, Load }
@@ -8,11 +7,8 @@ import ../rules/scent { Note, Scent, percent, strangeness }
 import ./bee { Activity, Bee, Role }
 import ./customs
 import ./door { OpenGaps }
-import ./layout
+import ./staging { birch, bring_to_door, cedar, still_world }
 import ./world { World }
-
-const birch = 1
-const cedar = 2
 
 type Percent = Int where 0 <= it <= 100
 type ShortLine = Int where 0 <= it < 42
@@ -51,8 +47,7 @@ fn line_up(edit world: World, hive: HiveId, first: Int, count: Int) {
 // Every other bee stays indoors, and the line only begins to move once she has landed.
 fn just_landed(landing: Landing, home: HiveId, role: Role) -> World {
   (hive, id) = (landing.hive, first_bee(home))
-  var world = World(1)
-  for edit bee in world.bees { bee.timer = 1000 }
+  var world = still_world()
   world.tick = landing.delay
   world.ledger.eat(hive, max(world.ledger.stores[hive] - Int(landing.store), 0))
   world.hives[hive].keep_alert(landing.least_alertness)
@@ -64,18 +59,9 @@ fn just_landed(landing: Landing, home: HiveId, role: Role) -> World {
     line_up(edit world, hive, 0, landing.ahead + landing.open_gaps)
   }
 
-  spot = layout.door(hive) + vec2(0, 105)
-  world.bees[id] = Bee {
-    ..world.bees[99],
-    home,
-    role,
-    scent: world.hives[hive].family.mix(Scent.pure(landing.other), landing.percent_other * percent),
-    setbacks: landing.setbacks,
-    activity: :flying_to(hive),
-    at: spot,
-    goal: spot,
-  }
-
+  smell = world.hives[hive].family.mix(Scent.pure(landing.other), landing.percent_other * percent)
+  world.bees[id] = Bee { ..world.bees[99], home, setbacks: landing.setbacks }
+  bring_to_door(edit world, id, hive, role, smell)
   world.step()
   world
 }

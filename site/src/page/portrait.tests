@@ -1,9 +1,8 @@
 import shading { vec2 }
 import ../life/bee { Activity, Role }
-import ../life/gaps { alder, cedar, damson, land, still_world }
 import ../life/keeper { obey }
-import ../life/layout
 import ../life/records { Tally }
+import ../life/staging { alder, bring_to_door, cedar, damson, land, still_world }
 import ../rules/colony { first_bee }
 import ../rules/guard { full_alert }
 import ./report { Report }
@@ -68,12 +67,9 @@ test "on full alert, five drops get anyone in who's 30% strange, as each one's p
   smell = family.mix(Scent.pure(:daisy), 329_670)
   expect strangeness(smell, family) == 30 * percent
 
-  spot = layout.door(cedar) + vec2(0, 105)
   for (home, role) in callers {
     _ = world.ledger.gather(first_bee(home), cargo)
-    edit bee = world.bees[first_bee(home)]
-    (bee.role, bee.scent, bee.at, bee.goal) = (role, smell, spot, spot)
-    bee.begin(:flying_to(cedar))
+    bring_to_door(edit world, first_bee(home), cedar, role, smell)
   }
 
   world.step()

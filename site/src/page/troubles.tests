@@ -1,6 +1,6 @@
 import ../life/bee { Role }
-import ../life/gaps { cedar, damson, land, still_world }
 import ../life/keeper { obey }
+import ../life/staging { cedar, damson, land, still_world }
 
 test "the news says that Cedar is starving from its first empty meal, until the moment that it's fed" {
   var world = still_world()
