@@ -15,6 +15,7 @@ pub data Seen {
   guards_lost: Int = 0,
   guards_regained: Int = 0,
   thefts: Int = 0,
+  drops_stolen: Int = 0,
   thefts_of_the_last_drops: Int = 0,
   thefts_on_full_alert: Int = 0,
   raids_on_empty_hives: Int = 0,
@@ -153,6 +154,7 @@ fn count_raid(edit seen: Seen, haul: Int, alertness: Int) {
     seen.raids_on_empty_hives += 1
   } else {
     seen.thefts += 1
+    seen.drops_stolen += haul
     if haul < 10 { seen.thefts_of_the_last_drops += 1 }
     if alertness == 1000 { seen.thefts_on_full_alert += 1 }
   }

@@ -1,6 +1,7 @@
-import ../rules/guard
 import ../rules/scent
 import ./records { Caller }
+import ./staging { alder, birch, cedar, elder }
+import ./watching { Seen, watch }
 
 fn count_checks(world: World, caller: Caller, is_admitted: Bool) -> Int {
   world.checks.count(check => check.caller == caller and check.is_admitted == is_admitted)
@@ -62,61 +63,14 @@ fn world_in_a_wave() -> World {
   world
 }
 
-// This watches from outside, and doesn't rely on what the world says was stolen.
-test "with all the bees at work, each drop that leaves a hive is eaten or is in a robber's load" {
-  var world = world_in_a_wave(), stolen = 0
-  lost_before = world.tallies.sum(tally => tally.drops_lost)
-  for _ in 0..20 * ticks_a_second {
-    before = copy world
-    world.step()
-    var expected = copy before.ledger.stores.map(store => Int(store))
-    for id, bee in world.bees {
-      gained = world.ledger.loads[id] - before.ledger.loads[id]
-      if before.bees[id].activity is :walking_in(hive) { expected[hive] -= gained }
-      if before.bees[id].activity is :indoors(hive) and gained != 0 {
-        expect gained > 0 and bee.role == :robber and bee.home != hive
-        expect world.hives[hive].alertness > before.hives[hive].alertness
-        expected[hive] -= gained
-        stolen += gained
-      }
-    }
-
-    missing = List.filled_by(hive_count, hive => expected[hive] - world.ledger.stores[hive])
-    expect missing.all(drops => drops >= 0)
-    expect missing.sum() == world.ledger.eaten - before.ledger.eaten
+test "the rules hold at every tick of a wave of robbing, with every gap guarded but Damson's" {
+  var world = world_in_a_wave(), seen = Seen {}
+  for _ in 0..20 {
+    watch(edit world, 1, edit seen)
+    expect [alder, birch, cedar, elder].all(hive => world.garrisons[hive].guards == 4)
   }
 
-  expect stolen > 200
-  expect world.tallies.sum(tally => tally.drops_lost) == lost_before + stolen
-  expect world.tallies.sum(tally => tally.drops_looted) == lost_before + stolen
-}
-
-test "the only way into a hive is past a guard who keeps to the rule, or by Damson's unguarded gaps" {
-  var world = world_in_a_wave(), decisions = 0
-  for _ in 0..20 * ticks_a_second {
-    before = copy world
-    world.step()
-    for id, bee in before.bees {
-      now = world.bees[id].activity
-      if now == bee.activity { continue }
-      if now is :indoors(hive) { expect bee.activity == :walking_in(hive) }
-      if now is :walking_in(hive) | :thrown_out(hive) {
-        expect bee.activity == :queuing(hive)
-        unguarded = before.doors[3].gaps[before.garrisons[3].guards..]
-        if hive == 3 and unguarded.any(held => held?.bee == id) {
-          expect now == :walking_in(3)
-          continue
-        }
-
-        arrival = guard.Arrival { scent: bee.scent, cargo: before.ledger.loads[id] }
-        is_welcome = guard.admits(arrival, before.hives[hive].family, before.hives[hive].alertness)
-        expect is_welcome == (now is :walking_in(_))
-        decisions += 1
-      }
-    }
-  }
-
-  expect decisions > 400
+  expect seen.drops_stolen > 200 and seen.decisions > 400
 }
 
 test "the chart's seconds add up to what happened, and a door remembers twenty of them" {
@@ -136,7 +90,7 @@ test "left alone for six years, no hive but Damson starves, and the families sta
   var world = World(1)
   for _ in 0..103 {
     world.run(10)
-    expect [0, 1, 2, 4].all(hive => world.ledger.stores[hive] > 100)
+    expect [alder, birch, cedar, elder].all(hive => world.ledger.stores[hive] > 100)
     expect world.doors.all(door => door.waiting() < 100)
   }
 
