@@ -6,21 +6,20 @@ import ./life/layout
 import ./life/meadow { Patch }
 import ./life/records { Caller, Check }
 import ./life/world { World }
-import ./looking { Hue, draw, hue_at, note_hues, open_world, play, tap }
+import ./looking { Hue, color_at, draw, hue_at, note_hues, open_world, play, play_until, tap }
 import ./rules/scent { Note, Scent, whole }
 
 with test_tabs
 
 test "each patch is drawn in its flower's color, on green grass" {
   set_time_limit(10m)
-  var world = World.under_way(), seconds = 0
-  while world.meadow.patches.any(patch => open_petals(world, patch).size < 2) {
-    world.run(1)
-    seconds += 1
-  }
-
+  var world = World.under_way()
   tab = open_world()
-  play(tab, seconds)
+  play_until(
+    tab,
+    edit world,
+    now => now.meadow.patches.all(patch => open_petals(now, patch).size >= 2),
+  )
   draw(tab)
   for patch in world.meadow.patches {
     expect open_petals(world, patch).any(at => hue_at(tab, at) == note_hues[Int(patch.note)])
@@ -45,7 +44,7 @@ fn red_petals(tab: BrowserTab, world: World, patch: Patch) -> Int {
 }
 
 fn colors_of(tab: BrowserTab, patch: Patch) -> List<TestColor> {
-  [0, 8, 16].map(k => tab.color_at(css("canvas"), F64(patch.flower(k).x), F64(patch.flower(k).y)))
+  [0, 8, 16].map(k => color_at(tab, patch.flower(k)))
 }
 
 test "poppies that are mown while the world is paused are cut at once, and nothing else is" {
@@ -154,24 +153,22 @@ test "in a drought the grass dries, the flags rise, and robbers are marked in pi
 
 test "in a wave of robbing, the crowd is drawn at the door, and the guards' mistakes are marked" {
   set_time_limit(10m)
-  var world = World.under_way(), seconds = 80
-  world.run(seconds)
-  while fresh_check(world, :sister, false) is none or fresh_check(world, :robber, true) is none {
-    world.run(1)
-    seconds += 1
-  }
-
+  var world = World.under_way()
   tab = open_world()
-  play(tab, seconds)
+  play_until(tab, edit world, shows_both_mistakes, least_seconds: 80)
   draw(tab)
-  cross = fresh_check(world, :sister, false) else panic("the loop found one")
+  cross = fresh_check(world, :sister, false) else panic("it played until there was one")
   expect hue_at(tab, cross.at - vec2(0, 14)) == :gold
-  ring = fresh_check(world, :robber, true) else panic("the loop found one")
+  ring = fresh_check(world, :robber, true) else panic("it played until there was one")
   radius = 16 * (0.7 + F32(world.tick - ring.tick) / 48 * 1.1)
   expect [-radius, radius].all(x => hue_at(tab, ring.at + vec2(x, -14)) == :pink)
 
   in_line = world.bees.filter(bee => bee.activity is :queuing(_) and crowd_at(world, bee.at) <= 3)
   expect in_line[..6].count(bee => wears_her_scent(tab, bee)) >= 4
+}
+
+fn shows_both_mistakes(world: World) -> Bool {
+  fresh_check(world, :sister, false) is not none and fresh_check(world, :robber, true) is not none
 }
 
 // A decision whose mark hasn't begun to fade, and has no later one drawn over it.
@@ -188,14 +185,13 @@ fn fresh_check(world: World, caller: Caller, is_admitted: Bool) -> Check? {
 
 test "a robber who slips in is marked by a pink arrowhead with a white edge" {
   set_time_limit(10m)
-  var world = World.under_way(), seconds = 0
-  while not (world.slips.last() is some(slip) and 10 < world.tick - slip.tick < 24) {
-    world.run(1)
-    seconds += 1
-  }
-
+  var world = World.under_way()
   tab = open_world()
-  play(tab, seconds)
+  play_until(
+    tab,
+    edit world,
+    now => now.slips.last() is some(slip) and 10 < now.tick - slip.tick < 24,
+  )
   draw(tab)
   latest = world.slips[world.slips.size - 1]
   middle = latest.at - vec2(0, 24 + F32(world.tick - latest.tick) / 48 * 30)
@@ -207,12 +203,12 @@ test "rain dims the hives" {
   tab = open_world()
   wall = layout.door(0) + vec2(-105, -30)
   draw(tab)
-  dry = tab.color_at(css("canvas"), F64(wall.x), F64(wall.y))
+  dry = color_at(tab, wall)
   tab.set_gpu_drawing(false)
   tab.click("Bring rain")
   play(tab, 4)
   draw(tab)
-  expect tab.color_at(css("canvas"), F64(wall.x), F64(wall.y)).r < dry.r - 25
+  expect color_at(tab, wall).r < dry.r - 25
 }
 
 test "the world goes on from where it was after the GPU is lost" {

@@ -1,11 +1,13 @@
 // Helpers for the tests that look at the page. The world is the same on every visit, so a test can
 // run a twin of it to learn where things should be drawn.
 import shading { Vec2, vec2 }
-import test_tabs { BoundingBox, BrowserTab, css, open_blank_tab, wait }
+import test_tabs { BoundingBox, BrowserTab, TestColor, css, open_blank_tab, wait }
+import ./life/door { guard_spot }
 import ./life/layout
+import ./life/world { World }
 
-// Phones, tablets and laptops, by their short and long sides. Tests turn each both ways.
-pub const window_sizes = [
+// Phones, tablets and laptops, from the smallest to the largest.
+pub const windows = both_ways([
   (320, 568),
   (340, 740),
   (360, 640),
@@ -16,7 +18,13 @@ pub const window_sizes = [
   (768, 1024),
   (650, 1366),
   (980, 1700),
-]
+])
+
+// Each window's width and height, upright and then on its side. Turning a window frames the world
+// afresh, as opening the page does.
+pub fn both_ways(upright: [(Int, Int)]) -> List<(Int, Int)> {
+  upright.flat_map(((short, long)) => [(short, long), (long, short)])
+}
 
 // The page opens paused, at a size where a pixel of the window is a unit of the world.
 pub fn open_world() -> BrowserTab { open_world_at(1700, 980) }
@@ -45,6 +53,22 @@ pub fn play(tab: BrowserTab, seconds: Int) {
   wait(1s * seconds)
   tab.click("Pause")
   wait(100ms)
+}
+
+// Plays the page and its twin for whole seconds, until the twin is ready.
+pub fn play_until(
+  tab: BrowserTab,
+  edit twin: World,
+  is_ready: fn(World) -> Bool,
+  least_seconds: Int = 0,
+) {
+  var seconds = 0
+  while seconds < least_seconds or not is_ready(twin) {
+    twin.run(1)
+    seconds += 1
+  }
+
+  play(tab, seconds)
 }
 
 pub fn tap(tab: BrowserTab, at: Vec2) {
@@ -108,6 +132,10 @@ pub fn notices(tab: BrowserTab) -> List<Text> {
   tab.texts(css("[aria-live] .toast")).map(text => text.replace(" ×", ""))
 }
 
+pub fn color_at(tab: BrowserTab, at: Vec2) -> TestColor {
+  tab.color_at(css("canvas"), F64(at.x), F64(at.y))
+}
+
 pub type Hue =
   | red
   | yellow
@@ -126,7 +154,10 @@ pub type Hue =
 pub const note_hues: [Hue; 6] = [:red, :yellow, :blue, :white, :violet, :amber]
 
 pub fn hue_at(tab: BrowserTab, at: Vec2) -> Hue {
-  color = tab.color_at(css("canvas"), F64(at.x), F64(at.y))
+  hue_of(color_at(tab, at))
+}
+
+fn hue_of(color: TestColor) -> Hue {
   (r, g, b) = (Int(color.r), Int(color.g), Int(color.b))
   if min(r, min(g, b)) > 190 { return :white }
   if r > 240 and g > 215 and b > 150 { return :gold }
@@ -139,4 +170,24 @@ pub fn hue_at(tab: BrowserTab, at: Vec2) -> Hue {
   if b > 170 and r > g + 20 { return :violet }
   if g > 180 and g > r + 50 and g > b + 30 { return :mint }
   if g > r + 20 and g > b + 20 { :green } else { :other }
+}
+
+pub type Gap = guarded | unguarded | closed
+
+// This looks at the top of each gap, which is above the guards and the traffic. Boards are pale, an
+// unguarded gap's frame is amber, and a guarded gap is dark.
+pub fn gaps_drawn(tab: BrowserTab, hive: Int) -> List<Gap> {
+  draw(tab)
+  seen = List.filled_by(4, gap => {
+    color = color_at(tab, in_window(tab, layout.door(hive) + vec2(guard_spot(gap).x, -24)))
+    match hue_of(color) {
+      :amber => Gap.unguarded
+      :gold => Gap.closed
+      _ if color.g <= 140 => Gap.guarded
+      else => panic("no gap has the color {color.r}, {color.g}, {color.b}")
+    }
+  })
+
+  tab.set_gpu_drawing(false)
+  seen
 }

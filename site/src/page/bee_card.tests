@@ -2,7 +2,7 @@ import shading { vec2 }
 import test_tabs { css, role, wait }
 import ../life/hive { names }
 import ../life/world { World }
-import ../looking { draw, hue_at, open_world, play, tap }
+import ../looking { draw, hue_at, open_world, play, play_until, tap }
 import ../rules/guard { full_alert, tolerance }
 import ../rules/honey { max_load }
 import ../rules/scent { strangeness }
@@ -89,16 +89,11 @@ fn near_miss(world: World) -> Int? {
 
 test "a bee who's only just too strange is shown as stranger than the guards allow" {
   set_time_limit(10m)
-  var world = World.under_way(), seconds = 0
-  while near_miss(world) is none {
-    world.run(1)
-    seconds += 1
-  }
-
-  id = near_miss(world) else panic("the loop found one")
-  allowed = 38 + world.ledger.loads[id]
+  var world = World.under_way()
   tab = open_world()
-  play(tab, seconds)
+  play_until(tab, edit world, now => near_miss(now) is not none)
+  id = near_miss(world) else panic("it played until there was one")
+  allowed = 38 + world.ledger.loads[id]
   tap(tab, world.bees[id].at)
   expect tab.texts(css(".prospect")) == [
     "She smells {allowed + 1}% strange there, and the guards allow {allowed}%. She'd be turned away.",
@@ -147,15 +142,10 @@ fn stranger_to_damson(world: World) -> Int? {
 
 test "a stranger who's making for Damson is only promised a refusal once it has been narrowed" {
   set_time_limit(10m)
-  var world = World.under_way(), seconds = 0
-  while stranger_to_damson(world) is none {
-    world.run(1)
-    seconds += 1
-  }
-
-  bee = world.bees[stranger_to_damson(world) else panic("the loop found one")]
+  var world = World.under_way()
   tab = open_world()
-  play(tab, seconds)
+  play_until(tab, edit world, now => stranger_to_damson(now) is not none)
+  bee = world.bees[stranger_to_damson(world) else panic("it played until there was one")]
   tap(tab, bee.at)
   expect tab.texts(css(".prospect strong")) == ["But she might slip in, by a gap with no guard."]
 

@@ -1,6 +1,6 @@
 import shading { vec2 }
 import test_tabs { BrowserTab, css, wait }
-import ../looking { is_within, open_world_at, play, tap, window_sizes }
+import ../looking { is_within, open_world_at, play, tap, windows }
 
 with test_tabs
 
@@ -45,13 +45,11 @@ test "in any window, with a mouse or a finger, no card covers the news, a tool o
   )
   tab = open_world_at(1700, 980, has_touch: has_touch)
   tap(tab, subject)
-  for (short, long) in window_sizes {
-    for (width, height) in [(short, long), (long, short)] {
-      tab.resize(width, height)
-      for tool in ["Look", "Plant"] {
-        tab.press_in(tool, "enter")
-        expect_card_to_cover_nothing(tab)
-      }
+  for (width, height) in windows {
+    tab.resize(width, height)
+    for tool in ["Look", "Plant"] {
+      tab.press_in(tool, "enter")
+      expect_card_to_cover_nothing(tab)
     }
   }
 }

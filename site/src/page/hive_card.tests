@@ -4,7 +4,7 @@ import ../life/door { guard_spot }
 import ../life/keeper
 import ../life/layout
 import ../life/world { World }
-import ../looking { Hue, draw, hue_at, notices, open_world, play, tap }
+import ../looking { Hue, draw, gaps_drawn, hue_at, notices, open_world, play, play_until, tap }
 import ../rules/guard { Arrival, admits }
 import ../rules/scent { Scent }
 
@@ -104,23 +104,6 @@ test "however a dot is spread, it's inside the line just if the guards would let
   }
 }
 
-type Drawn = guarded | unguarded | closed
-
-// This looks at the top of each gap, which is above the guards and the traffic.
-fn gaps_drawn(tab: BrowserTab, hive: Int) -> List<Drawn> {
-  draw(tab)
-  seen = List.filled_by(
-    4,
-    gap => match hue_at(tab, layout.door(hive) + vec2(guard_spot(gap).x, -25)) {
-      :amber => Drawn.unguarded
-      :gold => Drawn.closed
-      else => Drawn.guarded
-    },
-  )
-  tab.set_gpu_drawing(false)
-  seen
-}
-
 fn is_flown_over(world: World, at: Vec2) -> Bool {
   world.bees.any(bee => bee.is_airborne() and bee.trail.any(point => (point - at).length() < 14))
 }
@@ -161,15 +144,14 @@ test "each guard is drawn, at her gap or beside the door if that's closed" {
 
   // Bees take off over the guards who wait, so this finds a moment when none does.
   aside = [vec2(-86, 13), vec2(80, 15), vec2(102, 21)]
-  var world = World.under_way(), seconds = 1
+  var world = World.under_way()
   keeper.obey(edit world, :set_entrance(2, 1))
-  world.run(seconds)
-  while aside.any(spot => is_flown_over(world, layout.door(2) + spot - vec2(0, 13))) {
-    world.run(1)
-    seconds += 1
-  }
-
-  play(tab, seconds)
+  play_until(
+    tab,
+    edit world,
+    now => not aside.any(spot => is_flown_over(now, layout.door(2) + spot - vec2(0, 13))),
+    least_seconds: 1,
+  )
   draw(tab)
   expect guard_hues(tab, 2, aside) == [Hue.blue; 3]
   expect guard_hues(tab, 2, at_the_gaps).map(hue => hue == :blue) == [true, false, false, false]

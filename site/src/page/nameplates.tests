@@ -1,5 +1,5 @@
 import test_tabs { BoundingBox, BrowserTab, css, wait }
-import ../looking { open_world, open_world_at, play }
+import ../looking { both_ways, open_world, open_world_at, play }
 
 with test_tabs
 
@@ -43,18 +43,16 @@ test "on a phone, the hives' names and totals can be read, at first and in a wav
   expect plates_in_sight(tab) == hives
 }
 
-// Turning the window on its side frames the world afresh, as opening the page does.
 test "in any window, either way up, no panel covers a nameplate, and its type can be read" {
   set_time_limit(10m)
   tab = open_world()
   tab.click("Plant")
   for short in [320, 375, 430, 500, 540, 700, 830] {
-    for long in [568, 667, 850, 1024, 1400].filter(long => long > short) {
-      for (width, height) in [(short, long), (long, short)] {
-        tab.resize(width, height)
-        wait(200ms)
-        expect_clear_plates(tab)
-      }
+    longs = [568, 667, 850, 1024, 1400].filter(long => long > short)
+    for (width, height) in both_ways(longs.map(long => (short, long))) {
+      tab.resize(width, height)
+      wait(200ms)
+      expect_clear_plates(tab)
     }
   }
 }

@@ -1,10 +1,10 @@
 import test_tabs { BrowserTab, css, role, wait }
 import ../life/apiary { Apiary }
-import ../life/door { guard_spot }
 import ../life/hive { names }
 import ../life/world { ticks_a_second }
 import ../looking {
-  box_in_window, drag, in_window, is_in_sight, is_within, open_world_at, play, tap, window_sizes,
+  Gap, box_in_window, drag, gaps_drawn, in_window, is_in_sight, is_within, open_world_at, play, tap,
+  windows,
 }
 import ../rules/honey { BeeId, HiveId }
 import ./portrait { bee_near }
@@ -49,25 +49,13 @@ test "the viewer can drag a door out of sight while its card is open, and it sta
   expect (in_window(tab, layout.door(2)) - (at_first - vec2(180, 0))).length() < 1
 }
 
-// Boards are pale, and an open gap is dark.
-fn closed_gaps(tab: BrowserTab, hive: HiveId) -> List<Bool> {
-  looking.draw(tab)
-  seen = List.filled_by(4, gap => {
-    at = in_window(tab, layout.door(hive) + vec2(guard_spot(gap).x, -22))
-    tab.color_at(css("canvas"), F64(at.x), F64(at.y)).g > 140
-  })
-
-  tab.set_gpu_drawing(false)
-  seen
-}
-
 test "at each size, Cedar's gaps are seen to close, and touch and keys reach all of its card" {
   set_time_limit(20m)
   (width, height) = each((1440, 850), (390, 664), (360, 640), (740, 340))
   tab = open_world_at(width, height, has_touch: true)
   tab.tap("Look at Cedar")
   wait(200ms)
-  expect closed_gaps(tab, 2) == [false; 4]
+  expect gaps_drawn(tab, 2) == [Gap.guarded; 4]
   card = tab.bounding_box(css(".closeup"))
   controls = tab.bounding_boxes(css(".closeup :is(button, input)"))
   expect is_within(card, tab.bounding_box(css("canvas")))
@@ -75,7 +63,7 @@ test "at each size, Cedar's gaps are seen to close, and touch and keys reach all
   expect controls.size == 7 and controls.all(control => is_within(control, card))
 
   tab.tap("1 open gap")
-  expect closed_gaps(tab, 2) == [false, true, true, true]
+  expect gaps_drawn(tab, 2) == [:guarded, :closed, :closed, :closed]
   expect_door_in_sight(tab, 2)
   expect_name_in_sight(tab, 2)
 
@@ -102,7 +90,7 @@ test "at each size, Cedar's gaps are seen to close, and touch and keys reach all
   }
 
   tab.press_in("2 open gaps", "enter")
-  expect closed_gaps(tab, 2) == [false, false, true, true]
+  expect gaps_drawn(tab, 2) == [:guarded, :guarded, :closed, :closed]
   tab.tap("Close")
   expect tab.count(css(".closeup")) == 0
 }
@@ -110,19 +98,17 @@ test "at each size, Cedar's gaps are seen to close, and touch and keys reach all
 test "in any window, a hive's door and name are in sight of its card, and only move if they must" {
   set_time_limit(10m)
   tab = open_world_at(1700, 980, has_touch: each(false, true))
-  for (short, long) in window_sizes {
-    for (width, height) in [(short, long), (long, short)] {
-      tab.resize(width, height)
+  for (width, height) in windows {
+    tab.resize(width, height)
+    wait(200ms)
+    for hive, name in names {
+      (sill, plates) = (layout.door(hive), tab.bounding_boxes(css(".nameplate")))
+      door_was = box_in_window(tab, sill - vec2(146, 86), sill + vec2(126, 61))
+      tab.press_in("Look at {name}", "enter")
       wait(200ms)
-      for hive, name in names {
-        (sill, plates) = (layout.door(hive), tab.bounding_boxes(css(".nameplate")))
-        door_was = box_in_window(tab, sill - vec2(146, 86), sill + vec2(126, 61))
-        tab.press_in("Look at {name}", "enter")
-        wait(200ms)
-        expect_door_in_sight(tab, hive)
-        expect_name_in_sight(tab, hive)
-        if is_in_sight(tab, door_was) { expect tab.bounding_boxes(css(".nameplate")) == plates }
-      }
+      expect_door_in_sight(tab, hive)
+      expect_name_in_sight(tab, hive)
+      if is_in_sight(tab, door_was) { expect tab.bounding_boxes(css(".nameplate")) == plates }
     }
   }
 }
@@ -193,16 +179,14 @@ test "in any window, with any tool and at any zoom, a bee who's followed is in s
   tab = open_world_at(1700, 980, has_touch: true)
   follow(tab, world, id)
   tab.click(tool)
-  for (short, long) in window_sizes.reversed() {
-    for (width, height) in [(long, short), (short, long)] {
-      // Turning the window undoes any zoom, and resizing it brings back a bee who was zoomed away.
-      tab.resize(width + 1, height)
-      wait(100ms)
-      for _ in 0..zooms { tab.press_in(css("canvas"), "+") }
-      tab.resize(width, height)
-      wait(300ms)
-      expect_ring_to_stay_in_sight(tab, edit world, id, 2)
-    }
+  for (width, height) in windows.reversed() {
+    // Turning the window undoes any zoom, and resizing it brings back a bee who was zoomed away.
+    tab.resize(width + 1, height)
+    wait(100ms)
+    for _ in 0..zooms { tab.press_in(css("canvas"), "+") }
+    tab.resize(width, height)
+    wait(300ms)
+    expect_ring_to_stay_in_sight(tab, edit world, id, 2)
   }
 }
 

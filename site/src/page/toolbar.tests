@@ -3,7 +3,7 @@ import test_tabs { BoundingBox, BrowserTab, css, wait }
 import ../life/meadow { Patch }
 import ../life/world { World }
 import ../looking {
-  box_in_window, drag, draw, hue_at, in_window, is_in_sight, open_world_at, tap, window_sizes,
+  box_in_window, drag, draw, hue_at, in_window, is_in_sight, open_world_at, tap, windows,
 }
 
 with test_tabs
@@ -36,25 +36,22 @@ test "a phone on its side opens with every patch in sight, and its lowest flower
   expect hue_at(tab, in_window(tab, lowest.flower(0) + vec2(0, -6))) == :blue
 }
 
-// Turning the window on its side frames the world afresh, as opening the page does.
 test "in any window, no patch opens under the toolbar, and any flower can be dragged clear of it" {
   set_time_limit(10m)
   tab = open_world_at(1700, 980, has_touch: true)
   tab.tap("Plant")
-  for (short, long) in window_sizes {
-    for (width, height) in [(short, long), (long, short)] {
-      tab.resize(width, height)
-      wait(200ms)
-      toolbar = tab.bounding_box(css(".toolbar"))
+  for (width, height) in windows {
+    tab.resize(width, height)
+    wait(200ms)
+    toolbar = tab.bounding_box(css(".toolbar"))
 
-      // The very shortest window has no room for both, and the nameplates come first.
-      expect patch_middles(tab).any(middle => middle.overlaps(toolbar)) == (height == 320)
-      expect tab.bounding_boxes(css(".toolbar button"))
-        .all(button => button.width >= 44.0 and button.height >= 44.0)
+    // The very shortest window has no room for both, and the nameplates come first.
+    expect patch_middles(tab).any(middle => middle.overlaps(toolbar)) == (height == 320)
+    expect tab.bounding_boxes(css(".toolbar button"))
+      .all(button => button.width >= 44.0 and button.height >= 44.0)
 
-      // This goes up the window's left edge, which no panel reaches.
-      drag(tab, vec2(3, F32(height) - 3), vec2(3, 3))
-      expect_lowest_flowers_in_sight(tab)
-    }
+    // This goes up the window's left edge, which no panel reaches.
+    drag(tab, vec2(3, F32(height) - 3), vec2(3, 3))
+    expect_lowest_flowers_in_sight(tab)
   }
 }

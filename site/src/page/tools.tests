@@ -2,7 +2,7 @@ import test_tabs { css, wait }
 import ../life/keeper
 import ../life/meadow
 import ../life/world { World }
-import ../looking { draw, hue_at, notices, open_world, play, tap, totals }
+import ../looking { color_at, draw, hue_at, notices, open_world, play, tap, totals }
 
 with test_tabs
 
@@ -59,7 +59,7 @@ test "honey counts as being just where it's drawn, while it spreads and once it 
       .filter(at => world.bees.all(bee => bee.trail.all(point => (point - at).length() > 20)))
     expect places.size > 12
     for at in places {
-      color = tab.color_at(css("canvas"), F64(at.x), F64(at.y))
+      color = color_at(tab, at)
       expect (color.r > 120 and color.r > color.g) == spills.covers(world, 0, at)
     }
 
