@@ -1,14 +1,8 @@
 import ../rules/honey { hive_count }
 import ../rules/scent { percent, strangeness }
 import ./refusal { Refusal }
-import ./spills { drops_in_a_spill }
+import ./staging { looks_the_same, world_at_work }
 import ./watching { Seen, watch }
-
-fn world_at_work() -> World {
-  var world = World(1)
-  world.run(15)
-  world
-}
 
 // How different the two hives at the left end smell to their guards, in percent.
 fn gap(world: World) -> Int {
@@ -66,111 +60,6 @@ test "mowing the meadow starts robbing in the best of weather" {
   for patch in copy world.meadow.patches { obey(edit world, :mow(patch.at)) }
   world.run(35)
   expect world.weather.season == :bloom and world.robbers() > 40
-}
-
-test "a spill is lapped up, and the bees who come too late try the hives" {
-  var world = world_at_work(), most_robbers = 0
-  obey(edit world, :spill(vec2(690, 520)))
-  expect world.ledger.puddles.sum() == drops_in_a_spill
-  for _ in 0..45 {
-    world.run(1)
-    most_robbers = max(most_robbers, world.robbers())
-  }
-
-  expect world.ledger.puddles.sum() == 0 and most_robbers > 25
-  expect world.puddles.all(puddle => puddle.stain == 0)
-}
-
-fn looks_the_same(a: World, b: World) -> Bool {
-  a.bees == b.bees and a.ledger == b.ledger and a.puddles == b.puddles and a.meadow == b.meadow
-}
-
-// There are six puddles down the left of the meadow.
-fn world_with_no_puddle_to_spare() -> World {
-  var world = World.under_way()
-  for k in 0..6 {
-    obey(edit world, :spill(vec2(100 + F32(k % 3) * 200, 600 + F32(k / 3) * 200)))
-  }
-
-  world
-}
-
-test "honey that's spilled with no puddle to spare doesn't land across the meadow" {
-  var world = world_with_no_puddle_to_spare()
-  before = copy world
-  expect obey(edit world, :spill(vec2(1600, 700))) fails Refusal.no_puddle_to_spare
-  expect world.ledger.puddles == [1000; 6] and looks_the_same(world, before)
-
-  obey(edit world, :spill(vec2(110, 600)))
-  expect world.ledger.puddles == [2000, 1000, 1000, 1000, 1000, 1000]
-
-  while not world.ledger.puddles.has(0) { world.step() }
-  dry = world.ledger.puddles.find(0) else panic("the loop found one")
-  obey(edit world, :spill(vec2(1600, 700)))
-  expect world.ledger.puddles[dry] == 1000 and world.puddles[dry].at == vec2(1600, 700)
-}
-
-test "with no puddle to spare, honey joins a large one as far as it has spread, and not beyond" {
-  var world = world_with_no_puddle_to_spare()
-  for _ in 0..3 { obey(edit world, :spill(vec2(500, 600))) }
-  expect obey(edit world, :spill(vec2(590, 600))) fails Refusal.no_puddle_to_spare
-
-  // Time passes, but no bee drinks.
-  world.tick += 180
-  obey(edit world, :spill(vec2(590, 600)))
-  expect world.ledger.puddles == [1000, 1000, 5000, 1000, 1000, 1000]
-  expect obey(edit world, :spill(vec2(640, 600))) fails Refusal.no_puddle_to_spare
-  expect obey(edit world, :spill(vec2(500, 510))) fails Refusal.no_puddle_to_spare
-}
-
-fn wet_puddles(world: World) -> List<(Vec2, Size)> {
-  List
-    .filled_by(6, id => (world.puddles[id].at, world.ledger.puddles[id]))
-    .filter(((_, drops)) => drops > 0)
-}
-
-test "honey that's spilled on the grass beside a puddle makes another" {
-  var world = World.under_way()
-  for y in [F32(520), 585] { obey(edit world, :spill(vec2(1000, y))) }
-  expect wet_puddles(world) == [(vec2(1000, 520), 1000), (vec2(1000, 585), 1000)]
-}
-
-test "with no puddle to spare, honey that's spilled on the grass beside one is refused" {
-  var world = World.under_way()
-  for k in 1..=6 { obey(edit world, :spill(vec2(F32(k) * 200, 520))) }
-  expect obey(edit world, :spill(vec2(1000, 588))) fails Refusal.no_puddle_to_spare
-  expect world.ledger.puddles == [1000; 6]
-}
-
-test "honey that's spilled far from the middle of a large puddle joins it" {
-  var world = World.under_way()
-  for _ in 0..4 { obey(edit world, :spill(vec2(1000, 545))) }
-  world.run(2)
-  before = world.ledger.puddles.sum()
-  obey(edit world, :spill(vec2(1075, 545)))
-  expect wet_puddles(world) == [(vec2(1000, 545), before + 1000)]
-}
-
-test "a spill outside the meadow goes to its nearest edge, and joins any honey that's there" {
-  var world = World(1)
-  for _ in 0..2 { obey(edit world, :spill(vec2(210, 200))) }
-  obey(edit world, :spill(vec2(1900, 1200)))
-  expect wet_puddles(world) == [(vec2(210, 500), 2000), (vec2(1660, 940), 1000)]
-}
-
-test "a tap on honey that has spread beyond the meadow's edge joins it" {
-  var world = World(1)
-  middle = vec2(each(F32(210), 530, 850), 500)
-  for _ in 0..4 { obey(edit world, :spill(middle)) }
-  world.tick += 180
-  for x in -35..35 {
-    for y in -20..0 {
-      at = middle + vec2(F32(x), F32(y)) * 4
-      if spills.covers(world, 0, at) { obey(edit world, :spill(at)) }
-    }
-  }
-
-  expect wet_puddles(world).size == 1 and world.ledger.puddles[0] > 500_000
 }
 
 fn living_places(world: World) -> List<Vec2> {

@@ -20,6 +20,13 @@ pub fn still_world() -> World {
   world
 }
 
+// A world whose bees have had time to find the flowers.
+pub fn world_at_work() -> World {
+  var world = World(1)
+  world.run(15)
+  world
+}
+
 // She'll land at that door in the next tick.
 pub fn bring_to_door(edit world: World, id: BeeId, hive: HiveId, role: Role, smell: Scent) {
   spot = layout.door(hive) + vec2(0, 105)
@@ -41,4 +48,8 @@ pub fn land(
   }
 
   world.step()
+}
+
+pub fn looks_the_same(a: World, b: World) -> Bool {
+  a.bees == b.bees and a.ledger == b.ledger and a.puddles == b.puddles and a.meadow == b.meadow
 }
