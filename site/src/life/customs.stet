@@ -103,6 +103,8 @@ pub proof fn birth_makes_no_difference(hive: Hive, one: Bee, another: Bee, cargo
   claim if one.scent == another.scent { lets_in(hive, one, cargo) == lets_in(hive, another, cargo) }
 }
 
+// Only the proof below calls this. It can't be a spec function, which would have to prove that
+// `end_turn` returns.
 fn after_her_turn(world: World, id: BeeId, hive: HiveId, gap: GapId) -> Bee {
   var after = copy world
   end_turn(edit after, id, hive, gap)

@@ -94,14 +94,14 @@ fn fly_out(edit world: World, id: BeeId, at: Vec2) {
 }
 
 fn landing_spot(edit world: World, at: Vec2) -> Vec2 {
-  if spills.puddle_at(world, at) is some(puddle) { return spills.landing_spot(edit world, puddle) }
+  if spills.puddle_to_try(world, at) is some(puddle) { return spills.drinking_spot(edit world, puddle) }
   index = world.meadow.patch_at(at) else return at + world.dice.within(40)
   world.meadow.patches[index].flower(world.dice.below(flowers_per_patch))
 }
 
 pub fn land(edit world: World, id: BeeId) {
-  is_honey = spills.puddle_at(world, world.bees[id].goal) is not none
-  world.bees[id].begin(:feeding, world.dice.between(0.6, 1.5) * (if is_honey { 3.5 } else { 1 }))
+  is_at_a_spill = spills.puddle_to_try(world, world.bees[id].goal) is not none
+  world.bees[id].begin(:feeding, world.dice.between(0.6, 1.5) * (if is_at_a_spill { 3.5 } else { 1 }))
 }
 
 pub fn finish_feeding(edit world: World, id: BeeId) {
@@ -132,7 +132,7 @@ pub fn finish_feeding(edit world: World, id: BeeId) {
   }
 
   at = world.bees[id].goal
-  if spills.puddle_at(world, at) is some(puddle) {
+  if spills.puddle_to_try(world, at) is some(puddle) {
     finish_drinking(edit world, id, puddle)
   } else if not sip_nectar(edit world, id, at) {
     give_up_on_spot(edit world, id)
@@ -143,7 +143,8 @@ pub fn finish_feeding(edit world: World, id: BeeId) {
   }
 }
 
-fn load_after_a_sip(world: World, id: BeeId) -> Size {
+// What she would be carrying if she went by the flowers alone, and took no notice of any spill.
+spec fn load_after_a_sip(world: World, id: BeeId) -> Size {
   var after = copy world
   _ = sip_nectar(edit after, id, world.bees[id].goal)
   after.ledger.loads[id]

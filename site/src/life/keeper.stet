@@ -1,5 +1,5 @@
 // What the viewer, as beekeeper, can do to the world.
-import shading { Vec2, vec2 }
+import shading { Vec2 }
 import ../rules/guard { Alertness }
 import ../rules/honey { BeeId, HiveId, have_traded }
 import ../rules/scent { Note }
@@ -8,7 +8,7 @@ import ./fairness { is_calling }
 import ./foraging
 import ./hive { CombId }
 import ./laws { is_welcome, lines_are_in_order }
-import ./layout { meadow_top, world_size }
+import ./layout { bed_near }
 import ./meadow { spares_the_watered }
 import ./refusal { Refusal }
 import ./spills
@@ -32,7 +32,7 @@ pub fn obey(edit world: World, order: Order) {
   claim if fails { identical(world, old world) }
   claim fails == match order {
     :plant(_, _) => (old world).meadow.has_no_room()
-    :spill(at) => spills.has_no_room(old world, spill_spot(old world, at))
+    :spill(at) => spills.has_no_room(old world, spills.spot_for(old world, at))
     :feed(hive) => (old world).ledger.feeders[hive] > 0
     else => false
   }
@@ -67,7 +67,10 @@ pub fn obey(edit world: World, order: Order) {
   claim world.ledger.loads == old world.ledger.loads
     and world.ledger.eaten == old world.ledger.eaten
   claim world.tallies == old world.tallies
-  claim if order is :spill(at) { spills.lands_at(old world, world, spill_spot(old world, at)) }
+  claim if order is :spill(at) {
+    spills.lands_at(old world, world, spills.spot_for(old world, at))
+  }
+
   claim if order is :spill(at) and not spills.is_clear_of_honey(old world, at) {
     succeeds and spills.lands_at(old world, world, at)
   }
@@ -106,24 +109,13 @@ pub fn obey(edit world: World, order: Order) {
   match order {
     :plant(at, note) => plant(edit world, bed_near(at), note)
     :mow(at) => world.meadow.mow(at)
-    :spill(at) => spills.pour(edit world, spill_spot(world, at))
+    :spill(at) => spills.pour(edit world, at)
     :swap(first, second) => swap_combs(edit world, first, second)
     :keep_alert(hive, least) => world.hives[hive].keep_alert(least)
     :set_entrance(hive, open_gaps) => world.doors[hive].set_entrance(open_gaps)
     :feed(hive) => feed(edit world, hive)
     :begin(season) => world.begin(season)
   }
-}
-
-// The nearest place in the meadow, since nothing can be put in the sky or on a hive.
-pub fn ground_near(at: Vec2) -> Vec2 { at.max(vec2(40, meadow_top)).min(world_size - 40) }
-
-// The same for a patch of flowers, which needs more room.
-pub fn bed_near(at: Vec2) -> Vec2 { ground_near(at.max(vec2(0, meadow_top + 60))) }
-
-// A puddle at the meadow's edge spreads beyond it, and a tap there is still on its honey.
-fn spill_spot(world: World, at: Vec2) -> Vec2 {
-  if spills.honey_at(world, at) is none { ground_near(at) } else { at }
 }
 
 fn plant(edit world: World, at: Vec2, note: Note) {

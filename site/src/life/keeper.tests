@@ -1,5 +1,7 @@
+import shading { vec2 }
 import ../rules/honey { hive_count }
 import ../rules/scent { percent, strangeness }
+import ./layout { world_size }
 import ./refusal { Refusal }
 import ./staging { looks_the_same, world_at_work }
 import ./watching { Seen, watch }

@@ -56,6 +56,12 @@ pub fn hive_at(at: Vec2) -> HiveId? {
   if offset.x.abs() < 120 and -255 < offset.y < 105 { hive } else { none }
 }
 
+// The nearest place in the meadow, since nothing can be put in the sky or on a hive.
+pub fn ground_near(at: Vec2) -> Vec2 { at.max(vec2(40, meadow_top)).min(world_size - 40) }
+
+// The same for a patch of flowers, which needs more room.
+pub fn bed_near(at: Vec2) -> Vec2 { ground_near(at.max(vec2(0, meadow_top + 60))) }
+
 // Spreads points evenly over a disk, as the seeds in a sunflower are. The first `n` of them fill a
 // radius of the square root of `n`.
 pub fn spiral(index: Int) -> Vec2 {

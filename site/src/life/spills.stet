@@ -4,6 +4,7 @@ import shading { Vec2, exp, noise, vec2 }
 import ../rules/honey { BeeId, PuddleId, puddle_count }
 import ../rules/scent { Scent, percent }
 import ./foraging
+import ./layout { ground_near }
 import ./refusal { Refusal }
 import ./world { World, tick_seconds }
 
@@ -13,7 +14,8 @@ pub const stain_seconds: F32 = 16
 // Like a patch of flowers, a puddle is seen at a slant.
 pub const slant = vec2(1, 0.62)
 
-const reach: F32 = 70
+// A bee can smell a puddle, or its stain, this far from its middle.
+const smelling_range: F32 = 70
 const puddle_ids: List<PuddleId> = List.filled_by(puddle_count, id => PuddleId(id))
 
 // The ledger has the honey that's in it. Once that's gone, the smell lingers for `stain` seconds.
@@ -42,18 +44,27 @@ pub fn covers(world: World, id: PuddleId, at: Vec2) -> Bool {
   not is_dry(world, id) and radius_to_reach(world.puddles[id].at, at) < wet_radius(world, id)
 }
 
-// Honey that's poured on a puddle joins it. Elsewhere it makes a new one, or is refused if all
-// are wet.
-pub fn pour(edit world: World, at: Vec2) {
-  claim lands_at(old world, world, at)
-  claim fails == has_no_room(old world, at)
+// A tap on honey joins it, even where that has spread beyond the meadow. Any other counts as a tap
+// at the nearest place in the meadow, and joins honey there, or makes a puddle if one is spare.
+pub fn pour(edit world: World, tap: Vec2) {
+  claim lands_at(old world, world, spot_for(old world, tap))
+  claim fails == has_no_room(old world, spot_for(old world, tap))
   claim if fails { identical(world, old world) }
 
-  id = honey_at(world, at) else faintest_stain(world) else fail Refusal.no_puddle_to_spare
+  at = ground_near(tap)
+  id = honey_at(world, tap)
+    else honey_at(world, at)
+    else faintest_stain(world)
+    else fail Refusal.no_puddle_to_spare
   if is_dry(world, id) { world.puddles[id] = Puddle { at, poured_at: world.tick } }
   world.puddles[id].stain = stain_seconds
   world.ledger.spill(id, drops_in_a_spill)
   foraging.lure(edit world, copy world.puddles[id].at)
+}
+
+// The place that a tap counts as.
+pub spec fn spot_for(world: World, tap: Vec2) -> Vec2 {
+  if is_clear_of_honey(world, tap) { ground_near(tap) } else { tap }
 }
 
 // Any honey that's new has joined the nearest puddle whose honey was under the tap. Only if there
@@ -93,7 +104,8 @@ fn faintest_stain(world: World) -> PuddleId? {
   puddle_ids.filter(id => is_dry(world, id)).min_by(id => world.puddles[id].stain)
 }
 
-pub fn honey_at(world: World, at: Vec2) -> PuddleId? {
+// Of the puddles whose honey covers a place, the one with the nearest middle.
+fn honey_at(world: World, at: Vec2) -> PuddleId? {
   claim if result is some(id) {
     is_nearest_honey(world, id, at)
   } else {
@@ -120,22 +132,23 @@ fn is_nearer(world: World, id: PuddleId, other: PuddleId, at: Vec2) -> Bool {
   distance_to(world, id, at) < distance_to(world, other, at)
 }
 
-// The puddle that a bee at a place would feed from. Honey comes before a flower, and a flower
-// before what she can only smell. Of those, it's the nearest, and a wet one comes before any stain.
-pub fn puddle_at(world: World, at: Vec2) -> PuddleId? {
+// The puddle or stain that a bee at a place would try to drink from. Honey comes before a flower,
+// and a flower before what she can only smell. By smell she picks the nearest wet puddle, or else
+// the nearest stain.
+pub fn puddle_to_try(world: World, at: Vec2) -> PuddleId? {
   if honey_at(world, at) is some(id) { return id }
 
   smelled = try puddle_ids
-    .filter(id => world.puddles[id].stain > 0 and distance_to(world, id, at) < reach)
+    .filter(id => world.puddles[id].stain > 0 and distance_to(world, id, at) < smelling_range)
     .min_by(id => (is_dry(world, id), distance_to(world, id, at)))
   if world.meadow.has_flower_at(at) { none } else { smelled }
 }
 
 // Bees drink from the rim. Among flowers they wade in, or the honey would shrink away from them,
 // and its last drops would never be drunk.
-pub fn landing_spot(edit world: World, id: PuddleId) -> Vec2 {
+pub fn drinking_spot(edit world: World, id: PuddleId) -> Vec2 {
   (middle, way) = (world.puddles[id].at, world.dice.within(1).normalize_or_zero())
-  rim = middle + way * (slant * radius(world.ledger.puddles[id]).clamp(25, reach - 5))
+  rim = middle + way * (slant * radius(world.ledger.puddles[id]).clamp(25, smelling_range - 5))
   must_wade = not is_dry(world, id) and world.meadow.has_flower_at(rim)
   if must_wade { middle + way * slant * wet_radius(world, id) / 2 } else { rim }
 }

@@ -131,7 +131,7 @@ test "whatever was spilled before, no mark is lost, and a bee who's at honey fin
     for id in 0..puddle_count {
       if world.ledger.puddles[id] == 0 { continue }
       for _ in 0..8 {
-        spot = landing_spot(edit world, id)
+        spot = drinking_spot(edit world, id)
         expect finds_honey(world, spot)
       }
     }
@@ -139,7 +139,7 @@ test "whatever was spilled before, no mark is lost, and a bee who's at honey fin
 }
 
 fn finds_honey(world: World, at: Vec2) -> Bool {
-  puddle_at(world, at) is some(id) and world.ledger.puddles[id] > 0
+  puddle_to_try(world, at) is some(id) and world.ledger.puddles[id] > 0
 }
 
 // The taps are close together, so that puddles of every age and size overlap.

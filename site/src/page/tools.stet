@@ -2,8 +2,8 @@
 import shading { Vec2, srgb, vec2 }
 import ../art/cursor { Outline }
 import ../art/paint { amber }
-import ../life/keeper { Slot, bed_near, ground_near }
-import ../life/layout
+import ../life/keeper { Slot }
+import ../life/layout { bed_near, ground_near }
 import ../life/meadow { patch_radius }
 import ../life/spills
 import ../rules/scent { Note }
