@@ -163,8 +163,8 @@ test "in a wave of robbing, the crowd is drawn at the door, and the guards' mist
   radius = 16 * (0.7 + F32(world.tick - ring.tick) / 48 * 1.1)
   expect [-radius, radius].all(x => hue_at(tab, ring.at + vec2(x, -14)) == :pink)
 
-  in_line = world.bees.filter(bee => bee.activity is :queuing(_) and crowd_at(world, bee.at) <= 3)
-  expect in_line[..6].count(bee => wears_her_scent(tab, bee)) >= 4
+  queuing = world.bees.filter(bee => bee.activity is :queuing(_) and crowd_at(world, bee.at) <= 3)
+  expect queuing[..6].count(bee => wears_her_scent(tab, bee)) >= 4
 }
 
 fn shows_both_mistakes(world: World) -> Bool {

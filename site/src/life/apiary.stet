@@ -1,11 +1,11 @@
 // The world as the page holds it. The page can read all of it, but can only change it by a tick or
 // an order, so the claims of those two cover all that ever happens.
 import ./keeper { Order }
-import ./laws { lines_are_in_order }
+import ./laws { queues_are_in_order }
 import ./world { World }
 
 pub type Apiary { pub readonly world: World }
-  claim lines_are_in_order(@world)
+  claim queues_are_in_order(@world)
 
 pub fn Apiary.new() -> Apiary { Apiary { world: World.under_way() } }
 

@@ -1,4 +1,4 @@
-// What happens to a bee at a hive: the line, the guard's decision, and what follows from it.
+// What happens to a bee at a hive: the queue, the guard's decision, and what follows from it.
 import shading { direction, vec2 }
 import ../rules/garrison { GapId }
 import ../rules/guard { Arrival }
@@ -9,7 +9,7 @@ import ./door { guard_spot }
 import ./fairness { nameless }
 import ./foraging
 import ./hive { Hive }
-import ./laws { is_welcome, lines_are_in_order }
+import ./laws { is_welcome, queues_are_in_order }
 import ./layout
 import ./records { Caller, Check, Slip, Tally }
 import ./robbing
@@ -18,10 +18,10 @@ import ./world { World, tick_seconds }
 const hopeless_crowd = 42
 
 // Only a sister will wait behind any number of others.
-pub fn join_line(edit world: World, id: BeeId, hive: HiveId) {
+pub fn join_queue(edit world: World, id: BeeId, hive: HiveId) {
   spec she = old world.bees[id]
 
-  // Landing does nothing to her or to the hive, but put her in the line.
+  // Landing does nothing to her or to the hive, but put her in the queue.
   claim identical(world, World {
     ..old world,
     bees: world.bees,
@@ -44,8 +44,8 @@ pub fn join_line(edit world: World, id: BeeId, hive: HiveId) {
 }
 
 pub fn work_door(edit world: World, hive: HiveId) {
-  proved require lines_are_in_order(world)
-  claim lines_are_in_order(world)
+  proved require queues_are_in_order(world)
+  claim queues_are_in_order(world)
   claim every id: BeeId {
     laws.is_untouched(old world, world, id) or laws.has_had_her_turn(old world, world, id, hive)
   }
@@ -74,23 +74,23 @@ pub fn work_door(edit world: World, hive: HiveId) {
   for (id, spot) in world.doors[hive].spots() { world.bees[id].goal = layout.door(hive) + spot }
 }
 
-// Bees who stand in line rub off on each other. So the longer the wait, the more a robber smells
+// Bees who stand in a queue rub off on each other. So the longer the wait, the more a robber smells
 // like a sister, and the more a sister smells like a robber.
 pub fn jostle(edit world: World, hive: HiveId) {
-  proved require lines_are_in_order(world)
+  proved require queues_are_in_order(world)
   claim identical(world, World { ..old world, bees: world.bees })
-  claim fairness.has_rubbed_together(old world, world, world.doors[hive].line())
+  claim fairness.has_rubbed_together(old world, world, world.doors[hive].queue())
   claim every id: BeeId {
-    world.doors[hive].line().has(id) or world.bees[id].scent == old world.bees[id].scent
+    world.doors[hive].queue().has(id) or world.bees[id].scent == old world.bees[id].scent
   }
 
   claim every id: BeeId {
     identical(world.bees[id], Bee { ..old world.bees[id], scent: world.bees[id].scent })
   }
 
-  line = world.doors[hive].line()
-  rubbed = rub_together(line.map(id => world.bees[id].scent))
-  for place, id in line { world.bees[id].scent = rubbed[place] }
+  queue = world.doors[hive].queue()
+  rubbed = rub_together(queue.map(id => world.bees[id].scent))
+  for place, id in queue { world.bees[id].scent = rubbed[place] }
 }
 
 fn lets_in(hive: Hive, bee: Bee, cargo: Load) -> Bool {

@@ -56,7 +56,7 @@ fn robber_gets_in(delay: Int, ahead: Int, least: guard.Alertness) -> Bool {
   for _ in 0..delay { world.step() }
   world.bees[robber].role = :robber
   for place in 0..=ahead + 4 {
-    join_line(edit world, if place == ahead { robber } else { first_bee(cedar) + place }, cedar)
+    join_queue(edit world, if place == ahead { robber } else { first_bee(cedar) + place }, cedar)
   }
 
   keeper.obey(edit world, :keep_alert(cedar, least))
@@ -73,7 +73,7 @@ type Delay = Int where 0 <= it < 60
 type Place = Int where 0 <= it <= 28
 
 // This covers all that can happen to her between landing and the guard's answer.
-test "wherever a robber stands in line, each notch of the slider can only count against her" (
+test "wherever a robber stands in the queue, each notch of the slider can only count against her" (
   delay: Delay,
   ahead: Place,
 ) {

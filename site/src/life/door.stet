@@ -1,4 +1,4 @@
-// The line at one hive's door, and the gaps that it's called to. Bees are called in the order that
+// The queue at one hive's door, and the gaps that it's called to. Bees are called in the order that
 // they landed, whoever they are, and a gap takes as long whether or not it has a guard.
 import shading { Vec2, direction, fract, vec2 }
 import ../rules/garrison { GapId, gap_count }
@@ -24,7 +24,7 @@ pub type Door {
   last_side: F32 = 0,
 }
 
-// How many places a bee has here, in the line or in a gap.
+// How many places a bee has here, in the queue or in a gap.
 pub spec fn Door.places_of(self, bee: BeeId) -> Int {
   @tickets.count(ticket => ticket.bee == bee) + @gaps.count(gap => gap?.bee == bee)
 }
@@ -37,10 +37,10 @@ pub fn Door.new() -> Door {
 
 pub fn Door.waiting(self) -> Size { @tickets.size }
 
-pub fn Door.line(self) -> List<BeeId> { @tickets.map(ticket => ticket.bee) }
+pub fn Door.queue(self) -> List<BeeId> { @tickets.map(ticket => ticket.bee) }
 
 pub fn Door.join(edit self, bee: BeeId) {
-  claim @line() == (old self).line() + [bee]
+  claim @queue() == (old self).queue() + [bee]
   claim every other: BeeId {
     @places_of(other) == (old self).places_of(other) + (if other == bee { 1 } else { 0 })
   }
@@ -74,7 +74,7 @@ spec fn has_moved_on(before: Door, after: Door, gap: GapId, seconds: F32) -> Boo
   if before.gaps[gap] is some(busy) and busy.seconds_left - seconds > 0 {
     identical(now, Inspection { ..busy, seconds_left: busy.seconds_left - seconds })
   } else if gap < before.open_gaps and place < before.waiting() {
-    identical(now, Inspection { bee: before.line()[place], seconds_left: inspection_seconds })
+    identical(now, Inspection { bee: before.queue()[place], seconds_left: inspection_seconds })
   } else {
     now is none
   }
@@ -82,7 +82,7 @@ spec fn has_moved_on(before: Door, after: Door, gap: GapId, seconds: F32) -> Boo
 
 // The gaps are filled from the left, which is where the guards are.
 pub fn Door.step(edit self, seconds: F32) -> List<Turn> {
-  // Bees are called from the front of the line, and nobody leaves the door but through a gap.
+  // Bees are called from the front of the queue, and nobody leaves the door but through a gap.
   claim @waiting() <= (old self).waiting()
   claim identical(@tickets[..], (old @tickets)[old @tickets.size - @tickets.size..])
   claim every bee: BeeId {
@@ -92,7 +92,7 @@ pub fn Door.step(edit self, seconds: F32) -> List<Turn> {
   claim every done in result { (old @gaps)[done.gap]?.bee == done.bee }
 
   // Every gap takes as long, whoever is in it, and nobody enters one that's closed. The first free
-  // gap gets the first bee in line, the second the second, and so on.
+  // gap gets the first bee in the queue, the second the second, and so on.
   claim @open_gaps == old @open_gaps
   claim every gap: GapId { has_moved_on(old self, self, gap, seconds) }
 

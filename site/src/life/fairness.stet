@@ -40,34 +40,36 @@ pub spec fn is_handled_like_anyone(
   }) and now.setbacks == was.setbacks + (if passes { 0 } else { 1 })
 }
 
-pub spec fn scents_of(world: World, line: [BeeId]) -> [Scent] {
-  line.map(id => world.bees[id].scent)
+pub spec fn scents_of(world: World, queue: [BeeId]) -> [Scent] {
+  queue.map(id => world.bees[id].scent)
 }
 
-pub spec fn is_in_a_line(world: World, id: BeeId) -> Bool {
-  world.bees[id].activity is :queuing(hive) and world.doors[hive].line().has(id)
+pub spec fn is_in_a_queue(world: World, id: BeeId) -> Bool {
+  world.bees[id].activity is :queuing(hive) and world.doors[hive].queue().has(id)
 }
 
 // Only two things change a caller's scent: the scuffle if she's thrown out, and once a second, her
-// neighbors in the line.
+// neighbors in the queue.
 pub spec fn scents_rub_off_alike(before: World, after: World) -> Bool {
   is_jostled = after.tick % ticks_a_second == 0
   every id: BeeId {
     (was, now) = (before.bees[id], after.bees[id])
     if was.activity is :queuing(hive) and now.activity != :queuing(hive) {
       now.scent == scent_after_the_gap(before, id, hive, gets_in(before, id, hive))
-    } else if is_calling(was) and not (is_jostled and is_in_a_line(after, id)) {
+    } else if is_calling(was) and not (is_jostled and is_in_a_queue(after, id)) {
       now.scent == was.scent
     }
   }
     and every hive: HiveId {
-      if is_jostled { has_rubbed_together(before, after, after.doors[hive].line()) }
+      if is_jostled {
+        has_rubbed_together(before, after, after.doors[hive].queue())
+      }
     }
 }
 
-pub spec fn has_rubbed_together(before: World, after: World, line: [BeeId]) -> Bool {
-  every place, id in line {
-    after.bees[id].scent == rub_together(scents_of(before, line))[place]
+pub spec fn has_rubbed_together(before: World, after: World, queue: [BeeId]) -> Bool {
+  every place, id in queue {
+    after.bees[id].scent == rub_together(scents_of(before, queue))[place]
   }
 }
 
@@ -94,8 +96,8 @@ pub spec fn may_turn_back(bee: Bee, hive: HiveId, door: Door) -> Bool {
   bee.home != hive and door.waiting() >= 42
 }
 
-// A bee joins a line when she lands at it, and at no other time. If she doesn't, she turned back.
-pub spec fn lands_in_line(was: Bee, now: Bee, doors: [Door]) -> Bool {
+// A bee joins a queue when she lands at it, and at no other time. If she doesn't, she turned back.
+pub spec fn lands_in_queue(was: Bee, now: Bee, doors: [Door]) -> Bool {
   require doors.size == hive_count
 
   every hive: HiveId {
@@ -108,7 +110,7 @@ pub spec fn lands_in_line(was: Bee, now: Bee, doors: [Door]) -> Bool {
 // Nobody who was at the door has gained or lost a place or a moment. Those who have joined are
 // behind them, in the order that they moved.
 pub spec fn only_grows_at_the_back(before: Door, after: Door) -> Bool {
-  (was, now) = (before.line(), after.line())
+  (was, now) = (before.queue(), after.queue())
   identical(after.gaps, before.gaps)
     and after.open_gaps == before.open_gaps
     and now.size >= was.size

@@ -94,14 +94,20 @@ fn fly_out(edit world: World, id: BeeId, at: Vec2) {
 }
 
 fn landing_spot(edit world: World, at: Vec2) -> Vec2 {
-  if spills.puddle_to_try(world, at) is some(puddle) { return spills.drinking_spot(edit world, puddle) }
+  if spills.puddle_to_try(world, at) is some(puddle) {
+    return spills.drinking_spot(edit world, puddle)
+  }
+
   index = world.meadow.patch_at(at) else return at + world.dice.within(40)
   world.meadow.patches[index].flower(world.dice.below(flowers_per_patch))
 }
 
 pub fn land(edit world: World, id: BeeId) {
   is_at_a_spill = spills.puddle_to_try(world, world.bees[id].goal) is not none
-  world.bees[id].begin(:feeding, world.dice.between(0.6, 1.5) * (if is_at_a_spill { 3.5 } else { 1 }))
+  world.bees[id].begin(
+    :feeding,
+    world.dice.between(0.6, 1.5) * (if is_at_a_spill { 3.5 } else { 1 }),
+  )
 }
 
 pub fn finish_feeding(edit world: World, id: BeeId) {

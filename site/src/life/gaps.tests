@@ -11,7 +11,7 @@ import ./world { World }
 // Each has the number of inspections' time that she waited, at 40 ticks to each.
 type Fate = thrown_out(F64) | got_in(F64)
 
-// What becomes of the bees who landed together, in the order of their line.
+// What becomes of the bees who landed together, in the order of their queue.
 fn fates(edit world: World, count: Int, home: HiveId = alder, landed_at: Int = 1) -> List<Fate> {
   var seen = List<Fate?>.filled(count, none)
   while seen.has(none) {
@@ -24,7 +24,7 @@ fn fates(edit world: World, count: Int, home: HiveId = alder, landed_at: Int = 1
         :queuing(_) => none
         :thrown_out(_) => Fate.thrown_out(waited)
         :walking_in(_) => Fate.got_in(waited)
-        else => panic("she has dropped out of the line")
+        else => panic("she has dropped out of the queue")
       }
     }
   }
@@ -85,12 +85,12 @@ test "narrowing Damson's entrance closes its unguarded gaps first" {
   expect fates(edit world, 4) == expected
 }
 
-test "a bee in a gap that closes finishes as she would have, and the line keeps its order" {
+test "a bee in a gap that closes finishes as she would have, and the queue keeps its order" {
   (hive, in_the_closed_gaps) = each((damson, Fate.got_in(1)), (cedar, Fate.thrown_out(1)))
   var world = still_world()
   land(edit world, 6, at: hive)
   world.step()
-  expect world.doors[hive].line() == [4, 5]
+  expect world.doors[hive].queue() == [4, 5]
   obey(edit world, :set_entrance(hive, 1))
   expect fates(edit world, 6) == [
     :thrown_out(1),

@@ -7,7 +7,7 @@ import ./door { OpenGaps }
 import ./fairness { is_calling }
 import ./foraging
 import ./hive { CombId }
-import ./laws { is_welcome, lines_are_in_order }
+import ./laws { is_welcome, queues_are_in_order }
 import ./layout { bed_near }
 import ./meadow { spares_the_watered }
 import ./refusal { Refusal }
@@ -37,7 +37,7 @@ pub fn obey(edit world: World, order: Order) {
     else => false
   }
 
-  claim if lines_are_in_order(old world) { lines_are_in_order(world) }
+  claim if queues_are_in_order(old world) { queues_are_in_order(world) }
   claim every id: BeeId { laws.passes_no_guard(old world.bees[id], world.bees[id]) }
 
   // An entrance is set at once, on its own hive alone.
@@ -47,9 +47,9 @@ pub fn obey(edit world: World, order: Order) {
       == if order is :set_entrance(chosen, open) and chosen == hive { open } else { was.open_gaps }
   }
 
-  // No order touches a line, a guard, or a bee who's at a door or on her way to one.
+  // No order touches a queue, a guard, or a bee who's at a door or on her way to one.
   claim every hive, was in old world.doors {
-    world.doors[hive].line() == was.line() and identical(world.doors[hive].gaps, was.gaps)
+    world.doors[hive].queue() == was.queue() and identical(world.doors[hive].gaps, was.gaps)
   }
 
   claim identical(world.garrisons, old world.garrisons)

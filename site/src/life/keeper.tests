@@ -117,7 +117,7 @@ test "swapped combs take their smell with them" {
 }
 
 // Families also drift apart by themselves, by up to eight points in a world where they're unlucky.
-test "swapped combs blur the line between two hives" {
+test "swapped combs blur the difference between two hives" {
   var falls = List<Int>()
   for seed in 1..=4 {
     var left_alone = World(seed)

@@ -11,7 +11,7 @@ import ./world { World, tick_seconds, ticks_a_second }
 const damson = 3
 
 // A bee who's queuing has one place, at that hive's door, and no other bee has any.
-pub spec fn lines_are_in_order(world: World) -> Bool {
+pub spec fn queues_are_in_order(world: World) -> Bool {
   every hive: HiveId {
     every id: BeeId {
       world.doors[hive].places_of(id)
@@ -27,9 +27,9 @@ pub spec fn left_to_itself(door: Door) -> Door {
   alone
 }
 
-// When a bee's wait ends depends on the line alone. Waiting changes her scent, so anything else
+// When a bee's wait ends depends on the queue alone. Waiting changes her scent, so anything else
 // that set the pace, such as alertness or where she was born, would have a say in who gets in.
-pub spec fn lines_keep_their_own_pace(before: World, after: World) -> Bool {
+pub spec fn queues_keep_their_own_pace(before: World, after: World) -> Bool {
   every hive: HiveId {
     every id: BeeId {
       if before.bees[id].activity == :queuing(hive) {
@@ -70,8 +70,8 @@ pub spec fn guards_keep_the_rule(before: World, after: World) -> Bool {
     every id: BeeId {
       (was, now) = (before.bees[id], after.bees[id])
       has_entered = is_past_the_guards(now, hive) and not is_past_the_guards(was, hive)
-      has_left_the_line = was.activity == :queuing(hive) and now.activity != :queuing(hive)
-      has_entered == (has_left_the_line and gets_in(before, id, hive))
+      has_left_the_queue = was.activity == :queuing(hive) and now.activity != :queuing(hive)
+      has_entered == (has_left_the_queue and gets_in(before, id, hive))
     }
   }
 }
@@ -224,7 +224,7 @@ pub spec fn thefts_raise_the_alarm(before: World, after: World) -> Bool {
 
 // The rest say what the parts of a tick may do, from which the rules above follow.
 
-// She's just as she was, though if she's in a line she may have been shown where to stand.
+// She's just as she was, though if she's in a queue she may have been shown where to stand.
 pub spec fn is_untouched(before: World, after: World, id: BeeId) -> Bool {
   (was, now) = (before.bees[id], after.bees[id])
   identical(now, if was.activity is :queuing(_) { Bee { ..was, goal: now.goal } } else { was })
@@ -239,8 +239,8 @@ pub spec fn has_had_her_turn(before: World, after: World, id: BeeId, hive: HiveI
     and fairness.is_handled_like_anyone(before, after, id, hive, gets_in(before, id, hive))
 }
 
-// She has neither got past any guards nor left their line. If they'd just let her in, she's still
-// in, and if they'd just thrown her out, she isn't back in line.
+// She has neither got past any guards nor left their queue. If they'd just let her in, she's still
+// in, and if they'd just thrown her out, she isn't back in the queue.
 pub spec fn passes_no_guard(was: Bee, now: Bee) -> Bool {
   every hive: HiveId {
     (is_past_the_guards(was, hive) or not is_past_the_guards(now, hive))

@@ -11,15 +11,15 @@ pub fn Area.nearest_to(self, at: Vec2) -> Vec2 { at.min(@to).max(@from) }
 
 pub const world_size = vec2(1700, 980)
 
-// There's only sky above the first of these lines, and the nameplates are between the two.
+// There's only sky above the first of these heights, and the nameplates are between the two.
 pub const roof_top: F32 = 100
 pub const eaves: F32 = 188
 
-// Flowers grow, and honey can be spilled, anywhere below this line.
+// Flowers grow, and honey can be spilled, anywhere below this height.
 pub const meadow_top: F32 = 500
 
-// The middle of every wild patch is well above the first of these lines. The flowers of one that's
-// planted at the meadow's very foot reach down to the second.
+// The middle of every wild patch is well above the first of these heights. The flowers of one
+// that's planted at the meadow's very foot reach down to the second.
 pub const wild_foot: F32 = 855
 pub const planted_foot: F32 = 1035
 

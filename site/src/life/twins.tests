@@ -11,11 +11,11 @@ import ./staging { birch, bring_to_door, cedar, still_world }
 import ./world { World }
 
 type Percent = Int where 0 <= it <= 100
-type ShortLine = Int where 0 <= it < 42
+type ShortQueue = Int where 0 <= it < 42
 type Few = Int where 0 <= it < 8
 
 // She smells like the hive's family, with `percent_other` of that replaced by `other`. She lands
-// `delay` ticks into a second, and `ahead` bees are in the line.
+// `delay` ticks into a second, and `ahead` bees are in the queue.
 data Landing {
   hive: HiveId = cedar,
   store: u16 = 1500,
@@ -26,7 +26,7 @@ data Landing {
   cargo: Load = 0,
   setbacks: u8 = 0,
   delay: u8 = 0,
-  ahead: ShortLine = 0,
+  ahead: ShortQueue = 0,
   behind: Few = 0,
 }
 
@@ -37,14 +37,14 @@ data Visit { her: List<Bee>, crowd: List<Bee>, family: Scent, alertness: Alertne
 // The crowd is drawn from every hive, and has none of the twins in it.
 fn bystander(place: Int) -> BeeId { first_bee(place % 5) + 1 + place / 5 }
 
-fn line_up(edit world: World, hive: HiveId, first: Int, count: Int) {
+fn queue_up(edit world: World, hive: HiveId, first: Int, count: Int) {
   for place in first..first + count {
     world.doors[hive].join(bystander(place))
     world.bees[bystander(place)].begin(:queuing(hive))
   }
 }
 
-// Every other bee stays indoors, and the line only begins to move once she has landed.
+// Every other bee stays indoors, and the queue only begins to move once she has landed.
 fn just_landed(landing: Landing, home: HiveId, role: Role) -> World {
   (hive, id) = (landing.hive, first_bee(home))
   var world = still_world()
@@ -56,7 +56,7 @@ fn just_landed(landing: Landing, home: HiveId, role: Role) -> World {
 
   // The open gaps take the first few at once.
   if landing.ahead > 0 {
-    line_up(edit world, hive, 0, landing.ahead + landing.open_gaps)
+    queue_up(edit world, hive, 0, landing.ahead + landing.open_gaps)
   }
 
   smell = world.hives[hive].family.mix(Scent.pure(landing.other), landing.percent_other * percent)
@@ -69,7 +69,7 @@ fn just_landed(landing: Landing, home: HiveId, role: Role) -> World {
 fn visit(landing: Landing, home: HiveId, role: Role = :forager) -> Visit {
   (hive, id) = (landing.hive, first_bee(home))
   var world = just_landed(landing, home, role), her = List<Bee>(), crowd = List<Bee>()
-  line_up(edit world, hive, 50, landing.behind)
+  queue_up(edit world, hive, 50, landing.behind)
   while world.bees[id].activity is :queuing(_) | :walking_in(_) | :thrown_out(_) {
     her.push(Bee { ..world.bees[id], home: 0, role: :forager })
     if world.bees[id].activity is :queuing(_) {
@@ -114,12 +114,12 @@ test "being thrown out rubs as much of the family smell on a stranger as on a si
   expect strangeness_at_cedar(seen.her[seen.her.size - 1]) == 7735
 }
 
-test "a stranger joins a line of 41 and turns back from one of 42, where a sister waits" {
+test "a stranger joins a queue of 41 and turns back from one of 42, where a sister waits" {
   (home, ahead, joins) = each((birch, 41, true), (birch, 42, false), (cedar, 42, true))
   id = first_bee(home)
   var world = World(1)
-  line_up(edit world, cedar, 0, ahead)
-  customs.join_line(edit world, id, cedar)
+  queue_up(edit world, cedar, 0, ahead)
+  customs.join_queue(edit world, id, cedar)
   expect world.bees[id].activity == if joins { :queuing(cedar) } else { :flying_to(birch) }
 }
 

@@ -27,7 +27,7 @@ pub fn watch(edit world: World, seconds: Int, edit seen: Seen) {
     before = copy world
     world.step()
     var books = copy before.tallies
-    for hive in 0..hive_count { watch_line(before.doors[hive], world.doors[hive]) }
+    for hive in 0..hive_count { watch_queue(before.doors[hive], world.doors[hive]) }
     watch_doors(before, world, edit books, edit seen)
     watch_honey(before, world, edit books, edit seen)
     watch_guards(before, world, edit seen)
@@ -45,21 +45,21 @@ fn should_pass(world: World, id: BeeId, hive: HiveId) -> Bool {
     and surplus <= 380_000 + 10_000 * drops
 }
 
-// The gaps that are free and open are filled from the left, by the bees at the front of the line.
-fn watch_line(before: Door, after: Door) {
-  var line = before.line()
+// The gaps that are free and open are filled from the left, by the bees at the front of the queue.
+fn watch_queue(before: Door, after: Door) {
+  var queue = before.queue()
   for gap, was in before.gaps {
     now = after.gaps[gap]?.bee
     if was is some(busy) and busy.seconds_left > 1.0 / 60.0 {
       expect now == busy.bee
-    } else if gap < before.open_gaps and not line.is_empty() {
-      expect now == line.remove(0)
+    } else if gap < before.open_gaps and not queue.is_empty() {
+      expect now == queue.remove(0)
     } else {
       expect now is none
     }
   }
 
-  expect after.line()[..line.size] == line and after.open_gaps == before.open_gaps
+  expect after.queue()[..queue.size] == queue and after.open_gaps == before.open_gaps
 }
 
 fn watch_doors(before: World, after: World, edit books: List<Tally>, edit seen: Seen) {
@@ -72,7 +72,7 @@ fn watch_doors(before: World, after: World, edit books: List<Tally>, edit seen: 
     :queuing(hive) = bee.activity else continue
 
     gap = before.doors[hive].gaps.find_where(held => held?.bee == id)
-      else panic("she has left the line without going through a gap")
+      else panic("she has left the queue without going through a gap")
     if gap >= before.garrisons[hive].guards {
       expect now == :walking_in(hive) and after.bees[id].scent == bee.scent
       if bee.home != hive and bee.role == :robber { books[hive].robbers_slipped_in += 1 }

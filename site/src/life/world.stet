@@ -10,7 +10,7 @@ import ./door { Door }
 import ./fairness
 import ./foraging
 import ./hive { Hive }
-import ./laws { lines_are_in_order }
+import ./laws { queues_are_in_order }
 import ./meadow { Meadow }
 import ./records { Check, Sample, Slip, Tally, history_seconds }
 import ./spills { Puddle }
@@ -44,7 +44,7 @@ pub data World {
     and puddles.size == puddle_count
 
 pub fn World.new(seed: Int) -> World {
-  claim lines_are_in_order(result)
+  claim queues_are_in_order(result)
 
   var dice = Dice(seed), bees = List<Bee>()
   hives = List.filled_by(hive_count, id => Hive(id))
@@ -71,7 +71,7 @@ pub fn World.new(seed: Int) -> World {
 
 // The world as a visitor finds it, with the bees already at work and the drought not far off.
 pub fn World.under_way() -> World {
-  claim lines_are_in_order(result)
+  claim queues_are_in_order(result)
 
   var world = World(1)
   world.run(45)
@@ -81,22 +81,22 @@ pub fn World.under_way() -> World {
 pub fn World.robbers(self) -> Int { @bees.count(bee => bee.role == :robber) }
 
 pub fn World.run(edit self, seconds: Int) {
-  proved require lines_are_in_order(self)
-  claim lines_are_in_order(self)
+  proved require queues_are_in_order(self)
+  claim queues_are_in_order(self)
 
   for _ in 0..seconds * ticks_a_second { @step() }
 }
 
 pub fn World.step(edit self) {
-  proved require lines_are_in_order(self)
-  claim lines_are_in_order(self)
+  proved require queues_are_in_order(self)
+  claim queues_are_in_order(self)
   claim @tick == old @tick + 1
   claim every id: BeeId { @bees[id].home == old @bees[id].home }
   claim laws.guards_keep_the_rule(old self, self)
   claim laws.narrow_doors_hold(old self, self)
-  claim laws.lines_keep_their_own_pace(old self, self)
+  claim laws.queues_keep_their_own_pace(old self, self)
   claim fairness.scents_rub_off_alike(old self, self)
-  claim every id: BeeId { fairness.lands_in_line(old @bees[id], @bees[id], @doors) }
+  claim every id: BeeId { fairness.lands_in_queue(old @bees[id], @bees[id], @doors) }
   claim every hive, was in old @doors {
     fairness.only_grows_at_the_back(laws.left_to_itself(was), @doors[hive])
   }
@@ -123,22 +123,22 @@ pub fn World.step(edit self) {
   @step_bees()
   spec moved = self
 
-  // Everyone in a line still smells as she did when the tick began.
+  // Everyone in a queue still smells as she did when the tick began.
   prove every id: BeeId {
     if @bees[id].activity is :queuing(_) { @bees[id].scent == old @bees[id].scent }
   }
 
   prove every hive: HiveId {
-    every id in @doors[hive].line() { @bees[id].activity == :queuing(hive) }
+    every id in @doors[hive].queue() { @bees[id].activity == :queuing(hive) }
   }
 
   prove every hive: HiveId {
-    fairness.scents_of(self, @doors[hive].line())
-      == fairness.scents_of(old self, @doors[hive].line())
+    fairness.scents_of(self, @doors[hive].queue())
+      == fairness.scents_of(old self, @doors[hive].queue())
   }
 
   if @tick % ticks_a_second == 0 {
-    @jostle_lines()
+    @jostle_queues()
     @pass_second()
   }
 
@@ -151,8 +151,8 @@ pub fn World.begin(edit self, season: Season) {
 }
 
 fn World.work_doors(edit self) {
-  proved require lines_are_in_order(self)
-  claim lines_are_in_order(self)
+  proved require queues_are_in_order(self)
+  claim queues_are_in_order(self)
   claim every id: BeeId {
     laws.is_untouched(old self, self, id)
       or (old @bees[id].activity is :queuing(hive)
@@ -176,12 +176,12 @@ fn World.work_doors(edit self) {
 }
 
 fn World.step_bees(edit self) {
-  proved require lines_are_in_order(self)
-  claim lines_are_in_order(self)
+  proved require queues_are_in_order(self)
+  claim queues_are_in_order(self)
   claim every id: BeeId { laws.passes_no_guard(old @bees[id], @bees[id]) }
   claim every id: BeeId { fairness.keeps_her_scent(old @bees[id], @bees[id]) }
   claim every id: BeeId { fairness.goes_at_anyones_pace(old @bees[id], @bees[id]) }
-  claim every id: BeeId { fairness.lands_in_line(old @bees[id], @bees[id], @doors) }
+  claim every id: BeeId { fairness.lands_in_queue(old @bees[id], @bees[id], @doors) }
   claim every hive, was in old @doors { fairness.only_grows_at_the_back(was, @doors[hive]) }
   claim every id: BeeId { @bees[id].home == old @bees[id].home }
   claim laws.thefts_raise_the_alarm(old self, self)
@@ -192,7 +192,7 @@ fn World.step_bees(edit self) {
   }
 
   for id in 0..bee_count {
-    invariant lines_are_in_order(self)
+    invariant queues_are_in_order(self)
     invariant laws.thefts_raise_the_alarm(old self, self)
     invariant every done in 0..id {
       laws.passes_no_guard(old @bees[done], @bees[done])
@@ -202,11 +202,14 @@ fn World.step_bees(edit self) {
         and @bees[done].home == old @bees[done].home
     }
 
-    invariant every done in 0..id { fairness.lands_in_line(old @bees[done], @bees[done], @doors) }
+    invariant every done in 0..id {
+      fairness.lands_in_queue(old @bees[done], @bees[done], @doors)
+    }
+
     invariant every hive, was in old @doors {
       fairness.only_grows_at_the_back(was, @doors[hive])
-        and every place in was.line().size..@doors[hive].line().size {
-          @doors[hive].line()[place] < id
+        and every place in was.queue().size..@doors[hive].queue().size {
+          @doors[hive].queue()[place] < id
         }
     }
 
@@ -226,8 +229,8 @@ fn World.step_bees(edit self) {
 }
 
 fn World.step_bee(edit self, id: BeeId) {
-  proved require lines_are_in_order(self)
-  claim lines_are_in_order(self)
+  proved require queues_are_in_order(self)
+  claim queues_are_in_order(self)
   claim laws.passes_no_guard(old @bees[id], @bees[id])
   claim fairness.keeps_her_scent(old @bees[id], @bees[id])
   claim fairness.goes_at_anyones_pace(old @bees[id], @bees[id])
@@ -236,11 +239,11 @@ fn World.step_bee(edit self, id: BeeId) {
   claim identical(@hives, old @hives)
     or old @bees[id].activity is :indoors(_)
     or @bees[id].activity is :indoors(_)
-  claim fairness.lands_in_line(old @bees[id], @bees[id], old @doors)
+  claim fairness.lands_in_queue(old @bees[id], @bees[id], old @doors)
   claim every hive, was in old @doors {
     identical(@doors[hive].gaps, was.gaps)
       and @doors[hive].open_gaps == was.open_gaps
-      and (@doors[hive].line() == was.line() or @doors[hive].line() == was.line() + [id])
+      and (@doors[hive].queue() == was.queue() or @doors[hive].queue() == was.queue() + [id])
   }
 
   claim laws.touches_one_bee(old self, self, id)
@@ -256,7 +259,7 @@ fn World.step_bee(edit self, id: BeeId) {
     :indoors(hive) if is_due => customs.come_out(edit self, id, hive)
     :flying_out if has_arrived => foraging.land(edit self, id)
     :feeding if is_due => foraging.finish_feeding(edit self, id)
-    :flying_to(hive) if has_arrived => customs.join_line(edit self, id, hive)
+    :flying_to(hive) if has_arrived => customs.join_queue(edit self, id, hive)
     :walking_in(hive) if has_arrived => customs.go_in(edit self, id, hive)
     :thrown_out(hive) if is_due => customs.try_again(edit self, id, hive)
     else => {}
@@ -272,14 +275,14 @@ fn move(edit bee: Bee, tick: Int) {
   bee.move(tick_seconds)
 }
 
-fn World.jostle_lines(edit self) {
-  proved require lines_are_in_order(self)
+fn World.jostle_queues(edit self) {
+  proved require queues_are_in_order(self)
   claim every hive: HiveId {
-    fairness.has_rubbed_together(old self, self, @doors[hive].line())
+    fairness.has_rubbed_together(old self, self, @doors[hive].queue())
   }
 
   claim every id: BeeId {
-    fairness.is_in_a_line(self, id) or @bees[id].scent == old @bees[id].scent
+    fairness.is_in_a_queue(self, id) or @bees[id].scent == old @bees[id].scent
   }
 
   claim identical(self, World { ..old self, bees: @bees })
@@ -287,21 +290,21 @@ fn World.jostle_lines(edit self) {
 
   for hive in 0..hive_count {
     invariant every done in 0..hive {
-      fairness.has_rubbed_together(old self, self, @doors[done].line())
+      fairness.has_rubbed_together(old self, self, @doors[done].queue())
     }
 
     invariant every id, was in old @bees {
       @bees[id].scent == was.scent
-        or (was.activity is :queuing(at) and at < hive and @doors[at].line().has(id))
+        or (was.activity is :queuing(at) and at < hive and @doors[at].queue().has(id))
     }
 
-    // No bee is in two lines, so this one hasn't been jostled yet.
+    // No bee is in two queues, so this one hasn't been jostled yet.
     prove every other: HiveId {
-      every id in @doors[other].line() { @bees[id].activity == :queuing(other) }
+      every id in @doors[other].queue() { @bees[id].activity == :queuing(other) }
     }
 
-    prove fairness.scents_of(self, @doors[hive].line())
-      == fairness.scents_of(old self, @doors[hive].line())
+    prove fairness.scents_of(self, @doors[hive].queue())
+      == fairness.scents_of(old self, @doors[hive].queue())
     customs.jostle(edit self, hive)
   }
 }
