@@ -19,13 +19,16 @@ import ./paint { Brush, Light, amber, cream, disk, ellipse, ink, stroke }
 const fur = srgb(0x9a6a2c)
 const wing_color = srgb(0xdcefff)
 
-const role_colors: [Rgb; 3] = [
-  srgb(Caller.sister.hex),
-  srgb(Caller.neighbor.hex),
-  srgb(Caller.robber.hex),
-]
+const sister_color = srgb(Caller.sister.hex)
+const neighbor_color = srgb(Caller.neighbor.hex)
+const robber_color = srgb(Caller.robber.hex)
 
-pub fn color_of(role: Role) -> Rgb { role_colors[Int(role)] }
+// Each role has the color of the caller that such a bee usually is.
+pub table color_of(role: Role) -> Rgb {
+  :forager => sister_color
+  :lost    => neighbor_color
+  :robber  => robber_color
+}
 
 // `spread` is the angle of each wing from her tail, and `load` runs from 0 to 1.
 data Figure {
@@ -116,7 +119,7 @@ fn guard_figure(world: World, hive: HiveId, gap: GapId, time: F32) -> Figure {
   alarm = F32(world.hives[hive].alertness) / F32(full_alert)
   fidget = sin(time * 9 + F32(gap + hive * gap_count) * 2)
   lean = match world.doors[hive].gaps[gap] {
-    some(inspection) => smoothstep(0, 0.15, inspection.seconds_left) * (2.5 + fidget)
+    some(occupant) => smoothstep(0, 0.15, occupant.seconds_left) * (2.5 + fidget)
     none => 0
   }
 

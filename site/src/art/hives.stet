@@ -75,11 +75,11 @@ fn paint_board(edit brush: Brush, at: Vec2) {
   across = at.x / (1 + at.y * 0.0016)
   grain =
     noise(vec2(across * 0.35, at.y * 0.03)) * 0.14 + noise(vec2((across / 37).floor(), 0)) * 0.2
-  gap = smoothstep(0.47, 0.5, (fract(across / 37) - 0.5).abs())
+  crack = smoothstep(0.47, 0.5, (fract(across / 37) - 0.5).abs())
   shade = 0.6 + smoothstep(0, 36, at.y) * 0.3
   brush.outlined(
     box(vec2(across, at.y - 47), vec2(111, 50), 4),
-    timber * (shade + grain - gap * 0.35),
+    timber * (shade + grain - crack * 0.35),
     1.5,
   )
 }

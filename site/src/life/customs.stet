@@ -269,7 +269,7 @@ pub fn try_again(edit world: World, id: BeeId, refused_at: HiveId) {
     foraging.fly_to(edit world, id, refused_at)
   } else if refused_at == home and world.bees[id].setbacks % 3 == 0 {
     world.bees[id].role = :lost
-    foraging.fly_to(edit world, id, foraging.next_door(edit world, home))
+    foraging.fly_to(edit world, id, foraging.pick_neighbor(edit world, home))
   } else {
     turn_for_home(edit world, id)
   }

@@ -4,12 +4,13 @@ import shading { Vec2, direction, fract, vec2 }
 import ../rules/garrison { GapId, gap_count }
 import ../rules/honey { BeeId }
 
-const inspection_seconds: F32 = 0.66
+const seconds_in_a_gap: F32 = 0.66
 
 // `side` runs from -1 to 1, and says which part of the crowd a bee stands in.
 data Ticket { bee: BeeId, side: F32 }
 
-pub data Inspection { bee: BeeId, seconds_left: F32 }
+// A bee who's in a gap, whether or not it has a guard.
+pub data Occupant { bee: BeeId, seconds_left: F32 }
 
 // A bee whose time in a gap has just ended.
 pub data Turn { bee: BeeId, gap: GapId }
@@ -19,7 +20,7 @@ pub type OpenGaps = Int where 1 <= it <= gap_count
 // The gaps that are open are the leftmost.
 pub type Door {
   tickets: List<Ticket> = [],
-  pub readonly gaps: [Inspection?; gap_count] = [none; gap_count],
+  pub readonly gaps: [Occupant?; gap_count] = [none; gap_count],
   pub readonly open_gaps: OpenGaps = gap_count,
   last_side: F32 = 0,
 }
@@ -58,7 +59,7 @@ pub fn Door.set_entrance(edit self, open_gaps: OpenGaps) {
 }
 
 // A gap is free if it's empty, or will be once so many seconds have passed.
-spec fn is_free(gap: Inspection?, seconds: F32) -> Bool {
+spec fn is_free(gap: Occupant?, seconds: F32) -> Bool {
   not (gap is some(busy) and busy.seconds_left - seconds > 0)
 }
 
@@ -72,9 +73,9 @@ spec fn vacancies(door: Door, gaps: Int, seconds: F32) -> Int {
 spec fn has_moved_on(before: Door, after: Door, gap: GapId, seconds: F32) -> Bool {
   (now, place) = (after.gaps[gap], vacancies(before, gap, seconds))
   if before.gaps[gap] is some(busy) and busy.seconds_left - seconds > 0 {
-    identical(now, Inspection { ..busy, seconds_left: busy.seconds_left - seconds })
+    identical(now, Occupant { ..busy, seconds_left: busy.seconds_left - seconds })
   } else if gap < before.open_gaps and place < before.waiting() {
-    identical(now, Inspection { bee: before.queue()[place], seconds_left: inspection_seconds })
+    identical(now, Occupant { bee: before.queue()[place], seconds_left: seconds_in_a_gap })
   } else {
     now is none
   }
@@ -100,15 +101,15 @@ pub fn Door.step(edit self, seconds: F32) -> List<Turn> {
   for gap in 0..gap_count {
     invariant @waiting() == max((old self).waiting() - vacancies(old self, gap, seconds), 0)
 
-    if edit @gaps[gap] is some(inspection) {
-      inspection.seconds_left -= seconds
-      if inspection.seconds_left > 0 { continue }
-      ended.push(Turn { bee: inspection.bee, gap })
+    if edit @gaps[gap] is some(occupant) {
+      occupant.seconds_left -= seconds
+      if occupant.seconds_left > 0 { continue }
+      ended.push(Turn { bee: occupant.bee, gap })
       @gaps[gap] = none
     }
 
     if gap < @open_gaps and not @tickets.is_empty() {
-      @gaps[gap] = Inspection { bee: @tickets.remove(0).bee, seconds_left: inspection_seconds }
+      @gaps[gap] = Occupant { bee: @tickets.remove(0).bee, seconds_left: seconds_in_a_gap }
     }
   }
 
@@ -124,9 +125,7 @@ pub fn Door.spots(self) -> List<(BeeId, Vec2)> {
 
   var spots = List<(BeeId, Vec2)>()
   for index, gap in @gaps {
-    if gap is some(inspection) {
-      spots.push((inspection.bee, guard_spot(index) + vec2(0, 28)))
-    }
+    if gap is some(occupant) { spots.push((occupant.bee, guard_spot(index) + vec2(0, 28))) }
   }
 
   for place, ticket in @tickets {

@@ -1,8 +1,8 @@
-test "bees are inspected in the order that they landed, four at a time" {
-  var door = Door(), inspected = List<BeeId>()
+test "bees are called in the order that they landed, four at a time" {
+  var door = Door(), called = List<BeeId>()
   for bee in reverse 0..20 { door.join(bee) }
-  for _ in 0..180 { inspected += door.step(1.0 / 60.0).map(turn => turn.bee) }
-  expect inspected == List.filled_by(16, k => BeeId(19 - k))
+  for _ in 0..180 { called += door.step(1.0 / 60.0).map(turn => turn.bee) }
+  expect called == List.filled_by(16, k => BeeId(19 - k))
 }
 
 test "every bee at the door has a spot of her own in front of the guards" {

@@ -203,13 +203,13 @@ pub fn head_home(edit world: World, id: BeeId) {
   world.bees[id].setbacks = 0
   if world.bees[id].role == :forager and world.dice.chance(chance_of_getting_lost) {
     world.bees[id].role = :lost
-    fly_to(edit world, id, next_door(edit world, home))
+    fly_to(edit world, id, pick_neighbor(edit world, home))
   } else {
     fly_to(edit world, id, home)
   }
 }
 
-pub fn next_door(edit world: World, hive: HiveId) -> HiveId {
+pub fn pick_neighbor(edit world: World, hive: HiveId) -> HiveId {
   goes_left = hive == hive_count - 1 or (hive > 0 and world.dice.chance(0.5))
   if goes_left { hive - 1 } else { hive + 1 }
 }

@@ -8,7 +8,7 @@ import ./records { Tally }
 import ./staging { alder, cedar, damson, land, still_world }
 import ./world { World }
 
-// Each has the number of inspections' time that she waited, at 40 ticks to each.
+// Each has how long she waited, counted in turns in a gap, which take 40 ticks.
 type Fate = thrown_out(F64) | got_in(F64)
 
 // What becomes of the bees who landed together, in the order of their queue.

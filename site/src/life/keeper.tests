@@ -7,7 +7,7 @@ import ./staging { looks_the_same, world_at_work }
 import ./watching { Seen, watch }
 
 // How different the two hives at the left end smell to their guards, in percent.
-fn gap(world: World) -> Int {
+fn difference_in_smell(world: World) -> Int {
   strangeness(world.hives[0].family, world.hives[1].family) / percent
 }
 
@@ -16,7 +16,7 @@ test "a flower that's planted for all to share makes neighbors smell more alike"
   for x in [F32(280), 450] { obey(edit planted, :plant(vec2(x, 560), :lavender)) }
   planted.run(60)
   left_alone.run(60)
-  expect gap(planted) < gap(left_alone) - 12
+  expect difference_in_smell(planted) < difference_in_smell(left_alone) - 12
   expect planted.hives[0].family.share(:lavender) > 20 * percent
 }
 
@@ -123,12 +123,12 @@ test "swapped combs blur the difference between two hives" {
     var left_alone = World(seed)
     left_alone.run(15)
     var swapped = copy left_alone
-    at_first = gap(swapped)
+    at_first = difference_in_smell(swapped)
     obey(edit swapped, :swap(Slot { hive: 0, comb: 1 }, Slot { hive: 1, comb: 3 }))
     swapped.run(40)
     left_alone.run(40)
-    expect gap(swapped) < gap(left_alone) - 10
-    falls.push(at_first - gap(swapped))
+    expect difference_in_smell(swapped) < difference_in_smell(left_alone) - 10
+    falls.push(at_first - difference_in_smell(swapped))
   }
 
   expect falls.sum() > 10 * falls.size

@@ -323,10 +323,10 @@ pub proof fn earlier_totals_stand(start: World, last: World, now: World, id: Bee
 }
 
 // The totals for a whole tick are those of the part in which the bees move.
-pub proof fn only_the_bees_move_loads(start: World, inspected: World, moved: World, end: World) {
-  require inspected.ledger.loads == start.ledger.loads and end.ledger.loads == moved.ledger.loads
+pub proof fn only_the_bees_move_loads(start: World, called: World, moved: World, end: World) {
+  require called.ledger.loads == start.ledger.loads and end.ledger.loads == moved.ledger.loads
   require every id: BeeId {
-    (was, now) = (start.bees[id], inspected.bees[id])
+    (was, now) = (start.bees[id], called.bees[id])
     now.home == was.home
       and (now.activity == was.activity
         or (was.activity is not :indoors(_) and now.activity is not :indoors(_)))
@@ -334,14 +334,14 @@ pub proof fn only_the_bees_move_loads(start: World, inspected: World, moved: Wor
   }
 
   claim every hive: HiveId {
-    all_taken(start, end, hive, bee_count) == all_taken(inspected, moved, hive, bee_count)
+    all_taken(start, end, hive, bee_count) == all_taken(called, moved, hive, bee_count)
   }
 
   claim every hive: HiveId {
-    all_looted(start, end, hive, bee_count) == all_looted(inspected, moved, hive, bee_count)
+    all_looted(start, end, hive, bee_count) == all_looted(called, moved, hive, bee_count)
   }
 
   claim every hive: HiveId {
-    all_brought(start, end, hive, bee_count) == all_brought(inspected, moved, hive, bee_count)
+    all_brought(start, end, hive, bee_count) == all_brought(called, moved, hive, bee_count)
   }
 }

@@ -116,16 +116,19 @@ pub fn Meadow.mow(edit self, at: Vec2) {
 }
 
 // After a drought, the two oldest patches that aren't watered die, and the scarcest flowers seed
-// themselves in the gaps.
+// themselves in the clearings.
 pub fn Meadow.reseed(edit self, edit dice: Dice) {
   for _ in 0..2 { _ = @retire_oldest() }
   while @living() < wild_patches {
     note = scent.flowers.min_by(flower => @patches.count(p => p.note == flower and not p.is_dying))
-    @patches.push(Patch { at: @find_gap(edit dice), note: note else panic("there are flowers") })
+    @patches.push(Patch {
+      at: @find_clearing(edit dice),
+      note: note else panic("there are flowers"),
+    })
   }
 }
 
-fn Meadow.find_gap(self, edit dice: Dice) -> Vec2 {
+fn Meadow.find_clearing(self, edit dice: Dice) -> Vec2 {
   var best = Vec2.zero(), best_room: F32 = -1
   for _ in 0..24 {
     at = vec2(dice.between(130, layout.world_size.x - 130), dice.between(620, 830))

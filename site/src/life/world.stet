@@ -119,7 +119,7 @@ pub fn World.step(edit self) {
   spills.fade(edit self, tick_seconds)
   @meadow.step(tick_seconds, @weather.lushness)
   @work_doors()
-  spec inspected = self
+  spec called = self
   @step_bees()
   spec moved = self
 
@@ -142,7 +142,7 @@ pub fn World.step(edit self) {
     @pass_second()
   }
 
-  proof laws.only_the_bees_move_loads(old self, inspected, moved, self)
+  proof laws.only_the_bees_move_loads(old self, called, moved, self)
 }
 
 pub fn World.begin(edit self, season: Season) {

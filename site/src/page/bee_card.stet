@@ -1,4 +1,4 @@
-// The bee that the viewer is following, and how she measures up at her next door.
+// The bee that the viewer is following, and how she measures up at the door ahead of her.
 import ../rules/scent { Note, Scent, Share, percent }
 import ./card { Card }
 import ./portrait { Portrait }
@@ -27,7 +27,7 @@ pub view BeeCard(bee: Portrait) {
   </Card>
 }
 
-fn in_percent(share: Share) -> Text { (F64(share) / F64(percent)).to_fixed(0) }
+fn in_whole_percent(share: Share) -> Text { (F64(share) / F64(percent)).to_fixed(0) }
 
 // This has as many decimals as it needs, and none for a whole percent.
 fn in_exact_percent(share: Share) -> Text { "{F64(share) / F64(percent)}" }
@@ -37,7 +37,7 @@ view ScentBar(label: Str, smell: Scent) {
     <small>{label}</small>
     <div class="scent">
       for note in Note.all {
-        tip = "{note.label}: {in_percent(smell.share(note))}%"
+        tip = "{note.label}: {in_whole_percent(smell.share(note))}%"
         <span
           role="img"
           tabindex="0"

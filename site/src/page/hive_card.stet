@@ -38,7 +38,7 @@ pub view HiveCard(hive: HiveReport) {
         <dt>"Robbers let in"</dt>
         <dd>"{@robbers.count(check => check.is_admitted)} of {@robbers.size}"</dd>
       </div>
-      <div><dt>"Alertness"</dt><dd>"{in_percent(hive.alertness)}%"</dd></div>
+      <div><dt>"Alertness"</dt><dd>"{percent_alert(hive.alertness)}%"</dd></div>
     </dl>
     <p class="slips">"Robbers who slipped in unjudged: " <b>"{hive.slips}"</b></p>
   </Card>
@@ -61,7 +61,7 @@ view Remedies(hive: HiveReport) {
     <button on.click={stage.order(:feed(hive.id))}>"Feed"</button>
   </div>
   <label>
-    <span>"Keep the guards at least {in_percent(hive.least_alertness)}% alert"</span>
+    <span>"Keep the guards at least {percent_alert(hive.least_alertness)}% alert"</span>
     <input
       type="range"
       aria-label="Least alertness"
@@ -74,7 +74,7 @@ view Remedies(hive: HiveReport) {
   </label>
 }
 
-fn in_percent(alertness: Alertness) -> Int { alertness * 100 / full_alert }
+fn percent_alert(alertness: Alertness) -> Int { alertness * 100 / full_alert }
 
 // The plot has room for smells that are up to 70% strange.
 fn x_of(strangeness: Int) -> F64 { 16.0 + min(F64(strangeness) / F64(percent), 70.0) * 4.0 }

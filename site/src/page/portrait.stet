@@ -1,4 +1,4 @@
-// What can be said about the one bee that the viewer is following.
+// A portrait is all that a bee's card says about her.
 import shading { Vec2 }
 import ../life/bee { Bee }
 import ../life/hive { names }
@@ -28,7 +28,7 @@ pub data Portrait {
 pub fn Portrait.of(world: World, id: BeeId) -> Portrait {
   // The card foretells what the guards at the door that it names would really decide. Her
   // strangeness, as it's printed, agrees with that and is within one percent of the truth.
-  spec named = next_door(world.bees[id])
+  spec named = door_ahead(world.bees[id])
   spec true_strangeness = strangeness(world.bees[id].scent, world.hives[named].family)
 
   claim result.door == names[named] and result.would_pass == is_welcome(world, id, named)
@@ -52,7 +52,7 @@ pub fn Portrait.of(world: World, id: BeeId) -> Portrait {
   }
 
   (bee, cargo) = (world.bees[id], world.ledger.loads[id])
-  door = next_door(bee)
+  door = door_ahead(bee)
   hive = world.hives[door]
   would_pass = hive.admits(Arrival { scent: bee.scent, cargo })
 
@@ -86,7 +86,7 @@ fn might_slip_in(world: World, id: BeeId, hive: HiveId) -> Bool {
   not world.garrisons[hive].is_sure_to_cover(gap)
 }
 
-fn next_door(bee: Bee) -> HiveId {
+fn door_ahead(bee: Bee) -> HiveId {
   match bee.activity {
     :indoors(hive) | :flying_to(hive) | :queuing(hive) | :walking_in(hive) | :thrown_out(hive) =>
       hive

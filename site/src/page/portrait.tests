@@ -13,7 +13,7 @@ test "a robber's story is told from one hive to the other" {
   var story = List<Text>()
   for activity in [Activity.flying_to(1), :queuing(1), :thrown_out(1), :indoors(1), :flying_to(0)] {
     bee.activity = activity
-    story.push(doing(bee, next_door(bee), if activity == :flying_to(0) { 10 } else { 0 }))
+    story.push(doing(bee, door_ahead(bee), if activity == :flying_to(0) { 10 } else { 0 }))
   }
 
   expect story == [

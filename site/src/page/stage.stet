@@ -17,7 +17,7 @@ import ./sight
 import ./tools
 
 // Figures that changed at every frame couldn't be read.
-const report_gap_ms = 250.0
+const ms_between_reports = 250.0
 
 pub var has_gpu: Bool? = none
 pub var report: Report? = none
@@ -63,10 +63,10 @@ task play {
   loop {
     now = await Window.next_frame()
 
-    // A hidden tab gets no frames, so the gap is limited.
+    // A hidden tab gets no frames, so the time between two is limited.
     seconds = min(now - last_frame, 100.0) / 1000.0
     last_frame = now
-    is_stale = @is_paused or not @orders.is_empty() or now - reported_at > report_gap_ms
+    is_stale = @is_paused or not @orders.is_empty() or now - reported_at > ms_between_reports
     carry_out_orders(edit apiary, F32(seconds))
     if not @is_paused {
       ticks_due += seconds * F64(ticks_a_second * (if @is_fast { 4 } else { 1 }))
