@@ -2,13 +2,12 @@
 import shading { direction, vec2 }
 import ../rules/garrison { GapId }
 import ../rules/guard { Arrival }
-import ../rules/honey { BeeId, HiveId, Load, combs_per_hive }
+import ../rules/honey { BeeId, HiveId, combs_per_hive }
 import ../rules/scent { Scent, percent, rub_together, strangeness }
 import ./bee { Bee, Role }
 import ./door { guard_spot }
 import ./fairness { nameless }
 import ./foraging
-import ./hive { Hive }
 import ./laws { is_welcome, queues_are_in_order }
 import ./layout
 import ./records { Caller, Check, Slip, Tally }
@@ -93,16 +92,6 @@ pub fn jostle(edit world: World, hive: HiveId) {
   for place, id in queue { world.bees[id].scent = rubbed[place] }
 }
 
-fn lets_in(hive: Hive, bee: Bee, cargo: Load) -> Bool {
-  hive.admits(Arrival { scent: bee.scent, cargo })
-}
-
-// Two bees who smell the same and carry the same get the same answer, wherever each was born and
-// whatever she has come for.
-pub proof fn birth_makes_no_difference(hive: Hive, one: Bee, another: Bee, cargo: Load) {
-  claim if one.scent == another.scent { lets_in(hive, one, cargo) == lets_in(hive, another, cargo) }
-}
-
 // Only the proof below calls this. It can't be a spec function, which would have to prove that
 // `end_turn` returns.
 fn after_her_turn(world: World, id: BeeId, hive: HiveId, gap: GapId) -> Bee {
@@ -111,8 +100,8 @@ fn after_her_turn(world: World, id: BeeId, hive: HiveId, gap: GapId) -> Bee {
   after.bees[id]
 }
 
-// Nor does it make a difference to anything else that's done to them in a gap, such as how far
-// they're thrown. The two worlds may differ in every other way.
+// Where a bee was born makes no difference to anything that's done to her in a gap, such as how far
+// she's thrown. The twins' two worlds may differ in every other way.
 pub proof fn twins_are_treated_alike(
   here: World,
   one: BeeId,
@@ -216,7 +205,8 @@ fn inspect(edit world: World, id: BeeId, hive: HiveId, gap: GapId) {
     }
   }
 
-  is_admitted = lets_in(world.hives[hive], world.bees[id], world.ledger.loads[id])
+  arrival = Arrival { scent: world.bees[id].scent, cargo: world.ledger.loads[id] }
+  is_admitted = world.hives[hive].admits(arrival)
   record(edit world, id, hive, is_admitted)
   if is_admitted {
     walk_in(edit world.bees[id], hive, gap)

@@ -17,10 +17,6 @@ const alert_drop_worth = 4 * percent
 // The strangest smell that gets in. Each drop of cargo buys a little patience, and buys more from
 // an alarmed guard, since robbers come empty-handed.
 pub fn tolerance(cargo: Load, alertness: Alertness) -> Share {
-  claim if cargo == 0 {
-    result == 38 * percent - 26 * percent * alertness / full_alert
-  }
-
   claim if alertness == 0 or cargo >= 9 { result == (38 + cargo) * percent }
   claim if cargo < 9 {
     result * full_alert

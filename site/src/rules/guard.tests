@@ -1,16 +1,5 @@
 const family = Scent.pure(:poppy)
 
-fn arrival(strange_percent: Int, cargo: Load) -> Arrival {
-  Arrival { scent: family.mix(Scent.pure(:daisy), strange_percent * percent), cargo }
-}
-
-test "a calm guard draws the line at 38%, and an alert one at 12%" {
-  expect admits(arrival(38, 0), family, 0) and not admits(arrival(39, 0), family, 0)
-  expect admits(arrival(25, 0), family, 500) and not admits(arrival(26, 0), family, 500)
-  expect admits(arrival(12, 0), family, full_alert)
-  expect not admits(arrival(13, 0), family, full_alert)
-}
-
 // Whether a bee gets in who's exactly so strange, and one who's a millionth stranger doesn't.
 fn is_the_line(tenths_of_a_percent: Int, cargo: Load, alertness: Alertness) -> Bool {
   line = tenths_of_a_percent * percent / 10
