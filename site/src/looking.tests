@@ -153,9 +153,7 @@ pub type Hue =
 // The hue of each note, in the notes' order.
 pub const note_hues: [Hue; 6] = [:red, :yellow, :blue, :white, :violet, :amber]
 
-pub fn hue_at(tab: BrowserTab, at: Vec2) -> Hue {
-  hue_of(color_at(tab, at))
-}
+pub fn hue_at(tab: BrowserTab, at: Vec2) -> Hue { hue_of(color_at(tab, at)) }
 
 fn hue_of(color: TestColor) -> Hue {
   (r, g, b) = (Int(color.r), Int(color.g), Int(color.b))

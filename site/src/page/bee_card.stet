@@ -6,7 +6,7 @@ import ./portrait { Portrait }
 pub view BeeCard(bee: Portrait) {
   live when = if bee.is_thrown_out { " on her next try" } else { "" }
 
-  <Card title="A bee from {bee.home}">
+  <Card title="A bee from {bee.home}" class="bee-card">
     <p class="doing">"{bee.doing}, with {bee.cargo.with_noun("drop", "drops")}."</p>
     <ScentBar label="Her scent" smell={bee.scent}/>
     <ScentBar label="{bee.door}'s family smell" smell={bee.family}/>

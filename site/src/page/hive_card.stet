@@ -14,7 +14,7 @@ pub view HiveCard(hive: HiveReport) {
   live sisters = hive.checks.filter(check => check.caller == :sister)
   live robbers = hive.checks.filter(check => check.caller == :robber)
 
-  <Card title="The door at {hive.name}" class="desk">
+  <Card title="The door at {hive.name}" class="hive-card">
     <dl class="strength">
       <div><dt>"Bees"</dt><dd>"{hive.bees}"</dd></div>
       <div><dt>"Guards"</dt><dd>"{hive.guards}"</dd></div>

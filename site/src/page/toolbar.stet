@@ -16,7 +16,7 @@ table icon_of(tool: Tool) -> icons.Drawing {
 }
 
 pub view Toolbar() {
-  <footer class="controls" on.mount={panels.set_footer(element)}>
+  <footer class="footer" on.mount={panels.set_footer(element)}>
     <div class="hint panel">
       if tools.tool == :plant { <Seeds/> }
       <p role="status">
