@@ -103,11 +103,8 @@ fn landing_spot(edit world: World, at: Vec2) -> Vec2 {
 }
 
 pub fn land(edit world: World, id: BeeId) {
-  is_at_a_spill = spills.puddle_to_try(world, world.bees[id].goal) is not none
-  world.bees[id].begin(
-    :feeding,
-    world.dice.between(0.6, 1.5) * (if is_at_a_spill { 3.5 } else { 1 }),
-  )
+  slowness: F32 = if spills.puddle_to_try(world, world.bees[id].goal) is none { 1 } else { 3.5 }
+  world.bees[id].begin(:feeding, world.dice.between(0.6, 1.5) * slowness)
 }
 
 pub fn finish_feeding(edit world: World, id: BeeId) {

@@ -24,11 +24,8 @@ pub fn is_worth_it(edit world: World) -> Bool {
 pub fn try_nearest_hive(edit world: World, id: BeeId) {
   home = world.bees[id].home
   nearest = layout.nearest_hive(world.bees[id].at + world.dice.within(200))
-  raid(
-    edit world,
-    id,
-    if nearest == home { foraging.pick_neighbor(edit world, home) } else { nearest },
-  )
+  victim = if nearest == home { foraging.pick_neighbor(edit world, home) } else { nearest }
+  raid(edit world, id, victim)
 }
 
 pub fn raid(edit world: World, id: BeeId, victim: HiveId) {
