@@ -66,7 +66,11 @@ test "after every tool and remedy has been used, the books read the same on each
   for hive in 0..2 { tap(tab, layout.comb_center(hive, 0)) }
   tab.click("Mow")
   tap(tab, vec2(170, 660))
-  play(tab, 126)
+
+  // That makes 126 seconds, since fast forward is four times as fast.
+  play(tab, 2)
+  tab.click("Fast forward")
+  play(tab, 31)
   tab.click("The books")
 
   // These are the honey, the drops stolen from and by each hive, its slips and its refused sisters.
